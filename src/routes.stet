@@ -34,7 +34,7 @@ pub fn Route.new(name: Str, steps: [Text], limits: [Limit]) -> Route {
   if steps.is_empty() { fail RouteError.no_steps }
   check_distinct(steps)
   check_distinct(limits.map(limit => limit.name))
-  for limit in limits { check_limit(limit, [steps]) }
+  for limit in limits { check_limit(limit, [copy steps]) }
   Route { name, steps: copy steps, limits: copy limits }
 }
 
