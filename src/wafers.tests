@@ -1,4 +1,5 @@
-fn at(elapsed: Duration) -> Moment { Moment.epoch() + elapsed }
+import ./samples { at }
+
 fn short() -> Limit { Limit { name: "short", from: "a", to: "b", max_wait: 1h } }
 fn long() -> Limit { Limit { name: "long", from: "a", to: "c", max_wait: 3h } }
 

@@ -1,0 +1,80 @@
+// A lot: wafers that move along a route together.
+import ./routes { Place, Route }
+import ./wafers { Wafer }
+
+pub type Lot {
+  pub readonly route: Frozen<Route>,
+  pub readonly wafers: List<Wafer>,
+  pub readonly place: Place = Place {},
+}
+
+pub type Move = begin(step: Text) | finish(step: Text)
+
+// Why something can't have happened to a lot.
+pub type LotError =
+  | in_step(Text)
+  | not_in_step(Text)
+  | not_next(step: Text, next: Text)
+  | route_finished
+
+pub LotError is Shown {
+  fn text(self) -> Text {
+    match self {
+      :in_step(step) => "it hasn't finished {step}"
+      :not_in_step(step) => "it isn't in step {step}"
+      :not_next(step, next) => "its next step is {next}, not {step}"
+      :route_finished => "it has finished its route"
+    }
+  }
+}
+
+pub fn Lot.new(route: Frozen<Route>, names: Set<Text>) -> Lot {
+  Lot { route, wafers: names.map(name => Wafer(name)) }
+}
+
+// Records a move that was made, whether or not it should have been.
+pub fn Lot.make_move(edit self, move: Move, now: Moment) {
+  claim if fails { identical(self, old self) }
+
+  match move {
+    :begin(step) => @begin_step(step, now)
+    :finish(step) => @finish_step(step, now)
+  }
+}
+
+fn Lot.begin_step(edit self, step: Str, now: Moment) {
+  if @place.in_step is some(current) { fail LotError.in_step(current) }
+  next = @route.next_step(@place) else fail LotError.route_finished
+  if step != next { fail LotError.not_next(step, next) }
+
+  @place = @route.after_beginning(@place)
+  for edit wafer in @wafers { wafer.begin_step(step, now) }
+}
+
+fn Lot.finish_step(edit self, step: Str, now: Moment) {
+  if @place.in_step != step { fail LotError.not_in_step(step) }
+
+  @place.in_step = none
+  for limit in @route.limits {
+    if limit.from != step { continue }
+    for edit wafer in @wafers { wafer.start_clock(limit, now) }
+  }
+}
+
+// The earliest deadline of any clock that's running on any of its wafers. It may have passed.
+pub fn Lot.deadline(self) -> Moment? {
+  // **Earliest deadline.** No wafer's clock runs out before the lot's deadline, and one does then.
+  claim every wafer in @wafers {
+    every wait in wafer.waits {
+      if wait.deadline() is some(own) { result is some(earliest) and earliest <= own }
+    }
+  }
+
+  claim if result is some(earliest) {
+    any wafer in @wafers {
+      any wait in wafer.waits { wait.deadline() == earliest }
+    }
+  }
+
+  @wafers.filter_map(wafer => wafer.deadline()).min()
+}

@@ -1,0 +1,21 @@
+// What several modules' tests share.
+import ./routes { Limit, Route }
+
+pub fn at(elapsed: Duration) -> Moment { Moment.epoch() + elapsed }
+
+pub fn names(words: Str) -> Set<Text> {
+  var all = Set<Text>()
+  for word in words.words() { all.add(word) }
+  all
+}
+
+// The limit `surface` overlaps the other two.
+pub fn litho() -> Route {
+  limits = [
+    Limit { name: "surface", from: "clean", to: "etch", max_wait: 12h },
+    Limit { name: "resist", from: "coat", to: "expose", max_wait: 2h },
+    Limit { name: "image", from: "expose", to: "develop", max_wait: 1h },
+  ]
+
+  Route("litho", ["clean", "coat", "expose", "develop", "etch"], limits) catch e { panic("{e}") }
+}
