@@ -5,7 +5,17 @@ import ./routes { Route }
 
 pub data Event { at: Moment, lot: Text, action: Action }
 
-pub type Action = start(route: Text, wafers: Set<Text>) | move(Move)
+pub type Action =
+  | start(route: Text, wafers: Set<Text>)
+  | move(Move)
+  | split(new_lot: Text, wafers: Set<Text>)
+  | merge(joining_lot: Text)
+  | hold(Text)
+  | release(Text)
+
+spec fn Event.names_lot(self, name: Text) -> Bool {
+  name == @lot or (@action is :split(other, _) | :merge(other) and name == other)
+}
 
 pub type Fab {
   routes: Map<Text, Frozen<Route>> = Map(),
@@ -21,6 +31,7 @@ pub type FabError =
   | unknown_lot(Text)
   | wafer_exists(Text)
   | no_wafers
+  | merge_with_itself
   | before_last_event(Moment)
 
 pub FabError is Shown {
@@ -32,6 +43,7 @@ pub FabError is Shown {
       :unknown_lot(lot) => "there's no lot {lot}"
       :wafer_exists(wafer) => "wafer {wafer} has already been started"
       :no_wafers => "a lot needs a wafer"
+      :merge_with_itself => "a lot can't merge with itself"
       :before_last_event(latest) => "it's before the last event, at {time.Timestamp.of(latest)}"
     }
   }
@@ -49,10 +61,44 @@ pub fn Fab.apply(edit self, event: Event) fails FabError | LotError {
   // **Refusals.** An event that's refused changes nothing.
   claim if fails { identical(self, old self) }
 
+  // **Splits.** Each wafer ends up in one of the two lots exactly as it was, and both are held.
+  claim if succeeds and event.action is :split(new_lot, names) {
+    spec before = (old @lots)[event.lot]
+    not (old @lots).has(new_lot)
+      and @lots[new_lot].wafers == before.wafers.filter(wafer => names.has(wafer.name))
+      and @lots[event.lot].wafers == before.wafers.filter(wafer => not names.has(wafer.name))
+      and @lots[new_lot].holds == before.holds
+      and @lots[event.lot].holds == before.holds
+  }
+
+  // **Merges.** The lot has the wafers of both, exactly as they were, and the holds of both.
+  claim if succeeds and event.action is :merge(joining_lot) {
+    spec kept = (old @lots)[event.lot]
+    spec joined = (old @lots)[joining_lot]
+    not @lots.has(joining_lot)
+      and @lots[event.lot].wafers == kept.wafers + joined.wafers
+      and @lots[event.lot].holds.has_all(kept.holds)
+      and @lots[event.lot].holds.has_all(joined.holds)
+  }
+
+  // **Holds.** A hold doesn't stop or change any clock.
+  claim if succeeds and event.action is :hold(_) | :release(_) {
+    @lots[event.lot].wafers == (old @lots)[event.lot].wafers
+  }
+
+  // **Other lots.** An event leaves alone the lots that it doesn't name.
+  claim every name: Text {
+    event.names_lot(name) or identical(@lots.get(name), (old @lots).get(name))
+  }
+
   @check_time(event.at)
   match event.action {
     :start(route, wafers) => @start_lot(event.lot, route, wafers)
     :move(move) => @lot(event.lot).make_move(move, event.at)
+    :split(new_lot, wafers) => @split(event.lot, new_lot, wafers)
+    :merge(joining_lot) => @merge(event.lot, joining_lot)
+    :hold(hold) => @lot(event.lot).hold(hold)
+    :release(hold) => @lot(event.lot).release(hold)
   }
 
   @latest = event.at
@@ -78,4 +124,17 @@ fn Fab.start_lot(edit self, name: Str, route_name: Str, wafers: Set<Text>) {
 
   @lots[name] = Lot(route, wafers)
   @started_wafers.add_all(wafers)
+}
+
+fn Fab.split(edit self, name: Str, new_name: Str, wafers: Set<Text>) {
+  if @lots.has(new_name) { fail FabError.lot_exists(new_name) }
+  new_lot = @lot(name).split(wafers)
+  @lots[new_name] = new_lot
+}
+
+fn Fab.merge(edit self, name: Str, joining_name: Str) {
+  if name == joining_name { fail FabError.merge_with_itself }
+  merged = @lot(name).merged_with(@lot(joining_name))
+  @lots[name] = merged
+  @lots.swap_remove(joining_name)
 }

@@ -44,3 +44,58 @@ test "an event names a lot, and can't go back in time" {
   expect fab.run(59m, "B", "clean") fails FabError.before_last_event(at(1h))
   expect fab.run(1h, "B", "clean") succeeds
 }
+
+test "a split lot keeps its clocks" {
+  var fab = two_lots()
+  fab.record(5h, "A", :split("C", names("A3 A1")))
+  expect fab.lots["C"].wafers.map(wafer => wafer.name) == ["A1", "A3"]
+  expect fab.lots["A"].wafers.map(wafer => wafer.name) == ["A2"]
+  expect fab.lots[each("A", "C")].deadline() == at(13h)
+}
+
+test "a merged lot has the earlier deadline, and each wafer keeps its own" {
+  var fab = two_lots()
+  fab.run(4h, "B", "clean")
+  fab.record(5h, "B", :merge("A"))
+  expect not fab.lots.has("A")
+  expect fab.lots["B"].deadline() == at(13h)
+  fab.record(6h, "B", :split("A", names("B1 B2")))
+  expect fab.lots["A"].deadline() == at(16h)
+}
+
+test "a split needs a new name, and some of the lot's wafers" {
+  var fab = two_lots()
+  expect fab.record(1h, "A", :split("B", names("A1"))) fails FabError.lot_exists("B")
+  expect fab.record(1h, "A", :split("C", names("A1 B1"))) fails LotError.not_in_lot("B1")
+  expect fab.record(
+    1h,
+    "A",
+    :split("C", names(each("", "A1 A2 A3"))),
+  ) fails LotError.one_sided_split
+}
+
+test "a merge needs two lots at the same place on the same route" {
+  var fab = two_lots()
+  expect fab.record(1h, "A", :merge("A")) fails FabError.merge_with_itself
+  expect fab.record(1h, "A", :merge("C")) fails FabError.unknown_lot("C")
+  expect fab.record(1h, "A", :merge("B")) fails LotError.different_places
+  fab.record(1h, "B", :move(:begin("clean")))
+  expect fab.record(1h, "A", :merge("B")) fails LotError.different_places
+
+  fab.add_route(Route("other", litho().steps, []))
+  fab.record(1h, "C", :start("other", names("C1")))
+  fab.run(1h, "C", "clean")
+  expect fab.record(1h, "A", :merge("C")) fails LotError.different_places
+}
+
+test "holds follow the wafers, and are released one lot at a time" {
+  var fab = two_lots()
+  fab.record(2h, "A", :hold("particles"))
+  expect fab.record(2h, "A", :hold("particles")) fails LotError.already_held("particles")
+  fab.record(2h, "A", :split("C", names("A1")))
+  fab.record(3h, "A", :release("particles"))
+  expect fab.record(3h, "A", :release("particles")) fails LotError.not_held("particles")
+  fab.record(4h, "A", :merge("C"))
+  expect fab.lots["A"].holds == names("particles")
+  expect fab.lots["A"].deadline() == at(13h)
+}

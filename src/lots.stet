@@ -6,6 +6,7 @@ pub type Lot {
   pub readonly route: Frozen<Route>,
   pub readonly wafers: List<Wafer>,
   pub readonly place: Place = Place {},
+  pub readonly holds: Set<Text> = Set(),
 }
 
 pub type Move = begin(step: Text) | finish(step: Text)
@@ -16,6 +17,11 @@ pub type LotError =
   | not_in_step(Text)
   | not_next(step: Text, next: Text)
   | route_finished
+  | not_in_lot(wafer: Text)
+  | one_sided_split
+  | different_places
+  | already_held(Text)
+  | not_held(Text)
 
 pub LotError is Shown {
   fn text(self) -> Text {
@@ -24,6 +30,11 @@ pub LotError is Shown {
       :not_in_step(step) => "it isn't in step {step}"
       :not_next(step, next) => "its next step is {next}, not {step}"
       :route_finished => "it has finished its route"
+      :not_in_lot(wafer) => "it has no wafer {wafer}"
+      :one_sided_split => "a split has to leave a wafer in each lot"
+      :different_places => "lots can only merge at the same place on the same route"
+      :already_held(hold) => "it already has the hold {hold}"
+      :not_held(hold) => "it has no hold {hold}"
     }
   }
 }
@@ -58,6 +69,40 @@ fn Lot.finish_step(edit self, step: Str, now: Moment) {
   for limit in @route.limits {
     if limit.from != step { continue }
     for edit wafer in @wafers { wafer.start_clock(limit, now) }
+  }
+}
+
+// A hold doesn't stop any clock, since the wafers go on spoiling.
+pub fn Lot.hold(edit self, hold: Str) {
+  if @holds.has(hold) { fail LotError.already_held(hold) }
+  @holds.add(hold)
+}
+
+pub fn Lot.release(edit self, hold: Str) {
+  if not @holds.has(hold) { fail LotError.not_held(hold) }
+  @holds.swap_remove(hold)
+}
+
+// Moves the named wafers to a new lot, at the same place and with the same holds.
+pub fn Lot.split(edit self, names: Set<Text>) -> Lot {
+  @check_has(names)
+  if names.is_empty() or names.size == @wafers.size { fail LotError.one_sided_split }
+
+  leaving = @wafers.filter(wafer => names.has(wafer.name))
+  @wafers.retain(wafer => not names.has(wafer.name))
+  Lot { route: @route, wafers: leaving, place: @place, holds: @holds }
+}
+
+// Returns one lot with the wafers and the holds of both.
+pub fn Lot.merged_with(self, other: Lot) -> Lot {
+  if other.route.name != @route.name or other.place != @place { fail LotError.different_places }
+  Lot { ..self, wafers: @wafers + other.wafers, holds: @holds.union(other.holds) }
+}
+
+fn Lot.check_has(self, names: Set<Text>) {
+  present = Set.of(@wafers.map(wafer => wafer.name))
+  for name in names {
+    if not present.has(name) { fail LotError.not_in_lot(name) }
   }
 }
 
