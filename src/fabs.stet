@@ -1,7 +1,8 @@
 // The factory, as its history has left it. This is where a caller of the library starts.
 import time
-import ./lots { Lot, LotError, Move }
+import ./lots { Lot, LotError, Move, has_only_waiver }
 import ./routes { Route }
+import ./wafers { Waiver, WaiverError }
 
 pub data Event { at: Moment, lot: Text, action: Action }
 
@@ -12,6 +13,7 @@ pub type Action =
   | merge(joining_lot: Text)
   | hold(Text)
   | release(Text)
+  | waive(Waiver)
 
 spec fn Event.names_lot(self, name: Text) -> Bool {
   name == @lot or (@action is :split(other, _) | :merge(other) and name == other)
@@ -57,7 +59,7 @@ pub fn Fab.add_route(edit self, take route: Route) {
 }
 
 // Replays one event. Events have to come in order of time, and may share a moment.
-pub fn Fab.apply(edit self, event: Event) fails FabError | LotError {
+pub fn Fab.apply(edit self, event: Event) fails FabError | LotError | WaiverError {
   // **Refusals.** An event that's refused changes nothing.
   claim if fails { identical(self, old self) }
 
@@ -81,6 +83,11 @@ pub fn Fab.apply(edit self, event: Event) fails FabError | LotError {
       and @lots[event.lot].holds.has_all(joined.holds)
   }
 
+  // **Waivers.** A waiver changes only the overrun and the wafers that it names.
+  claim if succeeds and event.action is :waive(waiver) {
+    has_only_waiver((old @lots)[event.lot].wafers, @lots[event.lot].wafers, waiver)
+  }
+
   // **Holds.** A hold doesn't stop or change any clock.
   claim if succeeds and event.action is :hold(_) | :release(_) {
     @lots[event.lot].wafers == (old @lots)[event.lot].wafers
@@ -99,6 +106,7 @@ pub fn Fab.apply(edit self, event: Event) fails FabError | LotError {
     :merge(joining_lot) => @merge(event.lot, joining_lot)
     :hold(hold) => @lot(event.lot).hold(hold)
     :release(hold) => @lot(event.lot).release(hold)
+    :waive(waiver) => @lot(event.lot).waive(waiver, event.at)
   }
 
   @latest = event.at

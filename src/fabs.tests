@@ -67,11 +67,8 @@ test "a split needs a new name, and some of the lot's wafers" {
   var fab = two_lots()
   expect fab.record(1h, "A", :split("B", names("A1"))) fails FabError.lot_exists("B")
   expect fab.record(1h, "A", :split("C", names("A1 B1"))) fails LotError.not_in_lot("B1")
-  expect fab.record(
-    1h,
-    "A",
-    :split("C", names(each("", "A1 A2 A3"))),
-  ) fails LotError.one_sided_split
+  expect fab.record(1h, "A", :split("C", names(""))) fails LotError.no_wafers_named
+  expect fab.record(1h, "A", :split("C", names("A1 A2 A3"))) fails LotError.nothing_left
 }
 
 test "a merge needs two lots at the same place on the same route" {

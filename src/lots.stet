@@ -1,6 +1,6 @@
 // A lot: wafers that move along a route together.
 import ./routes { Place, Route }
-import ./wafers { Wafer }
+import ./wafers { Wafer, Waiver, is_only_waived }
 
 pub type Lot {
   pub readonly route: Frozen<Route>,
@@ -17,8 +17,9 @@ pub type LotError =
   | not_in_step(Text)
   | not_next(step: Text, next: Text)
   | route_finished
+  | no_wafers_named
   | not_in_lot(wafer: Text)
-  | one_sided_split
+  | nothing_left
   | different_places
   | already_held(Text)
   | not_held(Text)
@@ -30,8 +31,9 @@ pub LotError is Shown {
       :not_in_step(step) => "it isn't in step {step}"
       :not_next(step, next) => "its next step is {next}, not {step}"
       :route_finished => "it has finished its route"
+      :no_wafers_named => "no wafers are named"
       :not_in_lot(wafer) => "it has no wafer {wafer}"
-      :one_sided_split => "a split has to leave a wafer in each lot"
+      :nothing_left => "a split has to leave it a wafer"
       :different_places => "lots can only merge at the same place on the same route"
       :already_held(hold) => "it already has the hold {hold}"
       :not_held(hold) => "it has no hold {hold}"
@@ -86,7 +88,7 @@ pub fn Lot.release(edit self, hold: Str) {
 // Moves the named wafers to a new lot, at the same place and with the same holds.
 pub fn Lot.split(edit self, names: Set<Text>) -> Lot {
   @check_has(names)
-  if names.is_empty() or names.size == @wafers.size { fail LotError.one_sided_split }
+  if names.size == @wafers.size { fail LotError.nothing_left }
 
   leaving = @wafers.filter(wafer => names.has(wafer.name))
   @wafers.retain(wafer => not names.has(wafer.name))
@@ -99,7 +101,33 @@ pub fn Lot.merged_with(self, other: Lot) -> Lot {
   Lot { ..self, wafers: @wafers + other.wafers, holds: @holds.union(other.holds) }
 }
 
+// Waives an overrun on all of the wafers that the waiver names, or else fails and waives none.
+pub fn Lot.waive(edit self, waiver: Waiver, now: Moment) {
+  claim if fails { identical(self, old self) }
+  claim if succeeds { has_only_waiver(old @wafers, @wafers, waiver) }
+
+  @check_has(waiver.wafers)
+  var waived = copy @wafers
+  for edit wafer in waived {
+    if waiver.wafers.has(wafer.name) { wafer.waive(waiver.overrun, waiver.up_to, now) }
+  }
+
+  @wafers = waived
+}
+
+// The wafers that the waiver names have its overrun waived, and the others are as they were.
+pub spec fn has_only_waiver(before: [Wafer], after: [Wafer], waiver: Waiver) -> Bool {
+  after.size == before.size and every i, wafer in before {
+    if waiver.wafers.has(wafer.name) {
+      is_only_waived(wafer, after[i], waiver.overrun, waiver.up_to)
+    } else {
+      after[i] == wafer
+    }
+  }
+}
+
 fn Lot.check_has(self, names: Set<Text>) {
+  if names.is_empty() { fail LotError.no_wafers_named }
   present = Set.of(@wafers.map(wafer => wafer.name))
   for name in names {
     if not present.has(name) { fail LotError.not_in_lot(name) }

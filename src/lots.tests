@@ -1,4 +1,5 @@
-import ./samples { at, litho, names }
+import ./samples { at, litho, names, waiver }
+import ./wafers { WaiverError }
 
 // Begins and finishes each step in no time.
 fn Lot.run(edit self, steps: Str, elapsed: Duration) {
@@ -46,4 +47,50 @@ test "a move has to follow the route" {
   expect lot.make_move(:begin("expose"), at(0s)) fails :in_step("coat")
   expect lot.make_move(:finish("clean"), at(0s)) fails :not_in_step("clean")
   expect lot_after("clean coat expose develop etch clean") fails :route_finished
+}
+
+// The outstanding overruns of each wafer.
+fn Lot.outstanding(self, elapsed: Duration) -> List<Text> {
+  @wafers.map(wafer => {
+    wafer.waits
+      .filter(wait => wait.is_outstanding(at(elapsed)))
+      .map(wait => "{wait.id()}")
+      .join(" ")
+  })
+}
+
+test "a waiver covers only the overrun and the wafers that it names" {
+  var lot = lot_after("clean")
+  lot.run("coat", 10h)
+  lot.waive(waiver("resist", 1, 30m, "W1 W3"), at(12h + 10m))
+  expect lot.outstanding(12h + 10m) == ["surface#1", "surface#1 resist#1", "surface#1"]
+}
+
+test "a waiver moves a running clock's deadline, and runs out there" {
+  var lot = lot_after("clean coat")
+  lot.waive(waiver("resist", 1, 20m, "W1 W2 W3"), at(2h + 10m))
+  expect lot.deadline() == at(2h + 20m)
+  expect lot.outstanding(2h + 20m) == ["", "", ""]
+  expect lot.outstanding(2h + 21m) == ["resist#1", "resist#1", "resist#1"]
+  lot.waive(waiver("resist", 1, 30m, "W2"), at(2h + 21m))
+  expect lot.outstanding(2h + 30m) == ["resist#1", "", "resist#1"]
+}
+
+test "an overrun can be waived after its clock has stopped, and still counts in the total" {
+  var lot = lot_after("clean coat")
+  lot.make_move(:begin("expose"), at(2h + 10m))
+  lot.waive(waiver("resist", 1, 10m, "W1"), at(5h))
+  expect lot.outstanding(6h) == ["", "resist#1", "resist#1"]
+  expect lot.wafers[0].total_overrun(at(6h)) == 10m
+}
+
+test "a waiver has to fit an overrun that has begun" {
+  var lot = lot_after("clean coat")
+  late = at(2h + 10m)
+  expect lot.waive(waiver("resist", 1, 30m, "W1"), at(2h)) fails WaiverError.no_such_overrun("W1")
+  expect lot.waive(waiver("resist", 2, 30m, "W1"), late) fails WaiverError.no_such_overrun("W1")
+  expect lot.waive(waiver("resist", 1, 9m, "W1"), late) fails WaiverError.too_short("W1")
+  expect lot.waive(waiver("resist", 1, 31m, "W1"), late) fails WaiverError.above_max_waiver
+  expect lot.waive(waiver("resist", 1, 30m, "W1 W9"), late) fails LotError.not_in_lot("W9")
+  expect lot.waive(waiver("resist", 1, 30m, ""), late) fails LotError.no_wafers_named
 }

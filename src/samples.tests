@@ -1,5 +1,6 @@
 // What several modules' tests share.
 import ./routes { Limit, Route }
+import ./wafers { OverrunId, Waiver }
 
 pub fn at(elapsed: Duration) -> Moment { Moment.epoch() + elapsed }
 
@@ -12,10 +13,14 @@ pub fn names(words: Str) -> Set<Text> {
 // The limit `surface` overlaps the other two.
 pub fn litho() -> Route {
   limits = [
-    Limit { name: "surface", from: "clean", to: "etch", max_wait: 12h },
-    Limit { name: "resist", from: "coat", to: "expose", max_wait: 2h },
+    Limit { name: "surface", from: "clean", to: "etch", max_wait: 12h, max_waiver: 2h },
+    Limit { name: "resist", from: "coat", to: "expose", max_wait: 2h, max_waiver: 30m },
     Limit { name: "image", from: "expose", to: "develop", max_wait: 1h },
   ]
 
   Route("litho", ["clean", "coat", "expose", "develop", "etch"], limits) catch e { panic("{e}") }
+}
+
+pub fn waiver(limit: Str, number: Int, up_to: Duration, wafers: Str) -> Waiver {
+  Waiver { overrun: OverrunId { limit, number }, up_to, wafers: names(wafers) }
 }

@@ -7,26 +7,63 @@ pub data Wait {
   number: Int,  // 1 until the wafer has overrun this limit, then 2, and so on
   started: Moment,
   stopped: Moment? = none,
+  waived: Span = 0s,  // how much of an overrun an engineer has accepted
 }
+
+// Names one of a wafer's overruns, as `resist#2` names its second of the limit `resist`.
+pub data OverrunId { limit: Text, number: Int }
+
+pub OverrunId is Shown {
+  fn text(self) -> Text { "{@limit}#{@number}" }
+}
+
+// A clock may still be running when its overrun is waived, so a waiver says how far it goes.
+pub data Waiver { overrun: OverrunId, up_to: Span, wafers: Set<Text> }
+
+pub type WaiverError = no_such_overrun(wafer: Text) | too_short(wafer: Text) | above_max_waiver
+
+pub WaiverError is Shown {
+  fn text(self) -> Text {
+    match self {
+      :no_such_overrun(wafer) => "wafer {wafer} has no such overrun to waive"
+      :too_short(wafer) => "wafer {wafer} is already further over than the waiver goes"
+      :above_max_waiver => "the waiver goes further than its limit allows"
+    }
+  }
+}
+
+pub fn Wait.id(self) -> OverrunId { OverrunId { limit: @limit.name, number: @number } }
 
 // How far past its limit the wait has gone.
 pub fn Wait.overrun(self, now: Moment) -> Span {
   max((@stopped else now) - @started - @limit.max_wait, 0s)
 }
 
+// Whether it has an overrun that an engineer has yet to deal with.
+pub fn Wait.is_outstanding(self, now: Moment) -> Bool { @overrun(now) > @waived }
+
 // The last moment at which the wafer can begin the limit's second step. None once it has stopped.
 pub fn Wait.deadline(self) -> Moment? {
-  // **On time.** A running clock is overrun just when its deadline has passed.
+  // **On time.** A running clock needs an engineer just when its deadline has passed.
   claim (result is none) == (@stopped is not none)
   claim if result is some(deadline) {
-    every now: Moment { (@overrun(now) > 0s) == (now > deadline) }
+    every now: Moment { @is_outstanding(now) == (now > deadline) }
   }
 
-  if @stopped is none { @started + @limit.max_wait } else { none }
+  if @stopped is none { @started + @limit.max_wait + @waived } else { none }
 }
 
 // `waits` has the running clocks and every overrun. A wait that ends on time is dropped.
 pub type Wafer { pub readonly name: Text, pub readonly waits: List<Wait> = [] }
+  // **Waiver limits.** No overrun is waived further than its limit allows.
+  claim every wait in @waits { wait.waived <= wait.limit.max_waiver }
+
+  // **Overruns' names.** No two of a wafer's overruns have the same name.
+  claim every i in 0..@waits.size {
+    every j in 0..i {
+      @waits[i].limit.name != @waits[j].limit.name or @waits[i].number > @waits[j].number
+    }
+  }
 
 pub fn Wafer.new(name: Str) -> Wafer { Wafer { name } }
 
@@ -35,8 +72,13 @@ pub fn Wafer.start_clock(edit self, limit: Limit, now: Moment) {
   claim (old @waits).is_prefix_of(@waits)
   claim @waits.any(wait => wait.limit.name == limit.name and wait.stopped is none)
 
-  if @waits.any(wait => wait.limit.name == limit.name and wait.stopped is none) { return }
-  number = @waits.count(wait => wait.limit.name == limit.name) + 1
+  var number = 1
+  for wait in @waits {
+    if wait.limit.name != limit.name { continue }
+    if wait.stopped is none { return }
+    number = wait.number + 1
+  }
+
   @waits.push(Wait { limit, number, started: now })
 }
 
@@ -49,7 +91,34 @@ pub fn Wafer.begin_step(edit self, step: Str, now: Moment) {
   @waits.retain(wait => wait.stopped is none or wait.overrun(now) > 0s)
 }
 
-// All of the wafer's overruns added up. Time past two overlapping limits counts for each.
+// Waives an overrun that has already begun, in place of any earlier waiver of it.
+pub fn Wafer.waive(edit self, overrun: OverrunId, up_to: Span, now: Moment) {
+  claim if fails { self == old self }
+  claim if succeeds { is_only_waived(old self, self, overrun, up_to) }
+
+  index = @waits.find_where(wait => wait.id() == overrun and wait.overrun(now) > 0s)
+    else fail WaiverError.no_such_overrun(@name)
+  edit wait = @waits[index]
+  if up_to > wait.limit.max_waiver { fail WaiverError.above_max_waiver }
+  if up_to < wait.overrun(now) { fail WaiverError.too_short(@name) }
+  wait.waived = up_to
+}
+
+// The named overrun is waived as far as `up_to`, and nothing else about the wafer differs.
+pub spec fn is_only_waived(before: Wafer, after: Wafer, overrun: OverrunId, up_to: Span) -> Bool {
+  after.name == before.name
+    and after.waits.size == before.waits.size
+    and every i, wait in before.waits {
+      if wait.limit.name == overrun.limit and wait.number == overrun.number {
+        after.waits[i] == Wait { ..wait, waived: up_to }
+      } else {
+        after.waits[i] == wait
+      }
+    }
+}
+
+// All of the wafer's overruns added up, waived or not. Time past two overlapping limits counts for
+// each.
 pub fn Wafer.total_overrun(self, now: Moment) -> Duration {
   var total = 0s
   for wait in @waits { total += wait.overrun(now) }
