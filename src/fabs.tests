@@ -79,7 +79,7 @@ test "a merge needs two lots at the same place on the same route" {
   fab.record(1h, "B", :move(:begin("clean")))
   expect fab.record(1h, "A", :merge("B")) fails LotError.different_places
 
-  fab.add_route(Route("other", litho().steps, []))
+  fab.add_route(Route("other", litho().steps, [], []))
   fab.record(1h, "C", :start("other", names("C1")))
   fab.run(1h, "C", "clean")
   expect fab.record(1h, "A", :merge("C")) fails LotError.different_places

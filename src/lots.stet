@@ -9,7 +9,7 @@ pub type Lot {
   pub readonly holds: Set<Text> = Set(),
 }
 
-pub type Move = begin(step: Text) | finish(step: Text)
+pub type Move = begin(step: Text) | finish(step: Text) | rework(loop_name: Text)
 
 // Why something can't have happened to a lot.
 pub type LotError =
@@ -17,6 +17,8 @@ pub type LotError =
   | not_in_step(Text)
   | not_next(step: Text, next: Text)
   | route_finished
+  | unknown_loop(Text)
+  | loop_out_of_reach(Text)
   | no_wafers_named
   | not_in_lot(wafer: Text)
   | nothing_left
@@ -31,6 +33,8 @@ pub LotError is Shown {
       :not_in_step(step) => "it isn't in step {step}"
       :not_next(step, next) => "its next step is {next}, not {step}"
       :route_finished => "it has finished its route"
+      :unknown_loop(name) => "its route has no loop {name}"
+      :loop_out_of_reach(name) => "loop {name} can't be taken from where it is"
       :no_wafers_named => "no wafers are named"
       :not_in_lot(wafer) => "it has no wafer {wafer}"
       :nothing_left => "a split has to leave it a wafer"
@@ -52,6 +56,7 @@ pub fn Lot.make_move(edit self, move: Move, now: Moment) {
   match move {
     :begin(step) => @begin_step(step, now)
     :finish(step) => @finish_step(step, now)
+    :rework(name) => @rework(name, now)
   }
 }
 
@@ -72,6 +77,14 @@ fn Lot.finish_step(edit self, step: Str, now: Moment) {
     if limit.from != step { continue }
     for edit wafer in @wafers { wafer.start_clock(limit, now) }
   }
+}
+
+fn Lot.rework(edit self, name: Str, now: Moment) {
+  if @place.in_step is some(current) { fail LotError.in_step(current) }
+  rework =
+    @route.loops.first_where(rework => rework.name == name) else fail LotError.unknown_loop(name)
+  @place = @route.after_rework(@place, rework) else fail LotError.loop_out_of_reach(name)
+  for edit wafer in @wafers { wafer.rework(rework, now) }
 }
 
 // A hold doesn't stop any clock, since the wafers go on spoiling.

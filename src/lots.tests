@@ -94,3 +94,53 @@ test "a waiver has to fit an overrun that has begun" {
   expect lot.waive(waiver("resist", 1, 30m, "W1 W9"), late) fails LotError.not_in_lot("W9")
   expect lot.waive(waiver("resist", 1, 30m, ""), late) fails LotError.no_wafers_named
 }
+
+test "a rework repairs its own limits, and the other clocks run on" {
+  var lot = lot_after("clean coat")
+  lot.make_move(:rework("recoat"), at(3h))
+  expect lot.outstanding(3h) == ["", "", ""]
+  expect lot.deadline() == at(12h)
+  lot.run("strip coat", 4h)
+  expect lot.deadline() == at(6h)
+  expect lot.wafers[0].total_overrun(at(6h)) == 1h
+  expect lot.waive(waiver("resist", 1, 30m, "W1"), at(6h)) fails WaiverError.no_such_overrun("W1")
+}
+
+test "repeating a step doesn't restart a clock that the loop doesn't repair" {
+  var lot = lot_after("clean coat")
+  lot.make_move(:rework("reclean"), at(1h))
+  lot.run("clean coat", 90m)
+  expect lot.deadline() == at(2h)
+}
+
+test "a waiver doesn't carry over to the next overrun of its limit" {
+  var lot = lot_after("clean coat")
+  lot.waive(waiver("resist", 1, 30m, "W1 W2 W3"), at(2h + 10m))
+  lot.make_move(:rework("recoat"), at(2h + 20m))
+  lot.run("strip coat", 3h)
+  expect lot.outstanding(5h + 1m) == ["resist#2", "resist#2", "resist#2"]
+}
+
+test "each wafer keeps its own rework count through splits and merges" {
+  var lot = lot_after("clean")
+  var child = lot.split(names("W2"))
+  for _ in 0..2 {
+    child.make_move(:rework("recoat"), at(1h))
+    child.run("strip", 1h)
+  }
+
+  lot = lot.merged_with(child)
+  expect not lot.wafers.any(wafer => wafer.is_overworked)
+  lot.make_move(:rework("recoat"), at(2h))
+  expect lot.wafers.map(wafer => (wafer.name, wafer.reworks.size, wafer.is_overworked))
+    == [("W1", 1, false), ("W3", 1, false), ("W2", 3, true)]
+}
+
+test "a rework needs a loop that's open to a lot between steps" {
+  var lot = lot_after("clean coat expose develop")
+  expect lot.make_move(:rework("polish"), at(0s)) fails :unknown_loop("polish")
+  lot.make_move(:begin("etch"), at(0s))
+  expect lot.make_move(:rework("recoat"), at(0s)) fails :in_step("etch")
+  lot.make_move(:finish("etch"), at(0s))
+  expect lot.make_move(:rework("recoat"), at(0s)) fails :loop_out_of_reach("recoat")
+}

@@ -1,4 +1,4 @@
-// What the yield engineers supply: a route's steps, and the waiting limits between them.
+// What the yield engineers supply: a route's steps, waiting limits and rework loops.
 
 pub type Span = Duration where it >= 0s
 
@@ -11,13 +11,33 @@ pub data Limit {
   max_waiver: Span = 0s,  // the longest overrun that an engineer may waive
 }
 
+// Sends a lot through `steps` and then back to the route's step `back_to`. A lot can take it from
+// when it's waiting for `back_to` until it begins `until`, or to the end of the route if that's
+// none.
+pub data ReworkLoop {
+  name: Text,
+  back_to: Text,
+  until: Text? = none,
+  steps: List<Text> = [],
+  repairs: List<Text> = [],  // the limits whose clocks it stops, and whose overruns it makes good
+  allowed: Size,             // how many times each wafer may take it
+}
+
 pub type Route {
   pub readonly name: Text,
   pub readonly steps: List<Text>,
   pub readonly limits: List<Limit>,
+  pub readonly loops: List<ReworkLoop>,
 }
 
-pub type RouteError = no_steps | repeated_name(Text) | unknown_step(Text) | endless_limit(Text)
+pub type RouteError =
+  | no_steps
+  | repeated_name(Text)
+  | unknown_step(Text)
+  | unknown_limit(Text)
+  | endless_limit(Text)
+  | forward_loop(Text)
+  | false_repair(rework: Text, limit: Text)
 
 pub RouteError is Shown {
   fn text(self) -> Text {
@@ -25,17 +45,29 @@ pub RouteError is Shown {
       :no_steps => "it has no steps"
       :repeated_name(name) => "the name {name} is used twice"
       :unknown_step(step) => "it has no step {step}"
+      :unknown_limit(limit) => "it has no limit {limit}"
       :endless_limit(limit) => "limit {limit} can start with its second step no longer ahead"
+      :forward_loop(rework) => "loop {rework} closes before the step that it goes back to"
+      :false_repair(rework, limit) => "loop {rework} doesn't repeat the step that starts {limit}"
     }
   }
 }
 
-pub fn Route.new(name: Str, steps: [Text], limits: [Limit]) -> Route {
+pub fn Route.new(name: Str, steps: [Text], limits: [Limit], loops: [ReworkLoop]) -> Route {
   if steps.is_empty() { fail RouteError.no_steps }
   check_distinct(steps)
   check_distinct(limits.map(limit => limit.name))
-  for limit in limits { check_limit(limit, [copy steps]) }
-  Route { name, steps: copy steps, limits: copy limits }
+  check_distinct(loops.map(rework => rework.name))
+
+  var paths: List<List<Text>> = [copy steps]
+  for rework in loops {
+    (first, _) = loop_range(steps, rework)
+    paths.push(rework.steps + steps[first..])
+  }
+
+  for limit in limits { check_limit(limit, paths) }
+  for rework in loops { check_repairs(rework, steps, limits) }
+  Route { name, steps: copy steps, limits: copy limits, loops: copy loops }
 }
 
 fn check_distinct(names: [Text]) {
@@ -58,15 +90,52 @@ fn check_limit(limit: Limit, paths: [List<Text>]) {
   }
 }
 
+// A loop can only make a wait good by repeating the step that started it.
+fn check_repairs(rework: ReworkLoop, steps: [Text], limits: [Limit]) {
+  (first, last) = loop_range(steps, rework)
+  for name in rework.repairs {
+    limit = limits.first_where(limit => limit.name == name) else fail RouteError.unknown_limit(name)
+    if not rework.steps.has(limit.from) and not steps[first..last].has(limit.from) {
+      fail RouteError.false_repair(rework.name, name)
+    }
+  }
+}
+
+// The first and last positions from which a lot can take the loop.
+fn loop_range(steps: [Text], rework: ReworkLoop) -> (Size, Size) {
+  first = position_of(steps, rework.back_to)
+  last = if rework.until is some(step) { position_of(steps, step) } else { steps.size }
+  if last < first { fail RouteError.forward_loop(rework.name) }
+  (first, last)
+}
+
+fn position_of(steps: [Text], step: Str) -> Size {
+  steps.find_where(other => other == step) else fail RouteError.unknown_step(step)
+}
+
 // Where a lot is on its route.
 pub data Place {
-  in_step: Text? = none,  // the step that it has begun and not finished
-  position: Size = 0,     // the position in the route of the next step to begin
+  in_step: Text? = none,    // the step that it has begun and not finished
+  detour: List<Text> = [],  // the steps of rework loops that it has yet to begin, which come first
+  position: Size = 0,       // the position of the next of the route's own steps
 }
 
 // The next step to begin, or none at the end of the route.
-pub fn Route.next_step(self, place: Place) -> Text? { @steps.get(place.position) }
+pub fn Route.next_step(self, place: Place) -> Text? {
+  place.detour.first() else @steps.get(place.position)
+}
 
 pub fn Route.after_beginning(self, place: Place) -> Place {
-  Place { in_step: @next_step(place), position: place.position + 1 }
+  in_step = @next_step(place)
+  if place.detour.is_empty() { return Place { in_step, position: place.position + 1 } }
+  Place { in_step, detour: copy place.detour[1..], position: place.position }
+}
+
+// Where the loop takes a lot, once that has finished any step that it's in. None if the loop can't
+// be taken from there. What's left of an earlier loop still has to be done, or the overruns that it
+// repaired would have been forgiven for nothing.
+pub fn Route.after_rework(self, place: Place, rework: ReworkLoop) -> Place? {
+  (first, last) = loop_range(@steps, rework) catch _ { return none }  // It's another route's loop.
+  if not (first <= place.position <= last) { return none }
+  Place { detour: copy place.detour + rework.steps, position: first }
 }

@@ -1,5 +1,5 @@
 fn limit(name: Str, from: Str, to: Str) -> Limit { Limit { name, from, to, max_wait: 1h } }
-fn with_limits(limits: [Limit]) -> Route { Route("r", ["a", "b", "c"], limits) }
+fn with_limits(limits: [Limit]) -> Route { Route("r", ["a", "b", "c"], limits, []) }
 
 test "limits may overlap" {
   route = with_limits([limit("ab", "a", "b"), limit("ac", "a", "c"), limit("bc", "b", "c")])
@@ -7,8 +7,8 @@ test "limits may overlap" {
 }
 
 test "a route needs steps, and its names have to differ" {
-  expect Route("r", [], []) fails :no_steps
-  expect Route("r", ["a", "b", "a"], []) fails :repeated_name("a")
+  expect Route("r", [], [], []) fails :no_steps
+  expect Route("r", ["a", "b", "a"], [], []) fails :repeated_name("a")
   expect with_limits([limit("x", "a", "b"), limit("x", "b", "c")]) fails :repeated_name("x")
 }
 
@@ -28,4 +28,46 @@ test "a lot takes the steps in order" {
   }
 
   expect route.next_step(place) is none
+}
+
+fn redo_b() -> ReworkLoop {
+  ReworkLoop { name: "redo", back_to: "b", until: "c", steps: ["x", "y"], allowed: 1 }
+}
+
+fn with_loop(rework: ReworkLoop, limits: [Limit] = []) -> Route {
+  Route("r", ["a", "b", "c"], limits, [rework])
+}
+
+test "a loop goes back between the route's steps" {
+  expect with_loop(ReworkLoop { ..redo_b(), back_to: "x" }) fails :unknown_step("x")
+  expect with_loop(ReworkLoop { ..redo_b(), until: "z" }) fails :unknown_step("z")
+  expect with_loop(ReworkLoop { ..redo_b(), until: "a" }) fails :forward_loop("redo")
+  expect Route("r", ["b", "c"], [], [redo_b(), redo_b()]) fails :repeated_name("redo")
+}
+
+test "a limit may start at a loop's step, if every lot then reaches its second step" {
+  expect with_loop(redo_b(), [limit("l", "x", each("y", "b", "c"))]) succeeds
+  expect with_loop(redo_b(), [limit("l", "y", each("x", "a"))]) fails :endless_limit("l")
+  expect with_loop(redo_b(), [limit("l", "a", "x")]) fails :endless_limit("l")
+}
+
+test "a loop repairs only a limit whose first step it repeats" {
+  rework = ReworkLoop { ..redo_b(), repairs: ["l"] }
+  expect with_loop(rework, [limit("l", each("x", "b"), "c")]) succeeds
+  expect with_loop(rework, [limit("l", "a", "c")]) fails :false_repair("redo", "l")
+  expect with_loop(rework) fails :unknown_limit("l")
+}
+
+test "a loop is open from its first step until its last begins, or else to the end" {
+  route = with_loop(redo_b())
+  position = each(0..=3)
+  expect (route.after_rework(Place { position }, redo_b()) is not none) == (position is 1 | 2)
+  unbounded = ReworkLoop { ..redo_b(), until: none }
+  expect (route.after_rework(Place { position }, unbounded) is not none) == (position >= 1)
+}
+
+test "a second loop waits for the steps of the first" {
+  route = with_loop(redo_b())
+  expect route.after_rework(Place { detour: ["y"], position: 1 }, redo_b())
+    == Place { detour: ["y", "x", "y"], position: 1 }
 }

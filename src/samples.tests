@@ -1,5 +1,5 @@
 // What several modules' tests share.
-import ./routes { Limit, Route }
+import ./routes { Limit, ReworkLoop, Route }
 import ./wafers { OverrunId, Waiver }
 
 pub fn at(elapsed: Duration) -> Moment { Moment.epoch() + elapsed }
@@ -18,7 +18,26 @@ pub fn litho() -> Route {
     Limit { name: "image", from: "expose", to: "develop", max_wait: 1h },
   ]
 
-  Route("litho", ["clean", "coat", "expose", "develop", "etch"], limits) catch e { panic("{e}") }
+  loops = [
+    ReworkLoop {
+      name: "recoat",
+      back_to: "coat",
+      until: "etch",
+      steps: ["strip"],
+      repairs: ["resist", "image"],
+      allowed: 2,
+    },
+    ReworkLoop {
+      name: "reclean",
+      back_to: "clean",
+      until: "etch",
+      repairs: ["surface"],
+      allowed: 1,
+    },
+  ]
+
+  steps: List<Text> = ["clean", "coat", "expose", "develop", "etch"]
+  Route("litho", steps, limits, loops) catch e { panic("{e}") }
 }
 
 pub fn waiver(limit: Str, number: Int, up_to: Duration, wafers: Str) -> Waiver {

@@ -1,5 +1,5 @@
 // One wafer's clocks and overruns. They belong to the wafer, and go with it from lot to lot.
-import ./routes { Limit, Span }
+import ./routes { Limit, ReworkLoop, Span }
 
 // One run of a limit's clock.
 pub data Wait {
@@ -8,6 +8,7 @@ pub data Wait {
   started: Moment,
   stopped: Moment? = none,
   waived: Span = 0s,  // how much of an overrun an engineer has accepted
+  is_repaired: Bool = false,
 }
 
 // Names one of a wafer's overruns, as `resist#2` names its second of the limit `resist`.
@@ -40,21 +41,33 @@ pub fn Wait.overrun(self, now: Moment) -> Span {
 }
 
 // Whether it has an overrun that an engineer has yet to deal with.
-pub fn Wait.is_outstanding(self, now: Moment) -> Bool { @overrun(now) > @waived }
+pub fn Wait.is_outstanding(self, now: Moment) -> Bool {
+  not @is_repaired and @overrun(now) > @waived
+}
 
 // The last moment at which the wafer can begin the limit's second step. None once it has stopped.
 pub fn Wait.deadline(self) -> Moment? {
   // **On time.** A running clock needs an engineer just when its deadline has passed.
   claim (result is none) == (@stopped is not none)
   claim if result is some(deadline) {
-    every now: Moment { @is_outstanding(now) == (now > deadline) }
+    every now: Moment {
+      @is_outstanding(now) == (not @is_repaired and now > deadline)
+    }
   }
 
   if @stopped is none { @started + @limit.max_wait + @waived } else { none }
 }
 
 // `waits` has the running clocks and every overrun. A wait that ends on time is dropped.
-pub type Wafer { pub readonly name: Text, pub readonly waits: List<Wait> = [] }
+pub type Wafer {
+  pub readonly name: Text,
+  pub readonly waits: List<Wait> = [],
+  pub readonly reworks: List<Text> = [],     // the loop that it took each time
+  pub readonly is_overworked: Bool = false,  // whether it took a loop more often than is allowed
+}
+  // A repaired wait's clock isn't running.
+  claim every wait in @waits { not wait.is_repaired or wait.stopped is not none }
+
   // **Waiver limits.** No overrun is waived further than its limit allows.
   claim every wait in @waits { wait.waived <= wait.limit.max_waiver }
 
@@ -88,7 +101,32 @@ pub fn Wafer.begin_step(edit self, step: Str, now: Moment) {
     if wait.stopped is none and wait.limit.to == step { wait.stopped = now }
   }
 
-  @waits.retain(wait => wait.stopped is none or wait.overrun(now) > 0s)
+  drop_timely(edit @waits, now)
+}
+
+// Counts a rework, and stops and repairs the waits of the limits that its loop lists.
+pub fn Wafer.rework(edit self, rework: ReworkLoop, now: Moment) {
+  // **Rework count.** Every rework is counted, and one too many marks the wafer for good.
+  claim @reworks == old @reworks + [rework.name]
+  claim @is_overworked == (old @is_overworked or @reworks.count_of(rework.name) > rework.allowed)
+
+  if not @has_rework_left(rework) { @is_overworked = true }
+  @reworks.push(rework.name)
+  for edit wait in @waits {
+    if not rework.repairs.has(wait.limit.name) { continue }
+    wait.stopped = wait.stopped else now
+    wait.is_repaired = true
+  }
+
+  drop_timely(edit @waits, now)
+}
+
+pub fn Wafer.has_rework_left(self, rework: ReworkLoop) -> Bool {
+  @reworks.count(name => name == rework.name) < rework.allowed
+}
+
+fn drop_timely(edit waits: List<Wait>, now: Moment) {
+  waits.retain(wait => wait.stopped is none or wait.overrun(now) > 0s)
 }
 
 // Waives an overrun that has already begun, in place of any earlier waiver of it.
@@ -96,8 +134,9 @@ pub fn Wafer.waive(edit self, overrun: OverrunId, up_to: Span, now: Moment) {
   claim if fails { self == old self }
   claim if succeeds { is_only_waived(old self, self, overrun, up_to) }
 
-  index = @waits.find_where(wait => wait.id() == overrun and wait.overrun(now) > 0s)
-    else fail WaiverError.no_such_overrun(@name)
+  index = @waits.find_where(
+    wait => wait.id() == overrun and not wait.is_repaired and wait.overrun(now) > 0s
+  ) else fail WaiverError.no_such_overrun(@name)
   edit wait = @waits[index]
   if up_to > wait.limit.max_waiver { fail WaiverError.above_max_waiver }
   if up_to < wait.overrun(now) { fail WaiverError.too_short(@name) }
@@ -107,6 +146,8 @@ pub fn Wafer.waive(edit self, overrun: OverrunId, up_to: Span, now: Moment) {
 // The named overrun is waived as far as `up_to`, and nothing else about the wafer differs.
 pub spec fn is_only_waived(before: Wafer, after: Wafer, overrun: OverrunId, up_to: Span) -> Bool {
   after.name == before.name
+    and after.reworks == before.reworks
+    and after.is_overworked == before.is_overworked
     and after.waits.size == before.waits.size
     and every i, wait in before.waits {
       if wait.limit.name == overrun.limit and wait.number == overrun.number {
@@ -117,8 +158,8 @@ pub spec fn is_only_waived(before: Wafer, after: Wafer, overrun: OverrunId, up_t
     }
 }
 
-// All of the wafer's overruns added up, waived or not. Time past two overlapping limits counts for
-// each.
+// All of the wafer's overruns added up, even if waived or repaired. Time past two overlapping
+// limits counts for each.
 pub fn Wafer.total_overrun(self, now: Moment) -> Duration {
   var total = 0s
   for wait in @waits { total += wait.overrun(now) }
