@@ -2,7 +2,7 @@
 import time
 import ./lots { Lot, LotError, Move, has_only_waiver }
 import ./routes { Route }
-import ./wafers { Waiver, WaiverError }
+import ./wafers { Wafer, Waiver, WaiverError }
 
 pub data Event { at: Moment, lot: Text, action: Action }
 
@@ -14,14 +14,19 @@ pub type Action =
   | hold(Text)
   | release(Text)
   | waive(Waiver)
+  | scrap(wafers: Set<Text>)
 
 spec fn Event.names_lot(self, name: Text) -> Bool {
   name == @lot or (@action is :split(other, _) | :merge(other) and name == other)
 }
 
+// A wafer as it was when it left its lot. Ask about its overruns as of `at`.
+pub data Scrapped { at: Moment, lot: Text, wafer: Wafer }
+
 pub type Fab {
   routes: Map<Text, Frozen<Route>> = Map(),
   pub readonly lots: Map<Text, Lot> = Map(),
+  pub readonly scrapped: List<Scrapped> = [],
   started_wafers: Set<Text> = Set(),
   pub readonly latest: Moment? = none,  // the time of the last event
 }
@@ -107,6 +112,7 @@ pub fn Fab.apply(edit self, event: Event) fails FabError | LotError | WaiverErro
     :hold(hold) => @lot(event.lot).hold(hold)
     :release(hold) => @lot(event.lot).release(hold)
     :waive(waiver) => @lot(event.lot).waive(waiver, event.at)
+    :scrap(wafers) => @scrap(event.lot, wafers, event.at)
   }
 
   @latest = event.at
@@ -145,4 +151,10 @@ fn Fab.merge(edit self, name: Str, joining_name: Str) {
   merged = @lot(name).merged_with(@lot(joining_name))
   @lots[name] = merged
   @lots.swap_remove(joining_name)
+}
+
+fn Fab.scrap(edit self, name: Str, wafers: Set<Text>, now: Moment) {
+  removed = @lot(name).scrap(wafers)
+  for wafer in take removed { @scrapped.push(Scrapped { at: now, lot: name, wafer }) }
+  if @lots[name].wafers.is_empty() { @lots.swap_remove(name) }
 }

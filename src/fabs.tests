@@ -96,3 +96,16 @@ test "holds follow the wafers, and are released one lot at a time" {
   expect fab.lots["A"].holds == names("particles")
   expect fab.lots["A"].deadline() == at(13h)
 }
+
+test "a scrapped wafer no longer sets the deadline, and can't come back" {
+  var fab = two_lots()
+  fab.run(4h, "B", "clean")
+  fab.record(5h, "B", :merge("A"))
+  fab.record(6h, "B", :scrap(names("A1 A2 A3")))
+  expect fab.lots["B"].deadline() == at(16h)
+  expect fab.record(6h, "B", :scrap(names("A1"))) fails LotError.not_in_lot("A1")
+  expect fab.record(6h, "A", :start("litho", names("A1"))) fails FabError.wafer_exists("A1")
+  fab.record(7h, "B", :scrap(names("B1 B2")))
+  expect fab.lots.is_empty()
+  expect fab.scrapped.map(scrapped => scrapped.wafer.name) == ["A1", "A2", "A3", "B1", "B2"]
+}

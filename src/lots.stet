@@ -108,6 +108,14 @@ pub fn Lot.split(edit self, names: Set<Text>) -> Lot {
   Lot { route: @route, wafers: leaving, place: @place, holds: @holds }
 }
 
+// Removes the named wafers, which may be all of them, and returns them.
+pub fn Lot.scrap(edit self, names: Set<Text>) -> List<Wafer> {
+  @check_has(names)
+  leaving = @wafers.filter(wafer => names.has(wafer.name))
+  @wafers.retain(wafer => not names.has(wafer.name))
+  leaving
+}
+
 // Returns one lot with the wafers and the holds of both.
 pub fn Lot.merged_with(self, other: Lot) -> Lot {
   if other.route.name != @route.name or other.place != @place { fail LotError.different_places }

@@ -1,31 +1,17 @@
-import ./samples { at, litho, names, waiver }
+import ./samples { at, lot_after, names, run, waiver }
 import ./wafers { WaiverError }
-
-// Begins and finishes each step in no time.
-fn Lot.run(edit self, steps: Str, elapsed: Duration) {
-  for step in steps.words() {
-    @make_move(:begin(step), at(elapsed))
-    @make_move(:finish(step), at(elapsed))
-  }
-}
-
-fn lot_after(steps: Str) -> Lot {
-  var lot = Lot(Frozen.of(litho()), names("W1 W2 W3"))
-  lot.run(steps, 0s)
-  lot
-}
 
 test "the deadline comes from whichever limit runs out first" {
   var lot = lot_after("")
   expect lot.deadline() is none
-  lot.run("clean", 0s)
+  run(edit lot, "clean", 0s)
   expect lot.deadline() == at(12h)
-  lot.run("coat", 9h)
+  run(edit lot, "coat", 9h)
   expect lot.deadline() == at(11h)
-  lot.run("expose", 11h)
-  lot.run("develop", 11h)
+  run(edit lot, "expose", 11h)
+  run(edit lot, "develop", 11h)
   expect lot.deadline() == at(12h)
-  lot.run("etch", 12h)
+  run(edit lot, "etch", 12h)
   expect lot.deadline() is none
 }
 
@@ -61,7 +47,7 @@ fn Lot.outstanding(self, elapsed: Duration) -> List<Text> {
 
 test "a waiver covers only the overrun and the wafers that it names" {
   var lot = lot_after("clean")
-  lot.run("coat", 10h)
+  run(edit lot, "coat", 10h)
   lot.waive(waiver("resist", 1, 30m, "W1 W3"), at(12h + 10m))
   expect lot.outstanding(12h + 10m) == ["surface#1", "surface#1 resist#1", "surface#1"]
 }
@@ -100,7 +86,7 @@ test "a rework repairs its own limits, and the other clocks run on" {
   lot.make_move(:rework("recoat"), at(3h))
   expect lot.outstanding(3h) == ["", "", ""]
   expect lot.deadline() == at(12h)
-  lot.run("strip coat", 4h)
+  run(edit lot, "strip coat", 4h)
   expect lot.deadline() == at(6h)
   expect lot.wafers[0].total_overrun(at(6h)) == 1h
   expect lot.waive(waiver("resist", 1, 30m, "W1"), at(6h)) fails WaiverError.no_such_overrun("W1")
@@ -109,7 +95,7 @@ test "a rework repairs its own limits, and the other clocks run on" {
 test "repeating a step doesn't restart a clock that the loop doesn't repair" {
   var lot = lot_after("clean coat")
   lot.make_move(:rework("reclean"), at(1h))
-  lot.run("clean coat", 90m)
+  run(edit lot, "clean coat", 90m)
   expect lot.deadline() == at(2h)
 }
 
@@ -117,7 +103,7 @@ test "a waiver doesn't carry over to the next overrun of its limit" {
   var lot = lot_after("clean coat")
   lot.waive(waiver("resist", 1, 30m, "W1 W2 W3"), at(2h + 10m))
   lot.make_move(:rework("recoat"), at(2h + 20m))
-  lot.run("strip coat", 3h)
+  run(edit lot, "strip coat", 3h)
   expect lot.outstanding(5h + 1m) == ["resist#2", "resist#2", "resist#2"]
 }
 
@@ -126,7 +112,7 @@ test "each wafer keeps its own rework count through splits and merges" {
   var child = lot.split(names("W2"))
   for _ in 0..2 {
     child.make_move(:rework("recoat"), at(1h))
-    child.run("strip", 1h)
+    run(edit child, "strip", 1h)
   }
 
   lot = lot.merged_with(child)

@@ -1,4 +1,5 @@
 // What several modules' tests share.
+import ./lots { Lot }
 import ./routes { Limit, ReworkLoop, Route }
 import ./wafers { OverrunId, Waiver }
 
@@ -42,4 +43,18 @@ pub fn litho() -> Route {
 
 pub fn waiver(limit: Str, number: Int, up_to: Duration, wafers: Str) -> Waiver {
   Waiver { overrun: OverrunId { limit, number }, up_to, wafers: names(wafers) }
+}
+
+// Begins and finishes each step in no time.
+pub fn run(edit lot: Lot, steps: Str, elapsed: Duration) {
+  for step in steps.words() {
+    lot.make_move(:begin(step), at(elapsed))
+    lot.make_move(:finish(step), at(elapsed))
+  }
+}
+
+pub fn lot_after(steps: Str) -> Lot {
+  var lot = Lot(Frozen.of(litho()), names("W1 W2 W3"))
+  run(edit lot, steps, 0s)
+  lot
 }

@@ -122,6 +122,8 @@ pub fn Wafer.rework(edit self, rework: ReworkLoop, now: Moment) {
 }
 
 pub fn Wafer.has_rework_left(self, rework: ReworkLoop) -> Bool {
+  claim result == (@reworks.count_of(rework.name) < rework.allowed)
+
   @reworks.count(name => name == rework.name) < rework.allowed
 }
 

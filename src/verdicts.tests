@@ -1,0 +1,58 @@
+import ./samples { at, lot_after, names, run, waiver }
+
+fn needs(lot: Lot, elapsed: Duration) -> List<Need> {
+  lot.wafers.map(wafer => wafer_need(lot, wafer, at(elapsed)))
+}
+
+// A lot that's waiting to be coated, in which W3 has no recoats left.
+fn partly_reworked() -> Lot {
+  var lot = lot_after("clean")
+  var child = lot.split(names("W3"))
+  for _ in 0..2 {
+    child.make_move(:rework("recoat"), at(0s))
+    run(edit child, "strip", 0s)
+  }
+
+  lot.merged_with(child)
+}
+
+test "a waiting lot needs nothing, then a waiver, then rework" {
+  lot = lot_after("clean coat")
+  expect [2h, 2h + 1us, 150m, 150m + 1us].map(elapsed => lot_need(lot, at(elapsed)))
+    == [:nothing, :waiver, :waiver, :rework]
+}
+
+test "each wafer has its own need, and the lot has the worst" {
+  var lot = partly_reworked()
+  run(edit lot, "coat", 0s)
+  lot.waive(waiver("resist", 1, 30m, "W1"), at(130m))
+  expect needs(lot, 130m) == [:nothing, :waiver, :waiver]
+  expect needs(lot, 3h) == [:rework, :rework, :scrap]
+  expect lot_need(lot, at(3h)) == :scrap
+}
+
+test "an overrun can be reworked until the loop closes" {
+  var lot = lot_after("clean coat")
+  run(edit lot, "expose", 3h)
+  lot.make_move(:begin("develop"), at(3h))
+  expect lot_need(lot, at(3h)) == :rework
+  lot.make_move(:finish("develop"), at(3h))
+  lot.make_move(:begin("etch"), at(3h))
+  expect lot_need(lot, at(3h)) == :scrap
+}
+
+test "two overruns may need two loops" {
+  var lot = lot_after("clean coat")
+  for name in ["recoat", "reclean"] {
+    expect lot_need(lot, at(15h)) == :rework
+    lot.make_move(:rework(name), at(15h))
+  }
+
+  expect lot_need(lot, at(15h)) == :nothing
+}
+
+test "a wafer that was reworked once too often needs scrapping" {
+  var lot = partly_reworked()
+  lot.make_move(:rework("recoat"), at(0s))
+  expect needs(lot, 0s) == [:nothing, :nothing, :scrap]
+}
