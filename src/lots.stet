@@ -1,5 +1,5 @@
 // A lot: wafers that move along a route together.
-import ./routes { Place, Route }
+import ./routes { Place, ReworkLoop, Route }
 import ./wafers { Wafer, Waiver, is_only_waived }
 
 pub type Lot {
@@ -49,42 +49,52 @@ pub fn Lot.new(route: Frozen<Route>, names: Set<Text>) -> Lot {
   Lot { route, wafers: names.map(name => Wafer(name)) }
 }
 
+// Where a move would take the lot. Fails if the route doesn't offer that move.
+pub fn Lot.place_after(self, move: Move) -> Place {
+  match move {
+    :begin(step) => {
+      @check_between_steps()
+      next = @route.next_step(@place) else fail LotError.route_finished
+      if step != next { fail LotError.not_next(step, next) }
+      @route.after_beginning(@place)
+    }
+    :finish(step) => {
+      if @place.in_step != step { fail LotError.not_in_step(step) }
+      Place { ..@place, in_step: none }
+    }
+    :rework(name) => {
+      @check_between_steps()
+      @route.after_rework(@place, @loop_named(name)) else fail LotError.loop_out_of_reach(name)
+    }
+  }
+}
+
+fn Lot.check_between_steps(self) {
+  if @place.in_step is some(current) { fail LotError.in_step(current) }
+}
+
+pub fn Lot.loop_named(self, name: Str) -> read ReworkLoop fails LotError {
+  @route.loops.first_where(rework => rework.name == name) else fail LotError.unknown_loop(name)
+}
+
 // Records a move that was made, whether or not it should have been.
 pub fn Lot.make_move(edit self, move: Move, now: Moment) {
   claim if fails { identical(self, old self) }
 
+  place = @place_after(move)
   match move {
-    :begin(step) => @begin_step(step, now)
-    :finish(step) => @finish_step(step, now)
-    :rework(name) => @rework(name, now)
+    :begin(step) => for edit wafer in @wafers { wafer.begin_step(step, now) }
+    :finish(step) => for limit in @route.limits {
+      if limit.from != step { continue }
+      for edit wafer in @wafers { wafer.start_clock(limit, now) }
+    }
+    :rework(name) => {
+      rework = copy @loop_named(name)
+      for edit wafer in @wafers { wafer.rework(rework, now) }
+    }
   }
-}
 
-fn Lot.begin_step(edit self, step: Str, now: Moment) {
-  if @place.in_step is some(current) { fail LotError.in_step(current) }
-  next = @route.next_step(@place) else fail LotError.route_finished
-  if step != next { fail LotError.not_next(step, next) }
-
-  @place = @route.after_beginning(@place)
-  for edit wafer in @wafers { wafer.begin_step(step, now) }
-}
-
-fn Lot.finish_step(edit self, step: Str, now: Moment) {
-  if @place.in_step != step { fail LotError.not_in_step(step) }
-
-  @place.in_step = none
-  for limit in @route.limits {
-    if limit.from != step { continue }
-    for edit wafer in @wafers { wafer.start_clock(limit, now) }
-  }
-}
-
-fn Lot.rework(edit self, name: Str, now: Moment) {
-  if @place.in_step is some(current) { fail LotError.in_step(current) }
-  rework =
-    @route.loops.first_where(rework => rework.name == name) else fail LotError.unknown_loop(name)
-  @place = @route.after_rework(@place, rework) else fail LotError.loop_out_of_reach(name)
-  for edit wafer in @wafers { wafer.rework(rework, now) }
+  @place = place
 }
 
 // A hold doesn't stop any clock, since the wafers go on spoiling.

@@ -1,5 +1,5 @@
 // What a lot needs from an engineer, and what it may do next.
-import ./lots { Lot }
+import ./lots { Lot, LotError, Move }
 import ./routes { ReworkLoop }
 import ./wafers { Wafer, Wait }
 
@@ -60,6 +60,81 @@ pub fn lot_need(lot: Lot, now: Moment) -> Need {
   worst(lot.wafers.map(wafer => wafer_need(lot, wafer, now)))
 }
 
+// Why a move that the route offers mustn't be made.
+pub type Objection =
+  | on_hold
+  | needs_engineer(wafers: List<Text>)
+  | no_reworks_left(wafers: List<Text>)
+  | beyond_saving(wafers: List<Text>)  // They'd need scrapping after the rework.
+
+// Returns none if the lot may make the move, and fails if the route doesn't offer it.
+pub fn objection_to(lot: Lot, move: Move, now: Moment) -> Objection? fails LotError {
+  claim if succeeds and move is :begin(_) { (result is none) == may_continue(lot, now) }
+  claim if succeeds and move is :rework(name) and result is none { may_rework(lot, name) }
+
+  _ = lot.place_after(move)
+  match move {
+    :begin(_) => objection_to_beginning(lot, now)
+    :finish(_) => none  // Wafers can't be left in a tool, even on hold.
+    :rework(name) => objection_to_rework(lot, name, now)
+  }
+}
+
+fn objection_to_beginning(lot: Lot, now: Moment) -> Objection? {
+  if not lot.holds.is_empty() { return :on_hold }
+  unfit = names_where(lot, wafer => wafer_need(lot, wafer, now) != :nothing)
+  if unfit.is_empty() { none } else { :needs_engineer(unfit) }
+}
+
+fn objection_to_rework(lot: Lot, name: Str, now: Moment) -> Objection? {
+  if not lot.holds.is_empty() { return :on_hold }
+  rework = lot.loop_named(name)
+  spent = names_where(lot, wafer => not wafer.has_rework_left(rework))
+  if not spent.is_empty() { return :no_reworks_left(spent) }
+
+  // A long loop can take a wafer back past the only loop that would have saved it.
+  var after = copy lot
+  after.make_move(:rework(name), now)
+  lost = names_where(after, wafer => wafer_need(after, wafer, now) == :scrap)
+  if lost.is_empty() { none } else { :beyond_saving(lost) }
+}
+
+fn names_where(lot: Lot, matches: pure fn(Wafer) -> Bool) -> List<Text> {
+  lot.wafers.filter_map(wafer => if matches(wafer) { copy wafer.name } else { none })
+}
+
+// The moves that the whole lot may make now. If only some wafers are in the way, split them off.
+pub fn allowed_moves(lot: Lot, now: Moment) -> List<Move> {
+  // **No spoiled wafer continues,** and none is reworked too often.
+  claim every move in result {
+    match move {
+      :begin(_) => may_continue(lot, now)
+      :finish(_) => true
+      :rework(name) => may_rework(lot, name)
+    }
+  }
+
+  // **No good lot is stopped.**
+  claim if may_continue(lot, now) and lot.place.in_step is none {
+    if lot.route.next_step(lot.place) is some(step) { result.has(:begin(step)) }
+  }
+
+  if lot.place.in_step is some(step) { return [:finish(step)] }
+
+  var moves = List<Move>()
+  if lot.route.next_step(lot.place) is some(step) and objection_to_beginning(lot, now) is none {
+    moves.push(:begin(step))
+  }
+
+  for rework in lot.route.loops {
+    move: Move = :rework(rework.name)
+    objection = objection_to(lot, move, now) catch _ { continue }  // The loop isn't open from here.
+    if objection is none { moves.push(move) }
+  }
+
+  moves
+}
+
 // The claims are in these terms, which work from the recorded times and not by the code above.
 
 // The wait has been repaired, or is past its limit by no more than `slack`.
@@ -70,6 +145,17 @@ spec fn is_covered(wait: Wait, slack: Duration, now: Moment) -> Bool {
 
 spec fn is_fit(wafer: Wafer, now: Moment) -> Bool {
   not wafer.is_overworked and every wait in wafer.waits { is_covered(wait, wait.waived, now) }
+}
+
+pub spec fn may_continue(lot: Lot, now: Moment) -> Bool {
+  lot.holds.is_empty() and every wafer in lot.wafers { is_fit(wafer, now) }
+}
+
+spec fn may_rework(lot: Lot, name: Text) -> Bool {
+  lot.holds.is_empty() and any rework in lot.route.loops {
+    rework.name == name
+      and every wafer in lot.wafers { wafer.reworks.count_of(name) < rework.allowed }
+  }
 }
 
 spec fn can_be_repaired(lot: Lot, wafer: Wafer, wait: Wait) -> Bool {

@@ -56,3 +56,41 @@ test "a wafer that was reworked once too often needs scrapping" {
   lot.make_move(:rework("recoat"), at(0s))
   expect needs(lot, 0s) == [:nothing, :nothing, :scrap]
 }
+
+test "a lot may continue until its deadline, and again once it's waived" {
+  var lot = lot_after("clean coat")
+  expect allowed_moves(lot, at(2h)) == [:begin("expose"), :rework("recoat"), :rework("reclean")]
+  expect allowed_moves(lot, at(130m)) == [:rework("recoat"), :rework("reclean")]
+  lot.waive(waiver("resist", 1, 30m, "W1 W3"), at(130m))
+  expect objection_to(lot, :begin("expose"), at(130m)) == :needs_engineer(["W2"])
+  _ = lot.split(names("W2"))
+  expect allowed_moves(lot, at(130m)).has(:begin("expose"))
+}
+
+test "a held lot may only finish the step that it's in" {
+  var lot = lot_after("clean")
+  lot.make_move(:begin("coat"), at(0s))
+  lot.hold("particles")
+  expect allowed_moves(lot, at(0s)) == [:finish("coat")]
+  lot.make_move(:finish("coat"), at(0s))
+  expect allowed_moves(lot, at(0s)).is_empty()
+  expect objection_to(lot, each(Move.begin("expose"), :rework("recoat")), at(0s)) == :on_hold
+}
+
+test "one wafer with no reworks left keeps its lot out of that loop" {
+  lot = partly_reworked()
+  expect objection_to(lot, :rework("recoat"), at(0s)) == :no_reworks_left(["W3"])
+  expect allowed_moves(lot, at(0s)) == [:begin("coat"), :rework("reclean")]
+}
+
+test "a lot may not take a loop that puts its remedy out of reach" {
+  lot = lot_after("clean coat")
+  expect objection_to(lot, :rework("reclean"), at(3h)) == :beyond_saving(["W1", "W2", "W3"])
+  expect allowed_moves(lot, at(3h)) == [:rework("recoat")]
+}
+
+test "a lot at the end of its route has no moves" {
+  lot = lot_after("clean coat expose develop etch")
+  expect allowed_moves(lot, at(0s)).is_empty()
+  expect objection_to(lot, :begin("clean"), at(0s)) fails :route_finished
+}
