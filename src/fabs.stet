@@ -2,6 +2,7 @@
 import time
 import ./lots { Lot, LotError, Move, has_only_waiver }
 import ./routes { Route }
+import ./verdicts { Need, Objection }
 import ./wafers { Wafer, Waiver, WaiverError }
 
 pub data Event { at: Moment, lot: Text, action: Action }
@@ -23,10 +24,23 @@ spec fn Event.names_lot(self, name: Text) -> Bool {
 // A wafer as it was when it left its lot. Ask about its overruns as of `at`.
 pub data Scrapped { at: Moment, lot: Text, wafer: Wafer }
 
+// A move that was made when it shouldn't have been.
+pub data Breach { at: Moment, lot: Text, move: Move, objection: Objection }
+
+// How a lot stands at some moment.
+pub data Status {
+  need: Need,
+  wafer_needs: List<(Text, Need)>,  // each wafer's name and need
+  moves: List<Move>,                // what the whole lot may do next
+  deadline: Moment?,                // none if no clock is running
+  time_left: Duration?,             // negative once the deadline has passed
+}
+
 pub type Fab {
   routes: Map<Text, Frozen<Route>> = Map(),
   pub readonly lots: Map<Text, Lot> = Map(),
   pub readonly scrapped: List<Scrapped> = [],
+  pub readonly breaches: List<Breach> = [],
   started_wafers: Set<Text> = Set(),
   pub readonly latest: Moment? = none,  // the time of the last event
 }
@@ -98,6 +112,13 @@ pub fn Fab.apply(edit self, event: Event) fails FabError | LotError | WaiverErro
     @lots[event.lot].wafers == (old @lots)[event.lot].wafers
   }
 
+  // **Breaches.** Beginning a step is recorded as a breach just when the lot wasn't fit to
+  // continue.
+  claim if succeeds and event.action is :move(:begin(_)) {
+    (@breaches.size == old @breaches.size)
+      == verdicts.may_continue((old @lots)[event.lot], event.at)
+  }
+
   // **Other lots.** An event leaves alone the lots that it doesn't name.
   claim every name: Text {
     event.names_lot(name) or identical(@lots.get(name), (old @lots).get(name))
@@ -106,7 +127,7 @@ pub fn Fab.apply(edit self, event: Event) fails FabError | LotError | WaiverErro
   @check_time(event.at)
   match event.action {
     :start(route, wafers) => @start_lot(event.lot, route, wafers)
-    :move(move) => @lot(event.lot).make_move(move, event.at)
+    :move(move) => @move_lot(event.lot, move, event.at)
     :split(new_lot, wafers) => @split(event.lot, new_lot, wafers)
     :merge(joining_lot) => @merge(event.lot, joining_lot)
     :hold(hold) => @lot(event.lot).hold(hold)
@@ -116,6 +137,27 @@ pub fn Fab.apply(edit self, event: Event) fails FabError | LotError | WaiverErro
   }
 
   @latest = event.at
+}
+
+// How a lot will stand at `now` if nothing more happens. That can't be before the last event.
+pub fn Fab.status(self, name: Str, now: Moment) -> Status fails FabError {
+  claim succeeds == (@lots.has(name) and (@latest else now) <= now)
+  claim if succeeds {
+    result.need == verdicts.lot_need(@lots[name], now)
+      and result.moves == verdicts.allowed_moves(@lots[name], now)
+      and result.deadline == @lots[name].deadline()
+  }
+
+  @check_time(now)
+  lot = @lot(name)
+  deadline = lot.deadline()
+  Status {
+    need: verdicts.lot_need(lot, now),
+    wafer_needs: lot.wafers.map(wafer => (copy wafer.name, verdicts.wafer_need(lot, wafer, now))),
+    moves: verdicts.allowed_moves(lot, now),
+    deadline,
+    time_left: deadline.map(moment => moment - now),
+  }
 }
 
 fn Fab.check_time(self, now: Moment) {
@@ -138,6 +180,14 @@ fn Fab.start_lot(edit self, name: Str, route_name: Str, wafers: Set<Text>) {
 
   @lots[name] = Lot(route, wafers)
   @started_wafers.add_all(wafers)
+}
+
+fn Fab.move_lot(edit self, name: Str, move: Move, now: Moment) {
+  verdict = verdicts.objection_to(@lot(name), move, now)
+  @lot(name).make_move(move, now)
+  if verdict is some(objection) {
+    @breaches.push(Breach { at: now, lot: name, move, objection })
+  }
 }
 
 fn Fab.split(edit self, name: Str, new_name: Str, wafers: Set<Text>) {

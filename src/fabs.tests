@@ -109,3 +109,29 @@ test "a scrapped wafer no longer sets the deadline, and can't come back" {
   expect fab.lots.is_empty()
   expect fab.scrapped.map(scrapped => scrapped.wafer.name) == ["A1", "A2", "A3", "B1", "B2"]
 }
+
+test "a status says how long a lot has left, and what it needs" {
+  fab = two_lots()
+  expect fab.status("A", at(14h)) == Status {
+    need: :waiver,
+    wafer_needs: [("A1", :waiver), ("A2", :waiver), ("A3", :waiver)],
+    moves: [:rework("recoat"), :rework("reclean")],
+    deadline: at(13h),
+    time_left: -1h,
+  }
+
+  expect fab.status("A", at(10h)).time_left == 3h
+  expect fab.status("B", at(10h)).time_left is none
+  expect fab.status("A", at(59m)) fails :before_last_event(at(1h))
+  expect fab.status("C", at(1h)) fails :unknown_lot("C")
+}
+
+test "a late move is replayed as a breach, and its overrun stays outstanding" {
+  var fab = two_lots()
+  fab.run(1h, "A", "coat")
+  expect fab.breaches.is_empty()
+  fab.run(4h, "A", "expose")
+  objection = Objection.needs_engineer(["A1", "A2", "A3"])
+  expect fab.breaches == [Breach { at: at(4h), lot: "A", move: :begin("expose"), objection }]
+  expect fab.status("A", at(4h)).need == :rework
+}
