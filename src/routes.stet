@@ -135,7 +135,38 @@ pub fn Route.after_beginning(self, place: Place) -> Place {
 // be taken from there. What's left of an earlier loop still has to be done, or the overruns that it
 // repaired would have been forgiven for nothing.
 pub fn Route.after_rework(self, place: Place, rework: ReworkLoop) -> Place? {
+  position = try @return_position(place.position, rework)
+  Place { detour: copy place.detour + rework.steps, position }
+}
+
+// The position that the loop goes back to, or none if it can't be taken from this one.
+pub fn Route.return_position(self, position: Size, rework: ReworkLoop) -> Size? {
   (first, last) = loop_range(@steps, rework) catch _ { return none }  // It's another route's loop.
-  if not (first <= place.position <= last) { return none }
-  Place { detour: copy place.detour + rework.steps, position: first }
+  if first <= position <= last { first } else { none }
+}
+
+// The position `start`, and all that a lot can get back to from there by a series of these loops.
+pub fn Route.reachable_positions(self, start: Size, loops: [ReworkLoop]) -> List<Size> {
+  // **Series of loops.** None is missed.
+  claim result.has(start)
+  claim every position in result { @stays_within(result, position, loops) }
+
+  var positions: List<Size> = [start], done = 0
+  while done < positions.size {
+    invariant positions.has(start)
+    invariant every i in 0..done { @stays_within(positions, positions[i], loops) }
+
+    from = positions[done]
+    returns = loops.filter_map(rework => @return_position(from, rework))
+    positions += returns.filter(back => not positions.has(back))
+    done += 1
+  }
+
+  positions
+}
+
+spec fn Route.stays_within(self, positions: [Size], from: Size, loops: [ReworkLoop]) -> Bool {
+  every rework in loops {
+    if @return_position(from, rework) is some(back) { positions.has(back) }
+  }
 }

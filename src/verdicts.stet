@@ -12,15 +12,22 @@ fn worst(needs: [Need]) -> Need {
   if needs.has(:waiver) { :waiver } else { :nothing }
 }
 
-// The loops that would repair this wait, and that its wafer may take from where its lot is.
+// The loops that would repair this wait, and that its wafer may take, either from where its lot is
+// or once other loops have taken it back far enough.
 pub fn repairing_loops(lot: Lot, wafer: Wafer, wait: Wait) -> List<ReworkLoop> {
   claim result.is_empty() == not can_be_repaired(lot, wafer, wait)
 
+  positions = reachable_positions(lot, wafer)
   lot.route.loops.filter(rework => {
     rework.repairs.has(wait.limit.name)
       and wafer.has_rework_left(rework)
-      and lot.route.after_rework(lot.place, rework) is not none
+      and positions.any(position => lot.route.return_position(position, rework) is not none)
   })
+}
+
+fn reachable_positions(lot: Lot, wafer: Wafer) -> List<Size> {
+  usable = lot.route.loops.filter(rework => wafer.has_rework_left(rework))
+  lot.route.reachable_positions(lot.place.position, usable)
 }
 
 // The mildest remedy that would be enough for one wait.
@@ -162,6 +169,8 @@ spec fn can_be_repaired(lot: Lot, wafer: Wafer, wait: Wait) -> Bool {
   any rework in lot.route.loops {
     rework.repairs.has(wait.limit.name)
       and wafer.reworks.count_of(rework.name) < rework.allowed
-      and lot.route.after_rework(lot.place, rework) is not none
+      and any position in reachable_positions(lot, wafer) {
+        lot.route.return_position(position, rework) is not none
+      }
   }
 }

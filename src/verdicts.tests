@@ -1,4 +1,5 @@
-import ./samples { at, lot_after, names, run, waiver }
+import ./routes { Route }
+import ./samples { at, litho, lot_after, names, run, waiver }
 
 fn needs(lot: Lot, elapsed: Duration) -> List<Need> {
   lot.wafers.map(wafer => wafer_need(lot, wafer, at(elapsed)))
@@ -93,4 +94,17 @@ test "a lot at the end of its route has no moves" {
   lot = lot_after("clean coat expose develop etch")
   expect allowed_moves(lot, at(0s)).is_empty()
   expect objection_to(lot, :begin("clean"), at(0s)) fails :route_finished
+}
+
+test "a wafer isn't scrapped if one loop leads back to another that repairs it" {
+  route = litho()
+  early_reclean = ReworkLoop { ..route.loops[1], until: "coat" }
+  loops = [copy route.loops[0], early_reclean]
+  var lot = Lot(Frozen.of(Route("litho", route.steps, route.limits, loops)), names("W1"))
+  run(edit lot, "clean coat expose develop", 0s)
+  expect lot_need(lot, at(15h)) == :rework
+  expect allowed_moves(lot, at(15h)) == [:rework("recoat")]
+  lot.make_move(:rework("recoat"), at(15h))
+  lot.make_move(:rework("reclean"), at(15h))
+  expect allowed_moves(lot, at(15h)) == [:begin("strip")]
 }
