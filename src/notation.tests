@@ -1,0 +1,73 @@
+import ./samples { at, litho, names, waiver }
+
+test "routes are read with their limits and loops" {
+  text = """
+    #The sample route.
+    route litho
+      steps clean coat expose  # Steps may take several lines.
+      steps develop etch
+
+      limit surface from clean to etch within 12h waivable 2h
+      limit resist waivable 30m within 2h from coat to expose
+      limit image from expose to develop within 60m
+      loop recoat via strip back-to coat until etch repairs resist,image allowed 2
+      loop reclean back-to clean until etch repairs surface allowed 1
+    route short
+      steps only
+    """
+  expect read_routes(text) == [litho(), Route("short", ["only"], [], [])]
+}
+
+fn route_problem(line: Str) -> Text {
+  _ = read_routes("route r\nsteps a b\n{line}") catch e { return "{e.line_number}: {e.message}" }
+  "none"
+}
+
+test route_problem {
+  "limit x from a to b"               => "3: `within` is missing"
+  "limit x from a to b within"        => "3: `within` needs a value"
+  "limit x from a from b"             => "3: `from` is given twice"
+  "limit x form a"                    => "3: expected one of from, to, within, waivable, not form"
+  "limit x from a to b within -1h"    => "3: expected a length of time, such as 1h30m, not -1h"
+  "limit x from a to b within 90"     => "3: expected a length of time, such as 1h30m, not 90"
+  "limit x from a to c within 1h"     => "1: route r: it has no step c"
+  "loop x back-to a allowed -1"       => "3: expected a count, not -1"
+  "loop x back-to a via s, allowed 1" => "3: `via` has an empty name in it"
+  "route s"                           => "3: route s: it has no steps"
+}
+
+expect read_routes("steps a") fails RoutesError { line_number: 1, message: "expected `route NAME`" }
+
+fn action_of(words: Str) -> Action? { read_event("1970-01-01T00:00:00Z A {words}")?.action }
+
+test "each action is read" {
+  expect action_of("start litho W1 #2 # two wafers") == :start("litho", names("W1 #2"))
+  expect action_of("begin coat") == :move(:begin("coat"))
+  expect action_of("finish coat") == :move(:finish("coat"))
+  expect action_of("rework recoat") == :move(:rework("recoat"))
+  expect action_of("split B W1 W2") == :split("B", names("W1 W2"))
+  expect action_of("merge B") == :merge("B")
+  expect action_of("hold particles") == :hold("particles")
+  expect action_of("release particles") == :release("particles")
+  expect action_of("waive resist#2 1h30m W1") == :waive(waiver("resist", 2, 90m, "W1"))
+  expect action_of("scrap W1") == :scrap(names("W1"))
+}
+
+expect read_event("1970-01-01T03:00:00+02:00 A hold x")?.at == at(1h)
+expect read_event(each("", " \t", "# note")) is none
+
+fn event_problem(line: Str) -> Text {
+  _ = read_event(line.replace("TIME", "2027-01-08T06:00:00Z")) catch e { return e.message }
+  "none"
+}
+
+test event_problem {
+  "TIME A"                => "expected `TIME LOT ACTION ...`"
+  "06:00 A begin coat"    => "expected a time, such as 2027-01-08T06:00:00Z, not 06:00"
+  "TIME A begin coat now" => "expected `begin STEP`"
+  "TIME A waive x#1 1h"   => "expected `waive LIMIT#NUMBER LENGTH WAFER...`"
+  "TIME A waive x 1h W1"  => "expected an overrun, such as x#1, not x"
+  "TIME A scrap W1 W2 W1" => "wafer W1 is named twice"
+}
+
+expect event_problem("TIME A move coat").starts_with("expected one of start, begin, finish,")
