@@ -1,0 +1,153 @@
+// Describes a factory at one moment, for an engineer to read.
+import printf
+import time
+import ./fabs { Breach, Fab, Status }
+import ./lots { Lot, Move }
+import ./verdicts { Need, Objection }
+import ./wafers { Wafer, Wait }
+
+pub data Report { text: Text, needs_engineer: Bool }
+
+// The lots come in order of urgency: the worst need first, and then the earliest deadline.
+pub fn Report.new(fab: Fab, now: Moment) -> Report {
+  var statuses = fab.lots.map((name, _) => (copy name, fab.status(name, now)))
+  statuses.sort_by(((name, status)) => {
+    (-Int(status.need), status.deadline is none, status.deadline else now, name[..])
+  })
+
+  var lines: List<Text> = ["As of {moment_text(now)}"]
+  for (name, status) in statuses { lines += lot_lines(name, fab.lots[name], status, now) }
+
+  if not fab.scrapped.is_empty() { lines += ["", "Scrapped"] }
+  for scrapped in fab.scrapped {
+    notes = [copy scrapped.wafer.name] + record_of(scrapped.wafer, scrapped.at)
+    lines.push("  {moment_text(scrapped.at)} {scrapped.lot}: {notes.join("; ")}")
+  }
+
+  if not fab.breaches.is_empty() { lines += ["", "Moves that broke the rules"] }
+  for breach in fab.breaches { lines.push("  {breach_text(breach)}") }
+
+  var text = ""
+  for line in lines { text.add("{printf.replace_control_chars(line)}\n") }
+  Report { text, needs_engineer: statuses.any(((_, status)) => status.need != :nothing) }
+}
+
+fn lot_lines(name: Str, lot: Lot, status: Status, now: Moment) -> List<Text> {
+  moves = status.moves.map(move => move_text(move))
+  var lines: List<Text> = [
+    "",
+    "Lot {name} on {lot.route.name}, {place_text(lot)}",
+    "  needs     {need_text(status.need)}",
+    "  deadline  {if status.deadline is some(due) { deadline_text(due, now) } else { "none" }}",
+    "  may       {if moves.is_empty() { "not move" } else { moves.join(", or ") }}",
+  ]
+
+  if not lot.holds.is_empty() { lines.push("  held for  {lot.holds.keys().join(", ")}") }
+
+  // Wafers that would be described in the same words are listed together.
+  var groups = Map<List<Text>, List<Text>>()
+  for index, (wafer_name, need) in status.wafer_needs {
+    description = wafer_lines(lot, lot.wafers[index], need, now)
+    groups.get_or_insert(description, []).push(wafer_name)
+  }
+
+  for description, names in groups {
+    lines.push("  {names.join(" ")}: {description[0]}")
+    for line in description[1..] { lines.push("    {line}") }
+  }
+
+  lines
+}
+
+// A summary, and then a line for each wait.
+fn wafer_lines(lot: Lot, wafer: Wafer, need: Need, now: Moment) -> List<Text> {
+  verdict: Text = if need == :nothing { "good" } else { "needs {need_text(need)}" }
+  var lines: List<Text> = [([verdict] + record_of(wafer, now)).join("; ")]
+  for wait in wafer.waits { lines.push(wait_text(lot, wafer, wait, now)) }
+  lines
+}
+
+fn record_of(wafer: Wafer, now: Moment) -> List<Text> {
+  var notes = List<Text>(), counts = Map<Text, Int>()
+  for name in wafer.reworks { counts.increment(name) }
+  for name, count in counts { notes.push("{count} x {name}") }
+  if wafer.is_overworked { notes.push("reworked too often") }
+
+  total = wafer.total_overrun(now)
+  if total > 0s { notes.push("{span_text(total)} over in all") }
+  notes
+}
+
+fn wait_text(lot: Lot, wafer: Wafer, wait: Wait, now: Moment) -> Text {
+  overrun = wait.overrun(now)
+  var notes = List<Text>()
+  if overrun > 0s {
+    notes.push("{span_text(overrun)} over{if wait.stopped is none { " and counting" } else { "" }}")
+  }
+
+  if wait.waived > 0s { notes.push("waived up to {span_text(wait.waived)}") }
+  if wait.is_repaired { notes.push("repaired") }
+  if wait.deadline() is some(due) and due >= now {
+    notes.push("begin {wait.limit.to} by {deadline_text(due, now)}")
+  }
+
+  if wait.is_outstanding(now) { notes.push(remedies_text(lot, wafer, wait, now)) }
+  "{if overrun > 0s { "{wait.id()}" } else { copy wait.limit.name }}: {notes.join("; ")}"
+}
+
+fn remedies_text(lot: Lot, wafer: Wafer, wait: Wait, now: Moment) -> Text {
+  var remedies = List<Text>()
+  if verdicts.wait_need(lot, wafer, wait, now) == :waiver {
+    remedies.push("waive up to {span_text(wait.limit.max_waiver)}")
+  }
+
+  for rework in verdicts.repairing_loops(lot, wafer, wait) { remedies.push("rework {rework.name}") }
+  if remedies.is_empty() { "no remedy" } else { remedies.join(", or ") }
+}
+
+fn place_text(lot: Lot) -> Text {
+  if lot.place.in_step is some(step) { return "in {step}" }
+  if lot.route.next_step(lot.place) is some(step) { "waiting for {step}" } else { "at the end" }
+}
+
+table need_text(need: Need) -> Str {
+  :nothing => "nothing"
+  :waiver  => "a waiver"
+  :rework  => "rework"
+  :scrap   => "scrapping"
+}
+
+fn move_text(move: Move) -> Text {
+  match move {
+    :begin(step) => "begin {step}"
+    :finish(step) => "finish {step}"
+    :rework(name) => "rework {name}"
+  }
+}
+
+fn breach_text(breach: Breach) -> Text {
+  "{moment_text(breach.at)} {breach.lot} {move_text(breach.move)}: {objection_text(breach.objection)}"
+}
+
+fn objection_text(objection: Objection) -> Text {
+  match objection {
+    :on_hold => "the lot was on hold"
+    :needs_engineer(wafers) => "{wafers.join(" ")} needed an engineer"
+    :no_reworks_left(wafers) => "{wafers.join(" ")} had no reworks left"
+    :beyond_saving(wafers) => "it left {wafers.join(" ")} beyond saving"
+  }
+}
+
+fn deadline_text(due: Moment, now: Moment) -> Text {
+  // A timestamp has no way to write a later year.
+  if time.Timestamp.of(due).moment() != due { return "a time after the year 9999" }
+  relative = if due < now { "{span_text(now - due)} ago" } else { "{span_text(due - now)} left" }
+  "{moment_text(due)} ({relative})"
+}
+
+fn moment_text(moment: Moment) -> Text { "{time.Timestamp.of(moment)}" }
+
+// Writes 2h and 1h30m in place of 2h0m0s and 1h30m0s.
+fn span_text(span: Duration) -> Text {
+  time.format_duration(span).replace("m0s", "m").replace("h0m", "h")
+}

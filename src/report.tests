@@ -1,0 +1,98 @@
+import ./notation
+import ./samples { at, litho }
+
+// Each line of the history begins with a time of day.
+fn report_after(history: Str, elapsed: Duration) -> Report {
+  var fab = Fab()
+  fab.add_route(litho())
+  for line in history.lines() {
+    event = notation.read_event("1970-01-01T{line[..5]}:00Z{line[5..]}") else panic("not blank")
+    fab.apply(event)
+  }
+
+  Report(fab, at(elapsed))
+}
+
+const coated = """
+  00:00 A start litho W1 W2 W3
+  00:00 A begin clean
+  00:00 A finish clean
+  00:00 A begin coat
+  01:00 A finish coat
+  """
+
+test "wafers that are alike are listed together" {
+  report = report_after("{coated}\n03:10 A waive resist#1 25m W2\n03:10 A hold review", 3h + 15m)
+  expect report.needs_engineer
+  expect report.text == """
+    As of 1970-01-01T03:15:00Z
+
+    Lot A on litho, waiting for expose
+      needs     a waiver
+      deadline  1970-01-01T03:00:00Z (15m ago)
+      may       not move
+      held for  review
+      W1 W3: needs a waiver; 15m over in all
+        surface: begin etch by 1970-01-01T12:00:00Z (8h45m left)
+        resist#1: 15m over and counting; waive up to 30m, or rework recoat
+      W2: good; 15m over in all
+        surface: begin etch by 1970-01-01T12:00:00Z (8h45m left)
+        resist#1: 15m over and counting; waived up to 25m; begin expose by 1970-01-01T03:25:00Z (10m left)
+
+    """
+}
+
+test "the worst need comes first, and then the earliest deadline" {
+  history = """
+    00:00 idle start litho I1
+    {coated}
+    01:00 later start litho L1
+    01:00 later begin clean
+    01:00 sooner start litho S1
+    01:00 sooner begin clean
+    02:00 sooner finish clean
+    03:00 later finish clean
+    """
+  headings = report_after(history, 4h).text.lines().filter_map(line => line.strip_prefix("Lot "))
+  expect headings.map(heading => heading.cut(' ').0).join(" ") == "A sooner later idle"
+  expect not report_after(history, 3h).needs_engineer
+}
+
+test "scrapped wafers and breaches are listed, and a scrapped wafer's clocks have stopped" {
+  history = """
+    {coated}
+    04:00 A rework reclean
+    05:00 A hold review
+    05:00 A begin clean
+    06:00 A scrap W1 W2 W3
+    """
+  expect report_after(history, 20h).text == """
+    As of 1970-01-01T20:00:00Z
+
+    Scrapped
+      1970-01-01T06:00:00Z A: W1; 1 x reclean; 3h over in all
+      1970-01-01T06:00:00Z A: W2; 1 x reclean; 3h over in all
+      1970-01-01T06:00:00Z A: W3; 1 x reclean; 3h over in all
+
+    Moves that broke the rules
+      1970-01-01T04:00:00Z A rework reclean: it left W1 W2 W3 beyond saving
+      1970-01-01T05:00:00Z A begin clean: the lot was on hold
+
+    """
+}
+
+test "a name can't send controls to the terminal" {
+  expect not report_after("00:00 A start litho W\u{1b}[2J", 0s).text.contains("\u{1b}")
+}
+
+test span_text {
+  0s       => "0s"
+  10h      => "10h"
+  90m      => "1h30m"
+  1h + 5s  => "1h5s"
+  1h + 1ms => "1h0.001s"
+  1m + 1ms => "1m0.001s"
+  20ms     => "20ms"
+}
+
+expect deadline_text(at(24h * 365 * 9000), at(0s)) == "a time after the year 9999"
