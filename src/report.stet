@@ -3,6 +3,7 @@ import printf
 import time
 import ./fabs { Breach, Fab, Status }
 import ./lots { Lot, Move }
+import ./routes { ReworkLoop }
 import ./verdicts { Need, Objection }
 import ./wafers { Wafer, Wait }
 
@@ -63,7 +64,8 @@ fn lot_lines(name: Str, lot: Lot, status: Status, now: Moment) -> List<Text> {
 fn wafer_lines(lot: Lot, wafer: Wafer, need: Need, now: Moment) -> List<Text> {
   verdict: Text = if need == :nothing { "good" } else { "needs {need_text(need)}" }
   var lines: List<Text> = [([verdict] + record_of(wafer, now)).join("; ")]
-  for wait in wafer.waits { lines.push(wait_text(lot, wafer, wait, now)) }
+  loops: List<ReworkLoop> = if need == :nothing { [] } else { verdicts.loops_in_reach(lot, wafer) }
+  for wait in wafer.waits { lines.push(wait_text(wait, loops, now)) }
   lines
 }
 
@@ -78,7 +80,7 @@ fn record_of(wafer: Wafer, now: Moment) -> List<Text> {
   notes
 }
 
-fn wait_text(lot: Lot, wafer: Wafer, wait: Wait, now: Moment) -> Text {
+fn wait_text(wait: Wait, loops: [ReworkLoop], now: Moment) -> Text {
   overrun = wait.overrun(now)
   var notes = List<Text>()
   if overrun > 0s {
@@ -91,17 +93,20 @@ fn wait_text(lot: Lot, wafer: Wafer, wait: Wait, now: Moment) -> Text {
     notes.push("begin {wait.limit.to} by {deadline_text(due, now)}")
   }
 
-  if wait.is_outstanding(now) { notes.push(remedies_text(lot, wafer, wait, now)) }
+  if wait.is_outstanding(now) { notes.push(remedies_text(wait, loops, now)) }
   "{if overrun > 0s { "{wait.id()}" } else { copy wait.limit.name }}: {notes.join("; ")}"
 }
 
-fn remedies_text(lot: Lot, wafer: Wafer, wait: Wait, now: Moment) -> Text {
+fn remedies_text(wait: Wait, loops: [ReworkLoop], now: Moment) -> Text {
   var remedies = List<Text>()
-  if verdicts.wait_need(lot, wafer, wait, now) == :waiver {
+  if not wait.needs_repair(now) {
     remedies.push("waive up to {span_text(wait.limit.max_waiver)}")
   }
 
-  for rework in verdicts.repairing_loops(lot, wafer, wait) { remedies.push("rework {rework.name}") }
+  for rework in loops {
+    if rework.repairs.has(wait.limit.name) { remedies.push("rework {rework.name}") }
+  }
+
   if remedies.is_empty() { "no remedy" } else { remedies.join(", or ") }
 }
 

@@ -28,6 +28,7 @@ pub type Route {
   pub readonly steps: List<Text>,
   pub readonly limits: List<Limit>,
   pub readonly loops: List<ReworkLoop>,
+  loop_ranges: Map<Text, (Size, Size)>,  // each loop's `loop_range`, by name
 }
 
 pub type RouteError =
@@ -59,15 +60,16 @@ pub fn Route.new(name: Str, steps: [Text], limits: [Limit], loops: [ReworkLoop])
   check_distinct(limits.map(limit => limit.name))
   check_distinct(loops.map(rework => rework.name))
 
-  var paths: List<List<Text>> = [copy steps]
+  var paths: List<List<Text>> = [copy steps], loop_ranges = Map<Text, (Size, Size)>()
   for rework in loops {
-    (first, _) = loop_range(steps, rework)
+    (first, last) = loop_range(steps, rework)
+    loop_ranges[rework.name] = (first, last)
     paths.push(rework.steps + steps[first..])
   }
 
   for limit in limits { check_limit(limit, paths) }
   for rework in loops { check_repairs(rework, steps, limits) }
-  Route { name, steps: copy steps, limits: copy limits, loops: copy loops }
+  Route { name, steps: copy steps, limits: copy limits, loops: copy loops, loop_ranges }
 }
 
 fn check_distinct(names: [Text]) {
@@ -139,9 +141,9 @@ pub fn Route.after_rework(self, place: Place, rework: ReworkLoop) -> Place? {
   Place { detour: copy place.detour + rework.steps, position }
 }
 
-// The position that the loop goes back to, or none if it can't be taken from this one.
+// The position that one of its loops goes back to, or none if that can't be taken from this one.
 pub fn Route.return_position(self, position: Size, rework: ReworkLoop) -> Size? {
-  (first, last) = loop_range(@steps, rework) catch _ { return none }  // It's another route's loop.
+  (first, last) = try @loop_ranges.get(rework.name)
   if first <= position <= last { first } else { none }
 }
 

@@ -63,7 +63,8 @@ test "a loop is open from its first step until its last begins, or else to the e
   position = each(0..=3)
   expect (route.after_rework(Place { position }, redo_b()) is not none) == (position is 1 | 2)
   unbounded = ReworkLoop { ..redo_b(), until: none }
-  expect (route.after_rework(Place { position }, unbounded) is not none) == (position >= 1)
+  expect (with_loop(unbounded).after_rework(Place { position }, unbounded) is not none)
+    == (position >= 1)
 }
 
 test "a second loop waits for the steps of the first" {

@@ -12,15 +12,15 @@ fn worst(needs: [Need]) -> Need {
   if needs.has(:waiver) { :waiver } else { :nothing }
 }
 
-// The loops that would repair this wait, and that its wafer may take, either from where its lot is
-// or once other loops have taken it back far enough.
-pub fn repairing_loops(lot: Lot, wafer: Wafer, wait: Wait) -> List<ReworkLoop> {
-  claim result.is_empty() == not can_be_repaired(lot, wafer, wait)
+// The loops that a wafer may take, either from where its lot is or once other loops have taken it
+// back far enough.
+pub fn loops_in_reach(lot: Lot, wafer: Wafer) -> List<ReworkLoop> {
+  claim every rework in lot.route.loops { result.has(rework) == is_in_reach(lot, wafer, rework) }
+  claim every rework in result { lot.route.loops.has(rework) }
 
   positions = reachable_positions(lot, wafer)
   lot.route.loops.filter(rework => {
-    rework.repairs.has(wait.limit.name)
-      and wafer.has_rework_left(rework)
+    wafer.has_rework_left(rework)
       and positions.any(position => lot.route.return_position(position, rework) is not none)
   })
 }
@@ -28,18 +28,6 @@ pub fn repairing_loops(lot: Lot, wafer: Wafer, wait: Wait) -> List<ReworkLoop> {
 fn reachable_positions(lot: Lot, wafer: Wafer) -> List<Size> {
   usable = lot.route.loops.filter(rework => wafer.has_rework_left(rework))
   lot.route.reachable_positions(lot.place.position, usable)
-}
-
-// The mildest remedy that would be enough for one wait.
-pub fn wait_need(lot: Lot, wafer: Wafer, wait: Wait, now: Moment) -> Need {
-  claim (result == :nothing) == is_covered(wait, wait.waived, now)
-  claim (result is :nothing | :waiver)
-    == is_covered(wait, max(wait.waived, wait.limit.max_waiver), now)
-  claim if result is :rework | :scrap { (result == :rework) == can_be_repaired(lot, wafer, wait) }
-
-  if not wait.is_outstanding(now) { return :nothing }
-  if wait.overrun(now) <= wait.limit.max_waiver { return :waiver }
-  if repairing_loops(lot, wafer, wait).is_empty() { :scrap } else { :rework }
 }
 
 pub fn wafer_need(lot: Lot, wafer: Wafer, now: Moment) -> Need {
@@ -55,8 +43,16 @@ pub fn wafer_need(lot: Lot, wafer: Wafer, now: Moment) -> Need {
       is_covered(wait, wait.limit.max_waiver, now) or can_be_repaired(lot, wafer, wait)
     })
 
+  if wafer.is_good(now) { return :nothing }
   if wafer.is_overworked { return :scrap }
-  worst(wafer.waits.map(wait => wait_need(lot, wafer, wait, now)))
+  if not wafer.waits.any(wait => wait.needs_repair(now)) { return :waiver }
+
+  loops = loops_in_reach(lot, wafer)
+  is_repairable = wafer.waits.all(wait => {
+    not wait.needs_repair(now) or loops.any(rework => rework.repairs.has(wait.limit.name))
+  })
+
+  if is_repairable { :rework } else { :scrap }
 }
 
 pub fn lot_need(lot: Lot, now: Moment) -> Need {
@@ -89,7 +85,7 @@ pub fn objection_to(lot: Lot, move: Move, now: Moment) -> Objection? fails LotEr
 
 fn objection_to_beginning(lot: Lot, now: Moment) -> Objection? {
   if not lot.holds.is_empty() { return :on_hold }
-  unfit = names_where(lot, wafer => wafer_need(lot, wafer, now) != :nothing)
+  unfit = names_where(lot, wafer => not wafer.is_good(now))
   if unfit.is_empty() { none } else { :needs_engineer(unfit) }
 }
 
@@ -165,12 +161,15 @@ spec fn may_rework(lot: Lot, name: Text) -> Bool {
   }
 }
 
+spec fn is_in_reach(lot: Lot, wafer: Wafer, rework: ReworkLoop) -> Bool {
+  wafer.reworks.count_of(rework.name) < rework.allowed
+    and any position in reachable_positions(lot, wafer) {
+      lot.route.return_position(position, rework) is not none
+    }
+}
+
 spec fn can_be_repaired(lot: Lot, wafer: Wafer, wait: Wait) -> Bool {
   any rework in lot.route.loops {
-    rework.repairs.has(wait.limit.name)
-      and wafer.reworks.count_of(rework.name) < rework.allowed
-      and any position in reachable_positions(lot, wafer) {
-        lot.route.return_position(position, rework) is not none
-      }
+    rework.repairs.has(wait.limit.name) and is_in_reach(lot, wafer, rework)
   }
 }

@@ -45,6 +45,11 @@ pub fn Wait.is_outstanding(self, now: Moment) -> Bool {
   not @is_repaired and @overrun(now) > @waived
 }
 
+// Whether it has an overrun that's too long for any waiver.
+pub fn Wait.needs_repair(self, now: Moment) -> Bool {
+  not @is_repaired and @overrun(now) > @limit.max_waiver
+}
+
 // The last moment at which the wafer can begin the limit's second step. None once it has stopped.
 pub fn Wait.deadline(self) -> Moment? {
   // **On time.** A running clock needs an engineer just when its deadline has passed.
@@ -158,6 +163,11 @@ pub spec fn is_only_waived(before: Wafer, after: Wafer, overrun: OverrunId, up_t
         after.waits[i] == wait
       }
     }
+}
+
+// Whether it can continue without an engineer.
+pub fn Wafer.is_good(self, now: Moment) -> Bool {
+  not @is_overworked and not @waits.any(wait => wait.is_outstanding(now))
 }
 
 // All of the wafer's overruns added up, even if waived or repaired. Time past two overlapping
