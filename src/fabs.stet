@@ -148,6 +148,8 @@ pub fn Fab.status(self, name: Str, now: Moment) -> Status fails FabError {
       and result.deadline == @lots[name].deadline()
   }
 
+  claim if succeeds and result.deadline is some(deadline) { result.time_left == deadline - now }
+
   @check_time(now)
   lot = @lot(name)
   deadline = lot.deadline()

@@ -102,6 +102,17 @@ pub fn Wafer.start_clock(edit self, limit: Limit, now: Moment) {
 
 // Stops the clocks of the limits that end at this step.
 pub fn Wafer.begin_step(edit self, step: Str, now: Moment) {
+  // **Overlapping limits.** The other clocks run on, and no overrun is forgiven.
+  claim every wait in old @waits {
+    if wait.stopped is none and wait.limit.to != step { @waits.has(wait) }
+  }
+
+  claim every wait in old @waits {
+    if wait.is_outstanding(now) {
+      @waits.has(wait) or @waits.has(Wait { ..wait, stopped: now })
+    }
+  }
+
   for edit wait in @waits {
     if wait.stopped is none and wait.limit.to == step { wait.stopped = now }
   }
@@ -114,6 +125,14 @@ pub fn Wafer.rework(edit self, rework: ReworkLoop, now: Moment) {
   // **Rework count.** Every rework is counted, and one too many marks the wafer for good.
   claim @reworks == old @reworks + [rework.name]
   claim @is_overworked == (old @is_overworked or @reworks.count_of(rework.name) > rework.allowed)
+
+  // **Repairs.** The clocks and overruns of the other limits are untouched.
+  claim every wait in old @waits {
+    if not rework.repairs.has(wait.limit.name)
+        and (wait.stopped is none or wait.overrun(now) > 0s) {
+      @waits.has(wait)
+    }
+  }
 
   if not @has_rework_left(rework) { @is_overworked = true }
   @reworks.push(rework.name)
