@@ -27,3 +27,25 @@ SPEC.md is a brief, so each of these was decided here. The owner may want anothe
 5. A lot is never told to rework a wafer more often than is allowed.
 6. A wafer isn't marked for scrap while a waiver or a rework could save it.
 7. An event that's refused changes nothing.
+
+## Other rules
+- A lot may always finish the step that it's in, even on hold. A hold stops it from beginning a step
+  or a rework, but not from being split, merged, waived or scrapped.
+- A lot can have several holds. A split gives them to both lots, and a merge keeps those of both.
+- Lots merge only on the same route, at the same step, with the same rework steps still to do.
+- A split has to leave a wafer behind. A lot that's merged away or wholly scrapped frees its name. A
+  wafer's name is never free again.
+- A waiver can't be given before its overrun begins, or for less than the overrun so far. It moves a
+  running clock's deadline, and the overrun is outstanding again once that passes. A later waiver of
+  the same overrun replaces it. A waiver that's invalid for one of its wafers is refused for all.
+- Overruns are numbered for each wafer and limit, so wafers in a merged lot may need separate waivers.
+- A rework repairs at the moment that it's recorded, and can't be recorded while the lot is in a step.
+  If a second is recorded before the first one's steps are done, its steps follow those.
+- A rework is offered only if every wafer has an allowance left, and none would need scrapping after
+  it. A wafer that's reworked too often anyway needs scrapping, and no waiver changes that.
+- A loop counts as a remedy if the lot can take it where it is, on finishing its step, or after other
+  loops. One that only opens further along the route doesn't, since the wafer may not go there.
+- A route is refused if one of its clocks could start and never reach its second step.
+- A lot at the end of its route is still reported, with any overruns that are outstanding.
+- The report lists the worst need first, and then the earliest deadline.
+- The command stops at the first line that's refused, even one after `--at`, and prints no report.
