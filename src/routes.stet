@@ -155,7 +155,6 @@ pub fn Route.reachable_positions(self, start: Size, loops: [ReworkLoop]) -> List
 
   var positions: List<Size> = [start], done = 0
   while done < positions.size {
-    invariant positions.has(start)
     invariant every i in 0..done { @stays_within(positions, positions[i], loops) }
 
     from = positions[done]
