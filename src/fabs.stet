@@ -105,6 +105,8 @@ pub fn Fab.apply(edit self, event: Event) fails FabError | LotError | WaiverErro
   // **Waivers.** A waiver changes only the overrun and the wafers that it names.
   claim if succeeds and event.action is :waive(waiver) {
     has_only_waiver((old @lots)[event.lot].wafers, @lots[event.lot].wafers, waiver)
+      and @lots[event.lot].holds == (old @lots)[event.lot].holds
+      and @lots[event.lot].place == (old @lots)[event.lot].place
   }
 
   // **Holds.** A hold doesn't stop or change any clock.
@@ -146,6 +148,12 @@ pub fn Fab.status(self, name: Str, now: Moment) -> Status fails FabError {
     result.need == verdicts.lot_need(@lots[name], now)
       and result.moves == verdicts.allowed_moves(@lots[name], now)
       and result.deadline == @lots[name].deadline()
+  }
+
+  claim if succeeds {
+    result.wafer_needs.size == @lots[name].wafers.size and every i, wafer in @lots[name].wafers {
+      result.wafer_needs[i] == (wafer.name, verdicts.wafer_need(@lots[name], wafer, now))
+    }
   }
 
   claim if succeeds and result.deadline is some(deadline) { result.time_left == deadline - now }
