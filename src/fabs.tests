@@ -97,6 +97,37 @@ test "holds follow the wafers, and are released one lot at a time" {
   expect fab.lots["A"].deadline() == at(13h)
 }
 
+test "a lot with two holds stays put until both are released" {
+  var fab = two_lots()
+  for hold in ["particles", "audit"] { fab.record(2h, "A", :hold(hold)) }
+  (first, second) = each(("particles", "audit"), ("audit", "particles"))
+  fab.record(3h, "A", :release(first))
+  expect fab.lots["A"].holds == names(second)
+  expect fab.status("A", at(3h)).moves.is_empty()
+  fab.record(3h, "A", :release(second))
+  expect fab.status("A", at(3h)).moves.has(:begin("coat"))
+}
+
+test "wafers that are split off after a rework still have its steps to do" {
+  var fab = two_lots()
+  fab.run(1h, "A", "coat")
+  fab.record(4h, "A", :move(:rework("recoat")))
+  fab.record(4h, "A", :split("C", names("A1")))
+  lot = each("A", "C")
+  expect fab.run(4h, lot, "coat") fails LotError.not_next("coat", "strip")
+  expect fab.run(4h, lot, "strip coat") succeeds
+}
+
+test "a lot that has yet to be stripped can't merge with one that won't be" {
+  var fab = two_lots()
+  fab.run(1h, "B", "clean coat")
+  fab.record(4h, "B", :move(:rework("recoat")))
+  (kept, joining) = each(("A", "B"), ("B", "A"))
+  expect fab.record(4h, kept, :merge(joining)) fails LotError.different_places
+  fab.run(4h, "B", "strip")
+  expect fab.record(4h, kept, :merge(joining)) succeeds
+}
+
 test "a scrapped wafer no longer sets the deadline, and can't come back" {
   var fab = two_lots()
   fab.run(4h, "B", "clean")

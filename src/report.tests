@@ -58,6 +58,12 @@ test "the worst need comes first, and then the earliest deadline" {
   expect not report_after(history, 3h).needs_engineer
 }
 
+test "the deadline that's printed is the earliest, whichever wafer has it" {
+  waived = each("W2 W3", "W1 W3", "W1 W2")
+  report = report_after("{coated}\n03:10 A waive resist#1 25m {waived}", 3h + 15m)
+  expect report.text.lines().has("  deadline  1970-01-01T03:00:00Z (15m ago)")
+}
+
 test "scrapped wafers and breaches are listed, and a scrapped wafer's clocks have stopped" {
   history = """
     {coated}
