@@ -82,7 +82,8 @@ pub fn Fab.apply(edit self, event: Event) fails FabError | LotError | WaiverErro
   // **Refusals.** An event that's refused changes nothing.
   claim if fails { identical(self, old self) }
 
-  // **Splits.** Each wafer ends up in one of the two lots exactly as it was, and both are held.
+  // **Splits.** Each wafer ends up in one of the two lots exactly as it was. Both are held, and
+  // have the same steps still to do.
   claim if succeeds and event.action is :split(new_lot, names) {
     spec before = (old @lots)[event.lot]
     not (old @lots).has(new_lot)
@@ -90,9 +91,12 @@ pub fn Fab.apply(edit self, event: Event) fails FabError | LotError | WaiverErro
       and @lots[event.lot].wafers == before.wafers.filter(wafer => not names.has(wafer.name))
       and @lots[new_lot].holds == before.holds
       and @lots[event.lot].holds == before.holds
+      and is_at_same_place(@lots[new_lot], before)
+      and is_at_same_place(@lots[event.lot], before)
   }
 
-  // **Merges.** The lot has the wafers of both, exactly as they were, and the holds of both.
+  // **Merges.** The lot has the wafers of both, exactly as they were, and just the holds of both.
+  // No wafer has skipped a step or gained one.
   claim if succeeds and event.action is :merge(joining_lot) {
     spec kept = (old @lots)[event.lot]
     spec joined = (old @lots)[joining_lot]
@@ -100,18 +104,42 @@ pub fn Fab.apply(edit self, event: Event) fails FabError | LotError | WaiverErro
       and @lots[event.lot].wafers == kept.wafers + joined.wafers
       and @lots[event.lot].holds.has_all(kept.holds)
       and @lots[event.lot].holds.has_all(joined.holds)
+      and (every hold in @lots[event.lot].holds { kept.holds.has(hold) or joined.holds.has(hold) })
+      and is_at_same_place(@lots[event.lot], kept)
+      and @lots[event.lot].place == joined.place
+      and @lots[event.lot].route.name == joined.route.name
   }
 
   // **Waivers.** A waiver changes only the overrun and the wafers that it names.
   claim if succeeds and event.action is :waive(waiver) {
     has_only_waiver((old @lots)[event.lot].wafers, @lots[event.lot].wafers, waiver)
       and @lots[event.lot].holds == (old @lots)[event.lot].holds
-      and @lots[event.lot].place == (old @lots)[event.lot].place
+      and is_at_same_place(@lots[event.lot], (old @lots)[event.lot])
   }
 
-  // **Holds.** A hold doesn't stop or change any clock.
-  claim if succeeds and event.action is :hold(_) | :release(_) {
-    @lots[event.lot].wafers == (old @lots)[event.lot].wafers
+  // **Holds.** A hold doesn't stop or change any clock. Only the one that's named is placed or
+  // lifted.
+  claim if succeeds and event.action is :hold(named) | :release(named) {
+    spec before = (old @lots)[event.lot]
+    @lots[event.lot].wafers == before.wafers
+      and is_at_same_place(@lots[event.lot], before)
+      and every hold: Text {
+        @lots[event.lot].holds.has(hold)
+          == if hold == named { event.action is :hold(_) } else { before.holds.has(hold) }
+      }
+  }
+
+  // **Scrapping.** The named wafers go on record as they were, and the others carry on.
+  claim if succeeds and event.action is :scrap(names) {
+    spec before = (old @lots)[event.lot]
+    spec leaving = before.wafers.filter(wafer => names.has(wafer.name))
+    spec staying = before.wafers.filter(wafer => not names.has(wafer.name))
+    @scrapped
+        == old @scrapped + leaving.map(wafer => Scrapped { at: event.at, lot: event.lot, wafer })
+      and @lots.has(event.lot) == (staying.size > 0)
+      and if @lots.get(event.lot) is some(after) {
+        after.wafers == staying and after.holds == before.holds and is_at_same_place(after, before)
+      }
   }
 
   // **Breaches.** Beginning a step is recorded as a breach just when the lot wasn't fit to
@@ -139,6 +167,11 @@ pub fn Fab.apply(edit self, event: Event) fails FabError | LotError | WaiverErro
   }
 
   @latest = event.at
+}
+
+// The same route, the same step of it, and the same rework steps still to do.
+spec fn is_at_same_place(lot: Lot, other: Lot) -> Bool {
+  identical(lot.route, other.route) and lot.place == other.place
 }
 
 // How a lot will stand at `now` if nothing more happens. That can't be before the last event.
@@ -215,6 +248,6 @@ fn Fab.merge(edit self, name: Str, joining_name: Str) {
 
 fn Fab.scrap(edit self, name: Str, wafers: Set<Text>, now: Moment) {
   removed = @lot(name).scrap(wafers)
-  for wafer in take removed { @scrapped.push(Scrapped { at: now, lot: name, wafer }) }
+  @scrapped += removed.map(wafer => Scrapped { at: now, lot: name, wafer })
   if @lots[name].wafers.is_empty() { @lots.swap_remove(name) }
 }
