@@ -82,6 +82,14 @@ pub fn Fab.apply(edit self, event: Event) fails FabError | LotError | WaiverErro
   // **Refusals.** An event that's refused changes nothing.
   claim if fails { identical(self, old self) }
 
+  // **Moves.** A lot skips no step of its route or of a rework, and moving lifts no hold.
+  claim if succeeds and event.action is :move(move) {
+    spec before = (old @lots)[event.lot]
+    before.leads_to(move, @lots[event.lot].place)
+      and identical(@lots[event.lot].route, before.route)
+      and @lots[event.lot].holds == before.holds
+  }
+
   // **Splits.** Each wafer ends up in one of the two lots exactly as it was. Both are held, and
   // have the same steps still to do.
   claim if succeeds and event.action is :split(new_lot, names) {

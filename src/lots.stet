@@ -51,6 +51,9 @@ pub fn Lot.new(route: Frozen<Route>, names: Set<Text>) -> Lot {
 
 // Where a move would take the lot. Fails if the route doesn't offer that move.
 pub fn Lot.place_after(self, move: Move) -> Place {
+  claim succeeds == @offers(move)
+  claim if succeeds { @leads_to(move, result) }
+
   match move {
     :begin(step) => {
       @check_between_steps()
@@ -69,6 +72,39 @@ pub fn Lot.place_after(self, move: Move) -> Place {
   }
 }
 
+// Whether the move could be made from where the lot is, rightly or wrongly.
+pub spec fn Lot.offers(self, move: Move) -> Bool {
+  match move {
+    :begin(step) => @place.in_step is none and @steps_ahead(@place).first() == step
+    :finish(step) => @place.in_step == step
+    :rework(name) => @place.in_step is none and any rework in @route.loops {
+      rework.name == name and @route.is_open(@place.position, rework)
+    }
+  }
+}
+
+// A step comes off the list only by being begun. A rework adds its own steps after those of any
+// earlier one, and then repeats the route's.
+pub spec fn Lot.leads_to(self, move: Move, after: Place) -> Bool {
+  match move {
+    :begin(step) => after.in_step == step
+      and @steps_ahead(@place) == [step] + @steps_ahead(after)
+      and after.position == @place.position + if @place.detour.is_empty() { 1 } else { 0 }
+    :finish(_) => after == Place { ..@place, in_step: none }
+    :rework(name) => after.in_step is none and every rework in @route.loops {
+      if rework.name == name {
+        after.detour == @place.detour + rework.steps
+          and @route.steps.get(after.position) == rework.back_to
+          and after.position <= @place.position
+      }
+    }
+  }
+}
+
+spec fn Lot.steps_ahead(self, place: Place) -> [Text] {
+  place.detour + @route.steps_from(place.position)
+}
+
 fn Lot.check_between_steps(self) {
   if @place.in_step is some(current) { fail LotError.in_step(current) }
 }
@@ -79,7 +115,10 @@ pub fn Lot.loop_named(self, name: Str) -> read ReworkLoop fails LotError {
 
 // Records a move that was made, whether or not it should have been.
 pub fn Lot.make_move(edit self, move: Move, now: Moment) {
+  claim succeeds == (old self).offers(move)
   claim if fails { identical(self, old self) }
+  claim if succeeds { (old self).leads_to(move, @place) }
+  claim identical(@route, old @route) and identical(@holds, old @holds)
 
   place = @place_after(move)
   match move {

@@ -30,6 +30,23 @@ pub type Route {
   pub readonly loops: List<ReworkLoop>,
   loop_ranges: Map<Text, (Size, Size)>,  // each loop's `loop_range`, by name
 }
+  // A name stands for one step, one limit or one loop.
+  claim are_distinct(@steps)
+  claim are_distinct(@limits.map(limit => limit.name))
+  claim are_distinct(@loops.map(rework => rework.name))
+
+  // The saved ranges are those that the loops' steps give.
+  claim every rework in @loops {
+    @loop_ranges.get(rework.name) is some((first, last))
+      and @steps.find(rework.back_to) == first
+      and if rework.until is some(step) { @steps.find(step) == last } else { last == @steps.size }
+  }
+
+spec fn are_distinct(names: [Text]) -> Bool {
+  every i in 0..names.size {
+    every j in 0..i { names[i] != names[j] }
+  }
+}
 
 pub type RouteError =
   | no_steps
@@ -73,6 +90,8 @@ pub fn Route.new(name: Str, steps: [Text], limits: [Limit], loops: [ReworkLoop])
 }
 
 fn check_distinct(names: [Text]) {
+  claim succeeds == are_distinct(names)
+
   var seen = Set<Text>()
   for name in names {
     if not seen.add(name) { fail RouteError.repeated_name(name) }
@@ -143,8 +162,24 @@ pub fn Route.after_rework(self, place: Place, rework: ReworkLoop) -> Place? {
 
 // The position that one of its loops goes back to, or none if that can't be taken from this one.
 pub fn Route.return_position(self, position: Size, rework: ReworkLoop) -> Size? {
+  claim if @loops.has(rework) {
+    result == if @is_open(position, rework) { @steps.find(rework.back_to) } else { none }
+  }
+
   (first, last) = try @loop_ranges.get(rework.name)
   if first <= position <= last { first } else { none }
+}
+
+// A lot at this position has got as far as waiting for `back_to`, and hasn't begun `until`.
+pub spec fn Route.is_open(self, position: Size, rework: ReworkLoop) -> Bool {
+  @steps.find(rework.back_to) is some(first)
+    and first <= position <= @steps.size
+    and if rework.until is some(step) { @steps.find(step) is some(last) and position <= last }
+}
+
+// The route's own steps, from this position to the end.
+pub spec fn Route.steps_from(self, position: Size) -> [Text] {
+  @steps[min(position, @steps.size)..]
 }
 
 // The position `start`, and all that a lot can get back to from there by a series of these loops.
