@@ -82,10 +82,12 @@ pub fn Fab.apply(edit self, event: Event) fails FabError | LotError | WaiverErro
   // **Refusals.** An event that's refused changes nothing.
   claim if fails { identical(self, old self) }
 
-  // **Moves.** A lot skips no step of its route or of a rework, and moving lifts no hold.
+  // **Moves.** A move reaches every wafer of its lot, skips no step of the route or of a rework,
+  // and lifts no hold.
   claim if succeeds and event.action is :move(move) {
     spec before = (old @lots)[event.lot]
-    before.leads_to(move, @lots[event.lot].place)
+    before.moves_every_wafer(move, @lots[event.lot].wafers, event.at)
+      and before.leads_to(move, @lots[event.lot].place)
       and identical(@lots[event.lot].route, before.route)
       and @lots[event.lot].holds == before.holds
   }

@@ -1,6 +1,6 @@
 // A lot: wafers that move along a route together.
 import ./routes { Place, ReworkLoop, Route }
-import ./wafers { Wafer, Waiver, is_only_waived }
+import ./wafers { Wafer, Waiver, has_begun, has_started, is_only_waived, is_reworked }
 
 pub type Lot {
   pub readonly route: Frozen<Route>,
@@ -118,6 +118,7 @@ pub fn Lot.make_move(edit self, move: Move, now: Moment) {
   claim succeeds == (old self).offers(move)
   claim if fails { identical(self, old self) }
   claim if succeeds { (old self).leads_to(move, @place) }
+  claim if succeeds { (old self).moves_every_wafer(move, @wafers, now) }
   claim identical(@route, old @route) and identical(@holds, old @holds)
 
   place = @place_after(move)
@@ -134,6 +135,21 @@ pub fn Lot.make_move(edit self, move: Move, now: Moment) {
   }
 
   @place = place
+}
+
+// Beginning a step stops each wafer's clocks, finishing one starts them, and a rework is counted on
+// each.
+pub spec fn Lot.moves_every_wafer(self, move: Move, after: [Wafer], now: Moment) -> Bool {
+  after.size == @wafers.size and every i, wafer in @wafers {
+    match move {
+      :begin(step) => has_begun(wafer, after[i], step, now)
+      :finish(step) =>
+        has_started(wafer, after[i], @route.limits.filter(limit => limit.from == step), now)
+      :rework(name) => every rework in @route.loops {
+        if rework.name == name { is_reworked(wafer, after[i], rework, now) }
+      }
+    }
+  }
 }
 
 // A hold doesn't stop any clock, since the wafers go on spoiling.

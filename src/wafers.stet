@@ -89,6 +89,7 @@ pub fn Wafer.new(name: Str) -> Wafer { Wafer { name } }
 pub fn Wafer.start_clock(edit self, limit: Limit, now: Moment) {
   claim (old @waits).is_prefix_of(@waits)
   claim @waits.any(wait => wait.limit.name == limit.name and wait.stopped is none)
+  claim has_only_new_clocks(old self, self, [limit], now)
 
   var number = 1
   for wait in @waits {
@@ -100,8 +101,38 @@ pub fn Wafer.start_clock(edit self, limit: Limit, now: Moment) {
   @waits.push(Wait { limit, number, started: now })
 }
 
+// Each of these limits has a clock running: the one that already was, or else a new one from `now`.
+pub spec fn has_started(before: Wafer, after: Wafer, limits: [Limit], now: Moment) -> Bool {
+  has_only_new_clocks(before, after, limits, now)
+    and every limit in limits { after.is_timing(limit) }
+}
+
+// Nothing differs but that there may be new clocks for these limits, if they had none running.
+pub spec fn has_only_new_clocks(before: Wafer, after: Wafer, limits: [Limit], now: Moment) -> Bool {
+  has_same_reworks(before, after)
+    and before.waits.is_prefix_of(after.waits)
+    and every i in before.waits.size..after.waits.size {
+      spec wait = after.waits[i]
+      wait == Wait { limit: wait.limit, number: wait.number, started: now }
+        and limits.has(wait.limit)
+        and not before.is_timing(wait.limit)
+    }
+}
+
+pub spec fn Wafer.is_timing(self, limit: Limit) -> Bool {
+  any wait in @waits { wait.limit.name == limit.name and wait.stopped is none }
+}
+
+spec fn has_same_reworks(before: Wafer, after: Wafer) -> Bool {
+  after.name == before.name
+    and after.reworks == before.reworks
+    and after.is_overworked == before.is_overworked
+}
+
 // Stops the clocks of the limits that end at this step.
 pub fn Wafer.begin_step(edit self, step: Str, now: Moment) {
+  claim has_begun(old self, self, step, now)
+
   // **Overlapping limits.** The other clocks run on, and no overrun is forgiven.
   claim every wait in old @waits {
     if wait.stopped is none and wait.limit.to != step { @waits.has(wait) }
@@ -117,11 +148,28 @@ pub fn Wafer.begin_step(edit self, step: Str, now: Moment) {
     if wait.stopped is none and wait.limit.to == step { wait.stopped = now }
   }
 
+  prove @waits == (old @waits).map(wait => wait.after_beginning(step, now))
   drop_timely(edit @waits, now)
+}
+
+// The clocks that end at this step have stopped, and nothing else about the wafer differs.
+pub spec fn has_begun(before: Wafer, after: Wafer, step: Str, now: Moment) -> Bool {
+  spec waits = before.waits.map(wait => wait.after_beginning(step, now))
+  has_same_reworks(before, after) and after.waits == waits.filter(wait => wait.is_running_or_late())
+}
+
+spec fn Wait.after_beginning(self, step: Str, now: Moment) -> Wait {
+  if @limit.to == step { Wait { ..self, stopped: @stopped else now } } else { self }
+}
+
+spec fn Wait.is_running_or_late(self) -> Bool {
+  if @stopped is some(end) { end.micros() - @started.micros() > @limit.max_wait.micros() }
 }
 
 // Counts a rework, and stops and repairs the waits of the limits that its loop lists.
 pub fn Wafer.rework(edit self, rework: ReworkLoop, now: Moment) {
+  claim is_reworked(old self, self, rework, now)
+
   // **Rework count.** Every rework is counted, and one too many marks the wafer for good.
   claim @reworks == old @reworks + [rework.name]
   claim @is_overworked == (old @is_overworked or @reworks.count_of(rework.name) > rework.allowed)
@@ -142,7 +190,23 @@ pub fn Wafer.rework(edit self, rework: ReworkLoop, now: Moment) {
     wait.is_repaired = true
   }
 
+  prove @waits == (old @waits).map(wait => wait.after_rework(rework, now))
   drop_timely(edit @waits, now)
+}
+
+// The rework is counted, the waits that it lists are repaired, and the others are as they were.
+pub spec fn is_reworked(before: Wafer, after: Wafer, rework: ReworkLoop, now: Moment) -> Bool {
+  spec waits = before.waits.map(wait => wait.after_rework(rework, now))
+  after.name == before.name
+    and after.reworks == before.reworks + [rework.name]
+    and after.is_overworked
+      == (before.is_overworked or after.reworks.count_of(rework.name) > rework.allowed)
+    and after.waits == waits.filter(wait => wait.is_running_or_late())
+}
+
+spec fn Wait.after_rework(self, rework: ReworkLoop, now: Moment) -> Wait {
+  if not rework.repairs.has(@limit.name) { return self }
+  Wait { ..self, stopped: @stopped else now, is_repaired: true }
 }
 
 pub fn Wafer.has_rework_left(self, rework: ReworkLoop) -> Bool {
@@ -152,6 +216,8 @@ pub fn Wafer.has_rework_left(self, rework: ReworkLoop) -> Bool {
 }
 
 fn drop_timely(edit waits: List<Wait>, now: Moment) {
+  claim waits == (old waits).filter(wait => wait.is_running_or_late())
+
   waits.retain(wait => wait.stopped is none or wait.overrun(now) > 0s)
 }
 
@@ -171,9 +237,7 @@ pub fn Wafer.waive(edit self, overrun: OverrunId, up_to: Span, now: Moment) {
 
 // The named overrun is waived as far as `up_to`, and nothing else about the wafer differs.
 pub spec fn is_only_waived(before: Wafer, after: Wafer, overrun: OverrunId, up_to: Span) -> Bool {
-  after.name == before.name
-    and after.reworks == before.reworks
-    and after.is_overworked == before.is_overworked
+  has_same_reworks(before, after)
     and after.waits.size == before.waits.size
     and every i, wait in before.waits {
       if wait.limit.name == overrun.limit and wait.number == overrun.number {
