@@ -184,13 +184,20 @@ pub spec fn Route.steps_from(self, position: Size) -> [Text] {
 
 // The position `start`, and all that a lot can get back to from there by a series of these loops.
 pub fn Route.reachable_positions(self, start: Size, loops: [ReworkLoop]) -> List<Size> {
-  // **Series of loops.** None is missed.
+  proved require every rework in loops { @loops.has(rework) }
+
+  // **Series of loops.** None is missed, and none is made up.
   claim result.has(start)
   claim every position in result { @stays_within(result, position, loops) }
+  claim every position in result { @leads_back(start, position, loops) }
+  claim every position in 0..=start {
+    if @leads_back(start, position, loops) { result.has(position) }
+  }
 
   var positions: List<Size> = [start], done = 0
   while done < positions.size {
     invariant every i in 0..done { @stays_within(positions, positions[i], loops) }
+    invariant every position in positions { @leads_back(start, position, loops) }
 
     from = positions[done]
     returns = loops.filter_map(rework => @return_position(from, rework))
@@ -198,7 +205,40 @@ pub fn Route.reachable_positions(self, start: Size, loops: [ReworkLoop]) -> List
     done += 1
   }
 
+  prove every position in 0..=start {
+    if @leads_back(start, position, loops) { positions.has(position) }
+  } by {
+    misses_none(self, positions, start, position, loops)
+  }
+
   positions
+}
+
+// Some series of these loops, each of them open in its turn, takes a lot from `start` to `end`.
+// Each goes further back than the one before, so none is taken twice.
+pub spec fn Route.leads_back(self, start: Size, end: Size, loops: [ReworkLoop]) -> Bool {
+  claim if result { end <= start }
+  decreases max(start - end, 0)
+
+  end == start or any rework in loops {
+    @steps.find(rework.back_to) == end and any before in end + 1..=start {
+      @is_open(before, rework) and @leads_back(start, before, loops)
+    }
+  }
+}
+
+proof fn misses_none(route: Route, positions: [Size], start: Size, end: Size, loops: [ReworkLoop]) {
+  require every rework in loops { route.loops.has(rework) }
+  require positions.has(start)
+  require every position in positions { route.stays_within(positions, position, loops) }
+  claim if route.leads_back(start, end, loops) { positions.has(end) }
+  decreases max(start - end, 0)
+
+  prove every before in end + 1..=start {
+    if route.leads_back(start, before, loops) { positions.has(before) }
+  } by {
+    misses_none(route, positions, start, before, loops)
+  }
 }
 
 spec fn Route.stays_within(self, positions: [Size], from: Size, loops: [ReworkLoop]) -> Bool {

@@ -26,7 +26,13 @@ pub fn loops_in_reach(lot: Lot, wafer: Wafer) -> List<ReworkLoop> {
 }
 
 fn reachable_positions(lot: Lot, wafer: Wafer) -> List<Size> {
+  claim every position: Size {
+    result.has(position)
+      == lot.route.leads_back(lot.place.position, position, loops_left(lot, wafer))
+  }
+
   usable = lot.route.loops.filter(rework => wafer.has_rework_left(rework))
+  prove usable == loops_left(lot, wafer)
   lot.route.reachable_positions(lot.place.position, usable)
 }
 
@@ -161,11 +167,15 @@ spec fn may_rework(lot: Lot, name: Text) -> Bool {
   }
 }
 
+spec fn loops_left(lot: Lot, wafer: Wafer) -> [ReworkLoop] {
+  lot.route.loops.filter(rework => wafer.reworks.count_of(rework.name) < rework.allowed)
+}
+
 spec fn is_in_reach(lot: Lot, wafer: Wafer, rework: ReworkLoop) -> Bool {
-  wafer.reworks.count_of(rework.name) < rework.allowed
-    and any position in reachable_positions(lot, wafer) {
-      lot.route.return_position(position, rework) is not none
-    }
+  wafer.reworks.count_of(rework.name) < rework.allowed and any position in 0..=lot.place.position {
+    lot.route.leads_back(lot.place.position, position, loops_left(lot, wafer))
+      and lot.route.is_open(position, rework)
+  }
 }
 
 spec fn can_be_repaired(lot: Lot, wafer: Wafer, wait: Wait) -> Bool {
