@@ -1,7 +1,9 @@
 // What a lot needs from an engineer, and what it may do next.
 import ./lots { Lot, LotError, Move }
-import ./routes { ReworkLoop }
-import ./wafers { Wafer, Wait }
+import ./routes { ReworkLoop, Route }
+import ./wafers { Wafer, Wait, Waiver }
+
+part scrap_is_final
 
 // From the mildest to the worst.
 pub type Need = nothing | waiver | rework | scrap
