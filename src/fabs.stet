@@ -1,7 +1,7 @@
 // The factory, as its history has left it. This is where a caller of the library starts.
 import time
 import ./lots { Lot, LotError, Move, has_only_waiver }
-import ./routes { Route }
+import ./routes { Place, Route }
 import ./verdicts { Need, Objection }
 import ./wafers { Wafer, Waiver, WaiverError }
 
@@ -79,8 +79,22 @@ pub fn Fab.add_route(edit self, take route: Route) {
 
 // Replays one event. Events have to come in order of time, and may share a moment.
 pub fn Fab.apply(edit self, event: Event) fails FabError | LotError | WaiverError {
-  // **Refusals.** An event that's refused changes nothing.
+  // **Refusals.** An event is refused just when it can't have happened, and then changes nothing.
+  claim succeeds == ((old @latest else event.at) <= event.at and (old self).can_happen(event))
   claim if fails { identical(self, old self) }
+  claim if succeeds { @latest == event.at }
+
+  // **New lots.** A lot starts at the first step of its route, with fresh wafers and no hold.
+  claim if succeeds and event.action is :start(route, names) {
+    identical(@lots[event.lot].route, (old @routes)[route])
+      and @lots[event.lot].wafers == names.map(name => Wafer(name))
+      and @lots[event.lot].place == Place {}
+      and @lots[event.lot].holds.is_empty()
+      and @started_wafers.has_all(names)
+  }
+
+  // A wafer's name is never free again, so its clocks can't be reset by starting it twice.
+  claim @started_wafers.has_all(old @started_wafers)
 
   // **Moves.** A move reaches every wafer of its lot, skips no step of the route or of a rework,
   // and lifts no hold.
@@ -153,11 +167,20 @@ pub fn Fab.apply(edit self, event: Event) fails FabError | LotError | WaiverErro
   }
 
   // **Breaches.** Beginning a step is recorded as a breach just when the lot wasn't fit to
-  // continue.
+  // continue. So is a rework on hold, or one too many.
   claim if succeeds and event.action is :move(:begin(_)) {
     (@breaches.size == old @breaches.size)
       == verdicts.may_continue((old @lots)[event.lot], event.at)
   }
+
+  claim if succeeds and event.action is :move(:rework(name)) {
+    @breaches.size > old @breaches.size or verdicts.may_rework((old @lots)[event.lot], name)
+  }
+
+  // **Records.** No breach or scrapped wafer is forgotten, and no other event adds one.
+  claim (old @breaches).is_prefix_of(@breaches)
+  claim event.action is :move(:begin(_) | :rework(_)) or @breaches == old @breaches
+  claim event.action is :scrap(_) or @scrapped == old @scrapped
 
   // **Other lots.** An event leaves alone the lots that it doesn't name.
   claim every name: Text {
@@ -177,6 +200,31 @@ pub fn Fab.apply(edit self, event: Event) fails FabError | LotError | WaiverErro
   }
 
   @latest = event.at
+}
+
+spec fn Fab.can_happen(self, event: Event) -> Bool {
+  if event.action is :start(route, names) {
+    return not @lots.has(event.lot)
+      and @routes.has(route)
+      and not names.is_empty()
+      and every name in names { not @started_wafers.has(name) }
+  }
+
+  @lots.get(event.lot) is some(lot) and match event.action {
+    :start(_, _) => false
+    :move(move) => lot.offers(move)
+    :split(new_lot, names) => not @lots.has(new_lot)
+      and lot.has_wafers(names)
+      and any wafer in lot.wafers { not names.has(wafer.name) }
+    :merge(joining_lot) => joining_lot != event.lot
+      and @lots.get(joining_lot) is some(other)
+      and other.route.name == lot.route.name
+      and other.place == lot.place
+    :hold(hold) => not lot.holds.has(hold)
+    :release(hold) => lot.holds.has(hold)
+    :waive(waiver) => lot.can_waive(waiver, event.at)
+    :scrap(names) => lot.has_wafers(names)
+  }
 }
 
 // The same route, the same step of it, and the same rework steps still to do.

@@ -166,7 +166,7 @@ pub fn Lot.release(edit self, hold: Str) {
 // Moves the named wafers to a new lot, at the same place and with the same holds.
 pub fn Lot.split(edit self, names: Set<Text>) -> Lot {
   @check_has(names)
-  if names.size == @wafers.size { fail LotError.nothing_left }
+  if @wafers.all(wafer => names.has(wafer.name)) { fail LotError.nothing_left }
 
   leaving = @wafers.filter(wafer => names.has(wafer.name))
   @wafers.retain(wafer => not names.has(wafer.name))
@@ -189,6 +189,7 @@ pub fn Lot.merged_with(self, other: Lot) -> Lot {
 
 // Waives an overrun on all of the wafers that the waiver names, or else fails and waives none.
 pub fn Lot.waive(edit self, waiver: Waiver, now: Moment) {
+  claim succeeds == (old self).can_waive(waiver, now)
   claim if fails { identical(self, old self) }
   claim if succeeds { has_only_waiver(old @wafers, @wafers, waiver) }
 
@@ -199,6 +200,12 @@ pub fn Lot.waive(edit self, waiver: Waiver, now: Moment) {
   }
 
   @wafers = waived
+}
+
+pub spec fn Lot.can_waive(self, waiver: Waiver, now: Moment) -> Bool {
+  @has_wafers(waiver.wafers) and every wafer in @wafers {
+    if waiver.wafers.has(wafer.name) { wafer.can_waive(waiver.overrun, waiver.up_to, now) }
+  }
 }
 
 // The wafers that the waiver names have its overrun waived, and the others are as they were.
@@ -212,7 +219,16 @@ pub spec fn has_only_waiver(before: [Wafer], after: [Wafer], waiver: Waiver) -> 
   }
 }
 
+// There's at least one name, and each is that of one of its wafers.
+pub spec fn Lot.has_wafers(self, names: Set<Text>) -> Bool {
+  not names.is_empty() and every name in names {
+    any wafer in @wafers { wafer.name == name }
+  }
+}
+
 fn Lot.check_has(self, names: Set<Text>) {
+  claim succeeds == @has_wafers(names)
+
   if names.is_empty() { fail LotError.no_wafers_named }
   present = Set.of(@wafers.map(wafer => wafer.name))
   for name in names {

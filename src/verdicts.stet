@@ -162,7 +162,7 @@ pub spec fn may_continue(lot: Lot, now: Moment) -> Bool {
   lot.holds.is_empty() and every wafer in lot.wafers { is_fit(wafer, now) }
 }
 
-spec fn may_rework(lot: Lot, name: Text) -> Bool {
+pub spec fn may_rework(lot: Lot, name: Text) -> Bool {
   lot.holds.is_empty() and any rework in lot.route.loops {
     rework.name == name
       and every wafer in lot.wafers { wafer.reworks.count_of(name) < rework.allowed }

@@ -223,6 +223,7 @@ fn drop_timely(edit waits: List<Wait>, now: Moment) {
 
 // Waives an overrun that has already begun, in place of any earlier waiver of it.
 pub fn Wafer.waive(edit self, overrun: OverrunId, up_to: Span, now: Moment) {
+  claim succeeds == (old self).can_waive(overrun, up_to, now)
   claim if fails { self == old self }
   claim if succeeds { is_only_waived(old self, self, overrun, up_to) }
 
@@ -233,6 +234,18 @@ pub fn Wafer.waive(edit self, overrun: OverrunId, up_to: Span, now: Moment) {
   if up_to > wait.limit.max_waiver { fail WaiverError.above_max_waiver }
   if up_to < wait.overrun(now) { fail WaiverError.too_short(@name) }
   wait.waived = up_to
+}
+
+// The overrun has begun and isn't repaired, and the waiver covers it without going too far.
+pub spec fn Wafer.can_waive(self, overrun: OverrunId, up_to: Span, now: Moment) -> Bool {
+  any wait in @waits {
+    spec waited = (wait.stopped else now).micros() - wait.started.micros()
+    wait.limit.name == overrun.limit
+      and wait.number == overrun.number
+      and not wait.is_repaired
+      and 0 < waited - wait.limit.max_wait.micros() <= up_to.micros()
+      and up_to <= wait.limit.max_waiver
+  }
 }
 
 // The named overrun is waived as far as `up_to`, and nothing else about the wafer differs.
