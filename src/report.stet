@@ -9,16 +9,78 @@ import ./wafers { Wafer, Wait }
 
 pub data Report { text: Text, needs_engineer: Bool }
 
-// The lots come in order of urgency: the worst need first, and then the earliest deadline.
 pub fn Report.new(fab: Fab, now: Moment) -> Report {
+  // **What an engineer reads.** Under each lot's heading are its own need, deadline and moves.
+  claim if succeeds {
+    every name, lot in fab.lots {
+      result.text.contains(
+        summary(
+          heading(name, lot),
+          verdicts.lot_need(lot, now),
+          lot.deadline(),
+          verdicts.allowed_moves(lot, now),
+          now,
+        )
+      )
+    }
+  }
+
+  // **No lot is overlooked,** and there's no false alarm.
+  claim if succeeds {
+    result.needs_engineer == any _, lot in fab.lots { verdicts.lot_need(lot, now) != :nothing }
+  }
+
+  statuses = statuses_by_urgency(fab, now)
+  var text = printed(["As of {moment_text(now)}"])
+  for done, (name, status) in statuses {
+    invariant every (earlier, its) in statuses[..done] {
+      text.contains(
+        summary(heading(earlier, fab.lots[earlier]), its.need, its.deadline, its.moves, now)
+      )
+    }
+
+    lot = fab.lots[name]
+    text.add(summary(heading(name, lot), status.need, status.deadline, status.moves, now))
+    text.add(printed(detail_lines(lot, status, now)))
+  }
+
+  text.add(printed(record_lines(fab)))
+  Report { text, needs_engineer: statuses.any(((_, status)) => status.need != :nothing) }
+}
+
+// The worst need comes first, and then the earliest deadline.
+fn statuses_by_urgency(fab: Fab, now: Moment) -> List<(Text, Status)> {
+  claim if succeeds {
+    every name, _ in fab.lots {
+      any (listed, _) in result { listed == name }
+    }
+  }
+
+  claim if succeeds {
+    every (name, status) in result {
+      fab.lots.get(name) is some(lot)
+        and status.need == verdicts.lot_need(lot, now)
+        and status.deadline == lot.deadline()
+        and status.moves == verdicts.allowed_moves(lot, now)
+    }
+  }
+
   var statuses = fab.lots.map((name, _) => (copy name, fab.status(name, now)))
   statuses.sort_by(((name, status)) => {
     (-Int(status.need), status.deadline is none, status.deadline else now, name[..])
   })
 
-  var lines: List<Text> = ["As of {moment_text(now)}"]
-  for (name, status) in statuses { lines += lot_lines(name, fab.lots[name], status, now) }
+  statuses
+}
 
+fn printed(lines: [Text]) -> Text {
+  var text = ""
+  for line in lines { text.add("{printf.replace_control_chars(line)}\n") }
+  text
+}
+
+fn record_lines(fab: Fab) -> List<Text> {
+  var lines = List<Text>()
   if not fab.scrapped.is_empty() { lines += ["", "Scrapped"] }
   for scrapped in fab.scrapped {
     notes = [copy scrapped.wafer.name] + record_of(scrapped.wafer, scrapped.at)
@@ -27,22 +89,25 @@ pub fn Report.new(fab: Fab, now: Moment) -> Report {
 
   if not fab.breaches.is_empty() { lines += ["", "Moves that broke the rules"] }
   for breach in fab.breaches { lines.push("  {breach_text(breach)}") }
-
-  var text = ""
-  for line in lines { text.add("{printf.replace_control_chars(line)}\n") }
-  Report { text, needs_engineer: statuses.any(((_, status)) => status.need != :nothing) }
+  lines
 }
 
-fn lot_lines(name: Str, lot: Lot, status: Status, now: Moment) -> List<Text> {
-  moves = status.moves.map(move => move_text(move))
-  var lines: List<Text> = [
-    "",
-    "Lot {name} on {lot.route.name}, {place_text(lot)}",
-    "  needs     {need_text(status.need)}",
-    "  deadline  {if status.deadline is some(due) { deadline_text(due, now) } else { "none" }}",
-    "  may       {if moves.is_empty() { "not move" } else { moves.join(", or ") }}",
-  ]
+fn heading(name: Str, lot: Lot) -> Text { "Lot {name} on {lot.route.name}, {place_text(lot)}" }
 
+// The claim on the report calls this too, so it's given no lot or wafer to work anything out from.
+fn summary(title: Str, need: Need, deadline: Moment?, moves: [Move], now: Moment) -> Text {
+  choices = moves.map(move => move_text(move))
+  printed([
+    "",
+    title,
+    "  needs     {need_text(need)}",
+    "  deadline  {if deadline is some(due) { deadline_text(due, now) } else { "none" }}",
+    "  may       {if choices.is_empty() { "not move" } else { choices.join(", or ") }}",
+  ])
+}
+
+fn detail_lines(lot: Lot, status: Status, now: Moment) -> List<Text> {
+  var lines = List<Text>()
   if not lot.holds.is_empty() { lines.push("  held for  {lot.holds.keys().join(", ")}") }
 
   // Wafers that would be described in the same words are listed together.
