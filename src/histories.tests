@@ -1,22 +1,24 @@
-// Random routes and histories, compared with the diaries of model.tests after every event.
+// Random routes and histories, compared with the factory of model_fab.tests after every event.
 import random { Rng }
-import ./fabs { Action, Event, Fab }
+import ./fabs { Action, Event, Fab, Status }
 import ./lots { Lot, Move }
-import ./model { Diary, Entry }
+import ./model_fab { ModelFab, ModelWafer, Plan }
 import ./routes { Limit, ReworkLoop, Route }
 import ./samples { at, names }
 import ./verdicts { Need }
 import ./wafers { OverrunId, Waiver }
 
 const steps: List<Text> = ["a", "b", "c", "d", "e"]
-const lot_names: List<Text> = ["A", "B", "C"]
+const lot_names: List<Text> = ["A", "B", "C", "D"]
+const hold_names: List<Text> = ["audit", "particles"]
 
 fn pick<T: Copy>(edit rng: Rng, items: [T]) -> T { items[rng.below(items.size)] }
 
 // Every time is a multiple of ten minutes, so that ties are common.
 fn random_span(edit rng: Rng, bound: Int) -> Duration { 10m * rng.below(bound) }
 
-fn random_route(edit rng: Rng) -> Route {
+// Every route has the same steps, so that lots on different ones often seem to be at one place.
+fn random_plan(edit rng: Rng, name: Str) -> Plan {
   var limits = List<Limit>(), loops = List<ReworkLoop>()
   for number in 0..4 {
     from = rng.below(4)
@@ -46,78 +48,56 @@ fn random_route(edit rng: Rng) -> Route {
     })
   }
 
-  Route("route", steps, limits, loops)
+  Plan { name, steps, limits, loops }
 }
 
 // Most of these are possible, and many of those break the rules.
-fn random_action(edit rng: Rng, lot: Lot) -> Action {
-  some_wafers = Set.of(lot.wafers.filter(_ => rng.below(2) == 0).map(wafer => copy wafer.name))
-  match rng.below(20) {
-    0..=1 => :split(pick(edit rng, lot_names), some_wafers)
-    2..=5 => :merge(pick(edit rng, lot_names))
-    6 => :hold("hold")
-    7..=8 => :release("hold")
-    9..=10 => :move(:rework("loop{rng.below(3)}"))
-    11..=14 => {
+fn random_action(edit rng: Rng, members: [ModelWafer]) -> Action {
+  var wafers = Set.of(members.filter(_ => rng.below(2) == 0).map(wafer => copy wafer.name))
+  if rng.below(10) == 0 or members.is_empty() { wafers.add("{rng.below(8)}") }
+
+  first = members.first() else return :start("route{rng.below(3)}", wafers)
+  match rng.below(24) {
+    0..=1 => :split(pick(edit rng, lot_names), wafers)
+    2..=6 => :merge(pick(edit rng, lot_names))
+    7 => :hold(pick(edit rng, hold_names))
+    8..=10 => :release(pick(edit rng, hold_names))
+    11..=12 => :move(:rework("loop{rng.below(4)}"))
+    13..=16 => {
       overrun = OverrunId { limit: "limit{rng.below(4)}", number: pick(edit rng, [1, 1, 2]) }
-      :waive(Waiver { overrun, up_to: random_span(edit rng, 8), wafers: some_wafers })
+      :waive(Waiver { overrun, up_to: random_span(edit rng, 8), wafers })
     }
-    15 if rng.below(6) == 0 => :scrap(some_wafers)
-    else => if lot.place.in_step is some(step) {
+    17 => {
+      step = pick(edit rng, steps + ["strip"])
+      pick<Action>(edit rng, [
+        :move(:begin(step)),
+        :move(:finish(step)),
+        :scrap(wafers),
+        :start("route0", names("9")),
+      ])
+    }
+    else => if first.progress.in_step is some(step) {
       :move(:finish(step))
     } else {
-      :move(:begin(lot.route.next_step(lot.place) else "a"))
+      :move(:begin(first.progress.next_step() else "a"))
     }
   }
 }
 
-data ModelWafer { name: Text, lot: Text, is_held: Bool = false, diary: Diary = Diary {} }
-
-// Applies an event that the library has accepted.
-fn follow(edit model: List<ModelWafer>, route: Route, event: Event) {
-  if event.action is :scrap(wafers) { model.retain(wafer => not wafers.has(wafer.name)) }
-  if event.action is :merge(other) {
-    for edit wafer in model {
-      if wafer.lot == other { wafer.lot = event.lot }
-    }
-  }
-
-  is_held = model.any(wafer => wafer.lot == event.lot and wafer.is_held)
-  for edit wafer in model {
-    if wafer.lot != event.lot { continue }
-    var entry: Entry? = none
-    match event.action {
-      :start(_, _) | :scrap(_) => {}
-      :merge(_) => wafer.is_held = is_held
-      :hold(_) => wafer.is_held = true
-      :release(_) => wafer.is_held = false
-      :split(lot, wafers) => if wafers.has(wafer.name) { wafer.lot = lot }
-      :move(:begin(step)) => entry = :began(step)
-      :move(:finish(step)) => entry = :finished(step)
-      :move(:rework(name)) => for rework in route.loops {
-        if rework.name == name { entry = :reworked(rework) }
-      }
-      :waive(waiver) => if waiver.wafers.has(wafer.name) {
-        entry = :waived(waiver.overrun.limit, waiver.overrun.number, waiver.up_to)
-      }
-    }
-
-    if entry is some(written) { wafer.diary.entries.push((event.at, written)) }
-  }
-}
-
-fn is_valid_waiver(model: [ModelWafer], route: Route, waiver: Waiver, now: Moment) -> Bool {
-  limit = route.limits.first_where(limit => limit.name == waiver.overrun.limit) else return false
-  named = model.filter(wafer => waiver.wafers.has(wafer.name))
-  not named.is_empty()
-    and named.all(wafer => wafer.diary.can_waive(limit, waiver.overrun.number, waiver.up_to, now))
+// A few are for a lot that doesn't exist yet, or are out of order.
+fn random_event(edit rng: Rng, model: ModelFab, now: Moment) -> Event {
+  is_any_lot = model.wafers.is_empty() or rng.below(12) == 0
+  lot = pick(edit rng, if is_any_lot { copy lot_names } else { model.lot_names() })
+  actor = if rng.below(20) == 0 { pick(edit rng, lot_names) } else { copy lot }
+  time = if rng.below(30) == 0 { now - 10m } else { now }
+  Event { at: time, lot: actor, action: random_action(edit rng, model.members(lot)) }
 }
 
 // Finds a wafer's need by trying things: every waiver, and then every series of allowed reworks.
 fn need_by_search(lot: Lot, name: Str, now: Moment) -> Need {
   var alone = copy lot
   if lot.wafers.size > 1 { alone = alone.split(names(name)) }
-  if not alone.holds.is_empty() { alone.release("hold") }
+  for hold in lot.holds { alone.release(hold) }
   if lot.place.in_step is some(step) { alone.make_move(:finish(step), now) }
   if verdicts.lot_need(alone, now) == :nothing { return :nothing }
 
@@ -142,60 +122,76 @@ fn is_fit_after_reworks(lot: Lot, most: Int, now: Moment) -> Bool {
   false
 }
 
-fn expect_agreement(fab: Fab, model: [ModelWafer], route: Route, now: Moment) {
-  expect fab.lots.values().sum(lot => lot.wafers.size) == model.size
+fn expect_agreement(fab: Fab, model: ModelFab, now: Moment) {
+  expect fab.lots.keys().sorted() == model.lot_names().sorted()
+  expect fab.scrapped.map(gone => (gone.wafer.name, gone.lot, gone.at)).sorted()
+    == model.scrapped.map(((time, wafer)) => (wafer.name, wafer.lot, time)).sorted()
+
   for name, lot in fab.lots {
-    status = fab.status(name, now)
-    members = model.filter(wafer => wafer.lot == name)
-    expect lot.wafers.map(wafer => copy wafer.name).sorted()
-      == members.map(wafer => copy wafer.name)
-    expect status.deadline == members.flat_map(wafer => wafer.diary.deadlines(route.limits)).min()
+    expect_same_lot(lot, fab.status(name, now), model.members(name), now)
+  }
+}
 
-    is_ready = lot.place.in_step is none and route.next_step(lot.place) is not none
-    is_free = members.all(wafer => not wafer.is_held and wafer.diary.is_fit(route.limits, now))
-    expect status.moves.any(move => move is :begin(_)) == (is_ready and is_free)
+fn expect_same_lot(lot: Lot, status: Status, members: [ModelWafer], now: Moment) {
+  expect lot.wafers.map(wafer => copy wafer.name).sorted()
+    == members.map(wafer => copy wafer.name).sorted()
 
-    // No clock is left running with nothing to stop it.
-    if route.next_step(lot.place) is none { expect status.deadline is none }
+  limits = members[0].plan.limits
+  expect status.deadline == members.flat_map(wafer => wafer.diary.deadlines(limits)).min()
 
-    for index, wafer in lot.wafers {
-      member = members.first_where(member => member.name == wafer.name) else panic("compared above")
-      expect wafer.total_overrun(now) == member.diary.total_overrun(route.limits, now)
-      expect wafer.reworks == member.diary.reworks().map(rework => copy rework.name)
-      (_, need) = status.wafer_needs[index]
-      expect (need == :nothing) == member.diary.is_fit(route.limits, now)
-      expect need == need_by_search(lot, wafer.name, now)
-    }
+  progress = members[0].progress
+  expect status.moves.all(move => progress.possible_moves(members[0].plan).has(move))
+
+  is_ready = progress.in_step is none and progress.next_step() is not none
+  is_free = members.all(wafer => wafer.holds.is_empty() and wafer.diary.is_fit(limits, now))
+  expect status.moves.any(move => move is :begin(_)) == (is_ready and is_free)
+
+  // No clock is left running with nothing to stop it.
+  if progress.next_step() is none { expect status.deadline is none }
+
+  for index, wafer in lot.wafers {
+    member = members.first_where(member => member.name == wafer.name) else panic("compared above")
+    expect lot.route.name == member.plan.name
+    expect lot.place.in_step == member.progress.in_step
+    expect lot.place.detour == member.progress.rework_steps
+    expect steps[lot.place.position..] == member.progress.route_steps
+    expect lot.holds == member.holds
+
+    expect wafer.total_overrun(now) == member.diary.total_overrun(limits, now)
+    expect wafer.reworks == member.diary.reworks().map(rework => copy rework.name)
+    (_, need) = status.wafer_needs[index]
+    expect (need == :nothing) == member.diary.is_fit(limits, now)
+    expect need == need_by_search(lot, wafer.name, now)
   }
 }
 
 test "a factory agrees with its wafers' diaries" (seed: u64) {
   set_time_limit(120s)
   var rng = random.new(seed), fab = Fab(), now = at(0s)
-  route = random_route(edit rng)
-  fab.add_route(route)
-  fab.apply(Event { at: now, lot: "A", action: :start("route", names("1 2 3 4")) })
-  var model = ["1", "2", "3", "4"].map(name => ModelWafer { name, lot: "A" })
+  var model = ModelFab { plans: [random_plan(edit rng, "route0"), random_plan(edit rng, "route1")] }
+  for plan in model.plans {
+    fab.add_route(Route(plan.name, plan.steps, plan.limits, plan.loops))
+  }
 
-  for _ in 0..100 {
-    if fab.lots.is_empty() { break }
+  first = Event { at: now, lot: "A", action: :start("route0", names("1 2 3 4")) }
+  fab.apply(first)
+  model.apply(first)
+
+  for _ in 0..150 {
     if rng.below(3) == 0 { now += random_span(edit rng, 4) }
-    lot = pick(edit rng, fab.lots.keys())
-    event = Event { at: now, lot, action: random_action(edit rng, fab.lots[lot]) }
-    was_allowed = event.action is :move(move) and fab.status(lot, now).moves.has(move)
+    event = random_event(edit rng, model, now)
+    can_happen = model.can_happen(event)
+    is_breach = can_happen
+      and event.action is :move(move)
+      and not fab.status(event.lot, event.at).moves.has(move)
     breaches = fab.breaches.size
 
     var is_accepted = true
     fab.apply(event) catch _ { is_accepted = false }
-    if was_allowed { expect is_accepted }
-    if event.action is :waive(waiver) {
-      expect is_accepted == is_valid_waiver(model, route, waiver, now)
-    }
-
-    is_breach = is_accepted and event.action is :move(_) and not was_allowed
+    expect is_accepted == can_happen
     expect fab.breaches.size == breaches + if is_breach { 1 } else { 0 }
 
-    if is_accepted { follow(edit model, route, event) }
-    expect_agreement(fab, model, route, now)
+    if can_happen { model.apply(event) }
+    expect_agreement(fab, model, now)
   }
 }

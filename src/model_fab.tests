@@ -1,0 +1,174 @@
+// A slow, plain factory, which calls nothing in the library. It has no lots: each wafer just knows
+// the name of the one that it's in, and keeps its own holds, diary and list of steps to do.
+import ./fabs { Event }
+import ./lots { Move }
+import ./model { Diary }
+import ./routes { Limit, ReworkLoop }
+import ./wafers { Waiver }
+
+// A route, as the engineers supplied it.
+pub data Plan { name: Text, steps: List<Text>, limits: List<Limit>, loops: List<ReworkLoop> }
+
+pub data Progress {
+  in_step: Text? = none,
+  rework_steps: List<Text> = [],  // These come first.
+  route_steps: List<Text>,
+}
+
+pub fn Progress.next_step(self) -> Text? { (@rework_steps + @route_steps).first() }
+
+// Every move that could be made from here, rightly or wrongly.
+pub fn Progress.possible_moves(self, plan: Plan) -> List<Move> {
+  if @in_step is some(step) { return [:finish(step)] }
+
+  var moves = List<Move>()
+  if @next_step() is some(step) { moves.push(:begin(step)) }
+  for rework in plan.loops {
+    is_early = @route_steps.has(rework.back_to) and @route_steps[0] != rework.back_to
+    is_late = rework.until is some(step) and not @route_steps.has(step)
+    if not is_early and not is_late { moves.push(:rework(rework.name)) }
+  }
+
+  moves
+}
+
+pub fn Progress.follow(edit self, plan: Plan, move: Move) {
+  match move {
+    :begin(step) => {
+      @in_step = step
+      if @rework_steps.is_empty() { @route_steps.remove(0) } else { @rework_steps.remove(0) }
+    }
+    :finish(_) => @in_step = none
+    :rework(name) => {
+      rework = plan.loop_named(name)
+      @rework_steps += rework.steps
+      @route_steps = plan.steps
+      while @route_steps[0] != rework.back_to { @route_steps.remove(0) }
+    }
+  }
+}
+
+fn Plan.loop_named(self, name: Str) -> ReworkLoop {
+  @loops.first_where(rework => rework.name == name) else panic("the move was possible")
+}
+
+pub data ModelWafer {
+  name: Text,
+  lot: Text,
+  plan: Plan,
+  progress: Progress,
+  holds: Set<Text> = Set(),
+  diary: Diary = Diary {},
+}
+
+fn ModelWafer.make_move(edit self, move: Move, now: Moment) {
+  @progress.follow(@plan, move)
+  @diary.entries.push(
+    (
+      now,
+      match move {
+        :begin(step) => :began(step)
+        :finish(step) => :finished(step)
+        :rework(name) => :reworked(@plan.loop_named(name))
+      },
+    )
+  )
+}
+
+fn ModelWafer.can_waive(self, waiver: Waiver, now: Moment) -> Bool {
+  @plan.limits.any(limit => {
+    limit.name == waiver.overrun.limit
+      and @diary.can_waive(limit, waiver.overrun.number, waiver.up_to, now)
+  })
+}
+
+pub data ModelFab {
+  plans: List<Plan>,
+  wafers: List<ModelWafer> = [],
+  scrapped: List<(Moment, ModelWafer)> = [],
+  latest: Moment? = none,
+}
+
+pub fn ModelFab.lot_names(self) -> List<Text> {
+  Set.of(@wafers.map(wafer => copy wafer.lot)).keys()
+}
+
+pub fn ModelFab.members(self, lot: Str) -> List<ModelWafer> {
+  @wafers.filter(wafer => wafer.lot == lot)
+}
+
+pub fn ModelFab.can_happen(self, event: Event) -> Bool {
+  if @latest is some(latest) and event.at < latest { return false }
+
+  members = @members(event.lot)
+  if event.action is :start(route, names) {
+    is_known = @wafers.any(wafer => names.has(wafer.name))
+      or @scrapped.any(((_, wafer)) => names.has(wafer.name))
+    return members.is_empty()
+      and @plans.any(plan => plan.name == route)
+      and names.size > 0
+      and not is_known
+  }
+
+  first = members.first() else return false
+  match event.action {
+    :start(_, _) => false
+    :move(move) => first.progress.possible_moves(first.plan).has(move)
+    :split(lot, names) =>
+      @members(lot).is_empty() and are_among(names, members) and names.size < members.size
+    :merge(lot) => lot != event.lot and @members(lot).any(other => {
+      other.plan == first.plan and other.progress == first.progress
+    })
+    :hold(hold) => not first.holds.has(hold)
+    :release(hold) => first.holds.has(hold)
+    :waive(waiver) => are_among(waiver.wafers, members) and members.all(wafer => {
+      not waiver.wafers.has(wafer.name) or wafer.can_waive(waiver, event.at)
+    })
+    :scrap(names) => are_among(names, members)
+  }
+}
+
+fn are_among(names: Set<Text>, wafers: [ModelWafer]) -> Bool {
+  0 < names.size == wafers.count(wafer => names.has(wafer.name))
+}
+
+// The event has to be one that can happen.
+pub fn ModelFab.apply(edit self, event: Event) {
+  @latest = event.at
+  match event.action {
+    :start(route, names) => for plan in @plans.filter(plan => plan.name == route) {
+      progress = Progress { route_steps: plan.steps }
+      for name in names {
+        @wafers.push(ModelWafer { name, lot: event.lot, plan, progress })
+      }
+    }
+    :move(move) => @edit_members(event.lot, wafer => wafer.make_move(move, event.at))
+    :split(lot, names) =>
+      @edit_members(event.lot, wafer => if names.has(wafer.name) { wafer.lot = lot })
+    :merge(lot) => {
+      holds = @members(lot)[0].holds.union(@members(event.lot)[0].holds)
+      @edit_members(lot, wafer => wafer.lot = event.lot)
+      @edit_members(event.lot, wafer => wafer.holds = holds)
+    }
+    :hold(hold) => @edit_members(event.lot, wafer => _ = wafer.holds.add(hold))
+    :release(hold) => @edit_members(event.lot, wafer => wafer.holds.retain(other => other != hold))
+    :waive(waiver) => @edit_members(event.lot, wafer => if waiver.wafers.has(wafer.name) {
+      wafer.diary.entries.push(
+        (event.at, :waived(waiver.overrun.limit, waiver.overrun.number, waiver.up_to))
+      )
+    })
+    :scrap(names) => {
+      for wafer in @wafers.filter(wafer => names.has(wafer.name)) {
+        @scrapped.push((event.at, wafer))
+      }
+
+      @wafers.retain(wafer => not names.has(wafer.name))
+    }
+  }
+}
+
+fn ModelFab.edit_members(edit self, lot: Str, change: fn(edit ModelWafer)) {
+  for edit wafer in @wafers {
+    if wafer.lot == lot { change(edit wafer) }
+  }
+}
