@@ -93,7 +93,8 @@ fn random_event(edit rng: Rng, model: ModelFab, now: Moment) -> Event {
   Event { at: time, lot: actor, action: random_action(edit rng, model.members(lot)) }
 }
 
-// Finds a wafer's need by trying things: every waiver, and then every series of allowed reworks.
+// Finds a wafer's need by taking the library's advice: every waiver, and then every series of the
+// reworks that it offers.
 fn need_by_search(lot: Lot, name: Str, now: Moment) -> Need {
   var alone = copy lot
   if lot.wafers.size > 1 { alone = alone.split(names(name)) }
@@ -124,6 +125,8 @@ fn is_fit_after_reworks(lot: Lot, most: Int, now: Moment) -> Bool {
 
 fn expect_agreement(fab: Fab, model: ModelFab, now: Moment) {
   expect fab.lots.keys().sorted() == model.lot_names().sorted()
+  expect fab.breaches.map(breach => (breach.at, copy breach.lot, copy breach.move))
+    == model.breaches
   expect fab.scrapped.map(gone => (gone.wafer.name, gone.lot, gone.at)).sorted()
     == model.scrapped.map(((time, wafer)) => (wafer.name, wafer.lot, time)).sorted()
 
@@ -137,17 +140,12 @@ fn expect_same_lot(lot: Lot, status: Status, members: [ModelWafer], now: Moment)
     == members.map(wafer => copy wafer.name).sorted()
 
   limits = members[0].plan.limits
-  expect status.deadline == members.flat_map(wafer => wafer.diary.deadlines(limits)).min()
-
-  progress = members[0].progress
-  expect status.moves.all(move => progress.possible_moves(members[0].plan).has(move))
-
-  is_ready = progress.in_step is none and progress.next_step() is not none
-  is_free = members.all(wafer => wafer.holds.is_empty() and wafer.diary.is_fit(limits, now))
-  expect status.moves.any(move => move is :begin(_)) == (is_ready and is_free)
+  expect status.deadline == model_fab.earliest_deadline(members)
+  expect status.need == model_fab.worst_need(members, now)
+  expect status.moves == model_fab.allowed_moves(members, now)
 
   // No clock is left running with nothing to stop it.
-  if progress.next_step() is none { expect status.deadline is none }
+  if members[0].progress.next_step() is none { expect status.deadline is none }
 
   for index, wafer in lot.wafers {
     member = members.first_where(member => member.name == wafer.name) else panic("compared above")
@@ -160,7 +158,7 @@ fn expect_same_lot(lot: Lot, status: Status, members: [ModelWafer], now: Moment)
     expect wafer.total_overrun(now) == member.diary.total_overrun(limits, now)
     expect wafer.reworks == member.diary.reworks().map(rework => copy rework.name)
     (_, need) = status.wafer_needs[index]
-    expect (need == :nothing) == member.diary.is_fit(limits, now)
+    expect need == member.need(now)
     expect need == need_by_search(lot, wafer.name, now)
   }
 }
@@ -181,15 +179,9 @@ test "a factory agrees with its wafers' diaries" (seed: u64) {
     if rng.below(3) == 0 { now += random_span(edit rng, 4) }
     event = random_event(edit rng, model, now)
     can_happen = model.can_happen(event)
-    is_breach = can_happen
-      and event.action is :move(move)
-      and not fab.status(event.lot, event.at).moves.has(move)
-    breaches = fab.breaches.size
-
     var is_accepted = true
     fab.apply(event) catch _ { is_accepted = false }
     expect is_accepted == can_happen
-    expect fab.breaches.size == breaches + if is_breach { 1 } else { 0 }
 
     if can_happen { model.apply(event) }
     expect_agreement(fab, model, now)

@@ -4,6 +4,7 @@ import ./fabs { Event }
 import ./lots { Move }
 import ./model { Diary }
 import ./routes { Limit, ReworkLoop }
+import ./verdicts { Need }
 import ./wafers { Waiver }
 
 // A route, as the engineers supplied it.
@@ -82,10 +83,65 @@ fn ModelWafer.can_waive(self, waiver: Waiver, now: Moment) -> Bool {
   })
 }
 
+// Finds its need by trying things: every waiver, and then every series of reworks.
+pub fn ModelWafer.need(self, now: Moment) -> Need {
+  if @diary.is_fit(@plan.limits, now) { return :nothing }
+
+  var wafer = copy self
+  if @progress.in_step is some(step) { wafer.make_move(:finish(step), now) }
+  for run in @diary.all_runs(@plan.limits) {
+    if @diary.can_waive(run.limit, run.number, run.limit.max_waiver, now) {
+      wafer.diary.entries.push((now, :waived(run.limit.name, run.number, run.limit.max_waiver)))
+    }
+  }
+
+  if wafer.is_fit_after_reworks(0, now) { return :waiver }
+  if wafer.is_fit_after_reworks(@plan.loops.size, now) { :rework } else { :scrap }
+}
+
+fn ModelWafer.is_fit_after_reworks(self, most: Int, now: Moment) -> Bool {
+  @diary.is_fit(@plan.limits, now)
+    or (most > 0 and @progress.possible_moves(@plan).any(move => {
+      move is :rework(_) and @after(move, now).is_fit_after_reworks(most - 1, now)
+    }))
+}
+
+fn ModelWafer.after(self, move: Move, now: Moment) -> ModelWafer {
+  var wafer = copy self
+  wafer.make_move(move, now)
+  wafer
+}
+
+// A rework too many leaves a wafer needing scrapping, so that rule needs no test of its own.
+fn ModelWafer.may(self, move: Move, now: Moment) -> Bool {
+  match move {
+    :begin(_) => @holds.is_empty() and @need(now) == :nothing
+    :finish(_) => true
+    :rework(_) => @holds.is_empty() and @after(move, now).need(now) != :scrap
+  }
+}
+
+// These take the wafers of one lot.
+
+pub fn allowed_moves(members: [ModelWafer], now: Moment) -> List<Move> {
+  possible = members[0].progress.possible_moves(members[0].plan)
+  possible.filter(move => members.all(wafer => wafer.may(move, now)))
+}
+
+pub fn worst_need(members: [ModelWafer], now: Moment) -> Need {
+  needs = members.map(wafer => wafer.need(now))
+  [Need.scrap, :rework, :waiver].first_where(need => needs.has(need)) else :nothing
+}
+
+pub fn earliest_deadline(members: [ModelWafer]) -> Moment? {
+  members.flat_map(wafer => wafer.diary.deadlines(wafer.plan.limits)).min()
+}
+
 pub data ModelFab {
   plans: List<Plan>,
   wafers: List<ModelWafer> = [],
   scrapped: List<(Moment, ModelWafer)> = [],
+  breaches: List<(Moment, Text, Move)> = [],
   latest: Moment? = none,
 }
 
@@ -142,7 +198,13 @@ pub fn ModelFab.apply(edit self, event: Event) {
         @wafers.push(ModelWafer { name, lot: event.lot, plan, progress })
       }
     }
-    :move(move) => @edit_members(event.lot, wafer => wafer.make_move(move, event.at))
+    :move(move) => {
+      if not @members(event.lot).all(wafer => wafer.may(move, event.at)) {
+        @breaches.push((event.at, event.lot, move))
+      }
+
+      @edit_members(event.lot, wafer => wafer.make_move(move, event.at))
+    }
     :split(lot, names) =>
       @edit_members(event.lot, wafer => if names.has(wafer.name) { wafer.lot = lot })
     :merge(lot) => {
