@@ -1,8 +1,10 @@
 // Random routes and histories, compared with the factory of model_fab.tests after every event.
 import random { Rng }
+import time
 import ./fabs { Action, Event, Fab, Status }
 import ./lots { Lot, Move }
 import ./model_fab { ModelFab, ModelWafer, Plan }
+import ./report { Report }
 import ./routes { Limit, ReworkLoop, Route }
 import ./samples { at, names }
 import ./verdicts { Need }
@@ -89,8 +91,8 @@ fn random_event(edit rng: Rng, model: ModelFab, now: Moment) -> Event {
   is_any_lot = model.wafers.is_empty() or rng.below(12) == 0
   lot = pick(edit rng, if is_any_lot { copy lot_names } else { model.lot_names() })
   actor = if rng.below(20) == 0 { pick(edit rng, lot_names) } else { copy lot }
-  time = if rng.below(30) == 0 { now - 10m } else { now }
-  Event { at: time, lot: actor, action: random_action(edit rng, model.members(lot)) }
+  when = if rng.below(30) == 0 { now - 10m } else { now }
+  Event { at: when, lot: actor, action: random_action(edit rng, model.members(lot)) }
 }
 
 // Finds a wafer's need by taking the library's advice: every waiver, and then every series of the
@@ -128,7 +130,7 @@ fn expect_agreement(fab: Fab, model: ModelFab, now: Moment) {
   expect fab.breaches.map(breach => (breach.at, copy breach.lot, copy breach.move))
     == model.breaches
   expect fab.scrapped.map(gone => (gone.wafer.name, gone.lot, gone.at)).sorted()
-    == model.scrapped.map(((time, wafer)) => (wafer.name, wafer.lot, time)).sorted()
+    == model.scrapped.map(((when, wafer)) => (wafer.name, wafer.lot, when)).sorted()
 
   for name, lot in fab.lots {
     expect_same_lot(lot, fab.status(name, now), model.members(name), now)
@@ -163,6 +165,67 @@ fn expect_same_lot(lot: Lot, status: Status, members: [ModelWafer], now: Moment)
   }
 }
 
+table need_words(need: Need) -> Str {
+  :nothing => "nothing"
+  :waiver  => "a waiver"
+  :rework  => "rework"
+  :scrap   => "scrapping"
+}
+
+// Reads the report as an engineer would, from the most urgent lot down.
+fn expect_true_report(report: Report, model: ModelFab, now: Moment) {
+  lots = model.lot_names().sorted_by(name => {
+    members = model.members(name)
+    deadline = model_fab.earliest_deadline(members) else now + 1000h
+    (-Int(model_fab.worst_need(members, now)), deadline, copy name)
+  })
+
+  sections = report.text.split_text("\n\n").filter(section => section.starts_with("Lot "))
+  expect sections.size == lots.size
+  for index, name in lots {
+    expect_true_section(sections[index].lines(), model.members(name), now)
+  }
+
+  expect report.needs_engineer == model.wafers.any(wafer => wafer.need(now) != :nothing)
+}
+
+fn expect_true_section(lines: [Str], members: [ModelWafer], now: Moment) {
+  expect lines[0].starts_with("Lot {members[0].lot} on {members[0].plan.name}, ")
+  expect lines[1] == "  needs     {need_words(model_fab.worst_need(members, now))}"
+  if model_fab.earliest_deadline(members) is some(due) {
+    expect lines[2].starts_with("  deadline  {time.Timestamp.of(due)} (")
+    expect lines[2].ends_with(if due < now { " ago)" } else { " left)" })
+  } else {
+    expect lines[2] == "  deadline  none"
+  }
+
+  moves = model_fab.allowed_moves(members, now).map(move => match move {
+    :begin(step) => "begin {step}"
+    :finish(step) => "finish {step}"
+    :rework(name) => "rework {name}"
+  })
+
+  expect lines[3] == "  may       {if moves.is_empty() { "not move" } else { moves.join(", or ") }}"
+
+  var holds = Set<Text>(), verdicts_given = List<(Text, Text)>()
+  for line in lines[4..] {
+    if line.strip_prefix("  held for  ") is some(list) { holds = names(list.replace(",", "")) }
+    if not line.starts_with("    ") and line.cut_text(": ") is (wafers, some(notes)) {
+      for wafer in wafers.words() { verdicts_given.push((wafer, notes.cut(';').0)) }
+    }
+  }
+
+  expect holds == members[0].holds
+  expect verdicts_given.sorted()
+    == members
+      .map(wafer => {
+        need = wafer.need(now)
+        verdict: Text = if need == :nothing { "good" } else { "needs {need_words(need)}" }
+        (copy wafer.name, verdict)
+      })
+      .sorted()
+}
+
 test "a factory agrees with its wafers' diaries" (seed: u64) {
   set_time_limit(120s)
   var rng = random.new(seed), fab = Fab(), now = at(0s)
@@ -185,5 +248,9 @@ test "a factory agrees with its wafers' diaries" (seed: u64) {
 
     if can_happen { model.apply(event) }
     expect_agreement(fab, model, now)
+    if rng.below(5) == 0 {
+      later = now + random_span(edit rng, 6)
+      expect_true_report(Report(fab, later), model, later)
+    }
   }
 }
