@@ -36,7 +36,8 @@ fn random_plan(edit rng: Rng, name: Str) -> Plan {
   for number in 0..3 {
     first = rng.below(4)
     last = first + rng.below(6 - first)
-    detour: List<Text> = if number < 2 { ["strip"] } else { [] }
+    var detour: List<Text> = if number < 2 { ["strip"] } else { [] }
+    if rng.below(4) == 0 { detour.push(pick(edit rng, steps[first..])) }
     repeated = detour + steps[first..last]
     loops.push(ReworkLoop {
       name: "loop{number}",

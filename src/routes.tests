@@ -1,3 +1,5 @@
+import ./model_fab { Plan, Progress }
+
 fn limit(name: Str, from: Str, to: Str) -> Limit { Limit { name, from, to, max_wait: 1h } }
 fn with_limits(limits: [Limit]) -> Route { Route("r", ["a", "b", "c"], limits, []) }
 
@@ -71,4 +73,44 @@ test "a second loop waits for the steps of the first" {
   route = with_loop(redo_b())
   expect route.after_rework(Place { detour: ["y"], position: 1 }, redo_b())
     == Place { detour: ["y", "x", "y"], position: 1 }
+}
+
+// Follows every series of moves with up to `reworks` reworks in it.
+fn can_strand_clock(plan: Plan, progress: Progress, reworks: Int) -> Bool {
+  ahead = progress.rework_steps + progress.route_steps
+  if plan.limits.any(limit => progress.in_step == limit.from and not ahead.has(limit.to)) {
+    return true
+  }
+
+  progress.possible_moves(plan).any(move => {
+    left = if move is :rework(_) { reworks - 1 } else { reworks }
+    var after = copy progress
+    after.follow(plan, move)
+    left >= 0 and can_strand_clock(plan, after, left)
+  })
+}
+
+test "a route is refused just when a lot could start a clock that would never stop" {
+  steps: List<Text> = ["a", "b", "c"]
+  detours: List<List<Text>> = [[], ["x"], ["y"], ["c"], ["y", "x"], ["x", "a"], ["b", "x", "b"]]
+  loops = [
+    ReworkLoop {
+      name: "one",
+      back_to: each("a", "b", "c"),
+      steps: detours[each(0..7)],
+      allowed: 1,
+    },
+    ReworkLoop { name: "two", back_to: each("a", "c"), until: "c", steps: ["x", "y"], allowed: 1 },
+  ]
+
+  for from in steps + ["x", "y"] {
+    for to in steps + ["x", "y"] {
+      plan = Plan { name: "r", steps, limits: [limit("l", from, to)], loops: copy loops }
+      if can_strand_clock(plan, Progress { route_steps: steps }, 2) {
+        expect Route("r", steps, plan.limits, loops) fails :endless_limit("l")
+      } else {
+        expect Route("r", steps, plan.limits, loops) succeeds
+      }
+    }
+  }
 }
