@@ -87,6 +87,63 @@ test "scrapped wafers and breaches are listed, and a scrapped wafer's clocks hav
     """
 }
 
+test "only the remedies that would work are listed, and a breach names its wafers" {
+  history = """
+    {coated}
+    03:10 A waive resist#1 30m W1
+    03:20 A begin expose
+    03:20 A finish expose
+    05:00 A begin develop
+    05:00 A finish develop
+    """
+  expect report_after(history, 12h).text == """
+    As of 1970-01-01T12:00:00Z
+
+    Lot A on litho, waiting for etch
+      needs     rework
+      deadline  1970-01-01T12:00:00Z (0s left)
+      may       rework recoat
+      W1: needs rework; 1h over in all
+        surface: begin etch by 1970-01-01T12:00:00Z (0s left)
+        resist#1: 20m over; waived up to 30m
+        image#1: 40m over; rework recoat
+      W2 W3: needs rework; 1h over in all
+        surface: begin etch by 1970-01-01T12:00:00Z (0s left)
+        resist#1: 20m over; waive up to 30m, or rework recoat
+        image#1: 40m over; rework recoat
+
+    Moves that broke the rules
+      1970-01-01T03:20:00Z A begin expose: W2 W3 needed an engineer
+      1970-01-01T05:00:00Z A begin develop: W1 W2 W3 needed an engineer
+
+    """
+
+  in_etch = report_after("{history}\n12:00 A begin etch", 12h).text.lines()
+  expect in_etch.has("Lot A on litho, in etch")
+  expect in_etch.has("    image#1: 40m over; no remedy")
+}
+
+test "a lot at the end of its route still shows a wafer that was reworked too often" {
+  var history = "00:00 A start litho W1\n00:00 A rework reclean\n00:00 A rework reclean"
+  for step in litho().steps { history.add("\n01:00 A begin {step}\n01:00 A finish {step}") }
+
+  report = report_after(history, 1h)
+  expect report.needs_engineer
+  expect report.text.starts_with("""
+    As of 1970-01-01T01:00:00Z
+
+    Lot A on litho, at the end
+      needs     scrapping
+      deadline  none
+      may       not move
+      W1: needs scrapping; 2 x reclean; reworked too often
+
+    Moves that broke the rules
+      1970-01-01T00:00:00Z A rework reclean: W1 had no reworks left
+
+    """)
+}
+
 test "a name can't send controls to the terminal" {
   expect not report_after("00:00 A start litho W\u{1b}[2J", 0s).text.contains("\u{1b}")
 }

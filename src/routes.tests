@@ -57,6 +57,10 @@ test "a loop repairs only a limit whose first step it repeats" {
   rework = ReworkLoop { ..redo_b(), repairs: ["l"] }
   expect with_loop(rework, [limit("l", each("x", "b"), "c")]) succeeds
   expect with_loop(rework, [limit("l", "a", "c")]) fails :false_repair("redo", "l")
+  expect with_loop(ReworkLoop { ..rework, until: "b" }, [limit("l", "b", "c")]) fails :false_repair(
+    "redo",
+    "l",
+  )
   expect with_loop(rework) fails :unknown_limit("l")
 }
 

@@ -108,3 +108,18 @@ test "a wafer isn't scrapped if one loop leads back to another that repairs it" 
   lot.make_move(:rework("reclean"), at(15h))
   expect allowed_moves(lot, at(15h)) == [:begin("strip")]
 }
+
+test "a remedy may be three loops away, if the wafer has an allowance for each" {
+  middle_allowance = each(0, 1)
+  loops = [
+    ReworkLoop { name: "first", back_to: "c", allowed: 1 },
+    ReworkLoop { name: "middle", back_to: "b", until: "c", allowed: middle_allowance },
+    ReworkLoop { name: "last", back_to: "a", until: "b", repairs: ["ab"], allowed: 1 },
+  ]
+
+  limits = [routes.Limit { name: "ab", from: "a", to: "b", max_wait: 1h }]
+  var lot = Lot(Frozen.of(Route("r", ["a", "b", "c"], limits, loops)), names("W1"))
+  run(edit lot, "a", 0s)
+  run(edit lot, "b c", 2h)
+  expect lot_need(lot, at(2h)) == if middle_allowance == 1 { :rework } else { :scrap }
+}
