@@ -247,7 +247,9 @@ pub fn Fab.status(self, name: Str, now: Moment) -> Status fails FabError {
     }
   }
 
-  claim if succeeds and result.deadline is some(deadline) { result.time_left == deadline - now }
+  claim if succeeds {
+    result.time_left == result.deadline.map(deadline => deadline - now)
+  }
 
   @check_time(now)
   lot = @lot(name)

@@ -125,10 +125,15 @@ pub fn allowed_moves(lot: Lot, now: Moment) -> List<Move> {
     }
   }
 
-  // **No good lot is stopped.**
-  claim if may_continue(lot, now) and lot.place.in_step is none {
-    if lot.route.next_step(lot.place) is some(step) { result.has(:begin(step)) }
+  // **No step is skipped.** It's only told to make a move that's open from where it is.
+  claim every move in result { lot.offers(move) }
+
+  // **No good lot is stopped,** and none is left in a tool.
+  claim every step: Text {
+    if may_continue(lot, now) and lot.offers(:begin(step)) { result.has(:begin(step)) }
   }
+
+  claim if lot.place.in_step is some(step) { result.has(:finish(step)) }
 
   if lot.place.in_step is some(step) { return [:finish(step)] }
 
