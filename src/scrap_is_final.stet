@@ -29,16 +29,12 @@ pub proof fn no_rework_saves_scrap(before: Lot, after: Lot, name: Text, i: Size,
     spec reworked = after.wafers[i]
     prove before.route.is_open(before.place.position, taken)
     prove wafers.is_reworked(wafer, reworked, taken, now)
-    prove before.route.steps.find(taken.back_to) == after.place.position
+
     if not reworked.is_overworked {
-      prove loops_left(before, wafer).has(taken)
-      prove every rework in loops_left(after, reworked) { loops_left(before, wafer).has(rework) }
-      prove before.route.leads_back(
-        before.place.position,
-        before.place.position,
-        loops_left(before, wafer),
-      )
+      // The loop was in reach, so it can't be one that repairs the overrun.
       prove is_in_reach(before, wafer, taken)
+
+      // Nor does it bring any other loop into reach.
       prove every end in 0..=after.place.position {
         if after.route.leads_back(after.place.position, end, loops_left(after, reworked)) {
           before.route.leads_back(before.place.position, end, loops_left(before, wafer))
@@ -84,7 +80,6 @@ proof fn series_extends(
   claim if route.leads_back(middle, end, rest) { route.leads_back(start, end, loops) }
   decreases max(middle - end, 0)
 
-  prove route.leads_back(start, start, loops)
   prove every before in end + 1..=middle {
     if route.leads_back(middle, before, rest) { route.leads_back(start, before, loops) }
   } by {

@@ -34,7 +34,6 @@ fn reachable_positions(lot: Lot, wafer: Wafer) -> List<Size> {
   }
 
   usable = lot.route.loops.filter(rework => wafer.has_rework_left(rework))
-  prove usable == loops_left(lot, wafer)
   lot.route.reachable_positions(lot.place.position, usable)
 }
 
