@@ -27,11 +27,13 @@ SPEC.md is a brief, so each of these was decided here. The owner may want anothe
 5. A lot is never told to rework a wafer more often than is allowed.
 6. A wafer isn't marked for scrap while a waiver or a rework could save it.
 7. An event that's refused changes nothing.
+8. No wafer skips a step of its route, or of a rework that it was sent on, even by a split or a merge.
 
 ## Other rules
 - A lot may always finish the step that it's in, even on hold. A hold stops it from beginning a step
   or a rework, but not from being split, merged, waived or scrapped.
-- A lot can have several holds. A split gives them to both lots, and a merge keeps those of both.
+- A lot can have several holds, and a release lifts only the one that it names. A split gives them to
+  both lots, and a merge keeps those of both.
 - Lots merge only on the same route, at the same step, with the same rework steps still to do.
 - A split has to leave a wafer behind. A lot that's merged away or wholly scrapped frees its name. A
   wafer's name is never free again.

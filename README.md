@@ -79,27 +79,53 @@ pub fn status_after(routes: Str, history: Str, lot: Str, now: Moment) -> Status 
 before it's made, look in the status's `moves`, or ask `verdicts.objection_to`, which says why not.
 
 ## What's proved
+These hold for every route and every event that's given to `Fab.apply`. They're about calls that
+return, and don't rule out a crash or running out of memory.
+
 - A split or a merge leaves every wafer exactly as it was, with its clocks, overruns, waivers and
-  reworks, and loses no wafer or hold. A hold changes no clock.
+  reworks, and loses no wafer or hold. Scrapping records the named wafers and leaves the others alone.
+  A wafer can't be started twice.
+- Only a move changes where a wafer is. A split gives both lots the steps still to do, lots merge only
+  if those are the same, and no move skips one. A rework adds its own steps after any that are left.
+- A move reaches every wafer of its lot. Finishing a step starts the clocks that begin there, unless
+  they're running already. Beginning a step stops those that end there. A rework is counted on each
+  wafer, and repairs the limits that its loop lists. No other clock or overrun changes.
+- A hold or a release changes no clock, and places or lifts only the hold that it names.
 - A lot's deadline is the earliest of its wafers' running clocks, and a running clock needs an engineer
   just when its own deadline has passed.
 - A waiver changes only the overrun and the wafers that it names, and never goes further than the
   limit allows.
-- Going by the clocks on record, a lot is told that it may begin its next step just when it has no
-  hold, no wafer was reworked too often, and every overrun is waived or repaired. A step that's begun
-  otherwise is recorded as a breach.
-- A lot is never told to rework a wafer that has used up that loop's allowance.
+- A lot is told that it may begin its next step just when it has no hold, no wafer was reworked too
+  often, and every overrun is waived or repaired. It may always finish the step that it's in.
+- A lot is never told to take a loop that isn't open to it, to take one on hold, or to rework a wafer
+  that has used up that loop's allowance.
+- Beginning a step is recorded as a breach just when the lot wasn't fit to continue. A rework on hold,
+  or one too many, is recorded too. No breach is forgotten.
 - A wafer needs the mildest remedy that deals with all its overruns, and a lot needs what its worst
   wafer does. A wafer is marked for scrap just when it was reworked too often, or has an overrun that's
-  too long to waive and that none of the loops found in its reach repairs.
-- A refused event changes nothing, and no event changes a lot that it doesn't name.
+  too long to waive and that no series of loops open to it would repair. No waiver, rework or waiting
+  then takes that mark off.
+- An event is refused just when it's out of order, can't have happened or is an invalid waiver. It then
+  changes nothing, and no event changes a lot that it doesn't name.
+- The report has a heading for every lot, followed by that lot's own need, deadline and moves. It says
+  that an engineer is needed just when some lot needs one. The words and times in those lines are only
+  tested, as is turning that answer into an exit code.
 
 ## What's only tested
-- That moves start, stop and repair the right clocks, count the right reworks, and add up the overruns,
-  and which waivers are accepted. Random routes and histories are compared with a plain model.
-- Finding the loops in a wafer's reach. The same test checks each wafer's need by trying every waiver
-  and series of reworks.
-- Checking routes, following their steps, which splits and merges are accepted, scrapping, reading
-  the two files, the report and the command.
+Random routes and histories are replayed beside a plain model, which shares no code with the library.
+After every event, the two have to agree on what's accepted, where each wafer is, its holds, reworks,
+total overrun and need, each lot's deadline and moves, and the breaches. The report is compared too,
+from time to time. That checks much of the above a second way, as well as the first three of these:
+
+- That a rework is offered whenever it may be, and isn't if it would leave a wafer beyond saving, and
+  that a wafer which needs rework is really saved by the reworks that are offered.
+- How overruns are numbered and added up.
+- The order of the report's lots, and the holds and each wafer's need in it.
+- The rest of the report: each wafer's clocks and remedies, the scrapped wafers, and which wafers a
+  breach names. These have examples.
+- Which routes are refused. For clocks that would never stop, small routes are compared with a walk
+  through their moves. The rest have examples, as does refusing a second route of the same name, which
+  a merge relies on.
+- Reading the two files, and the command, with `--at` and its exit codes.
 - Size. test/large.sh replays 480,000 events for 10,000 wafers. That took 0.3 s, or 10 s and 900 MB
   when every wafer overran all 200 limits.
