@@ -112,7 +112,7 @@ return, and don't rule out a crash or running out of memory.
   tested, as is turning that answer into an exit code.
 
 ## What's only tested
-Random routes and histories are replayed beside a plain model, which shares no code with the library.
+Random routes and histories are replayed beside a plain model, which calls nothing in the library.
 After every event, the two have to agree on what's accepted, where each wafer is, its holds, reworks,
 total overrun and need, each lot's deadline and moves, and the breaches. The report is compared too,
 from time to time. That checks much of the above a second way, as well as the first three of these:
