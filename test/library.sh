@@ -10,15 +10,45 @@ cd "$caller"
 stet new . tool empty
 stet add "$project" fab/wafer_lots
 
-cat > src/main.stet <<'END'
-import fab/wafer_lots { Event, Fab, Route }
+# README.md's example has to work as it's written.
+sed -n '/^```stet$/,/^```$/p' "$project/README.md" | grep -v '^```' > src/example.stet
 
-fn main() {
+cat > src/main.stet <<'END'
+import fab/wafer_lots { Event, Fab, Limit, OverrunId, Report, ReworkLoop, Route, Waiver }
+import ./example
+
+fn at(elapsed: Duration) -> Moment { Moment.epoch() + elapsed }
+
+fn main() {}
+
+test "a factory can be built from values, and asked about" {
+  limit = Limit { name: "resist", from: "coat", to: "expose", max_wait: 2h, max_waiver: 30m }
+  recoat = ReworkLoop { name: "recoat", back_to: "coat", repairs: ["resist"], allowed: 1 }
   var fab = Fab()
-  fab.add_route(Route("litho", ["coat", "expose"], [], []))
-  fab.apply(Event { at: Moment.epoch(), lot: "A", action: :start("litho", Set.of(["W1"])) })
-  Console.print("{fab.status("A", Moment.epoch()).moves.size}")
+  fab.add_route(Route("litho", ["coat", "expose"], [limit], [recoat]))
+  fab.apply(Event { at: at(0s), lot: "A", action: :start("litho", Set.of(["W1", "W2"])) })
+  fab.apply(Event { at: at(0s), lot: "A", action: :move(:begin("coat")) })
+  fab.apply(Event { at: at(0s), lot: "A", action: :move(:finish("coat")) })
+
+  now = at(130m)
+  overrun = OverrunId { limit: "resist", number: 1 }
+  waiver = Waiver { overrun, up_to: 30m, wafers: Set.of(["W1"]) }
+  fab.apply(Event { at: now, lot: "A", action: :waive(waiver) })
+  expect fab.status("A", now).moves == [:rework("recoat")]
+  expect fab.lots["A"].wafers[0].total_overrun(now) == 10m
+  expect wafer_lots.objection_to(fab.lots["A"], :begin("expose"), now) == :needs_engineer(["W2"])
+  expect Report(fab, now).needs_engineer
+
+  fab.apply(Event { at: now, lot: "A", action: :move(:begin("expose")) })
+  expect fab.breaches[0].objection == :needs_engineer(["W2"])
+  expect fab.status("B", now) fails wafer_lots.FabError.unknown_lot("B")
+}
+
+test "a factory can be read from text" {
+  history = "1970-01-01T00:00:00Z A start litho W1"
+  status = example.status_after("route litho\nsteps coat", history, "A", at(0s))
+  expect status.moves == [:begin("coat")]
 }
 END
 
-test "$(stet run src/main.stet)" = 1
+stet test
