@@ -57,18 +57,18 @@ Each line is `TIME LOT ACTION`, in order of time, with a time such as `2027-01-0
 | `scrap WAFER...` | Those wafers were scrapped. |
 
 ## The library
-It uses no files and no clock. src/fabs.stet is the way in, with `Fab.apply` for an event and
-`Fab.status` for a lot. Build routes and events as values, or read them with src/notation.stet:
+It uses no files and no clock. In your own project, run `stet add DIR fab/wafer_lots`, where DIR is
+this folder. wafer_lots.stet lists what you can use, and the way in is `Fab.apply` for an event and
+`Fab.status` for a lot. Build routes and events as values, or read them from text:
 
 ```stet
-import ./fabs { Fab, Status }
-import ./notation
+import fab/wafer_lots { Fab, Status }
 
 pub fn status_after(routes: Str, history: Str, lot: Str, now: Moment) -> Status {
   var fab = Fab()
-  for route in notation.read_routes(routes) { fab.add_route(route) }
+  for route in wafer_lots.read_routes(routes) { fab.add_route(route) }
   for line in history.lines() {
-    if notation.read_event(line) is some(event) { fab.apply(event) }
+    if wafer_lots.read_event(line) is some(event) { fab.apply(event) }
   }
 
   fab.status(lot, now)
@@ -76,7 +76,7 @@ pub fn status_after(routes: Str, history: Str, lot: Str, now: Moment) -> Status 
 ```
 
 `apply` records a move that broke the rules in `fab.breaches`, and doesn't refuse it. To stop one
-before it's made, look in the status's `moves`, or ask `verdicts.objection_to`, which says why not.
+before it's made, look in the status's `moves`, or ask `objection_to`, which says why not.
 
 ## What's proved
 These hold for every route and every event that's given to `Fab.apply`. They're about calls that

@@ -72,7 +72,7 @@ pub FabError is Shown {
 
 pub fn Fab.new() -> Fab { Fab {} }
 
-pub fn Fab.add_route(edit self, take route: Route) {
+pub fn Fab.add_route(edit self, take route: Route) fails FabError {
   if @routes.has(route.name) { fail FabError.route_exists(route.name) }
   @routes.put(copy route.name, Frozen.of(route))
 }

@@ -45,12 +45,12 @@ pub LotError is Shown {
   }
 }
 
-pub fn Lot.new(route: Frozen<Route>, names: Set<Text>) -> Lot {
+internal fn Lot.new(route: Frozen<Route>, names: Set<Text>) -> Lot {
   Lot { route, wafers: names.map(name => Wafer(name)) }
 }
 
 // Where a move would take the lot. Fails if the route doesn't offer that move.
-pub fn Lot.place_after(self, move: Move) -> Place {
+internal fn Lot.place_after(self, move: Move) -> Place {
   claim succeeds == @offers(move)
   claim if succeeds { @leads_to(move, result) }
 
@@ -109,12 +109,12 @@ fn Lot.check_between_steps(self) {
   if @place.in_step is some(current) { fail LotError.in_step(current) }
 }
 
-pub fn Lot.loop_named(self, name: Str) -> read ReworkLoop fails LotError {
+internal fn Lot.loop_named(self, name: Str) -> read ReworkLoop fails LotError {
   @route.loops.first_where(rework => rework.name == name) else fail LotError.unknown_loop(name)
 }
 
 // Records a move that was made, whether or not it should have been.
-pub fn Lot.make_move(edit self, move: Move, now: Moment) {
+internal fn Lot.make_move(edit self, move: Move, now: Moment) {
   claim succeeds == (old self).offers(move)
   claim if fails { identical(self, old self) }
   claim if succeeds { (old self).leads_to(move, @place) }
@@ -153,18 +153,18 @@ pub spec fn Lot.moves_every_wafer(self, move: Move, after: [Wafer], now: Moment)
 }
 
 // A hold doesn't stop any clock, since the wafers go on spoiling.
-pub fn Lot.hold(edit self, hold: Str) {
+internal fn Lot.hold(edit self, hold: Str) {
   if @holds.has(hold) { fail LotError.already_held(hold) }
   @holds.add(hold)
 }
 
-pub fn Lot.release(edit self, hold: Str) {
+internal fn Lot.release(edit self, hold: Str) {
   if not @holds.has(hold) { fail LotError.not_held(hold) }
   @holds.swap_remove(hold)
 }
 
 // Moves the named wafers to a new lot, at the same place and with the same holds.
-pub fn Lot.split(edit self, names: Set<Text>) -> Lot {
+internal fn Lot.split(edit self, names: Set<Text>) -> Lot {
   @check_has(names)
   if @wafers.all(wafer => names.has(wafer.name)) { fail LotError.nothing_left }
 
@@ -174,7 +174,7 @@ pub fn Lot.split(edit self, names: Set<Text>) -> Lot {
 }
 
 // Removes the named wafers, which may be all of them, and returns them.
-pub fn Lot.scrap(edit self, names: Set<Text>) -> List<Wafer> {
+internal fn Lot.scrap(edit self, names: Set<Text>) -> List<Wafer> {
   @check_has(names)
   leaving = @wafers.filter(wafer => names.has(wafer.name))
   @wafers.retain(wafer => not names.has(wafer.name))
@@ -182,13 +182,13 @@ pub fn Lot.scrap(edit self, names: Set<Text>) -> List<Wafer> {
 }
 
 // Returns one lot with the wafers and the holds of both.
-pub fn Lot.merged_with(self, other: Lot) -> Lot {
+internal fn Lot.merged_with(self, other: Lot) -> Lot {
   if other.route.name != @route.name or other.place != @place { fail LotError.different_places }
   Lot { ..self, wafers: @wafers + other.wafers, holds: @holds.union(other.holds) }
 }
 
 // Waives an overrun on all of the wafers that the waiver names, or else fails and waives none.
-pub fn Lot.waive(edit self, waiver: Waiver, now: Moment) {
+internal fn Lot.waive(edit self, waiver: Waiver, now: Moment) {
   claim succeeds == (old self).can_waive(waiver, now)
   claim if fails { identical(self, old self) }
   claim if succeeds { has_only_waiver(old @wafers, @wafers, waiver) }

@@ -1,7 +1,7 @@
 // Describes a factory at one moment, for an engineer to read.
 import printf
 import time
-import ./fabs { Breach, Fab, Status }
+import ./fabs { Breach, Fab, FabError, Status }
 import ./lots { Lot, Move }
 import ./routes { ReworkLoop }
 import ./verdicts { Need, Objection }
@@ -9,7 +9,7 @@ import ./wafers { Wafer, Wait }
 
 pub data Report { text: Text, needs_engineer: Bool }
 
-pub fn Report.new(fab: Fab, now: Moment) -> Report {
+pub fn Report.new(fab: Fab, now: Moment) -> Report fails FabError {
   // **What an engineer reads.** Under each lot's heading are its own need, deadline and moves.
   claim if succeeds {
     every name, lot in fab.lots {

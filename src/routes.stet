@@ -71,7 +71,8 @@ pub RouteError is Shown {
   }
 }
 
-pub fn Route.new(name: Str, steps: [Text], limits: [Limit], loops: [ReworkLoop]) -> Route {
+pub fn Route.new(name: Str, steps: [Text], limits: [Limit], loops: [ReworkLoop]) -> Route
+    fails RouteError {
   if steps.is_empty() { fail RouteError.no_steps }
   check_distinct(steps)
   check_distinct(limits.map(limit => limit.name))
@@ -146,7 +147,7 @@ pub fn Route.next_step(self, place: Place) -> Text? {
   place.detour.first() else @steps.get(place.position)
 }
 
-pub fn Route.after_beginning(self, place: Place) -> Place {
+internal fn Route.after_beginning(self, place: Place) -> Place {
   in_step = @next_step(place)
   if place.detour.is_empty() { return Place { in_step, position: place.position + 1 } }
   Place { in_step, detour: copy place.detour[1..], position: place.position }
@@ -155,13 +156,13 @@ pub fn Route.after_beginning(self, place: Place) -> Place {
 // Where the loop takes a lot, once that has finished any step that it's in. None if the loop can't
 // be taken from there. What's left of an earlier loop still has to be done, or the overruns that it
 // repaired would have been forgiven for nothing.
-pub fn Route.after_rework(self, place: Place, rework: ReworkLoop) -> Place? {
+internal fn Route.after_rework(self, place: Place, rework: ReworkLoop) -> Place? {
   position = try @return_position(place.position, rework)
   Place { detour: copy place.detour + rework.steps, position }
 }
 
 // The position that one of its loops goes back to, or none if that can't be taken from this one.
-pub fn Route.return_position(self, position: Size, rework: ReworkLoop) -> Size? {
+internal fn Route.return_position(self, position: Size, rework: ReworkLoop) -> Size? {
   claim if @loops.has(rework) {
     result == if @is_open(position, rework) { @steps.find(rework.back_to) } else { none }
   }
@@ -183,7 +184,7 @@ pub spec fn Route.steps_from(self, position: Size) -> [Text] {
 }
 
 // The position `start`, and all that a lot can get back to from there by a series of these loops.
-pub fn Route.reachable_positions(self, start: Size, loops: [ReworkLoop]) -> List<Size> {
+internal fn Route.reachable_positions(self, start: Size, loops: [ReworkLoop]) -> List<Size> {
   proved require every rework in loops { @loops.has(rework) }
 
   // **Series of loops.** None is missed, and none is made up.

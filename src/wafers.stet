@@ -83,10 +83,10 @@ pub type Wafer {
     }
   }
 
-pub fn Wafer.new(name: Str) -> Wafer { Wafer { name } }
+internal fn Wafer.new(name: Str) -> Wafer { Wafer { name } }
 
 // Does nothing if the limit's clock is already running, since that would reset it.
-pub fn Wafer.start_clock(edit self, limit: Limit, now: Moment) {
+internal fn Wafer.start_clock(edit self, limit: Limit, now: Moment) {
   claim (old @waits).is_prefix_of(@waits)
   claim @waits.any(wait => wait.limit.name == limit.name and wait.stopped is none)
   claim has_only_new_clocks(old self, self, [limit], now)
@@ -130,7 +130,7 @@ spec fn has_same_reworks(before: Wafer, after: Wafer) -> Bool {
 }
 
 // Stops the clocks of the limits that end at this step.
-pub fn Wafer.begin_step(edit self, step: Str, now: Moment) {
+internal fn Wafer.begin_step(edit self, step: Str, now: Moment) {
   claim has_begun(old self, self, step, now)
 
   // **Overlapping limits.** The other clocks run on, and no overrun is forgiven.
@@ -167,7 +167,7 @@ spec fn Wait.is_running_or_late(self) -> Bool {
 }
 
 // Counts a rework, and stops and repairs the waits of the limits that its loop lists.
-pub fn Wafer.rework(edit self, rework: ReworkLoop, now: Moment) {
+internal fn Wafer.rework(edit self, rework: ReworkLoop, now: Moment) {
   claim is_reworked(old self, self, rework, now)
 
   // **Rework count.** Every rework is counted, and one too many marks the wafer for good.
@@ -222,7 +222,7 @@ fn drop_timely(edit waits: List<Wait>, now: Moment) {
 }
 
 // Waives an overrun that has already begun, in place of any earlier waiver of it.
-pub fn Wafer.waive(edit self, overrun: OverrunId, up_to: Span, now: Moment) {
+internal fn Wafer.waive(edit self, overrun: OverrunId, up_to: Span, now: Moment) {
   claim succeeds == (old self).can_waive(overrun, up_to, now)
   claim if fails { self == old self }
   claim if succeeds { is_only_waived(old self, self, overrun, up_to) }

@@ -1,0 +1,55 @@
+// What another project gets from `import wafer_lots`. The modules in src/ are private to this one.
+pub module
+
+import ./src/fabs
+import ./src/lots
+import ./src/notation
+import ./src/report
+import ./src/routes
+import ./src/verdicts
+import ./src/wafers
+
+// What the yield engineers supply.
+pub type Route = routes.Route
+pub type Limit = routes.Limit
+pub type ReworkLoop = routes.ReworkLoop
+pub type Span = routes.Span
+
+// The factory, and its history.
+pub type Fab = fabs.Fab
+pub type Event = fabs.Event
+pub type Action = fabs.Action
+pub type Move = lots.Move
+pub type Waiver = wafers.Waiver
+pub type OverrunId = wafers.OverrunId
+
+// How things stand.
+pub type Status = fabs.Status
+pub type Need = verdicts.Need
+pub type Objection = verdicts.Objection
+pub type Lot = lots.Lot
+pub type Place = routes.Place
+pub type Wafer = wafers.Wafer
+pub type Wait = wafers.Wait
+pub type Breach = fabs.Breach
+pub type Scrapped = fabs.Scrapped
+pub type Report = report.Report
+
+// Why something was refused.
+pub type RouteError = routes.RouteError
+pub type FabError = fabs.FabError
+pub type LotError = lots.LotError
+pub type WaiverError = wafers.WaiverError
+pub type RoutesError = notation.RoutesError
+pub type SyntaxError = notation.SyntaxError
+
+// Reads routes, in the notation that README.md describes.
+pub fn read_routes(text: Str) -> List<Route> fails RoutesError { notation.read_routes(text) }
+
+// Reads one line of a history. Returns none if it's blank or a comment.
+pub fn read_event(line: Str) -> Event? fails SyntaxError { notation.read_event(line) }
+
+// Returns none if the lot may make the move, and fails if the route doesn't offer it.
+pub fn objection_to(lot: Lot, move: Move, now: Moment) -> Objection? fails LotError {
+  verdicts.objection_to(lot, move, now)
+}
