@@ -39,13 +39,6 @@ write_history 20 > prompt
 "$PROGRAM" routes prompt > out
 test "$(grep -c '^  may       begin s596, or rework redo594$' out)" = 400
 
-# A day later, every lot is late. With no `until`, each has 100 loops open to it.
-sed 's/ until s[0-9]*//' routes > open
-code=0
-timeout 30 "$PROGRAM" open prompt --at 2027-01-18T12:00:00Z > out || code=$?
-test "$code" = 1
-test "$(grep -c '^  may       rework redo594$' out)" = 400
-
 write_history 90 > slow
 code=0
 "$PROGRAM" routes slow > out || code=$?

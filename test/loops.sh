@@ -1,0 +1,42 @@
+#!/bin/sh
+# However a route's 100 loops overlap, the report on 400 late lots takes seconds and not minutes.
+set -eu
+
+# Each lot has gone through s0 to s595 in no time, and is then left waiting.
+awk 'BEGIN {
+  for (lot = 0; lot < 400; lot++) {
+    prefix = "2027-01-01T00:00:00Z L" lot
+    line = prefix " start big"
+    for (w = 0; w < 25; w++) line = line " L" lot "-" w
+    print line
+    for (s = 0; s < 596; s++) print prefix " begin s" s "\n" prefix " finish s" s
+  }
+}' > history
+
+# The loop for the limit at step s goes back to s - $1, and closes at s + $2 or else never.
+# Every lot should need $3.
+expect_prompt_report() {
+  awk -v back="$1" -v reach="$2" 'BEGIN {
+    print "route big"
+    for (s = 0; s < 600; s++) print "steps s" s
+    for (s = 0; s < 600; s += 6) {
+      print "limit wait" s " from s" s " to s" s + 4 " within 4h"
+      until = s + reach < 600 ? " until s" s + reach : ""
+      print "loop redo" s " back-to s" (s > back ? s - back : 0) until " repairs wait" s " allowed 2"
+    }
+  }' > routes
+
+  code=0
+  timeout 30 "$PROGRAM" routes history --at 2027-01-02T00:00:00Z > out || code=$?
+  if [ "$code" != 1 ] || [ "$(grep -c "^  needs     $3$" out)" != 400 ]; then
+    echo "loops from s - $1 to s + $2: expected 400 lots that need $3, but got exit code $code"
+    exit 1
+  fi
+}
+
+expect_prompt_report 0 1 scrapping  # Every loop has closed.
+expect_prompt_report 0 5 rework     # They're apart.
+expect_prompt_report 0 6 rework     # Each leads back to the one before.
+expect_prompt_report 0 300 rework   # Each overlaps half of the others.
+expect_prompt_report 0 600 rework   # None closes.
+expect_prompt_report 600 600 rework # None closes, and all go back to the first step.
