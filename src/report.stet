@@ -129,9 +129,15 @@ fn detail_lines(lot: Lot, status: Status, now: Moment) -> List<Text> {
 fn wafer_lines(lot: Lot, wafer: Wafer, need: Need, now: Moment) -> List<Text> {
   verdict: Text = if need == :nothing { "good" } else { "needs {need_text(need)}" }
   var lines: List<Text> = [([verdict] + record_of(wafer, now)).join("; ")]
-  loops: List<ReworkLoop> = if need == :nothing { [] } else { verdicts.loops_in_reach(lot, wafer) }
+  loops: List<ReworkLoop> = if need == :nothing { [] } else { loops_to_list(lot, wafer) }
   for wait in wafer.waits { lines.push(wait_text(wait, loops, now)) }
   lines
+}
+
+// The loops in the wafer's reach, in the order that the route gives them.
+fn loops_to_list(lot: Lot, wafer: Wafer) -> List<ReworkLoop> {
+  in_reach = verdicts.loops_in_reach(lot, wafer)
+  lot.route.loops.filter(rework => in_reach.has(rework))
 }
 
 fn record_of(wafer: Wafer, now: Moment) -> List<Text> {

@@ -28,6 +28,7 @@ pub type Route {
   pub readonly steps: List<Text>,
   pub readonly limits: List<Limit>,
   pub readonly loops: List<ReworkLoop>,
+  internal readonly loops_latest_first: List<ReworkLoop>,
   loop_ranges: Map<Text, (Size, Size)>,  // each loop's `loop_range`, by name
 }
   // A name stands for one step, one limit or one loop.
@@ -40,6 +41,15 @@ pub type Route {
     @loop_ranges.get(rework.name) is some((first, last))
       and @steps.find(rework.back_to) == first
       and if rework.until is some(step) { @steps.find(step) == last } else { last == @steps.size }
+  }
+
+  // The same loops, sorted by where they go back to and then by where they close.
+  claim every rework in @loops { @loops_latest_first.has(rework) }
+  claim every rework in @loops_latest_first { @loops.has(rework) }
+  claim every i, rework in @loops_latest_first {
+    every j in 0..i {
+      @loop_ranges[@loops_latest_first[j].name] >= @loop_ranges[rework.name]
+    }
   }
 
 spec fn are_distinct(names: [Text]) -> Bool {
@@ -87,7 +97,15 @@ pub fn Route.new(name: Str, steps: [Text], limits: [Limit], loops: [ReworkLoop])
 
   for limit in limits { check_limit(limit, paths) }
   for rework in loops { check_repairs(rework, steps, limits) }
-  Route { name, steps: copy steps, limits: copy limits, loops: copy loops, loop_ranges }
+  loops_latest_first = loops.sorted_by(rework => loop_ranges[rework.name]).reversed()
+  Route {
+    name,
+    steps: copy steps,
+    limits: copy limits,
+    loops: copy loops,
+    loops_latest_first,
+    loop_ranges,
+  }
 }
 
 fn check_distinct(names: [Text]) {
@@ -183,38 +201,6 @@ pub spec fn Route.steps_from(self, position: Size) -> [Text] {
   @steps[min(position, @steps.size)..]
 }
 
-// The position `start`, and all that a lot can get back to from there by a series of these loops.
-internal fn Route.reachable_positions(self, start: Size, loops: [ReworkLoop]) -> List<Size> {
-  proved require every rework in loops { @loops.has(rework) }
-
-  // **Series of loops.** None is missed, and none is made up.
-  claim result.has(start)
-  claim every position in result { @stays_within(result, position, loops) }
-  claim every position in result { @leads_back(start, position, loops) }
-  claim every position in 0..=start {
-    if @leads_back(start, position, loops) { result.has(position) }
-  }
-
-  var positions: List<Size> = [start], done = 0
-  while done < positions.size {
-    invariant every i in 0..done { @stays_within(positions, positions[i], loops) }
-    invariant every position in positions { @leads_back(start, position, loops) }
-
-    from = positions[done]
-    returns = loops.filter_map(rework => @return_position(from, rework))
-    positions += returns.filter(back => not positions.has(back))
-    done += 1
-  }
-
-  prove every position in 0..=start {
-    if @leads_back(start, position, loops) { positions.has(position) }
-  } by {
-    misses_none(self, positions, start, position, loops)
-  }
-
-  positions
-}
-
 // Some series of these loops, each of them open in its turn, takes a lot from `start` to `end`.
 // Each goes further back than the one before, so none is taken twice.
 pub spec fn Route.leads_back(self, start: Size, end: Size, loops: [ReworkLoop]) -> Bool {
@@ -225,25 +211,5 @@ pub spec fn Route.leads_back(self, start: Size, end: Size, loops: [ReworkLoop]) 
     @steps.find(rework.back_to) == end and any before in end + 1..=start {
       @is_open(before, rework) and @leads_back(start, before, loops)
     }
-  }
-}
-
-proof fn misses_none(route: Route, positions: [Size], start: Size, end: Size, loops: [ReworkLoop]) {
-  require every rework in loops { route.loops.has(rework) }
-  require positions.has(start)
-  require every position in positions { route.stays_within(positions, position, loops) }
-  claim if route.leads_back(start, end, loops) { positions.has(end) }
-  decreases max(start - end, 0)
-
-  prove every before in end + 1..=start {
-    if route.leads_back(start, before, loops) { positions.has(before) }
-  } by {
-    misses_none(route, positions, start, before, loops)
-  }
-}
-
-spec fn Route.stays_within(self, positions: [Size], from: Size, loops: [ReworkLoop]) -> Bool {
-  every rework in loops {
-    if @return_position(from, rework) is some(back) { positions.has(back) }
   }
 }

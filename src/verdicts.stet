@@ -16,25 +16,63 @@ fn worst(needs: [Need]) -> Need {
 
 // The loops that a wafer may take, either from where its lot is or once other loops have taken it
 // back far enough.
-pub fn loops_in_reach(lot: Lot, wafer: Wafer) -> List<ReworkLoop> {
+pub fn loops_in_reach(lot: Lot, wafer: Wafer) -> List<read ReworkLoop> {
+  from lot
+
   claim every rework in lot.route.loops { result.has(rework) == is_in_reach(lot, wafer, rework) }
   claim every rework in result { lot.route.loops.has(rework) }
 
-  positions = reachable_positions(lot, wafer)
-  lot.route.loops.filter(rework => {
-    wafer.has_rework_left(rework)
-      and positions.any(position => lot.route.return_position(position, rework) is not none)
-  })
-}
+  // Taking every open loop in this order never jumps over one that could have been taken.
+  var loops = List<read ReworkLoop>(), position = lot.place.position
+  for done, rework in lot.route.loops_latest_first {
+    invariant has_taken_all(lot, wafer, done, position)
+    invariant every taken in loops {
+      lot.route.loops.has(taken) and is_in_reach(lot, wafer, taken)
+    }
 
-fn reachable_positions(lot: Lot, wafer: Wafer) -> List<Size> {
-  claim every position: Size {
-    result.has(position)
-      == lot.route.leads_back(lot.place.position, position, loops_left(lot, wafer))
+    invariant every earlier in lot.route.loops_latest_first[..done] {
+      if is_in_reach(lot, wafer, earlier) { loops.has(earlier) }
+    }
+
+    proof is_open_in_its_turn(lot, wafer, done, position)
+    if not wafer.has_rework_left(rework) { continue }
+    position = lot.route.return_position(position, rework) else continue
+    loops.push(rework)
   }
 
-  usable = lot.route.loops.filter(rework => wafer.has_rework_left(rework))
-  lot.route.reachable_positions(lot.place.position, usable)
+  loops
+}
+
+// A series of loops leads to `position`. That's as far back as any of the first `done` loops that
+// are in reach would go, and isn't past where the others go back to.
+spec fn has_taken_all(lot: Lot, wafer: Wafer, done: Int, position: Size) -> Bool {
+  lot.route.leads_back(lot.place.position, position, loops_left(lot, wafer))
+    and every i, rework in lot.route.loops_latest_first {
+      lot.route.steps.find(rework.back_to) is some(first)
+        and if i < done {
+          if is_in_reach(lot, wafer, rework) { position <= first }
+        } else {
+          position == lot.place.position or first <= position
+        }
+    }
+}
+
+proof fn is_open_in_its_turn(lot: Lot, wafer: Wafer, done: Size, position: Size) {
+  require done < lot.route.loops_latest_first.size and has_taken_all(lot, wafer, done, position)
+
+  spec rework = lot.route.loops_latest_first[done]
+  claim if is_in_reach(lot, wafer, rework) { lot.route.is_open(position, rework) }
+
+  spec start = lot.place.position
+  spec left = loops_left(lot, wafer)
+  if lot.route.steps.find(rework.back_to) is some(first) {
+    // The loops that lead to any later position have had their turn.
+    prove every end in first + 1..=start {
+      if lot.route.leads_back(start, end, left) { position <= end }
+    } by {
+      unfold lot.route.leads_back(start, end, left) 1
+    }
+  }
 }
 
 pub fn wafer_need(lot: Lot, wafer: Wafer, now: Moment) -> Need {

@@ -109,6 +109,17 @@ test "a wafer isn't scrapped if one loop leads back to another that repairs it" 
   expect allowed_moves(lot, at(15h)) == [:begin("strip")]
 }
 
+test "one loop may open another that goes back to the same step, whichever is listed first" {
+  long = ReworkLoop { name: "long", back_to: "a", allowed: 1 }
+  short = ReworkLoop { name: "short", back_to: "a", until: "b", repairs: ["ab"], allowed: 1 }
+  loops = each([long, short], [short, long])
+  limits = [routes.Limit { name: "ab", from: "a", to: "b", max_wait: 1h }]
+  var lot = Lot(Frozen.of(Route("r", ["a", "b"], limits, loops)), names("W1"))
+  run(edit lot, "a", 0s)
+  run(edit lot, "b", 2h)
+  expect lot_need(lot, at(2h)) == :rework
+}
+
 test "a remedy may be three loops away, if the wafer has an allowance for each" {
   middle_allowance = each(0, 1)
   loops = [
