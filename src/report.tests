@@ -123,6 +123,27 @@ test "only the remedies that would work are listed, and a breach names its wafer
   expect in_etch.has("    image#1: 40m over; no remedy")
 }
 
+test "a wafer that needs scrapping is offered no rework, and the overrun to blame is shown" {
+  history = """
+    {coated}
+    01:00 A rework reclean
+    01:00 A begin clean
+    01:00 A finish clean
+    """
+  expect report_after(history, 16h).text == """
+    As of 1970-01-01T16:00:00Z
+
+    Lot A on litho, waiting for coat
+      needs     scrapping
+      deadline  1970-01-01T03:00:00Z (13h ago)
+      may       not move
+      W1 W2 W3: needs scrapping; 1 x reclean; 16h over in all
+        resist#1: 13h over and counting
+        surface#1: 3h over and counting; no remedy
+
+    """
+}
+
 test "a lot at the end of its route still shows a wafer that was reworked too often" {
   var history = "00:00 A start litho W1\n00:00 A rework reclean\n00:00 A rework reclean"
   for step in litho().steps { history.add("\n01:00 A begin {step}\n01:00 A finish {step}") }
