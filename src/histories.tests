@@ -185,6 +185,7 @@ fn expect_true_report(report: Report, model: ModelFab, now: Moment) {
   expect sections.size == lots.size
   for index, name in lots {
     expect_true_section(sections[index].lines(), model.members(name), now)
+    expect_true_remedies(sections[index].lines(), model.members(name), now)
   }
 
   expect report.needs_engineer == model.wafers.any(wafer => wafer.need(now) != :nothing)
@@ -225,6 +226,26 @@ fn expect_true_section(lines: [Str], members: [ModelWafer], now: Moment) {
         (copy wafer.name, verdict)
       })
       .sorted()
+}
+
+// A remedy is listed just when it would help to save the wafer.
+fn expect_true_remedies(lines: [Str], members: [ModelWafer], now: Moment) {
+  var listed = List<(Text, Text, Text)>(), wafers = Set<Text>()
+  for line in lines[4..] {
+    (subject, some(notes)) = line.cut_text(": ") else continue
+    if not line.starts_with("    ") { wafers = names(subject) }
+    for note in notes.replace(", or ", "; ").split_text("; ") {
+      remedy = if note.starts_with("waive up to ") { "waive" } else { note }
+      if remedy != "waive" and not remedy.starts_with("rework ") { continue }
+      for wafer in wafers { listed.push((wafer, subject.trim(), remedy)) }
+    }
+  }
+
+  expected = members.flat_map(wafer => {
+    wafer.remedies(now).map(((overrun, remedy)) => (copy wafer.name, copy overrun, copy remedy))
+  })
+
+  expect listed.sorted() == expected.sorted()
 }
 
 test "a factory agrees with its wafers' diaries" (seed: u64) {

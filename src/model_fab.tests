@@ -87,6 +87,48 @@ fn ModelWafer.can_waive(self, waiver: Waiver, now: Moment) -> Bool {
 pub fn ModelWafer.need(self, now: Moment) -> Need {
   if @diary.is_fit(@plan.limits, now) { return :nothing }
 
+  wafer = @after_every_waiver(now)
+  if wafer.is_fit_after_reworks(0, now) { return :waiver }
+  if wafer.is_fit_after_reworks(@plan.loops.size, now) { :rework } else { :scrap }
+}
+
+// Each overrun's name, with each waiver or rework that deals with it on a way to saving the wafer.
+pub fn ModelWafer.remedies(self, now: Moment) -> List<(Text, Text)> {
+  if @need(now) is :nothing | :scrap { return [] }
+
+  loops = @after_every_waiver(now).saving_loops(@plan.loops.size, now)
+  var remedies = List<(Text, Text)>()
+  for run in @diary.all_runs(@plan.limits) {
+    if run.is_repaired or run.excess(now) <= run.waived { continue }
+    overrun = "{run.limit.name}#{run.number}"
+    if run.excess(now) <= run.limit.max_waiver { remedies.push((overrun, "waive")) }
+    for name in loops {
+      if @plan.loop_named(name).repairs.has(run.limit.name) {
+        remedies.push((overrun, "rework {name}"))
+      }
+    }
+  }
+
+  remedies
+}
+
+// The loops in every series of up to `most` that leaves it fit.
+fn ModelWafer.saving_loops(self, most: Int, now: Moment) -> Set<Text> {
+  var loops = Set<Text>()
+  if most == 0 { return loops }
+  for move in @progress.possible_moves(@plan) {
+    :rework(name) = move else continue
+    after = @after(move, now)
+    later = after.saving_loops(most - 1, now)
+    if not later.is_empty() or after.is_fit_after_reworks(0, now) { loops.add(name) }
+    loops.add_all(later)
+  }
+
+  loops
+}
+
+// It finishes any step that it's in too, so that it can be reworked.
+fn ModelWafer.after_every_waiver(self, now: Moment) -> ModelWafer {
   var wafer = copy self
   if @progress.in_step is some(step) { wafer.make_move(:finish(step), now) }
   for run in @diary.all_runs(@plan.limits) {
@@ -95,8 +137,7 @@ pub fn ModelWafer.need(self, now: Moment) -> Need {
     }
   }
 
-  if wafer.is_fit_after_reworks(0, now) { return :waiver }
-  if wafer.is_fit_after_reworks(@plan.loops.size, now) { :rework } else { :scrap }
+  wafer
 }
 
 fn ModelWafer.is_fit_after_reworks(self, most: Int, now: Moment) -> Bool {
