@@ -47,6 +47,8 @@ SPEC.md is a brief, so each of these was decided here. The owner may want anothe
   it. A wafer that's reworked too often anyway needs scrapping, and no waiver changes that.
 - A loop counts as a remedy if the lot can take it where it is, on finishing its step, or after other
   loops. One that only opens further along the route doesn't, since the wafer may not go there.
+- The report lists no remedy for a wafer that needs scrapping, and says "no remedy" beside each
+  overrun that's to blame.
 - A route is refused if one of its clocks could start and never reach its second step.
 - A lot at the end of its route is still reported, with any overruns that are outstanding.
 - The report lists the worst need first, and then the earliest deadline.

@@ -130,7 +130,7 @@ fn wafer_lines(lot: Lot, wafer: Wafer, need: Need, now: Moment) -> List<Text> {
   verdict: Text = if need == :nothing { "good" } else { "needs {need_text(need)}" }
   var lines: List<Text> = [([verdict] + record_of(wafer, now)).join("; ")]
   loops: List<ReworkLoop> = if need == :nothing { [] } else { loops_to_list(lot, wafer) }
-  for wait in wafer.waits { lines.push(wait_text(wait, loops, now)) }
+  for wait in wafer.waits { lines.push(wait_text(wait, need, loops, now)) }
   lines
 }
 
@@ -151,7 +151,7 @@ fn record_of(wafer: Wafer, now: Moment) -> List<Text> {
   notes
 }
 
-fn wait_text(wait: Wait, loops: [ReworkLoop], now: Moment) -> Text {
+fn wait_text(wait: Wait, need: Need, loops: [ReworkLoop], now: Moment) -> Text {
   overrun = wait.overrun(now)
   var notes = List<Text>()
   if overrun > 0s {
@@ -164,11 +164,19 @@ fn wait_text(wait: Wait, loops: [ReworkLoop], now: Moment) -> Text {
     notes.push("begin {wait.limit.to} by {deadline_text(due, now)}")
   }
 
-  if wait.is_outstanding(now) { notes.push(remedies_text(wait, loops, now)) }
+  if wait.is_outstanding(now) {
+    remedies = remedies_for(wait, loops, now)
+    if remedies.is_empty() {
+      notes.push("no remedy")
+    } else if need != :scrap {  // Dealing with this overrun wouldn't save the wafer.
+      notes.push(remedies.join(", or "))
+    }
+  }
+
   "{if overrun > 0s { "{wait.id()}" } else { copy wait.limit.name }}: {notes.join("; ")}"
 }
 
-fn remedies_text(wait: Wait, loops: [ReworkLoop], now: Moment) -> Text {
+fn remedies_for(wait: Wait, loops: [ReworkLoop], now: Moment) -> List<Text> {
   var remedies = List<Text>()
   if not wait.needs_repair(now) {
     remedies.push("waive up to {span_text(wait.limit.max_waiver)}")
@@ -178,7 +186,7 @@ fn remedies_text(wait: Wait, loops: [ReworkLoop], now: Moment) -> Text {
     if rework.repairs.has(wait.limit.name) { remedies.push("rework {rework.name}") }
   }
 
-  if remedies.is_empty() { "no remedy" } else { remedies.join(", or ") }
+  remedies
 }
 
 fn place_text(lot: Lot) -> Text {
