@@ -69,6 +69,14 @@ test "a history may be empty, and files may come from Windows" with scenarios {
   })
 }
 
+test "a history whose lines end in CR alone isn't taken for one long comment" with scenarios {
+  with_tool(() => {
+    input = "# Night shift\n{history}".replace("\n", "\r")
+    expect run_command("routes -", input: input)
+      == refused("-:1: the line has a break inside it, such as a CR with no LF")
+  })
+}
+
 test "lost output is reported" with scenarios {
   with_tool(() => {
     process = start_command("routes history")
