@@ -71,3 +71,24 @@ test event_problem {
 }
 
 expect event_problem("TIME A move coat").starts_with("expected one of start, begin, finish,")
+
+const line_break_problem = "the line has a break inside it, such as a CR with no LF"
+
+test "no event is lost in the line before it, whatever that is and however it ends" {
+  event = "2027-01-08T06:00:00Z A hold review"
+  before = each("# note", "{event} # note", "2027-01-08T05:00:00Z B start litho W1", event)
+  ending = each("\r", "\n", "\r\n", "\n\r")
+  expect event_problem("{before}{ending}{event}") == line_break_problem
+  expect read_event("{before}{ending}") == read_event(before)
+}
+
+test "no part of a route is lost in the line before it, whatever that is and however it ends" {
+  before = each("# note", "steps c # note", "steps c", "loop again back-to a allowed 1")
+  ending = each("\r", "\n", "\r\n", "\n\r")
+  text = "route r\nsteps a b\n{before}{ending}limit ab from a to b within 1h"
+  if ending == "\r" {
+    expect read_routes(text) fails RoutesError { line_number: 3, message: line_break_problem }
+  } else {
+    expect read_routes(text)[0].limits.size == 1
+  }
+}
