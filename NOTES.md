@@ -52,4 +52,5 @@ SPEC.md is a brief, so each of these was decided here. The owner may want anothe
 - A route is refused if one of its clocks could start and never reach its second step.
 - A lot at the end of its route is still reported, with any overruns that are outstanding.
 - The report lists the worst need first, and then the earliest deadline.
+- Lines end with LF or CR LF. One that has a CR inside it is refused, even in a comment.
 - The command stops at the first line that's refused, even one after `--at`, and prints no report.

@@ -11,6 +11,11 @@ pub data RoutesError { line_number: Int, message: Text }
 
 // A comment starts at a # that begins a line or stands alone, so that `#3` can be a wafer's name.
 fn words_of(line: Str) -> List<Str> {
+  // What follows a break would be taken for more of a comment, or for more wafers or steps.
+  if line.trim().has('\r') or line.trim().has('\n') {
+    fail SyntaxError { message: "the line has a break inside it, such as a CR with no LF" }
+  }
+
   var words = List<Str>()
   for word in line.words() {
     if word == "#" or (words.is_empty() and word.starts_with("#")) { break }
