@@ -73,6 +73,15 @@ pub FabError is Shown {
 pub fn Fab.new() -> Fab { Fab {} }
 
 pub fn Fab.add_route(edit self, take route: Route) fails FabError {
+  // **Routes.** A route is kept as it was given, and never replaces another.
+  claim succeeds == not (old @routes).has(route.name)
+  claim if succeeds { identical(@routes[route.name], Frozen.of(route)) }
+  claim every name: Text {
+    (succeeds and name == route.name) or identical(@routes.get(name), (old @routes).get(name))
+  }
+
+  claim identical(self, Fab { ..old self, routes: @routes })
+
   if @routes.has(route.name) { fail FabError.route_exists(route.name) }
   @routes.put(copy route.name, Frozen.of(route))
 }
@@ -177,12 +186,21 @@ pub fn Fab.apply(edit self, event: Event) fails FabError | LotError | WaiverErro
     @breaches.size > old @breaches.size or verdicts.may_rework((old @lots)[event.lot], name)
   }
 
+  claim if @breaches.size > old @breaches.size {
+    @breaches.size == old @breaches.size + 1
+      and @breaches.last() is some(breach)
+      and breach.at == event.at
+      and breach.lot == event.lot
+      and event.action == :move(breach.move)
+  }
+
   // **Records.** No breach or scrapped wafer is forgotten, and no other event adds one.
   claim (old @breaches).is_prefix_of(@breaches)
   claim event.action is :move(:begin(_) | :rework(_)) or @breaches == old @breaches
   claim event.action is :scrap(_) or @scrapped == old @scrapped
 
-  // **Other lots.** An event leaves alone the lots that it doesn't name.
+  // **Other lots.** An event leaves alone the routes, and the lots that it doesn't name.
+  claim identical(@routes, old @routes)
   claim every name: Text {
     event.names_lot(name) or identical(@lots.get(name), (old @lots).get(name))
   }

@@ -83,6 +83,14 @@ pub RouteError is Shown {
 
 pub fn Route.new(name: Str, steps: [Text], limits: [Limit], loops: [ReworkLoop]) -> Route
     fails RouteError {
+  // **As supplied.** No step, limit or loop is dropped or changed.
+  claim if succeeds {
+    result.name == name
+      and result.steps == steps
+      and result.limits == limits
+      and result.loops == loops
+  }
+
   if steps.is_empty() { fail RouteError.no_steps }
   check_distinct(steps)
   check_distinct(limits.map(limit => limit.name))
