@@ -8,14 +8,28 @@ SPEC.md is a brief, so each of these was decided here. The owner may want anothe
 2. **When does a clock run?** From the end of a limit's first step to the beginning of its second,
    through any steps and holds in between. A wafer that begins exactly at its deadline is on time.
 3. **Which overruns does a rework repair?** Only those of the limits that its loop lists. Every other
-   clock keeps running, even if the rework repeats the step that started it.
+   clock keeps running, even if the rework repeats the step that started it. So a wafer that was just
+   cleaned again can be marked for scrap by the clock from its first clean.
 4. **How are reworks counted?** For each wafer and each loop. There's no total for a route.
 5. **Is there a budget for accumulated overruns?** No. They're kept and reported, and each is judged
-   by its own limit.
+   by its own limit. Time past two overlapping limits counts twice in a wafer's total.
 6. **Rework or waiver, if either would do?** The lot is said to need the waiver, and the rework is
    still listed among its moves.
 7. **What if a loop repeats a limit's second step and not its first?** The limit's clock stopped the
-   first time, and doesn't start again. To limit that wait, add a limit from one of the loop's steps.
+   first time, and doesn't start again. So the wafer can wait for that step for ever and still be called
+   good. A limit from one of the loop's `via` steps prevents that. The alternative is to start the
+   clock again at the rework.
+8. **Should loops that share a `via` step have their own limits from it?** They can't. A limit starts
+   whichever loop the lot is on, so `strip` to `coat1` is refused if another loop goes through `strip`
+   to a later step. Give each loop's step its own name, or else a limit would have to name its loop.
+9. **Should a breach give every reason?** It gives the first. A lot that begins a step on hold and with
+   an unwaived overrun is only listed as on hold. A rework of a wafer that already needed scrapping is
+   listed as having left it beyond saving.
+10. **Is `#note` after an action a comment?** No, so that `#3` can be a wafer. But then
+    `start litho W1 #hot lot` starts the wafers `#hot` and `lot`. The alternative is to refuse such names.
+11. **Is a last line with no line ending complete?** It's taken to be, since many editors save files
+    that way. But in a history that's still being written, `scrap W12` may be read as `scrap W1`. The
+    alternative is to refuse that line.
 
 ## Rules that must always hold
 1. Splitting or merging a lot never resets a wafer's clocks, overruns or rework count, and never
@@ -49,7 +63,8 @@ SPEC.md is a brief, so each of these was decided here. The owner may want anothe
   loops. One that only opens further along the route doesn't, since the wafer may not go there.
 - The report lists no remedy for a wafer that needs scrapping, and says "no remedy" beside each
   overrun that's to blame.
-- A route is refused if one of its clocks could start and never reach its second step.
+- A route is refused if one of its clocks could start and never reach its second step, or if it
+  has the same step twice. A `via` step that has a route step's name starts and stops the same clocks.
 - A lot at the end of its route is still reported, with any overruns that are outstanding.
 - The report lists the worst need first, and then the earliest deadline.
 - Lines end with LF or CR LF. One that has a CR inside it is refused, even in a comment.

@@ -25,6 +25,9 @@ read from standard input. The first command prints examples/report.txt, which be
         resist#1: 1h30m over; repaired
         resist#2: 10m over and counting; waive up to 30m
 
+Only the `may` line says what the lot may do now. A remedy beside an overrun may have to wait for a
+release, a split or another loop, and taking it too early can lose the wafer.
+
 It exits with 0 if no lot needs a waiver, rework or scrapping, 1 if one does, 2 if the input is
 refused, and 3 if the output was lost.
 
@@ -82,6 +85,7 @@ before it's made, look in the status's `moves`, or ask `objection_to`, which say
 These hold for every route and every event that's given to `Fab.apply`. They're about calls that
 return, and don't rule out a crash or running out of memory.
 
+- A route is kept just as it was supplied, and can't be replaced by another of the same name.
 - A split or a merge leaves every wafer exactly as it was, with its clocks, overruns, waivers and
   reworks, and loses no wafer or hold. Scrapping records the named wafers and leaves the others alone.
   A wafer can't be started twice.
@@ -97,10 +101,10 @@ return, and don't rule out a crash or running out of memory.
   limit allows.
 - A lot is told that it may begin its next step just when it has no hold, no wafer was reworked too
   often, and every overrun is waived or repaired. It may always finish the step that it's in.
-- A lot is never told to take a loop that isn't open to it, to take one on hold, or to rework a wafer
-  that has used up that loop's allowance.
+- A lot is never told that it may take a loop that isn't open to it, take one on hold, or rework a
+  wafer that has used up that loop's allowance.
 - Beginning a step is recorded as a breach just when the lot wasn't fit to continue. A rework on hold,
-  or one too many, is recorded too. No breach is forgotten.
+  or one too many, is recorded too. Each breach has its own time, lot and move, and none is forgotten.
 - A wafer needs the mildest remedy that deals with all its overruns, and a lot needs what its worst
   wafer does. A wafer is marked for scrap just when it was reworked too often, or has an overrun that's
   too long to waive and that no series of loops open to it would repair. No waiver, rework or waiting
@@ -120,12 +124,13 @@ from time to time. That checks much of the above a second way, as well as the fi
 - That a rework is offered whenever it may be, and isn't if it would leave a wafer beyond saving, and
   that a wafer which needs rework is really saved by the reworks that are offered.
 - How overruns are numbered and added up.
-- The order of the report's lots, and the holds and each wafer's need in it.
-- The rest of the report: each wafer's clocks and remedies, the scrapped wafers, and which wafers a
-  breach names. These have examples.
+- The order of the report's lots, and the holds and each wafer's need and remedies in it.
+- The rest of the report: each wafer's clocks, the scrapped wafers, and a breach's reason and wafers.
+  These have examples.
 - Which routes are refused. For clocks that would never stop, small routes are compared with a walk
-  through their moves. The rest have examples, as does refusing a second route of the same name, which
-  a merge relies on.
+  through their moves. The rest have examples.
 - Reading the two files, and the command, with `--at` and its exit codes.
+- Adding the library to another project, and the example above.
 - Size. test/large.sh replays 480,000 events for 10,000 wafers. That took 0.3 s, or 10 s and 900 MB
-  when every wafer overran all 200 limits.
+  when every wafer overran all 200 limits. test/loops.sh leaves 400 lots late with up to 100 loops open
+  to each, which took about 2 s. Both at once, which no test tries, took 24 s.
