@@ -16,9 +16,9 @@ SPEC.md is a brief, so each of these was decided here. The owner may want anothe
 6. **Rework or waiver, if either would do?** The lot is said to need the waiver, and the rework is
    still listed among its moves.
 7. **What if a loop repeats a limit's second step and not its first?** The limit's clock stopped the
-   first time, and doesn't start again. So the wafer can wait for that step for ever and still be called
-   good. A limit from one of the loop's `via` steps prevents that. The alternative is to start the
-   clock again at the rework.
+   first time, and doesn't start again. So the wafer can wait for that step for ever and still be
+   called good, unless there's a limit from one of the loop's `via` steps and it has been through
+   that. The alternative is to start the clock again at the rework.
 8. **Should loops that share a `via` step have their own limits from it?** They can't. A limit starts
    whichever loop the lot is on, so `strip` to `coat1` is refused if another loop goes through `strip`
    to a later step. Give each loop's step its own name, or else a limit would have to name its loop.
