@@ -5,15 +5,31 @@ const routes: Str = embed "../examples/routes.txt"
 const history: Str = embed "../examples/history.txt"
 const expected_report: Str = embed "../examples/report.txt"
 
+const two_loops = """
+  route litho
+    steps clean coat expose etch
+    limit surface from clean to etch within 12h
+    limit prime from clean to coat within 1h waivable 30m
+    limit resist from coat to expose within 2h waivable 30m
+    loop recoat via strip back-to coat until etch repairs resist allowed 1
+    loop reshoot back-to expose until etch allowed 1
+  """
+
 fn with_tool(scene: fn()) {
   files = [
     ("routes", routes),
     ("history", history),
+    ("two-loops", two_loops),
     ("windows", "\u{feff}route r\r\nsteps a\r\n"),
     ("twice", "route r\nsteps a\nroute r\nsteps b\n"),
   ]
 
   scenarios.run(main, autostart: false, files: files.map(x => (x.0, x.1.bytes)), scene)
+}
+
+fn expect_report(command: Str, input: Str, exit_code: Int, stdout: Str) {
+  expected = CommandResult { exit_code, stdout }
+  with_tool(() => { expect run_command(command, input: input) == expected })
 }
 
 fn refused(message: Str) -> CommandResult {
@@ -83,4 +99,68 @@ test "lost output is reported" with scenarios {
     process.close_output()
     expect process.wait_for_exit(1m) == 3
   })
+}
+
+test "the wait after a rework's last step is timed afresh" with scenarios {
+  input = """
+    2027-01-08T06:00:00Z A start litho W1
+    2027-01-08T06:00:00Z A begin clean
+    2027-01-08T06:30:00Z A finish clean
+    2027-01-08T07:40:00Z A waive prime#1 30m W1
+    2027-01-08T07:40:00Z A begin coat
+    2027-01-08T08:00:00Z A finish coat
+    2027-01-08T11:00:00Z A rework recoat
+    2027-01-08T11:00:00Z A begin strip
+    2027-01-08T12:30:00Z A finish strip
+    """
+  stdout = """
+    As of 2027-01-08T13:40:00Z
+
+    Lot A on litho, waiting for coat
+      needs     a waiver
+      deadline  2027-01-08T13:30:00Z (10m ago)
+      may       not move
+      W1: needs a waiver; 1 x recoat; 1h20m over in all
+        surface: begin etch by 2027-01-08T18:30:00Z (4h50m left)
+        prime#1: 10m over; waived up to 30m
+        resist#1: 1h over; repaired
+        prime#2: 10m over and counting; waive up to 30m
+
+    """
+  expect_report("two-loops - --at 2027-01-08T13:40:00Z", input, 1, stdout)
+}
+
+test "a rework with no steps starts its clocks at once" with scenarios {
+  input = """
+    2027-01-08T06:00:00Z A start litho W1 #3
+    2027-01-08T06:00:00Z A begin clean
+    2027-01-08T06:30:00Z A finish clean
+    2027-01-08T07:00:00Z A begin coat
+    2027-01-08T08:00:00Z A finish coat
+    2027-01-08T08:30:00Z A begin expose
+    2027-01-08T09:00:00Z A finish expose
+    2027-01-08T09:00:00Z A split B #3
+    2027-01-08T09:20:00Z A rework reshoot
+    2027-01-08T09:20:00Z B rework recoat
+    """
+  stdout = """
+    As of 2027-01-08T11:20:00Z
+
+    Lot A on litho, waiting for expose
+      needs     nothing
+      deadline  2027-01-08T11:20:00Z (0s left)
+      may       begin expose, or rework recoat
+      W1: good; 1 x reshoot
+        surface: begin etch by 2027-01-08T18:30:00Z (7h10m left)
+        resist: begin expose by 2027-01-08T11:20:00Z (0s left)
+
+    Lot B on litho, waiting for strip
+      needs     nothing
+      deadline  2027-01-08T18:30:00Z (7h10m left)
+      may       begin strip
+      #3: good; 1 x recoat
+        surface: begin etch by 2027-01-08T18:30:00Z (7h10m left)
+
+    """
+  expect_report("two-loops - --at 2027-01-08T11:20:00Z", input, 0, stdout)
 }
