@@ -158,6 +158,8 @@ fn expect_same_lot(lot: Lot, status: Status, members: [ModelWafer], now: Moment)
     expect steps[lot.place.position..] == member.progress.route_steps
     expect lot.holds == member.holds
 
+    expect wafer.waits.filter_map(wait => wait.deadline()).sorted()
+      == member.diary.deadlines(limits).sorted()
     expect wafer.total_overrun(now) == member.diary.total_overrun(limits, now)
     expect wafer.reworks == member.diary.reworks().map(rework => copy rework.name)
     (_, need) = status.wafer_needs[index]

@@ -8,6 +8,14 @@ pub type Lot {
   pub readonly place: Place = Place {},
   pub readonly holds: Set<Text> = Set(),
 }
+  // **No wait goes untimed.** On its route, a wafer between a limit's steps has that clock running.
+  claim if @place.in_step is none and @place.detour.is_empty() {
+    every limit in @route.limits {
+      if @route.is_inside(@place.position, limit) {
+        every wafer in @wafers { wafer.is_timing(limit) }
+      }
+    }
+  }
 
 pub type Move = begin(step: Text) | finish(step: Text) | rework(loop_name: Text)
 

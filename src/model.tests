@@ -6,6 +6,7 @@ pub type Entry =
   | began(Text)
   | finished(Text)
   | reworked(ReworkLoop)
+  | rejoined(behind: List<Text>, ahead: List<Text>)  // the route's own steps
   | waived(limit: Text, number: Int, up_to: Duration)
 
 pub data Diary { entries: List<(Moment, Entry)> = [] }
@@ -34,7 +35,8 @@ pub fn Diary.runs(self, limit: Limit) -> List<Run> {
       for edit run in ended { run.is_repaired = true }
     }
 
-    if entry == :finished(limit.from) and running is none {
+    is_rejoin = entry is :rejoined(behind, ahead) and behind.has(limit.from) and ahead.has(limit.to)
+    if (is_rejoin or entry == :finished(limit.from)) and running is none {
       running = Run { limit, number: ended.size + 1, start: time }
     }
 

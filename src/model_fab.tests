@@ -58,6 +58,7 @@ pub data ModelWafer {
   lot: Text,
   plan: Plan,
   progress: Progress,
+  is_off_route: Bool = false,  // from a rework until it has no rework steps left to finish
   holds: Set<Text> = Set(),
   diary: Diary = Diary {},
 }
@@ -74,6 +75,13 @@ fn ModelWafer.make_move(edit self, move: Move, now: Moment) {
       },
     )
   )
+
+  if move is :rework(_) { @is_off_route = true }
+  if @is_off_route and @progress.in_step is none and @progress.rework_steps.is_empty() {
+    behind = @plan.steps.filter(step => not @progress.route_steps.has(step))
+    @diary.entries.push((now, :rejoined(behind, @progress.route_steps)))
+    @is_off_route = false
+  }
 }
 
 fn ModelWafer.can_waive(self, waiver: Waiver, now: Moment) -> Bool {

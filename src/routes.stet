@@ -204,6 +204,13 @@ pub spec fn Route.is_open(self, position: Size, rework: ReworkLoop) -> Bool {
     and if rework.until is some(step) { @steps.find(step) is some(last) and position <= last }
 }
 
+// Among the route's own steps, the limit's first is behind this position and its second is not.
+pub spec fn Route.is_inside(self, position: Size, limit: Limit) -> Bool {
+  @steps.find(limit.from) is some(first)
+    and @steps.find(limit.to) is some(second)
+    and first < position <= second
+}
+
 // The route's own steps, from this position to the end.
 pub spec fn Route.steps_from(self, position: Size) -> [Text] {
   @steps[min(position, @steps.size)..]
