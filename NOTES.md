@@ -15,10 +15,6 @@ SPEC.md is a brief, so each of these was decided here. The owner may want anothe
    by its own limit. Time past two overlapping limits counts twice in a wafer's total.
 6. **Rework or waiver, if either would do?** The lot is said to need the waiver, and the rework is
    still listed among its moves.
-7. **What if a loop repeats a limit's second step and not its first?** The limit's clock stopped the
-   first time, and doesn't start again. So the wafer can wait for that step for ever and still be
-   called good, unless there's a limit from one of the loop's `via` steps and it has been through
-   that. The alternative is to start the clock again at the rework.
 8. **Should loops that share a `via` step have their own limits from it?** They can't. A limit starts
    whichever loop the lot is on, so `strip` to `coat1` is refused if another loop goes through `strip`
    to a later step. Give each loop's step its own name, or else a limit would have to name its loop.
@@ -42,6 +38,9 @@ SPEC.md is a brief, so each of these was decided here. The owner may want anothe
 6. A wafer isn't marked for scrap while a waiver or a rework could save it.
 7. An event that's refused changes nothing.
 8. No wafer skips a step of its route, or of a rework that it was sent on, even by a split or a merge.
+9. A wafer with no rework steps left to finish, that's past a limit's first step on its route and has
+   yet to begin the second, always has that limit's clock running.
+10. Rejoining the route never resets a running clock, or changes an earlier overrun.
 
 ## Other rules
 - A lot may always finish the step that it's in, even on hold. A hold stops it from beginning a step
@@ -66,6 +65,8 @@ SPEC.md is a brief, so each of these was decided here. The owner may want anothe
 - A route is refused if one of its clocks could start and never reach its second step, or if it
   has the same step twice. A `via` step that has a route step's name starts and stops the same clocks.
 - A lot at the end of its route is still reported, with any overruns that are outstanding.
+- A wafer's clocks and overruns are listed in the order that they started. Those that one event starts
+  are in the route's order of limits.
 - The report lists the worst need first, and then the earliest deadline.
 - Lines end with LF or CR LF. One that has a CR inside it is refused, even in a comment.
 - The command stops at the first line that's refused, even one after `--at`, and prints no report.

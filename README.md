@@ -43,6 +43,10 @@ refused, and 3 if the output was lost.
   from when it's waiting for `back-to` until it begins `until`, or with no `until`, at any later
   point. It stops the clocks and makes good the overruns of the limits in `repairs`, whose first steps
   it has to repeat. Each wafer may take it `allowed` times. `via` and `repairs` take lists, as in `a,b`.
+- A lot **rejoins** its route when it finishes the last of its rework steps, or at the rework if it has
+  none to do. Each limit whose first step is then behind it among the route's own steps, and whose second
+  is still to begin among them, starts a new clock on each wafer that has none running for it. That has
+  the limit's full time, and no earlier waiver or repair covers it.
 
 ### History
 Each line is `TIME LOT ACTION`, in order of time, with a time such as `2027-01-08T06:00:00Z` or
@@ -91,9 +95,12 @@ return, and don't rule out a crash or running out of memory.
   A wafer can't be started twice.
 - Only a move changes where a wafer is. A split gives both lots the steps still to do, lots merge only
   if those are the same, and no move skips one. A rework adds its own steps after any that are left.
-- A move reaches every wafer of its lot. Finishing a step starts the clocks that begin there, unless
-  they're running already. Beginning a step stops those that end there. A rework is counted on each
-  wafer, and repairs the limits that its loop lists. No other clock or overrun changes.
+- A move reaches every wafer of its lot. Finishing a step starts the clocks that begin there, and
+  rejoining the route starts those whose steps the lot is between, unless they're running already.
+  Beginning a step stops those that end there. A rework is counted on each wafer, and repairs the limits
+  that its loop lists. No other clock or overrun changes.
+- When a lot has no rework steps left to finish, is past a limit's first step and has yet to begin the
+  second, each of its wafers has that limit's clock running.
 - A hold or a release changes no clock, and places or lifts only the hold that it names.
 - A lot's deadline is the earliest of its wafers' running clocks, and a running clock needs an engineer
   just when its own deadline has passed.

@@ -44,6 +44,9 @@ pub type Fab {
   started_wafers: Set<Text> = Set(),
   pub readonly latest: Moment? = none,  // the time of the last event
 }
+  // Lots whose routes have the same name are on the same route.
+  claim every name, route in @routes { route.name == name }
+  claim every _, lot in @lots { identical(@routes.get(lot.route.name), some(lot.route)) }
 
 pub type FabError =
   | route_exists(Text)
@@ -109,7 +112,7 @@ pub fn Fab.apply(edit self, event: Event) fails FabError | LotError | WaiverErro
   // and lifts no hold.
   claim if succeeds and event.action is :move(move) {
     spec before = (old @lots)[event.lot]
-    before.moves_every_wafer(move, @lots[event.lot].wafers, event.at)
+    before.moves_every_wafer(move, @lots[event.lot], event.at)
       and before.leads_to(move, @lots[event.lot].place)
       and identical(@lots[event.lot].route, before.route)
       and @lots[event.lot].holds == before.holds

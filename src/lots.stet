@@ -1,20 +1,31 @@
 // A lot: wafers that move along a route together.
-import ./routes { Place, ReworkLoop, Route }
-import ./wafers { Wafer, Waiver, has_begun, has_started, is_only_waived, is_reworked }
+import ./routes { Limit, Place, ReworkLoop, Route }
+import ./wafers { Wafer, Waiver, has_begun, has_started, is_only_waived, is_reworked, is_timing }
 
 pub type Lot {
   pub readonly route: Frozen<Route>,
   pub readonly wafers: List<Wafer>,
   pub readonly place: Place = Place {},
   pub readonly holds: Set<Text> = Set(),
+  internal readonly is_off_route: Bool = false,  // whether it has rework steps left to finish
 }
   // **No wait goes untimed.** On its route, a wafer between a limit's steps has that clock running.
-  claim if @place.in_step is none and @place.detour.is_empty() {
+  claim if not @is_off_route {
     every limit in @route.limits {
-      if @route.is_inside(@place.position, limit) {
-        every wafer in @wafers { wafer.is_timing(limit) }
+      if @route.is_inside(@place.position, limit) and @place.in_step != limit.from {
+        every wafer in @wafers { is_timing(wafer.waits, limit) }
       }
     }
+  }
+
+  // Each clock is for one of the route's own limits.
+  claim every wafer in @wafers {
+    every wait in wafer.waits { @route.limits.has(wait.limit) }
+  }
+
+  // Its place shows whether it's off its route, except in what may be the last of its rework steps.
+  claim if @place.in_step is none or not @place.detour.is_empty() {
+    @is_off_route == not @place.detour.is_empty()
   }
 
 pub type Move = begin(step: Text) | finish(step: Text) | rework(loop_name: Text)
@@ -126,35 +137,82 @@ internal fn Lot.make_move(edit self, move: Move, now: Moment) {
   claim succeeds == (old self).offers(move)
   claim if fails { identical(self, old self) }
   claim if succeeds { (old self).leads_to(move, @place) }
-  claim if succeeds { (old self).moves_every_wafer(move, @wafers, now) }
+  claim if succeeds { (old self).moves_every_wafer(move, self, now) }
+  claim if succeeds {
+    @is_off_route
+      == ((old @is_off_route or move is :rework(_)) and not (old self).rejoins(move, @place))
+  }
+
   claim identical(@route, old @route) and identical(@holds, old @holds)
 
   place = @place_after(move)
   match move {
-    :begin(step) => for edit wafer in @wafers { wafer.begin_step(step, now) }
-    :finish(step) => for limit in @route.limits {
-      if limit.from != step { continue }
-      for edit wafer in @wafers { wafer.start_clock(limit, now) }
+    :begin(step) => {
+      // Any limit that the lot is still inside doesn't end here, so its clock runs on.
+      prove every limit in @route.limits {
+        if not @is_off_route and @route.is_inside(place.position, limit) and limit.from != step {
+          @route.is_inside(@place.position, limit) and limit.to != step
+        }
+      }
+
+      for edit wafer in @wafers { wafer.begin_step(step, now) }
     }
+    :finish(_) => {}
     :rework(name) => {
       rework = copy @loop_named(name)
       for edit wafer in @wafers { wafer.rework(rework, now) }
+      @is_off_route = true
     }
+  }
+
+  if move is not :begin(_) {
+    rejoins = @is_off_route and place.detour.is_empty()
+    start_clocks(edit @wafers, @route, move, if rejoins { place.position } else { none }, now)
+    if rejoins { @is_off_route = false }
   }
 
   @place = place
 }
 
-// Beginning a step stops each wafer's clocks, finishing one starts them, and a rework is counted on
-// each.
-pub spec fn Lot.moves_every_wafer(self, move: Move, after: [Wafer], now: Moment) -> Bool {
-  after.size == @wafers.size and every i, wafer in @wafers {
+// One pass starts the clocks of a finished step and of a rejoined route, to keep the route's order.
+fn start_clocks(edit wafers: List<Wafer>, route: Route, move: Move, rejoined: Size?, now: Moment) {
+  claim wafers.size == old wafers.size and every i, wafer in old wafers {
+    has_started(wafer, wafers[i], limits_started(route, move, rejoined), now)
+  }
+
+  for index, limit in route.limits {
+    if (move is :finish(step) and limit.from == step)
+        or (rejoined is some(position) and route.is_timed_at(position, index)) {
+      for edit wafer in wafers { wafer.start_clock(limit, now) }
+    }
+  }
+}
+
+spec fn limits_started(route: Route, move: Move, rejoined: Size?) -> [Limit] {
+  route.limits.filter(limit => {
+    move == :finish(limit.from) or (rejoined is some(position) and route.is_inside(position, limit))
+  })
+}
+
+// A lot rejoins its route with the move that leaves it no rework steps to finish.
+spec fn Lot.rejoins(self, move: Move, after: Place) -> Bool {
+  (@is_off_route or move is :rework(_)) and after.in_step is none and after.detour.is_empty()
+}
+
+pub spec fn Lot.limits_started_by(self, move: Move, after: Place) -> [Limit] {
+  limits_started(@route, move, if @rejoins(move, after) { after.position } else { none })
+}
+
+// Beginning a step stops each wafer's clocks, finishing one or rejoining the route starts them, and
+// a rework is counted on each.
+pub spec fn Lot.moves_every_wafer(self, move: Move, after: Lot, now: Moment) -> Bool {
+  spec limits = @limits_started_by(move, after.place)
+  after.wafers.size == @wafers.size and every i, wafer in @wafers {
     match move {
-      :begin(step) => has_begun(wafer, after[i], step, now)
-      :finish(step) =>
-        has_started(wafer, after[i], @route.limits.filter(limit => limit.from == step), now)
+      :begin(step) => has_begun(wafer, after.wafers[i], step, now)
+      :finish(_) => has_started(wafer, after.wafers[i], limits, now)
       :rework(name) => every rework in @route.loops {
-        if rework.name == name { is_reworked(wafer, after[i], rework, now) }
+        if rework.name == name { is_reworked(wafer, after.wafers[i], rework, limits, now) }
       }
     }
   }
@@ -178,7 +236,7 @@ internal fn Lot.split(edit self, names: Set<Text>) -> Lot {
 
   leaving = @wafers.filter(wafer => names.has(wafer.name))
   @wafers.retain(wafer => not names.has(wafer.name))
-  Lot { route: @route, wafers: leaving, place: @place, holds: @holds }
+  Lot { route: @route, wafers: leaving, place: @place, holds: @holds, is_off_route: @is_off_route }
 }
 
 // Removes the named wafers, which may be all of them, and returns them.
@@ -191,8 +249,13 @@ internal fn Lot.scrap(edit self, names: Set<Text>) -> List<Wafer> {
 
 // Returns one lot with the wafers and the holds of both.
 internal fn Lot.merged_with(self, other: Lot) -> Lot {
+  proved require other.route.name != @route.name or identical(other.route, @route)
+
   if other.route.name != @route.name or other.place != @place { fail LotError.different_places }
-  Lot { ..self, wafers: @wafers + other.wafers, holds: @holds.union(other.holds) }
+
+  // One of them may be in its last rework step, and the other in a route step of the same name.
+  is_off_route = @is_off_route or other.is_off_route
+  Lot { ..self, wafers: @wafers + other.wafers, holds: @holds.union(other.holds), is_off_route }
 }
 
 // Waives an overrun on all of the wafers that the waiver names, or else fails and waives none.

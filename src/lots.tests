@@ -1,3 +1,4 @@
+import ./notation
 import ./samples { at, lot_after, names, run, waiver }
 import ./wafers { WaiverError }
 
@@ -129,4 +130,70 @@ test "a rework needs a loop that's open to a lot between steps" {
   expect lot.make_move(:rework("recoat"), at(0s)) fails :in_step("etch")
   lot.make_move(:finish("etch"), at(0s))
   expect lot.make_move(:rework("recoat"), at(0s)) fails :loop_out_of_reach("recoat")
+}
+
+// A lot that has been through a, b and c in no time, on a route with these limits and loops.
+fn lot_before_d(rules: [Str]) -> Lot {
+  route = notation.read_routes("route r\nsteps a b c d\n{rules.join("\n")}")[0]
+  var lot = Lot(Frozen.of(route), names("W1 W2"))
+  run(edit lot, "a b c", 0s)
+  lot
+}
+
+// Each wafer's running clocks, with the hour that each started.
+fn Lot.clocks(self) -> List<Text> {
+  @wafers.map(wafer => {
+    wafer.waits
+      .filter(wait => wait.stopped is none)
+      .map(wait => "{wait.limit.name}@{wait.started.seconds() / 3600}")
+      .join(" ")
+  })
+}
+
+test "rejoining starts clocks in the route's order, and leaves a running one alone" {
+  var lot = lot_before_d([
+    "limit ac from a to c within 1h",
+    "limit xb from x to b within 1h",
+    "limit ab from a to b within 1h",
+    "limit ad from a to d within 9h",
+    "limit bc from b to c within 1h",
+    "loop redo via x back-to b allowed 1",
+  ])
+
+  lot.make_move(:rework("redo"), at(1h))
+  run(edit lot, "x", 2h)
+  expect lot.clocks()[each(0, 1)] == "ad@0 ac@2 xb@2 ab@2"
+}
+
+test "a lot rejoins only when the steps of all its reworks are finished" {
+  var lot = lot_before_d([
+    "limit ab from a to b within 1h",
+    "loop long via x,y back-to c allowed 1",
+    "loop direct back-to b allowed 1",
+  ])
+
+  for name in ["long", "direct"] { lot.make_move(:rework(name), at(1h)) }
+  run(edit lot, "x", 2h)
+  lot.make_move(:begin("y"), at(3h))
+  expect lot.deadline() is none
+  var child = lot.split(names("W2"))
+  child.make_move(:finish("y"), at(4h))
+  expect child.clocks() == ["ab@4"]
+}
+
+test "a wafer still rejoins if it's merged, in its last rework step, with one on the route" {
+  var lot = lot_before_d([
+    "limit ac from a to c within 9h",
+    "loop touch-up via b back-to c allowed 1",
+    "loop direct back-to b allowed 1",
+  ])
+
+  var child = lot.split(names("W2"))
+  lot.make_move(:rework("direct"), at(1h))
+  child.make_move(:rework("touch-up"), at(1h))
+  lot.make_move(:begin("b"), at(2h))
+  child.make_move(:begin("b"), at(2h))
+  var merged = if each(true, false) { lot.merged_with(child) } else { child.merged_with(lot) }
+  merged.make_move(:finish("b"), at(3h))
+  expect merged.clocks().sorted() == ["ac@1", "ac@3"]
 }

@@ -30,6 +30,7 @@ pub type Route {
   pub readonly loops: List<ReworkLoop>,
   internal readonly loops_latest_first: List<ReworkLoop>,
   loop_ranges: Map<Text, (Size, Size)>,  // each loop's `loop_range`, by name
+  limit_steps: List<(Size?, Size?)>,     // where each limit's two steps are among the route's own
 }
   // A name stands for one step, one limit or one loop.
   claim are_distinct(@steps)
@@ -41,6 +42,11 @@ pub type Route {
     @loop_ranges.get(rework.name) is some((first, last))
       and @steps.find(rework.back_to) == first
       and if rework.until is some(step) { @steps.find(step) == last } else { last == @steps.size }
+  }
+
+  // So are the saved positions of the limits' steps.
+  claim @limit_steps.size == @limits.size and every i, limit in @limits {
+    @limit_steps[i] == (@steps.find(limit.from), @steps.find(limit.to))
   }
 
   // The same loops, sorted by where they go back to and then by where they close.
@@ -113,6 +119,7 @@ pub fn Route.new(name: Str, steps: [Text], limits: [Limit], loops: [ReworkLoop])
     loops: copy loops,
     loops_latest_first,
     loop_ranges,
+    limit_steps: limits.map(limit => (steps.find(limit.from), steps.find(limit.to))),
   }
 }
 
@@ -202,6 +209,14 @@ pub spec fn Route.is_open(self, position: Size, rework: ReworkLoop) -> Bool {
   @steps.find(rework.back_to) is some(first)
     and first <= position <= @steps.size
     and if rework.until is some(step) { @steps.find(step) is some(last) and position <= last }
+}
+
+// Whether a lot that rejoins the route at this position has to be timed for `limits[index]`.
+internal fn Route.is_timed_at(self, position: Size, index: Size) -> Bool {
+  require index < @limits.size
+  claim result == @is_inside(position, @limits[index])
+
+  @limit_steps[index] is (some(first), some(second)) and first < position <= second
 }
 
 // Among the route's own steps, the limit's first is behind this position and its second is not.

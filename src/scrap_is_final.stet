@@ -18,7 +18,7 @@ pub proof fn no_waiver_saves_scrap(before: Lot, after: Lot, waiver: Waiver, now:
 pub proof fn no_rework_saves_scrap(before: Lot, after: Lot, name: Text, i: Size, now: Moment) {
   require identical(after.route, before.route) and before.offers(:rework(name))
   require before.leads_to(:rework(name), after.place)
-  require before.moves_every_wafer(:rework(name), after.wafers, now) and i < before.wafers.size
+  require before.moves_every_wafer(:rework(name), after, now) and i < before.wafers.size
 
   claim if wafer_need(before, before.wafers[i], now) == :scrap {
     wafer_need(after, after.wafers[i], now) == :scrap
@@ -28,7 +28,8 @@ pub proof fn no_rework_saves_scrap(before: Lot, after: Lot, name: Text, i: Size,
     spec wafer = before.wafers[i]
     spec reworked = after.wafers[i]
     prove before.route.is_open(before.place.position, taken)
-    prove wafers.is_reworked(wafer, reworked, taken, now)
+    spec started = before.limits_started_by(:rework(name), after.place)
+    prove wafers.is_reworked(wafer, reworked, taken, started, now)
 
     if not reworked.is_overworked {
       // The loop was in reach, so it can't be one that repairs the overrun.
@@ -90,7 +91,7 @@ proof fn series_extends(
 // A lot has to finish its step before it can be reworked.
 pub proof fn finishing_saves_no_scrap(before: Lot, after: Lot, step: Text, i: Size, now: Moment) {
   require identical(after.route, before.route) and before.leads_to(:finish(step), after.place)
-  require before.moves_every_wafer(:finish(step), after.wafers, now) and i < before.wafers.size
+  require before.moves_every_wafer(:finish(step), after, now) and i < before.wafers.size
 
   claim if wafer_need(before, before.wafers[i], now) == :scrap {
     wafer_need(after, after.wafers[i], now) == :scrap

@@ -89,7 +89,7 @@ internal fn Wafer.new(name: Str) -> Wafer { Wafer { name } }
 internal fn Wafer.start_clock(edit self, limit: Limit, now: Moment) {
   claim (old @waits).is_prefix_of(@waits)
   claim @waits.any(wait => wait.limit.name == limit.name and wait.stopped is none)
-  claim has_only_new_clocks(old self, self, [limit], now)
+  claim has_started(old self, self, [limit], now)
 
   var number = 1
   for wait in @waits {
@@ -101,26 +101,25 @@ internal fn Wafer.start_clock(edit self, limit: Limit, now: Moment) {
   @waits.push(Wait { limit, number, started: now })
 }
 
-// Each of these limits has a clock running: the one that already was, or else a new one from `now`.
+// These limits' clocks have been started, and nothing else about the wafer differs.
 pub spec fn has_started(before: Wafer, after: Wafer, limits: [Limit], now: Moment) -> Bool {
-  has_only_new_clocks(before, after, limits, now)
-    and every limit in limits { after.is_timing(limit) }
+  has_same_reworks(before, after) and adds_clocks(before.waits, after.waits, limits, now)
 }
 
-// Nothing differs but that there may be new clocks for these limits, if they had none running.
-pub spec fn has_only_new_clocks(before: Wafer, after: Wafer, limits: [Limit], now: Moment) -> Bool {
-  has_same_reworks(before, after)
-    and before.waits.is_prefix_of(after.waits)
-    and every i in before.waits.size..after.waits.size {
-      spec wait = after.waits[i]
+// Each of these limits has a clock running: the one that already was, or else a new one from `now`.
+spec fn adds_clocks(before: [Wait], after: [Wait], limits: [Limit], now: Moment) -> Bool {
+  before.is_prefix_of(after)
+    and (every limit in limits { is_timing(after, limit) })
+    and every i in before.size..after.size {
+      spec wait = after[i]
       wait == Wait { limit: wait.limit, number: wait.number, started: now }
         and limits.has(wait.limit)
-        and not before.is_timing(wait.limit)
+        and not is_timing(before, wait.limit)
     }
 }
 
-pub spec fn Wafer.is_timing(self, limit: Limit) -> Bool {
-  any wait in @waits { wait.limit.name == limit.name and wait.stopped is none }
+pub spec fn is_timing(waits: [Wait], limit: Limit) -> Bool {
+  any wait in waits { wait.limit.name == limit.name and wait.stopped is none }
 }
 
 spec fn has_same_reworks(before: Wafer, after: Wafer) -> Bool {
@@ -168,7 +167,7 @@ spec fn Wait.is_running_or_late(self) -> Bool {
 
 // Counts a rework, and stops and repairs the waits of the limits that its loop lists.
 internal fn Wafer.rework(edit self, rework: ReworkLoop, now: Moment) {
-  claim is_reworked(old self, self, rework, now)
+  claim is_reworked(old self, self, rework, [], now)
 
   // **Rework count.** Every rework is counted, and one too many marks the wafer for good.
   claim @reworks == old @reworks + [rework.name]
@@ -195,13 +194,20 @@ internal fn Wafer.rework(edit self, rework: ReworkLoop, now: Moment) {
 }
 
 // The rework is counted, the waits that it lists are repaired, and the others are as they were.
-pub spec fn is_reworked(before: Wafer, after: Wafer, rework: ReworkLoop, now: Moment) -> Bool {
+// Then the clocks of `limits` have been started.
+pub spec fn is_reworked(
+  before: Wafer,
+  after: Wafer,
+  rework: ReworkLoop,
+  limits: [Limit],
+  now: Moment,
+) -> Bool {
   spec waits = before.waits.map(wait => wait.after_rework(rework, now))
   after.name == before.name
     and after.reworks == before.reworks + [rework.name]
     and after.is_overworked
       == (before.is_overworked or after.reworks.count_of(rework.name) > rework.allowed)
-    and after.waits == waits.filter(wait => wait.is_running_or_late())
+    and adds_clocks(waits.filter(wait => wait.is_running_or_late()), after.waits, limits, now)
 }
 
 spec fn Wait.after_rework(self, rework: ReworkLoop, now: Moment) -> Wait {
