@@ -164,3 +164,75 @@ test "a rework with no steps starts its clocks at once" with scenarios {
     """
   expect_report("two-loops - --at 2027-01-08T11:20:00Z", input, 0, stdout)
 }
+
+test "a hold doesn't hide a breach's other reason" with scenarios {
+  input = """
+    2027-01-08T06:00:00Z A start litho W1 W2
+    2027-01-08T06:00:00Z A begin clean
+    2027-01-08T06:30:00Z A finish clean
+    2027-01-08T07:00:00Z A begin coat
+    2027-01-08T08:00:00Z A finish coat
+    2027-01-08T08:10:00Z A hold spc
+    2027-01-08T10:20:00Z A waive resist#1 30m W1
+    2027-01-08T10:20:00Z A begin expose
+    """
+  stdout = """
+    As of 2027-01-08T10:20:00Z
+
+    Lot A on litho, in expose
+      needs     a waiver
+      deadline  2027-01-08T18:30:00Z (8h10m left)
+      may       finish expose
+      held for  spc
+      W1: good; 20m over in all
+        surface: begin etch by 2027-01-08T18:30:00Z (8h10m left)
+        resist#1: 20m over; waived up to 30m
+      W2: needs a waiver; 20m over in all
+        surface: begin etch by 2027-01-08T18:30:00Z (8h10m left)
+        resist#1: 20m over; waive up to 30m, or rework recoat
+
+    Moves that broke the rules
+      2027-01-08T10:20:00Z A begin expose: the lot was on hold; W2 needed an engineer
+
+    """
+  expect_report("two-loops -", input, 1, stdout)
+}
+
+test "a rework isn't blamed for a wafer that was lost already" with scenarios {
+  input = """
+    2027-01-08T06:00:00Z A start litho W1 W2
+    2027-01-08T06:00:00Z A begin clean
+    2027-01-08T06:30:00Z A finish clean
+    2027-01-08T07:00:00Z A begin coat
+    2027-01-08T08:00:00Z A finish coat
+    2027-01-08T08:00:00Z A split B W2
+    2027-01-08T08:10:00Z B rework recoat
+    2027-01-08T08:10:00Z B begin strip
+    2027-01-08T08:20:00Z B finish strip
+    2027-01-08T08:20:00Z B begin coat
+    2027-01-08T08:40:00Z B finish coat
+    2027-01-08T08:40:00Z A merge B
+    2027-01-08T09:00:00Z A hold spc
+    2027-01-08T19:00:00Z A rework recoat
+    """
+  stdout = """
+    As of 2027-01-08T19:00:00Z
+
+    Lot A on litho, waiting for strip
+      needs     scrapping
+      deadline  2027-01-08T18:30:00Z (30m ago)
+      may       not move
+      held for  spc
+      W1: needs scrapping; 1 x recoat; 9h30m over in all
+        surface#1: 30m over and counting; no remedy
+        resist#1: 9h over; repaired
+      W2: needs scrapping; 2 x recoat; reworked too often; 8h50m over in all
+        surface#1: 30m over and counting; no remedy
+        resist#1: 8h20m over; repaired
+
+    Moves that broke the rules
+      2027-01-08T19:00:00Z A rework recoat: the lot was on hold; W2 had no reworks left; W1 already needed scrapping
+
+    """
+  expect_report("two-loops -", input, 1, stdout)
+}
