@@ -3,7 +3,7 @@ import random { Rng }
 import time
 import ./fabs { Action, Event, Fab, Status }
 import ./lots { Lot, Move }
-import ./model_fab { ModelFab, ModelWafer, Plan }
+import ./model_fab { ModelBreach, ModelFab, ModelWafer, Plan }
 import ./report { Report }
 import ./routes { Limit, ReworkLoop, Route }
 import ./samples { at, names }
@@ -129,7 +129,7 @@ fn is_fit_after_reworks(lot: Lot, most: Int, now: Moment) -> Bool {
 fn expect_agreement(fab: Fab, model: ModelFab, now: Moment) {
   expect fab.lots.keys().sorted() == model.lot_names().sorted()
   expect fab.breaches.map(breach => (breach.at, copy breach.lot, copy breach.move))
-    == model.breaches
+    == model.breaches.map(breach => (breach.at, copy breach.lot, copy breach.move))
   expect fab.scrapped.map(gone => (gone.wafer.name, gone.lot, gone.at)).sorted()
     == model.scrapped.map(((when, wafer)) => (wafer.name, wafer.lot, when)).sorted()
 
@@ -139,8 +139,7 @@ fn expect_agreement(fab: Fab, model: ModelFab, now: Moment) {
 }
 
 fn expect_same_lot(lot: Lot, status: Status, members: [ModelWafer], now: Moment) {
-  expect lot.wafers.map(wafer => copy wafer.name).sorted()
-    == members.map(wafer => copy wafer.name).sorted()
+  expect lot.wafers.map(wafer => copy wafer.name) == members.map(wafer => copy wafer.name)
 
   limits = members[0].plan.limits
   expect status.deadline == model_fab.earliest_deadline(members)
@@ -175,6 +174,14 @@ table need_words(need: Need) -> Str {
   :scrap   => "scrapping"
 }
 
+fn move_words(move: Move) -> Text {
+  match move {
+    :begin(step) => "begin {step}"
+    :finish(step) => "finish {step}"
+    :rework(name) => "rework {name}"
+  }
+}
+
 // Reads the report as an engineer would, from the most urgent lot down.
 fn expect_true_report(report: Report, model: ModelFab, now: Moment) {
   lots = model.lot_names().sorted_by(name => {
@@ -191,6 +198,14 @@ fn expect_true_report(report: Report, model: ModelFab, now: Moment) {
   }
 
   expect report.needs_engineer == model.wafers.any(wafer => wafer.need(now) != :nothing)
+
+  (_, breaches) = report.text.cut_text("\nMoves that broke the rules\n")
+  expect (breaches else "") == model.breaches.map(breach => breach_line(breach)).join("")
+}
+
+fn breach_line(breach: ModelBreach) -> Text {
+  reasons = breach.reasons.join("; ")
+  "  {time.Timestamp.of(breach.at)} {breach.lot} {move_words(breach.move)}: {reasons}\n"
 }
 
 fn expect_true_section(lines: [Str], members: [ModelWafer], now: Moment) {
@@ -203,12 +218,7 @@ fn expect_true_section(lines: [Str], members: [ModelWafer], now: Moment) {
     expect lines[2] == "  deadline  none"
   }
 
-  moves = model_fab.allowed_moves(members, now).map(move => match move {
-    :begin(step) => "begin {step}"
-    :finish(step) => "finish {step}"
-    :rework(name) => "rework {name}"
-  })
-
+  moves = model_fab.allowed_moves(members, now).map(move => move_words(move))
   expect lines[3] == "  may       {if moves.is_empty() { "not move" } else { moves.join(", or ") }}"
 
   var holds = Set<Text>(), verdicts_given = List<(Text, Text)>()

@@ -170,11 +170,39 @@ fn ModelWafer.may(self, move: Move, now: Moment) -> Bool {
   }
 }
 
+table Fault | words: Str {
+  unfit    | "WAFERS needed an engineer"
+  spent    | "WAFERS had no reworks left"
+  was_lost | "WAFERS already needed scrapping"
+  is_lost  | "it left WAFERS beyond saving"
+}
+
+fn ModelWafer.fault(self, move: Move, now: Moment) -> Fault? {
+  :rework(name) = move else return if @need(now) == :nothing { none } else { :unfit }
+  taken = @diary.reworks().count(rework => rework.name == name)
+  if taken >= @plan.loop_named(name).allowed { return :spent }
+  if @need(now) == :scrap { return :was_lost }
+  if @after(move, now).need(now) == :scrap { :is_lost } else { none }
+}
+
 // These take the wafers of one lot.
 
 pub fn allowed_moves(members: [ModelWafer], now: Moment) -> List<Move> {
   possible = members[0].progress.possible_moves(members[0].plan)
   possible.filter(move => members.all(wafer => wafer.may(move, now)))
+}
+
+// Why the move would be wrong, in the report's words.
+pub fn reasons_against(members: [ModelWafer], move: Move, now: Moment) -> List<Text> {
+  var reasons = List<Text>()
+  if move is :finish(_) { return reasons }
+  if not members[0].holds.is_empty() { reasons.push("the lot was on hold") }
+  for fault in Fault.all {
+    named = members.filter(wafer => wafer.fault(move, now) == fault).map(wafer => copy wafer.name)
+    if not named.is_empty() { reasons.push(fault.words.replace("WAFERS", named.join(" "))) }
+  }
+
+  reasons
 }
 
 pub fn worst_need(members: [ModelWafer], now: Moment) -> Need {
@@ -186,11 +214,13 @@ pub fn earliest_deadline(members: [ModelWafer]) -> Moment? {
   members.flat_map(wafer => wafer.diary.deadlines(wafer.plan.limits)).min()
 }
 
+pub data ModelBreach { at: Moment, lot: Text, move: Move, reasons: List<Text> }
+
 pub data ModelFab {
   plans: List<Plan>,
   wafers: List<ModelWafer> = [],
   scrapped: List<(Moment, ModelWafer)> = [],
-  breaches: List<(Moment, Text, Move)> = [],
+  breaches: List<ModelBreach> = [],
   latest: Moment? = none,
 }
 
@@ -249,7 +279,8 @@ pub fn ModelFab.apply(edit self, event: Event) {
     }
     :move(move) => {
       if not @members(event.lot).all(wafer => wafer.may(move, event.at)) {
-        @breaches.push((event.at, event.lot, move))
+        reasons = reasons_against(@members(event.lot), move, event.at)
+        @breaches.push(ModelBreach { at: event.at, lot: event.lot, move, reasons })
       }
 
       @edit_members(event.lot, wafer => wafer.make_move(move, event.at))
@@ -258,6 +289,7 @@ pub fn ModelFab.apply(edit self, event: Event) {
       @edit_members(event.lot, wafer => if names.has(wafer.name) { wafer.lot = lot })
     :merge(lot) => {
       holds = @members(lot)[0].holds.union(@members(event.lot)[0].holds)
+      @wafers.sort_by(wafer => wafer.lot == lot)  // Those that join come last.
       @edit_members(lot, wafer => wafer.lot = event.lot)
       @edit_members(event.lot, wafer => wafer.holds = holds)
     }
