@@ -18,9 +18,6 @@ SPEC.md is a brief, so each of these was decided here. The owner may want anothe
 8. **Should loops that share a `via` step have their own limits from it?** They can't. A limit starts
    whichever loop the lot is on, so `strip` to `coat1` is refused if another loop goes through `strip`
    to a later step. Give each loop's step its own name, or else a limit would have to name its loop.
-9. **Should a breach give every reason?** It gives the first. A lot that begins a step on hold and with
-   an unwaived overrun is only listed as on hold. A rework of a wafer that already needed scrapping is
-   listed as having left it beyond saving.
 10. **Is `#note` after an action a comment?** No, so that `#3` can be a wafer. But then
     `start litho W1 #hot lot` starts the wafers `#hot` and `lot`. The alternative is to refuse such names.
 11. **Is a last line with no line ending complete?** It's taken to be, since many editors save files
@@ -41,6 +38,7 @@ SPEC.md is a brief, so each of these was decided here. The owner may want anothe
 9. A wafer with no rework steps left to finish, that's past a limit's first step on its route and has
    yet to begin the second, always has that limit's clock running.
 10. Rejoining the route never resets a running clock, or changes an earlier overrun.
+11. A breach names every wafer that was at fault, and no other.
 
 ## Other rules
 - A lot may always finish the step that it's in, even on hold. A hold stops it from beginning a step

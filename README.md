@@ -28,7 +28,12 @@ read from standard input. The first command prints examples/report.txt, which be
 Only the `may` line says what the lot may do now. A remedy beside an overrun may have to wait for a
 release, a split or another loop, and taking it too early can lose the wafer.
 
-It exits with 0 if no lot needs a waiver, rework or scrapping, 1 if one does, 2 if the input is
+A move that was made against the rules is a **breach**. The report gives each one line, with every
+reason, in this order: `the lot was on hold`; for a step, `W1 W2 needed an engineer`; and for a rework,
+`W1 had no reworks left`, `W2 already needed scrapping` and `it left W3 beyond saving`. Each wafer is
+named once, under the first that fits it, and wafers keep their order in the lot.
+
+The command exits with 0 if no lot needs a waiver, rework or scrapping, 1 if one does, 2 if the input is
 refused, and 3 if the output was lost.
 
 ### Routes
@@ -83,7 +88,8 @@ pub fn status_after(routes: Str, history: Str, lot: Str, now: Moment) -> Status 
 ```
 
 `apply` records a move that broke the rules in `fab.breaches`, and doesn't refuse it. To stop one
-before it's made, look in the status's `moves`, or ask `objection_to`, which says why not.
+before it's made, look in the status's `moves`, or ask `objections_to`, which lists every reason why
+not. A breach has the same list in its `objections`.
 
 ## What's proved
 These hold for every route and every event that's given to `Fab.apply`. They're about calls that
@@ -112,6 +118,9 @@ return, and don't rule out a crash or running out of memory.
   wafer that has used up that loop's allowance.
 - Beginning a step is recorded as a breach just when the lot wasn't fit to continue. A rework on hold,
   or one too many, is recorded too. Each breach has its own time, lot and move, and none is forgotten.
+- A breach says that the lot was on hold just when it was, and names every wafer that was at fault and
+  no other: for a step, those that weren't fit, and for a rework, those that need scrapping after it.
+  Which reason a wafer comes under, the order and the words are only tested.
 - A wafer needs the mildest remedy that deals with all its overruns, and a lot needs what its worst
   wafer does. A wafer is marked for scrap just when it was reworked too often, or has an overrun that's
   too long to waive and that no series of loops open to it would repair. No waiver, rework or waiting
@@ -126,14 +135,14 @@ return, and don't rule out a crash or running out of memory.
 Random routes and histories are replayed beside a plain model, which calls nothing in the library.
 After every event, the two have to agree on what's accepted, where each wafer is, its holds, reworks,
 total overrun and need, each lot's deadline and moves, and the breaches. The report is compared too,
-from time to time. That checks much of the above a second way, as well as the first three of these:
+from time to time. That checks much of the above a second way, as well as the first four of these:
 
 - That a rework is offered whenever it may be, and isn't if it would leave a wafer beyond saving, and
   that a wafer which needs rework is really saved by the reworks that are offered.
 - How overruns are numbered and added up.
 - The order of the report's lots, and the holds and each wafer's need and remedies in it.
-- The rest of the report: each wafer's clocks, the scrapped wafers, and a breach's reason and wafers.
-  These have examples.
+- Each breach's line in the report.
+- The rest of the report: each wafer's clocks, and the scrapped wafers. These have examples.
 - Which routes are refused. For clocks that would never stop, small routes are compared with a walk
   through their moves. The rest have examples.
 - Reading the two files, and the command, with `--at` and its exit codes.

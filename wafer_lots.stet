@@ -49,7 +49,8 @@ pub fn read_routes(text: Str) -> List<Route> fails RoutesError { notation.read_r
 // Reads one line of a history. Returns none if it's blank or a comment.
 pub fn read_event(line: Str) -> Event? fails SyntaxError { notation.read_event(line) }
 
-// Returns none if the lot may make the move, and fails if the route doesn't offer it.
-pub fn objection_to(lot: Lot, move: Move, now: Moment) -> Objection? fails LotError {
-  verdicts.objection_to(lot, move, now)
+// Every reason against a move, so empty if the lot may make it. Fails if the route doesn't offer
+// it.
+pub fn objections_to(lot: Lot, move: Move, now: Moment) -> List<Objection> fails LotError {
+  verdicts.objections_to(lot, move, now)
 }

@@ -24,8 +24,8 @@ spec fn Event.names_lot(self, name: Text) -> Bool {
 // A wafer as it was when it left its lot. Ask about its overruns as of `at`.
 pub data Scrapped { at: Moment, lot: Text, wafer: Wafer }
 
-// A move that was made when it shouldn't have been.
-pub data Breach { at: Moment, lot: Text, move: Move, objection: Objection }
+// A move that was made when it shouldn't have been, with every reason why not.
+pub data Breach { at: Moment, lot: Text, move: Move, objections: List<Objection> }
 
 // How a lot stands at some moment.
 pub data Status {
@@ -195,6 +195,7 @@ pub fn Fab.apply(edit self, event: Event) fails FabError | LotError | WaiverErro
       and breach.at == event.at
       and breach.lot == event.lot
       and event.action == :move(breach.move)
+      and breach.objections == verdicts.objections_to((old @lots)[event.lot], breach.move, event.at)
   }
 
   // **Records.** No breach or scrapped wafer is forgotten, and no other event adds one.
@@ -307,10 +308,10 @@ fn Fab.start_lot(edit self, name: Str, route_name: Str, wafers: Set<Text>) {
 }
 
 fn Fab.move_lot(edit self, name: Str, move: Move, now: Moment) {
-  verdict = verdicts.objection_to(@lot(name), move, now)
+  objections = verdicts.objections_to(@lot(name), move, now)
   @lot(name).make_move(move, now)
-  if verdict is some(objection) {
-    @breaches.push(Breach { at: now, lot: name, move, objection })
+  if not objections.is_empty() {
+    @breaches.push(Breach { at: now, lot: name, move, objections })
   }
 }
 

@@ -162,7 +162,7 @@ test "a late move is replayed as a breach, and its overrun stays outstanding" {
   fab.run(1h, "A", "coat")
   expect fab.breaches.is_empty()
   fab.run(4h, "A", "expose")
-  objection = Objection.needs_engineer(["A1", "A2", "A3"])
-  expect fab.breaches == [Breach { at: at(4h), lot: "A", move: :begin("expose"), objection }]
+  objections: List<Objection> = [:needs_engineer(["A1", "A2", "A3"])]
+  expect fab.breaches == [Breach { at: at(4h), lot: "A", move: :begin("expose"), objections }]
   expect fab.status("A", at(4h)).need == :rework
 }

@@ -146,6 +146,10 @@ fn expect_same_lot(lot: Lot, status: Status, members: [ModelWafer], now: Moment)
   expect status.need == model_fab.worst_need(members, now)
   expect status.moves == model_fab.allowed_moves(members, now)
 
+  for move in members[0].progress.possible_moves(members[0].plan) {
+    expect verdicts.objections_to(lot, move, now).is_empty() == status.moves.has(move)
+  }
+
   // No clock is left running with nothing to stop it.
   if members[0].progress.next_step() is none { expect status.deadline is none }
 

@@ -171,10 +171,10 @@ fn ModelWafer.may(self, move: Move, now: Moment) -> Bool {
 }
 
 table Fault | words: Str {
-  unfit    | "WAFERS needed an engineer"
-  spent    | "WAFERS had no reworks left"
-  was_lost | "WAFERS already needed scrapping"
-  is_lost  | "it left WAFERS beyond saving"
+  unfit     | "WAFERS needed an engineer"
+  spent     | "WAFERS had no reworks left"
+  was_lost  | "WAFERS already needed scrapping"
+  is_lost   | "it left WAFERS beyond saving"
 }
 
 fn ModelWafer.fault(self, move: Move, now: Moment) -> Fault? {

@@ -210,7 +210,8 @@ fn move_text(move: Move) -> Text {
 }
 
 fn breach_text(breach: Breach) -> Text {
-  "{moment_text(breach.at)} {breach.lot} {move_text(breach.move)}: {objection_text(breach.objection)}"
+  reasons = breach.objections.map(objection => objection_text(objection))
+  "{moment_text(breach.at)} {breach.lot} {move_text(breach.move)}: {reasons.join("; ")}"
 }
 
 fn objection_text(objection: Objection) -> Text {
@@ -218,6 +219,7 @@ fn objection_text(objection: Objection) -> Text {
     :on_hold => "the lot was on hold"
     :needs_engineer(wafers) => "{wafers.join(" ")} needed an engineer"
     :no_reworks_left(wafers) => "{wafers.join(" ")} had no reworks left"
+    :already_lost(wafers) => "{wafers.join(" ")} already needed scrapping"
     :beyond_saving(wafers) => "it left {wafers.join(" ")} beyond saving"
   }
 }

@@ -82,7 +82,7 @@ test "scrapped wafers and breaches are listed, and a scrapped wafer's clocks hav
 
     Moves that broke the rules
       1970-01-01T04:00:00Z A rework reclean: it left W1 W2 W3 beyond saving
-      1970-01-01T05:00:00Z A begin clean: the lot was on hold
+      1970-01-01T05:00:00Z A begin clean: the lot was on hold; W1 W2 W3 needed an engineer
 
     """
 }

@@ -108,43 +108,106 @@ pub fn lot_need(lot: Lot, now: Moment) -> Need {
   worst(lot.wafers.map(wafer => wafer_need(lot, wafer, now)))
 }
 
-// Why a move that the route offers mustn't be made.
+// A reason why a move that the route offers mustn't be made.
 pub type Objection =
   | on_hold
   | needs_engineer(wafers: List<Text>)
   | no_reworks_left(wafers: List<Text>)
-  | beyond_saving(wafers: List<Text>)  // They'd need scrapping after the rework.
+  | already_lost(wafers: List<Text>)   // They need scrapping, with or without the rework.
+  | beyond_saving(wafers: List<Text>)  // They'd only need scrapping after the rework.
 
-// Returns none if the lot may make the move, and fails if the route doesn't offer it.
-pub fn objection_to(lot: Lot, move: Move, now: Moment) -> Objection? fails LotError {
-  claim if succeeds and move is :begin(_) { (result is none) == may_continue(lot, now) }
-  claim if succeeds and move is :rework(name) and result is none { may_rework(lot, name) }
+// Every reason against a move, in the order above, with each wafer under the first that fits it.
+// The list is empty if the lot may make the move. Fails if the route doesn't offer it.
+pub fn objections_to(lot: Lot, move: Move, now: Moment) -> List<Objection> fails LotError {
+  claim succeeds == lot.offers(move)
+  claim if succeeds and move is :begin(_) { result.is_empty() == may_continue(lot, now) }
+  claim if succeeds and move is :finish(_) { result.is_empty() }
+  claim if succeeds and move is :rework(name) and result.is_empty() { may_rework(lot, name) }
+
+  // **Blame.** A hold is always given, as is every wafer that's at fault, and no other.
+  claim if succeeds and move is not :finish(_) { result.has(:on_hold) == not lot.holds.is_empty() }
+  claim if succeeds and move is :begin(_) {
+    every name: Text {
+      blames(result, name)
+        == any wafer in lot.wafers { wafer.name == name and not is_fit(wafer, now) }
+    }
+  }
+
+  claim if succeeds and move is :rework(_) {
+    spec after = lot_after_move(lot, move, now)
+    every name: Text {
+      blames(result, name) == is_lost(after, after.wafers, name, now)
+    }
+  }
 
   _ = lot.place_after(move)
-  match move {
-    :begin(_) => objection_to_beginning(lot, now)
-    :finish(_) => none  // Wafers can't be left in a tool, even on hold.
-    :rework(name) => objection_to_rework(lot, name, now)
+  if move is :finish(_) { return [] }  // Wafers can't be left in a tool, even on hold.
+
+  var objections = List<Objection>()
+  if not lot.holds.is_empty() { objections.push(:on_hold) }
+  if move is :rework(name) {
+    after = lot_after_move(lot, move, now)
+    return objections + losses_in_rework(lot, after, lot.loop_named(name), now)
   }
-}
 
-fn objection_to_beginning(lot: Lot, now: Moment) -> Objection? {
-  if not lot.holds.is_empty() { return :on_hold }
   unfit = names_where(lot, wafer => not wafer.is_good(now))
-  if unfit.is_empty() { none } else { :needs_engineer(unfit) }
+  if not unfit.is_empty() { objections.push(:needs_engineer(unfit)) }
+  objections
 }
 
-fn objection_to_rework(lot: Lot, name: Str, now: Moment) -> Objection? {
-  if not lot.holds.is_empty() { return :on_hold }
-  rework = lot.loop_named(name)
-  spent = names_where(lot, wafer => not wafer.has_rework_left(rework))
-  if not spent.is_empty() { return :no_reworks_left(spent) }
+// The wafers that would need scrapping after a rework, grouped by why.
+fn losses_in_rework(lot: Lot, after: Lot, rework: ReworkLoop, now: Moment) -> List<Objection> {
+  proved require after.wafers.size == lot.wafers.size
+  claim result.is_empty() == every wafer in after.wafers { wafer_need(after, wafer, now) != :scrap }
+  claim not result.has(:on_hold)
+  claim every name: Text {
+    blames(result, name) == is_lost(after, after.wafers, name, now)
+  }
 
-  // A long loop can take a wafer back past the only loop that would have saved it.
+  var spent = List<Text>(), already_lost = List<Text>(), newly_lost = List<Text>()
+  for index, wafer in after.wafers {
+    invariant every name: Text {
+      (spent.has(name) or already_lost.has(name) or newly_lost.has(name))
+        == is_lost(after, after.wafers[..index], name, now)
+    }
+
+    if wafer_need(after, wafer, now) != :scrap { continue }
+    if not lot.wafers[index].has_rework_left(rework) {
+      spent.push(wafer.name)
+    } else if wafer_need(lot, lot.wafers[index], now) == :scrap {
+      already_lost.push(wafer.name)
+    } else {  // A long loop can take a wafer back past the only loop that would have saved it.
+      newly_lost.push(wafer.name)
+    }
+  }
+
+  var objections = List<Objection>()
+  if not spent.is_empty() { objections.push(:no_reworks_left(spent)) }
+  if not already_lost.is_empty() { objections.push(:already_lost(already_lost)) }
+  if not newly_lost.is_empty() { objections.push(:beyond_saving(newly_lost)) }
+  objections
+}
+
+// Whether a loop is open and has nothing against it. Every status asks this of every loop, so it
+// stops as soon as it knows, where `objections_to` would go on to find every reason.
+fn is_allowed(lot: Lot, rework: ReworkLoop, now: Moment) -> Bool {
+  move: Move = :rework(rework.name)
+  _ = lot.place_after(move) catch _ { return false }
+  if not lot.holds.is_empty() { return false }
+  if not lot.wafers.all(wafer => wafer.has_rework_left(rework)) { return false }
+  if lot.wafers.all(wafer => wafer.is_good(now)) { return true }
+
+  after = lot_after_move(lot, move, now)
+  after.wafers.all(wafer => wafer_need(after, wafer, now) != :scrap)
+}
+
+fn lot_after_move(lot: Lot, move: Move, now: Moment) -> Lot {
+  proved require lot.offers(move)
+  claim lot.moves_every_wafer(move, result, now)
+
   var after = copy lot
-  after.make_move(:rework(name), now)
-  lost = names_where(after, wafer => wafer_need(after, wafer, now) == :scrap)
-  if lost.is_empty() { none } else { :beyond_saving(lost) }
+  after.make_move(move, now) catch _ { panic("the route offers the move") }
+  after
 }
 
 fn names_where(lot: Lot, matches: pure fn(Wafer) -> Bool) -> List<Text> {
@@ -175,14 +238,10 @@ pub fn allowed_moves(lot: Lot, now: Moment) -> List<Move> {
   if lot.place.in_step is some(step) { return [:finish(step)] }
 
   var moves = List<Move>()
-  if lot.route.next_step(lot.place) is some(step) and objection_to_beginning(lot, now) is none {
-    moves.push(:begin(step))
-  }
-
+  can_continue = lot.holds.is_empty() and lot.wafers.all(wafer => wafer.is_good(now))
+  if can_continue and lot.route.next_step(lot.place) is some(step) { moves.push(:begin(step)) }
   for rework in lot.route.loops {
-    move: Move = :rework(rework.name)
-    objection = objection_to(lot, move, now) catch _ { continue }  // The loop isn't open from here.
-    if objection is none { moves.push(move) }
+    if is_allowed(lot, rework, now) { moves.push(:rework(rework.name)) }
   }
 
   moves
@@ -208,6 +267,24 @@ pub spec fn may_rework(lot: Lot, name: Text) -> Bool {
   lot.holds.is_empty() and any rework in lot.route.loops {
     rework.name == name
       and every wafer in lot.wafers { wafer.reworks.count_of(name) < rework.allowed }
+  }
+}
+
+spec fn is_lost(lot: Lot, among: [Wafer], name: Text, now: Moment) -> Bool {
+  any wafer in among { wafer.name == name and wafer_need(lot, wafer, now) == :scrap }
+}
+
+spec fn blames(objections: [Objection], name: Text) -> Bool {
+  any objection in objections { objection.named().has(name) }
+}
+
+spec fn Objection.named(self) -> [Text] {
+  match self {
+    :on_hold => []
+    :needs_engineer(names)
+      | :no_reworks_left(names)
+      | :already_lost(names)
+      | :beyond_saving(names) => names
   }
 }
 

@@ -63,7 +63,7 @@ test "a lot may continue until its deadline, and again once it's waived" {
   expect allowed_moves(lot, at(2h)) == [:begin("expose"), :rework("recoat"), :rework("reclean")]
   expect allowed_moves(lot, at(130m)) == [:rework("recoat"), :rework("reclean")]
   lot.waive(waiver("resist", 1, 30m, "W1 W3"), at(130m))
-  expect objection_to(lot, :begin("expose"), at(130m)) == :needs_engineer(["W2"])
+  expect objections_to(lot, :begin("expose"), at(130m)) == [:needs_engineer(["W2"])]
   _ = lot.split(names("W2"))
   expect allowed_moves(lot, at(130m)).has(:begin("expose"))
 }
@@ -75,25 +75,49 @@ test "a held lot may only finish the step that it's in" {
   expect allowed_moves(lot, at(0s)) == [:finish("coat")]
   lot.make_move(:finish("coat"), at(0s))
   expect allowed_moves(lot, at(0s)).is_empty()
-  expect objection_to(lot, each(Move.begin("expose"), :rework("recoat")), at(0s)) == :on_hold
+  expect objections_to(lot, each(Move.begin("expose"), :rework("recoat")), at(0s)) == [:on_hold]
 }
 
 test "one wafer with no reworks left keeps its lot out of that loop" {
   lot = partly_reworked()
-  expect objection_to(lot, :rework("recoat"), at(0s)) == :no_reworks_left(["W3"])
+  expect objections_to(lot, :rework("recoat"), at(0s)) == [:no_reworks_left(["W3"])]
   expect allowed_moves(lot, at(0s)) == [:begin("coat"), :rework("reclean")]
 }
 
 test "a lot may not take a loop that puts its remedy out of reach" {
   lot = lot_after("clean coat")
-  expect objection_to(lot, :rework("reclean"), at(3h)) == :beyond_saving(["W1", "W2", "W3"])
+  expect objections_to(lot, :rework("reclean"), at(3h)) == [:beyond_saving(["W1", "W2", "W3"])]
   expect allowed_moves(lot, at(3h)) == [:rework("recoat")]
+}
+
+test "a rework has every reason against it, with each wafer under the first that fits" {
+  var lot = Lot(Frozen.of(litho()), names("late"))
+  run(edit lot, "clean coat", 0s)
+  for (name, loop_name, times, coated) in [
+    ("lost", "recoat", 2, 0h),
+    ("good", "recoat", 0, 2h),
+    ("spent", "reclean", 2, 0h),
+  ] {
+    var other = Lot(lot.route, names(name))
+    run(edit other, "clean", 0s)
+    for _ in 0..times {
+      other.make_move(:rework(loop_name), at(0s))
+      run(edit other, if loop_name == "recoat" { "strip" } else { "clean" }, 0s)
+    }
+
+    run(edit other, "coat", coated)
+    lot = lot.merged_with(other)
+  }
+
+  lot.hold("audit")
+  expect objections_to(lot, :rework("reclean"), at(3h))
+    == [:on_hold, :no_reworks_left(["spent"]), :already_lost(["lost"]), :beyond_saving(["late"])]
 }
 
 test "a lot at the end of its route has no moves" {
   lot = lot_after("clean coat expose develop etch")
   expect allowed_moves(lot, at(0s)).is_empty()
-  expect objection_to(lot, :begin("clean"), at(0s)) fails :route_finished
+  expect objections_to(lot, :begin("clean"), at(0s)) fails :route_finished
 }
 
 test "a wafer isn't scrapped if one loop leads back to another that repairs it" {

@@ -36,11 +36,11 @@ test "a factory can be built from values, and asked about" {
   fab.apply(Event { at: now, lot: "A", action: :waive(waiver) })
   expect fab.status("A", now).moves == [:rework("recoat")]
   expect fab.lots["A"].wafers[0].total_overrun(now) == 10m
-  expect wafer_lots.objection_to(fab.lots["A"], :begin("expose"), now) == :needs_engineer(["W2"])
+  expect wafer_lots.objections_to(fab.lots["A"], :begin("expose"), now) == [:needs_engineer(["W2"])]
   expect Report(fab, now).needs_engineer
 
   fab.apply(Event { at: now, lot: "A", action: :move(:begin("expose")) })
-  expect fab.breaches[0].objection == :needs_engineer(["W2"])
+  expect fab.breaches[0].objections == [:needs_engineer(["W2"])]
   expect fab.status("B", now) fails wafer_lots.FabError.unknown_lot("B")
 }
 
