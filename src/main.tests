@@ -21,6 +21,8 @@ fn with_tool(scene: fn()) {
     ("history", history),
     ("two-loops", two_loops),
     ("windows", "\u{feff}route r\r\nsteps a\r\n"),
+    ("plain", "route litho\n  steps clean coat\n"),
+    ("noted", "route litho\n  steps clean coat #main flow\n"),
     ("twice", "route r\nsteps a\nroute r\nsteps b\n"),
   ]
 
@@ -235,4 +237,14 @@ test "a rework isn't blamed for a wafer that was lost already" with scenarios {
 
     """
   expect_report("two-loops -", input, 1, stdout)
+}
+
+test "a note with no space after its # is refused, in either file" with scenarios {
+  with_tool(() => {
+    start = "2027-01-08T06:00:00Z A start litho W1"
+    expect run_command("plain -", input: "{start} #hot lot\n")
+      == refused("-:1: can't read #hot: a comment needs a space after its #")
+    expect run_command("noted -", input: "{start}\n")
+      == refused("noted:2: can't read #main: a comment needs a space after its #")
+  })
 }
