@@ -92,3 +92,45 @@ test "no part of a route is lost in the line before it, whatever that is and how
     expect read_routes(text)[0].limits.size == 1
   }
 }
+
+// Every word of a # and one or two more of these. / and : are next to the digits in ASCII, and the
+// last two are another script's digit and a space that doesn't break.
+fn hash_words() -> List<Text> {
+  marks = ["0", "9", "a", "#", "-", "+", ",", "/", ":", "\u{663}", "\u{a0}"]
+  marks.flat_map(first => marks.map(second => "#{first}{second}") + ["#{first}"])
+}
+
+fn hash_problem(word: Str) -> Text { "can't read {word}: a comment needs a space after its #" }
+
+test "a word that begins with # is a number or is refused, wherever it is in either file" {
+  for word in hash_words() {
+    if ["#0", "#9", "#00", "#09", "#90", "#99"].has(word) {
+      expect action_of("scrap W1 {word}") == :scrap(names("W1 {word}"))
+      expect read_routes("route r\nsteps a {word}")[0].steps[1] == word
+      continue
+    }
+
+    for line in [
+      "TIME _ begin a",
+      "TIME A hold _",
+      "TIME A start r W1 _ W2",
+      "TIME A scrap _ # x",
+    ] {
+      expect event_problem(line.replace("_", word)) == hash_problem(word)
+    }
+
+    for line in ["route _", "steps c _ d", "limit _ from a to b within 1h", "loop x via _ # x"] {
+      expect route_problem(line.replace("_", word)) == "3: {hash_problem(word)}"
+    }
+  }
+}
+
+test "a # may be followed by anything in a comment, or inside a word" {
+  for word in hash_words() {
+    expect read_event("  {word} {word}") is none
+    expect action_of("hold x{word} # {word}") == :hold("x{word}")
+    expect read_routes("{word} {word}\nroute r\nsteps x{word} # {word}")[0].steps == ["x{word}"]
+  }
+}
+
+expect action_of("scrap #{"9".repeat(30)}") == :scrap(names("#{"9".repeat(30)}"))
