@@ -18,8 +18,6 @@ SPEC.md is a brief, so each of these was decided here. The owner may want anothe
 8. **Should loops that share a `via` step have their own limits from it?** They can't. A limit starts
    whichever loop the lot is on, so `strip` to `coat1` is refused if another loop goes through `strip`
    to a later step. Give each loop's step its own name, or else a limit would have to name its loop.
-10. **Is `#note` after an action a comment?** No, so that `#3` can be a wafer. But then
-    `start litho W1 #hot lot` starts the wafers `#hot` and `lot`. The alternative is to refuse such names.
 11. **Is a last line with no line ending complete?** It's taken to be, since many editors save files
     that way. But in a history that's still being written, `scrap W12` may be read as `scrap W1`. The
     alternative is to refuse that line.

@@ -56,6 +56,8 @@ refused, and 3 if the output was lost.
 ### History
 Each line is `TIME LOT ACTION`, in order of time, with a time such as `2027-01-08T06:00:00Z` or
 `2027-01-08T14:00:00+08:00`. In both files, a `#` that begins a line or stands alone starts a comment.
+Outside a comment, a word that begins with `#` may only go on with the digits 0 to 9. So `#3` is a name,
+and a line with `#hot` or `#3a` is refused.
 
 | Action | What happened |
 |-|-|

@@ -10,6 +10,7 @@ pub data SyntaxError { message: Text }
 pub data RoutesError { line_number: Int, message: Text }
 
 // A comment starts at a # that begins a line or stands alone, so that `#3` can be a wafer's name.
+// Any other word that begins with # was probably meant as a comment, and mustn't become a name.
 fn words_of(line: Str) -> List<Str> {
   // What follows a break would be taken for more of a comment, or for more wafers or steps.
   if line.trim().has('\r') or line.trim().has('\n') {
@@ -19,6 +20,10 @@ fn words_of(line: Str) -> List<Str> {
   var words = List<Str>()
   for word in line.words() {
     if word == "#" or (words.is_empty() and word.starts_with("#")) { break }
+    if word.strip_prefix("#") is some(rest) and not rest.bytes.all(byte => byte.is_digit()) {
+      fail SyntaxError { message: "can't read {word}: a comment needs a space after its #" }
+    }
+
     words.push(word)
   }
 
