@@ -142,9 +142,10 @@ from time to time. That checks much of the above a second way, as well as the fi
 - That a rework is offered whenever it may be, and isn't if it would leave a wafer beyond saving, and
   that a wafer which needs rework is really saved by the reworks that are offered.
 - How overruns are numbered and added up.
-- The order of the report's lots, and the holds and each wafer's need and remedies in it.
+- The order of the report's lots, and the holds and each wafer's need and remedies in it, and the
+  order and words of each wafer's clocks and overruns.
 - Each breach's line in the report.
-- The rest of the report: each wafer's clocks, and the scrapped wafers. These have examples.
+- The report's list of scrapped wafers, which has examples.
 - Which routes are refused. For clocks that would never stop, small routes are compared with a walk
   through their moves. The rest have examples.
 - Reading the two files, and the command, with `--at` and its exit codes.

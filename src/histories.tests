@@ -3,6 +3,7 @@ import random { Rng }
 import time
 import ./fabs { Action, Event, Fab, Status }
 import ./lots { Lot, Move }
+import ./model { Run }
 import ./model_fab { ModelBreach, ModelFab, ModelWafer, Plan }
 import ./report { Report }
 import ./routes { Limit, ReworkLoop, Route }
@@ -198,6 +199,7 @@ fn expect_true_report(report: Report, model: ModelFab, now: Moment) {
   expect sections.size == lots.size
   for index, name in lots {
     expect_true_section(sections[index].lines(), model.members(name), now)
+    expect_true_waits(sections[index].lines(), model.members(name), now)
     expect_true_remedies(sections[index].lines(), model.members(name), now)
   }
 
@@ -242,6 +244,57 @@ fn expect_true_section(lines: [Str], members: [ModelWafer], now: Moment) {
         (copy wafer.name, verdict)
       })
       .sorted()
+}
+
+// Under each wafer are all of its clocks and overruns, in the order that they started, and no
+// others.
+fn expect_true_waits(lines: [Str], members: [ModelWafer], now: Moment) {
+  for wafer in members {
+    var listed = List<Text>(), is_its = false
+    for line in lines[4..] {
+      (subject, some(notes)) = line.cut_text(": ") else continue
+      if not line.starts_with("    ") {
+        is_its = names(subject).has(wafer.name)
+      } else if is_its {
+        facts = notes.split_text("; ").filter(note => not is_about_remedies(note))
+        listed.push("{subject.trim()}: {facts.join("; ")}")
+      }
+    }
+
+    runs = wafer.diary.all_runs(wafer.plan.limits).sorted_by(run => run.started_by)
+    expect listed == runs.map(run => run_words(run, now))
+  }
+}
+
+fn is_about_remedies(note: Str) -> Bool {
+  note == "no remedy" or note.starts_with("waive up to ") or note.starts_with("rework ")
+}
+
+fn run_words(run: Run, now: Moment) -> Text {
+  var name = copy run.limit.name, facts = List<Text>()
+  if run.excess(now) > 0s {
+    name.add("#{run.number}")
+    counting = if run.end is none { " and counting" } else { "" }
+    facts.push("{span_words(run.excess(now))} over{counting}")
+  }
+
+  if run.waived > 0s { facts.push("waived up to {span_words(run.waived)}") }
+  if run.is_repaired { facts.push("repaired") }
+  due = run.start + run.limit.max_wait + run.waived
+  if run.end is none and now <= due {
+    facts.push("begin {run.limit.to} by {time.Timestamp.of(due)} ({span_words(due - now)} left)")
+  }
+
+  "{name}: {facts.join("; ")}"
+}
+
+fn span_words(span: Duration) -> Text {
+  match (span.seconds() / 3600, span.seconds() / 60 % 60) {
+    (0, 0) => "0s"
+    (0, minutes) => "{minutes}m"
+    (hours, 0) => "{hours}h"
+    (hours, minutes) => "{hours}h{minutes}m"
+  }
 }
 
 // A remedy is listed just when it would help to save the wafer.

@@ -15,11 +15,22 @@ const two_loops = """
     loop reshoot back-to expose until etch allowed 1
   """
 
+const five_limits = """
+  route gate
+    steps clean oxide nitride anneal poly cap
+    limit to-cap from clean to cap within 20h
+    limit to-poly from clean to poly within 12h
+    limit to-anneal from clean to anneal within 8h
+    limit to-nitride from clean to nitride within 5h
+    limit to-oxide from clean to oxide within 2h
+  """
+
 fn with_tool(scene: fn()) {
   files = [
     ("routes", routes),
     ("history", history),
     ("two-loops", two_loops),
+    ("five-limits", five_limits),
     ("windows", "\u{feff}route r\r\nsteps a\r\n"),
     ("plain", "route litho\n  steps clean coat\n"),
     ("noted", "route litho\n  steps clean coat #main flow\n"),
@@ -247,4 +258,28 @@ test "a note with no space after its # is refused, in either file" with scenario
     expect run_command("noted -", input: "{start}\n")
       == refused("noted:2: can't read #main: a comment needs a space after its #")
   })
+}
+
+test "all five of a wafer's clocks are listed" with scenarios {
+  input = """
+    2027-01-08T06:00:00Z A start gate W1
+    2027-01-08T06:00:00Z A begin clean
+    2027-01-08T06:30:00Z A finish clean
+    """
+  stdout = """
+    As of 2027-01-08T06:30:00Z
+
+    Lot A on gate, waiting for oxide
+      needs     nothing
+      deadline  2027-01-08T08:30:00Z (2h left)
+      may       begin oxide
+      W1: good
+        to-cap: begin cap by 2027-01-09T02:30:00Z (20h left)
+        to-poly: begin poly by 2027-01-08T18:30:00Z (12h left)
+        to-anneal: begin anneal by 2027-01-08T14:30:00Z (8h left)
+        to-nitride: begin nitride by 2027-01-08T11:30:00Z (5h left)
+        to-oxide: begin oxide by 2027-01-08T08:30:00Z (2h left)
+
+    """
+  expect_report("five-limits -", input, 0, stdout)
 }

@@ -16,6 +16,7 @@ pub data Run {
   limit: Limit,
   number: Int,
   start: Moment,
+  started_by: Size,  // which entry of the diary
   end: Moment? = none,
   waived: Duration = 0s,
   is_repaired: Bool = false,
@@ -25,7 +26,7 @@ pub fn Run.excess(self, now: Moment) -> Duration { (@end else now) - @start - @l
 
 pub fn Diary.runs(self, limit: Limit) -> List<Run> {
   var ended = List<Run>(), running: Run? = none
-  for (time, entry) in @entries {
+  for index, (time, entry) in @entries {
     is_repair = entry is :reworked(rework) and rework.repairs.has(limit.name)
     if (is_repair or entry == :began(limit.to)) and running.take() is some(run) {
       if run.excess(time) > 0s { ended.push(Run { ..run, end: time }) }
@@ -37,7 +38,7 @@ pub fn Diary.runs(self, limit: Limit) -> List<Run> {
 
     is_rejoin = entry is :rejoined(behind, ahead) and behind.has(limit.from) and ahead.has(limit.to)
     if (is_rejoin or entry == :finished(limit.from)) and running is none {
-      running = Run { limit, number: ended.size + 1, start: time }
+      running = Run { limit, number: ended.size + 1, start: time, started_by: index }
     }
 
     if entry is :waived(name, number, up_to) and name == limit.name {

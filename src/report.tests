@@ -165,6 +165,43 @@ test "a lot at the end of its route still shows a wafer that was reworked too of
     """)
 }
 
+test "no clock or overrun is left out of a long list, whatever has become of them" {
+  (events, elapsed, notes) = each(
+    ("", 30m, ": begin b by 1970-01-01T01:00:00Z (30m left)"),
+    ("", 90m, "#1: 30m over and counting; waive up to 1h, or rework redo"),
+    ("begin b", 3h, "#1: 2h over; rework redo"),
+    ("rework redo", 3h, "#1: 2h over; repaired"),
+    ("begin b,waive", 2h, "#1: 1h over; waived up to 1h"),
+    ("begin b,finish b,begin c", 3h, "#1: 2h over; no remedy"),
+  )
+
+  limits = List.filled_by(300, number => "limit{number}")
+  var routes = "route r\nsteps a b c\n"
+  routes.add("loop redo back-to a until c repairs {limits.join(",")} allowed 1\n")
+  for limit in limits {
+    routes.add("limit {limit} from a to b within 1h waivable 1h\n")
+  }
+
+  var fab = Fab()
+  fab.add_route(notation.read_routes(routes)[0])
+  for action in ["start r W1", "begin a", "finish a"] { apply_at(edit fab, 0s, action) }
+  for action in events.split(',') {
+    if action == "waive" {
+      for limit in limits { apply_at(edit fab, elapsed, "waive {limit}#1 1h W1") }
+    } else if action != "" {
+      apply_at(edit fab, elapsed, action)
+    }
+  }
+
+  report = Report(fab, at(elapsed))
+  expect report.text.lines().filter(line => line.starts_with("    ")).join("\n")
+    == limits.map(limit => "    {limit}{notes}").join("\n")
+}
+
+fn apply_at(edit fab: Fab, elapsed: Duration, action: Str) {
+  fab.apply(notation.read_event("{at(elapsed)} A {action}") else panic("not blank"))
+}
+
 test "a name can't send controls to the terminal" {
   expect not report_after("00:00 A start litho W\u{1b}[2J", 0s).text.contains("\u{1b}")
 }

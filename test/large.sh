@@ -45,3 +45,5 @@ code=0
 test "$code" = 1
 test "$(grep -c '^  needs     scrapping$' out)" = 400
 test "$(grep -c 'needed an engineer$' out)" = $((400 * 594))
+test "$(grep -c '^    [a-z]*[0-9]*#1: ' out)" = $((400 * 198))
+test "$(grep -c '^    [a-z]*594: begin ' out)" = $((400 * 2))
