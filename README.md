@@ -132,6 +132,9 @@ return, and don't rule out a crash or running out of memory.
 - The report has a heading for every lot, followed by that lot's own need, deadline and moves. It says
   that an engineer is needed just when some lot needs one. The words and times in those lines are only
   tested, as is turning that answer into an exit code.
+- Below those lines, the report names each of the lot's wafers, followed by a line for every one of its
+  running clocks and overruns. That line has the limit's name, the length of any overrun and any
+  deadline that's still ahead. How lengths and deadlines are written is only tested.
 
 ## What's only tested
 Random routes and histories are replayed beside a plain model, which calls nothing in the library.

@@ -7,18 +7,22 @@ import ./routes { ReworkLoop }
 import ./verdicts { Need, Objection }
 import ./wafers { Wafer, Wait }
 
+part nothing_left_out
+
 pub data Report { text: Text, needs_engineer: Bool }
 
 pub fn Report.new(fab: Fab, now: Moment) -> Report fails FabError {
-  // **What an engineer reads.** Under each lot's heading are its own need, deadline and moves.
+  // **What an engineer reads.** Under each lot's heading are its own need, deadline and moves, and
+  // then all of its details.
   claim if succeeds {
     every name, lot in fab.lots {
       result.text.contains(
-        summary(
+        section(
           heading(name, lot),
           verdicts.lot_need(lot, now),
           lot.deadline(),
           verdicts.allowed_moves(lot, now),
+          detail_lines(lot, now),
           now,
         )
       )
@@ -35,13 +39,20 @@ pub fn Report.new(fab: Fab, now: Moment) -> Report fails FabError {
   for done, (name, status) in statuses {
     invariant every (earlier, its) in statuses[..done] {
       text.contains(
-        summary(heading(earlier, fab.lots[earlier]), its.need, its.deadline, its.moves, now)
+        section(
+          heading(earlier, fab.lots[earlier]),
+          its.need,
+          its.deadline,
+          its.moves,
+          detail_lines(fab.lots[earlier], now),
+          now,
+        )
       )
     }
 
     lot = fab.lots[name]
-    text.add(summary(heading(name, lot), status.need, status.deadline, status.moves, now))
-    text.add(printed(detail_lines(lot, status, now)))
+    details = detail_lines(lot, now)
+    text.add(section(heading(name, lot), status.need, status.deadline, status.moves, details, now))
   }
 
   text.add(printed(record_lines(fab)))
@@ -74,6 +85,8 @@ fn statuses_by_urgency(fab: Fab, now: Moment) -> List<(Text, Status)> {
 }
 
 fn printed(lines: [Text]) -> Text {
+  claim result.bytes == lines.flat_map(line => "{printf.replace_control_chars(line)}\n".bytes)
+
   var text = ""
   for line in lines { text.add("{printf.replace_control_chars(line)}\n") }
   text
@@ -95,38 +108,91 @@ fn record_lines(fab: Fab) -> List<Text> {
 fn heading(name: Str, lot: Lot) -> Text { "Lot {name} on {lot.route.name}, {place_text(lot)}" }
 
 // The claim on the report calls this too, so it's given no lot or wafer to work anything out from.
-fn summary(title: Str, need: Need, deadline: Moment?, moves: [Move], now: Moment) -> Text {
+fn section(
+  title: Str,
+  need: Need,
+  deadline: Moment?,
+  moves: [Move],
+  details: [Text],
+  now: Moment,
+) -> Text {
+  claim result.ends_with(printed(details))
+
   choices = moves.map(move => move_text(move))
-  printed([
+  summary = printed([
     "",
     title,
     "  needs     {need_text(need)}",
     "  deadline  {if deadline is some(due) { deadline_text(due, now) } else { "none" }}",
     "  may       {if choices.is_empty() { "not move" } else { choices.join(", or ") }}",
   ])
+
+  summary + printed(details)
 }
 
-fn detail_lines(lot: Lot, status: Status, now: Moment) -> List<Text> {
+fn detail_lines(lot: Lot, now: Moment) -> List<Text> {
+  // **Nothing is left out.** Each wafer is named, and then has a line for each clock and overrun.
+  claim every wafer in lot.wafers { shows_wafer(result, wafer, now) }
+
   var lines = List<Text>()
   if not lot.holds.is_empty() { lines.push("  held for  {lot.holds.keys().join(", ")}") }
-
-  // Wafers that would be described in the same words are listed together.
-  var groups = Map<List<Text>, List<Text>>()
-  for index, (wafer_name, need) in status.wafer_needs {
-    description = wafer_lines(lot, lot.wafers[index], need, now)
-    groups.get_or_insert(description, []).push(wafer_name)
+  groups = group_wafers(lot, now).map((description, names) => group_lines(names, description))
+  prove every wafer in lot.wafers {
+    any group in groups { shows_wafer_at(group, 0, wafer, now) }
   }
 
-  for description, names in groups {
-    lines.push("  {names.join(" ")}: {description[0]}")
-    for line in description[1..] { lines.push("    {line}") }
+  for done, group in groups {
+    invariant every wafer in lot.wafers {
+      every earlier in groups[..done] {
+        if shows_wafer_at(earlier, 0, wafer, now) { shows_wafer(lines, wafer, now) }
+      }
+    }
+
+    prove every wafer in lot.wafers {
+      if shows_wafer(lines, wafer, now) or shows_wafer_at(group, 0, wafer, now) {
+        shows_wafer(lines + group, wafer, now)
+      }
+    } by {
+      still_shown(lines, group, wafer, now)
+    }
+
+    lines += group
   }
 
   lines
 }
 
+// Wafers that would be described in the same words are listed together.
+fn group_wafers(lot: Lot, now: Moment) -> Map<List<Text>, List<Text>> {
+  claim every wafer in lot.wafers {
+    any description, names in result {
+      names.has(wafer.name) and lists_waits(description, 0, wafer, now)
+    }
+  }
+
+  var groups = Map<List<Text>, List<Text>>()
+  for wafer in lot.wafers {
+    groups.get_or_insert(wafer_lines(lot, wafer, now), []).push(wafer.name)
+  }
+
+  groups
+}
+
+fn group_lines(names: [Text], description: [Text]) -> List<Text> {
+  claim result.size == description.size > 0
+  claim every name in names { result[0].contains(name) }
+  claim every i in 1..description.size { result[i] == description[i] }
+
+  var lines = copy description
+  lines[0] = "  {names.join(" ")}: {description[0]}"
+  lines
+}
+
 // A summary, and then a line for each wait.
-fn wafer_lines(lot: Lot, wafer: Wafer, need: Need, now: Moment) -> List<Text> {
+fn wafer_lines(lot: Lot, wafer: Wafer, now: Moment) -> List<Text> {
+  claim lists_waits(result, 0, wafer, now)
+
+  need = verdicts.wafer_need(lot, wafer, now)
   verdict: Text = if need == :nothing { "good" } else { "needs {need_text(need)}" }
   var lines: List<Text> = [([verdict] + record_of(wafer, now)).join("; ")]
   loops: List<ReworkLoop> = if need == :nothing { [] } else { loops_to_list(lot, wafer) }
@@ -152,6 +218,8 @@ fn record_of(wafer: Wafer, now: Moment) -> List<Text> {
 }
 
 fn wait_text(wait: Wait, need: Need, loops: [ReworkLoop], now: Moment) -> Text {
+  claim shows_wait(result, wait, now)
+
   overrun = wait.overrun(now)
   var notes = List<Text>()
   if overrun > 0s {
@@ -160,9 +228,7 @@ fn wait_text(wait: Wait, need: Need, loops: [ReworkLoop], now: Moment) -> Text {
 
   if wait.waived > 0s { notes.push("waived up to {span_text(wait.waived)}") }
   if wait.is_repaired { notes.push("repaired") }
-  if wait.deadline() is some(due) and due >= now {
-    notes.push("begin {wait.limit.to} by {deadline_text(due, now)}")
-  }
+  if wait.deadline() is some(due) and due >= now { notes.push(due_text(wait.limit.to, due, now)) }
 
   if wait.is_outstanding(now) {
     remedies = remedies_for(wait, loops, now)
@@ -173,7 +239,17 @@ fn wait_text(wait: Wait, need: Need, loops: [ReworkLoop], now: Moment) -> Text {
     }
   }
 
-  "{if overrun > 0s { "{wait.id()}" } else { copy wait.limit.name }}: {notes.join("; ")}"
+  wait_line(if overrun > 0s { "{wait.id()}" } else { copy wait.limit.name }, notes)
+}
+
+fn due_text(step: Str, due: Moment, now: Moment) -> Text {
+  "begin {step} by {deadline_text(due, now)}"
+}
+
+fn wait_line(label: Str, notes: [Text]) -> Text {
+  claim result.contains(label) and every note in notes { result.contains(note) }
+
+  "    {label}: {notes.join("; ")}"
 }
 
 fn remedies_for(wait: Wait, loops: [ReworkLoop], now: Moment) -> List<Text> {
