@@ -204,6 +204,7 @@ fn is_allowed(lot: Lot, rework: ReworkLoop, now: Moment) -> Bool {
 fn lot_after_move(lot: Lot, move: Move, now: Moment) -> Lot {
   proved require lot.offers(move)
   claim lot.moves_every_wafer(move, result, now)
+  claim lot.leads_to(move, result.place) and identical(result.route, lot.route)
 
   var after = copy lot
   after.make_move(move, now) catch _ { panic("the route offers the move") }
