@@ -1,26 +1,10 @@
 # Notes
 
 ## Open questions
-SPEC.md is a brief, so each of these was decided here. The owner may want another answer.
-
-1. **What if the history shows a move that shouldn't have been made?** It happened, so it's replayed
-   and listed as a breach. Only an event that can't have happened, or an invalid waiver, is refused.
-2. **When does a clock run?** From the end of a limit's first step to the beginning of its second,
-   through any steps and holds in between. A wafer that begins exactly at its deadline is on time.
-3. **Which overruns does a rework repair?** Only those of the limits that its loop lists. Every other
-   clock keeps running, even if the rework repeats the step that started it. So a wafer that was just
-   cleaned again can be marked for scrap by the clock from its first clean.
-4. **How are reworks counted?** For each wafer and each loop. There's no total for a route.
-5. **Is there a budget for accumulated overruns?** No. They're kept and reported, and each is judged
-   by its own limit. Time past two overlapping limits counts twice in a wafer's total.
-6. **Rework or waiver, if either would do?** The lot is said to need the waiver, and the rework is
-   still listed among its moves.
-8. **Should loops that share a `via` step have their own limits from it?** They can't. A limit starts
-   whichever loop the lot is on, so `strip` to `coat1` is refused if another loop goes through `strip`
-   to a later step. Give each loop's step its own name, or else a limit would have to name its loop.
-11. **Is a last line with no line ending complete?** It's taken to be, since many editors save files
-    that way. But in a history that's still being written, `scrap W12` may be read as `scrap W1`. The
-    alternative is to refuse that line.
+1. **Should `#3#1` and `#1,#2` be read?** Each begins with `#` and goes on with more than digits, so
+   it's refused. A limit may still be named `#3`, but a history then can't waive its overruns, and a
+   `via` or `repairs` list of several names can't begin with such a name. The alternative is to allow
+   those two forms.
 
 ## Rules that must always hold
 1. Splitting or merging a lot never resets a wafer's clocks, overruns or rework count, and never
@@ -39,6 +23,14 @@ SPEC.md is a brief, so each of these was decided here. The owner may want anothe
 11. A breach names every wafer that was at fault, and no other.
 
 ## Other rules
+- A move that shouldn't have been made is replayed, and listed as a breach. Only an event that can't
+  have happened, or an invalid waiver, is refused.
+- A clock runs on through any steps and holds. A wafer that begins exactly at its deadline is on time.
+- Reworks are counted for each wafer and each loop. There's no total for a route.
+- There's no budget for accumulated overruns. They're kept and reported, and each is judged by its own
+  limit. Time past two overlapping limits counts twice in a wafer's total.
+- If a waiver or a rework would do, the lot is said to need the waiver, and the rework is still listed
+  among its moves.
 - A lot may always finish the step that it's in, even on hold. A hold stops it from beginning a step
   or a rework, but not from being split, merged, waived or scrapped.
 - A lot can have several holds, and a release lifts only the one that it names. A split gives them to

@@ -53,6 +53,13 @@ refused, and 3 if the output was lost.
   is still to begin among them, starts a new clock on each wafer that has none running for it. That has
   the limit's full time, and no earlier waiver or repair covers it.
 
+**Repeating a limit's first step doesn't reset its running clock,** unless the loop `repairs` that
+limit. So a wafer that was just cleaned again can be marked for scrap by the clock from its first clean.
+
+**Loops need `via` steps of different names to have their own limits from them.** A limit starts
+whichever loop the lot is on, so `strip` to `coat1` is refused if another loop goes through `strip` to a
+later step. Call them `strip1` and `strip2`.
+
 ### History
 Each line is `TIME LOT ACTION`, in order of time, with a time such as `2027-01-08T06:00:00Z` or
 `2027-01-08T14:00:00+08:00`. In both files, a `#` that begins a line or stands alone starts a comment.
@@ -69,6 +76,9 @@ and a line with `#hot` or `#3a` is refused.
 | `hold REASON`, `release REASON` | A hold was placed or lifted. |
 | `waive resist#2 30m WAFER...` | Those wafers' second overrun of `resist` was accepted, up to 30 minutes. |
 | `scrap WAFER...` | Those wafers were scrapped. |
+
+**A history that's cut off in mid-line can be misread.** A last line with no line ending is taken to be
+complete, so in a file that's still being written, `scrap W12` may be read as `scrap W1`.
 
 ## The library
 It uses no files and no clock. In your own project, run `stet add DIR fab/wafer_lots`, where DIR is
