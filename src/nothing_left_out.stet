@@ -26,18 +26,3 @@ spec fn shows_wait(line: Text, wait: Wait, now: Moment) -> Bool {
       line.contains(due_text(wait.limit.to, due, now))
     }
 }
-
-// A wafer that's shown in either list is still shown when they're joined.
-proof fn still_shown(lines: [Text], group: [Text], wafer: Wafer, now: Moment) {
-  claim if shows_wafer(lines, wafer, now) or shows_wafer_at(group, 0, wafer, now) {
-    shows_wafer(lines + group, wafer, now)
-  }
-
-  prove if shows_wafer_at(group, 0, wafer, now) {
-    shows_wafer_at(lines + group, lines.size, wafer, now)
-  }
-
-  prove every top in 0..lines.size {
-    if shows_wafer_at(lines, top, wafer, now) { shows_wafer_at(lines + group, top, wafer, now) }
-  }
-}

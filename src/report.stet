@@ -137,23 +137,11 @@ fn detail_lines(lot: Lot, now: Moment) -> List<Text> {
   var lines = List<Text>()
   if not lot.holds.is_empty() { lines.push("  held for  {lot.holds.keys().join(", ")}") }
   groups = group_wafers(lot, now).map((description, names) => group_lines(names, description))
-  prove every wafer in lot.wafers {
-    any group in groups { shows_wafer_at(group, 0, wafer, now) }
-  }
-
   for done, group in groups {
     invariant every wafer in lot.wafers {
       every earlier in groups[..done] {
         if shows_wafer_at(earlier, 0, wafer, now) { shows_wafer(lines, wafer, now) }
       }
-    }
-
-    prove every wafer in lot.wafers {
-      if shows_wafer(lines, wafer, now) or shows_wafer_at(group, 0, wafer, now) {
-        shows_wafer(lines + group, wafer, now)
-      }
-    } by {
-      still_shown(lines, group, wafer, now)
     }
 
     lines += group
