@@ -319,6 +319,14 @@ fn expect_true_remedies(lines: [Str], members: [ModelWafer], now: Moment) {
 
 test "a factory agrees with its wafers' diaries" (seed: u64) {
   set_time_limit(120s)
+  compare_history(seed)
+}
+
+test "they agree when one event starts clocks both by finishing a step and by rejoining" {
+  compare_history(2568)
+}
+
+fn compare_history(seed: u64) {
   var rng = random.new(seed), fab = Fab(), now = at(0s)
   var model = ModelFab { plans: [random_plan(edit rng, "route0"), random_plan(edit rng, "route1")] }
   for plan in model.plans {

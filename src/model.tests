@@ -38,7 +38,8 @@ pub fn Diary.runs(self, limit: Limit) -> List<Run> {
 
     is_rejoin = entry is :rejoined(behind, ahead) and behind.has(limit.from) and ahead.has(limit.to)
     if (is_rejoin or entry == :finished(limit.from)) and running is none {
-      running = Run { limit, number: ended.size + 1, start: time, started_by: index }
+      started_by = if is_rejoin { index - 1 } else { index }  // It's part of the move before it.
+      running = Run { limit, number: ended.size + 1, start: time, started_by }
     }
 
     if entry is :waived(name, number, up_to) and name == limit.name {
