@@ -163,6 +163,6 @@ from time to time. That checks much of the above a second way, as well as the fi
   through their moves. The rest have examples.
 - Reading the two files, and the command, with `--at` and its exit codes.
 - Adding the library to another project, and the example above.
-- Size. test/large.sh replays 480,000 events for 10,000 wafers. That took 0.3 s, or 10 s and 900 MB
+- Size. test/large.sh replays 480,000 events for 10,000 wafers. That took 0.3 s, or 7 s and 900 MB
   when every wafer overran all 200 limits. test/loops.sh leaves 400 lots late with up to 100 loops open
-  to each, which took about 2 s. Both at once, which no test tries, took 24 s.
+  to each, which took about 2 s. Both at once, which no test tries, took 14 s.
