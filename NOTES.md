@@ -1,10 +1,9 @@
 # Notes
 
 ## Open questions
-1. **Should `#3#1` and `#1,#2` be read?** Each begins with `#` and goes on with more than digits, so
-   it's refused. A limit may still be named `#3`, but a history then can't waive its overruns, and a
-   `via` or `repairs` list of several names can't begin with such a name. The alternative is to allow
-   those two forms.
+1. **Should lots with the same need and start-by time be listed by deadline?** The ticket says "ties as
+   today", and ties went by the lot's name, so they still do. The alternative is by deadline, and then
+   by name.
 
 ## Rules that must always hold
 1. Splitting or merging a lot never resets a wafer's clocks, overruns or rework count, and never
@@ -21,6 +20,10 @@
    yet to begin the second, always has that limit's clock running.
 10. Rejoining the route never resets a running clock, or changes an earlier overrun.
 11. A breach names every wafer that was at fault, and no other.
+12. A lot that begins its next step by its start-by time, and then runs each step in its time without
+    waiting, meets the deadline of every clock now running on its wafers. Beginning any later misses one.
+13. Step times only advise. On an accepted route they never change a need, a deadline, what a lot may
+    do, a breach, which events are refused or the exit code.
 
 ## Other rules
 - A move that shouldn't have been made is replayed, and listed as a breach. Only an event that can't
@@ -55,6 +58,24 @@
 - A lot at the end of its route is still reported, with any overruns that are outstanding.
 - A wafer's clocks and overruns are listed in the order that they started. Those that one event starts
   are in the route's order of limits.
-- The report lists the worst need first, and then the earliest deadline.
+- The report lists the worst need first, then the earliest start-by time, with none last, and then by
+  the lot's name. On a route with no step times, a lot's start-by time is its deadline.
+- A step has one time, whether it's met on the route or in a `via` list. A route has step times as soon
+  as it has a `takes` line, even if they're all `0s`.
+- A route is refused if the steps between a limit's two steps take longer than its `within`, along the
+  route, or along one loop's `via` steps and on from its `back-to`. If the first step comes twice, they're
+  counted from the earlier, since repeating it doesn't reset the clock.
+- At best, a lot ends its step at its beginning plus its time, or now if that's later, and then never
+  waits. A split keeps the step's beginning, and a merge takes the later of the two.
+- A running clock's start-by time is its deadline, less the times of the steps that the lot has yet to
+  begin before it next begins the limit's second step. A lot's is the earliest, and a tie goes to the
+  route's first limit.
+- A clock's line gives its overrun at best if the lot can't reach its second step until after both now
+  and its deadline.
+- Each rework that the lot may take, or might but for holds, is given the start-by time that it would
+  leave, and the limits that it would put beyond a waiver. Only clocks that are already running, and
+  that the loop doesn't repair, are counted.
+- A limit's name can't begin with `#`, even in a route that's built from values. `#3#1` and `#1,#2` are
+  refused, like any word that begins with `#` and goes on with more than digits.
 - Lines end with LF or CR LF. One that has a CR inside it is refused, even in a comment.
 - The command stops at the first line that's refused, even one after `--at`, and prints no report.
