@@ -64,7 +64,7 @@ later step. Call them `strip1` and `strip2`.
 Each line is `TIME LOT ACTION`, in order of time, with a time such as `2027-01-08T06:00:00Z` or
 `2027-01-08T14:00:00+08:00`. In both files, a `#` that begins a line or stands alone starts a comment.
 Outside a comment, a word that begins with `#` may only go on with the digits 0 to 9. So `#3` is a name,
-and a line with `#hot` or `#3a` is refused.
+and a line with `#hot` or `#3a` is refused. A limit's name can't begin with `#` at all.
 
 | Action | What happened |
 |-|-|

@@ -133,4 +133,11 @@ test "a # may be followed by anything in a comment, or inside a word" {
   }
 }
 
+test "a limit can't be named by a number, since its overruns couldn't be" {
+  expect route_problem("limit #3 from a to b within 1h")
+    == "1: route r: limit #3 begins with #, so a history couldn't waive it"
+  expect event_problem("TIME A waive #3#1 1h W1") == hash_problem("#3#1")
+  expect route_problem("loop x via #1,#2 back-to a allowed 1") == "3: {hash_problem("#1,#2")}"
+}
+
 expect action_of("scrap #{"9".repeat(30)}") == :scrap(names("#{"9".repeat(30)}"))

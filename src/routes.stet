@@ -69,6 +69,7 @@ pub type RouteError =
   | repeated_name(Text)
   | unknown_step(Text)
   | unknown_limit(Text)
+  | unwaivable_name(limit: Text)
   | endless_limit(Text)
   | forward_loop(Text)
   | false_repair(rework: Text, limit: Text)
@@ -80,6 +81,7 @@ pub RouteError is Shown {
       :repeated_name(name) => "the name {name} is used twice"
       :unknown_step(step) => "it has no step {step}"
       :unknown_limit(limit) => "it has no limit {limit}"
+      :unwaivable_name(limit) => "limit {limit} begins with #, so a history couldn't waive it"
       :endless_limit(limit) => "limit {limit} can start with its second step no longer ahead"
       :forward_loop(rework) => "loop {rework} closes before the step that it goes back to"
       :false_repair(rework, limit) => "loop {rework} doesn't repeat the step that starts {limit}"
@@ -135,6 +137,7 @@ fn check_distinct(names: [Text]) {
 // Each path is a series of steps that a lot may follow to the end of the route. A clock that
 // started with its second step behind it would never stop, and so would spoil a good wafer.
 fn check_limit(limit: Limit, paths: [List<Text>]) {
+  if limit.name.starts_with("#") { fail RouteError.unwaivable_name(limit.name) }
   for step in [limit.from, limit.to] {
     if not paths.any(path => path.has(step)) { fail RouteError.unknown_step(step) }
   }

@@ -14,6 +14,12 @@ test "a route needs steps, and its names have to differ" {
   expect with_limits([limit("x", "a", "b"), limit("x", "b", "c")]) fails :repeated_name("x")
 }
 
+test "a limit's name may have a # in it, but not at its start" {
+  name = each("#", "#3", "#hot")
+  expect with_limits([limit(name, "a", "b")]) fails :unwaivable_name(name)
+  expect with_limits([limit("x{name}", "a", "b")]) succeeds
+}
+
 test "a limit goes forward between two of the route's steps" {
   expect with_limits([limit("x", "z", "b")]) fails :unknown_step("z")
   expect with_limits([limit("x", "a", "z")]) fails :unknown_step("z")
