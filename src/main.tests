@@ -34,6 +34,7 @@ fn with_tool(scene: fn()) {
     ("windows", "\u{feff}route r\r\nsteps a\r\n"),
     ("plain", "route litho\n  steps clean coat\n"),
     ("noted", "route litho\n  steps clean coat #main flow\n"),
+    ("misspelled", "route litho\n  takes coat 30m exposure 1h\n  steps coat expose\n"),
     ("twice", "route r\nsteps a\nroute r\nsteps b\n"),
   ]
 
@@ -282,4 +283,11 @@ test "all five of a wafer's clocks are listed" with scenarios {
 
     """
   expect_report("five-limits -", input, 0, stdout)
+}
+
+test "a time for an unknown step is refused" with scenarios {
+  with_tool(() => {
+    expect run_command("misspelled -")
+      == refused("misspelled:1: route litho: it has no step exposure")
+  })
 }

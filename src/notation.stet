@@ -37,6 +37,7 @@ data Draft {
   steps: List<Text> = [],
   limits: List<Limit> = [],
   loops: List<ReworkLoop> = [],
+  step_times: Map<Text, Span> = Map(),
 }
 
 pub fn read_routes(text: Str) -> List<Route> fails RoutesError {
@@ -49,7 +50,7 @@ pub fn read_routes(text: Str) -> List<Route> fails RoutesError {
   }
 
   drafts.map(draft => {
-    Route(draft.name, draft.steps, draft.limits, draft.loops) catch e {
+    Route(draft.name, draft.steps, draft.limits, draft.loops, draft.step_times) catch e {
       fail RoutesError { line_number: draft.line_number, message: "route {draft.name}: {e}" }
     }
   })
@@ -62,11 +63,24 @@ fn add_line(edit drafts: List<Draft>, words: [Str], line_number: Int) {
   edit draft = drafts.last() else fail SyntaxError { message: "expected `route NAME`" }
   match words {
     ["steps", _, ..] => for step in words[1..] { draft.steps.push(step) }
+    ["takes", _, ..] => add_step_times(edit draft.step_times, words[1..])
     ["limit", name, ..] => draft.limits.push(read_limit(name, words[2..]))
     ["loop", name, ..] => draft.loops.push(read_loop(name, words[2..]))
     else => fail SyntaxError {
-      message: "expected `route NAME`, `steps STEP...`, `limit NAME ...` or `loop NAME ...`",
+      message: "expected `route NAME`, `steps STEP...`, `takes STEP LENGTH...`, "
+        + "`limit NAME ...` or `loop NAME ...`",
     }
+  }
+}
+
+fn add_step_times(edit step_times: Map<Text, Span>, words: [Str]) {
+  for pair in words.chunks(2) {
+    [step, length] = pair else fail SyntaxError { message: "step {pair[0]} needs a length of time" }
+    if step_times.has(step) {
+      fail SyntaxError { message: "step {step} is given a time twice" }
+    }
+
+    step_times[step] = read_span(length)
   }
 }
 

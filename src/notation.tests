@@ -18,6 +18,20 @@ test "routes are read with their limits and loops" {
   expect read_routes(text) == [litho(), Route("short", ["only"], [], [])]
 }
 
+test "step times may be anywhere in their route, and may be for a loop's steps" {
+  text = """
+    route timed
+      takes b 30m x 2h
+      steps a b c
+      loop redo via x back-to a allowed 1
+      takes a 0s
+    route untimed
+      steps a b
+    """
+  expect read_routes(text).map(route => route.step_times.map((step, time) => (copy step, time)))
+    == [[("b", 30m), ("x", 2h), ("a", 0s)], []]
+}
+
 fn route_problem(line: Str) -> Text {
   _ = read_routes("route r\nsteps a b\n{line}") catch e { return "{e.line_number}: {e.message}" }
   "none"
@@ -33,10 +47,21 @@ test route_problem {
   "limit x from a to c within 1h"     => "1: route r: it has no step c"
   "loop x back-to a allowed -1"       => "3: expected a count, not -1"
   "loop x back-to a via s, allowed 1" => "3: `via` has an empty name in it"
+  "takes c 1h"                        => "1: route r: it has no step c"
+  "takes a 1h a 1h"                   => "3: step a is given a time twice"
+  "takes a 1h\ntakes b 1h a 2h"       => "4: step a is given a time twice"
+  "takes a 1h b"                      => "3: step b needs a length of time"
+  "takes a b 1h"                      => "3: expected a length of time, such as 1h30m, not b"
+  "takes a -1h"                       => "3: expected a length of time, such as 1h30m, not -1h"
   "route s"                           => "3: route s: it has no steps"
 }
 
-expect read_routes("steps a") fails RoutesError { line_number: 1, message: "expected `route NAME`" }
+expect route_problem("takes").contains("`takes STEP LENGTH...`")
+
+expect read_routes(each("steps a", "takes a 1h")) fails RoutesError {
+  line_number: 1,
+  message: "expected `route NAME`",
+}
 
 fn action_of(words: Str) -> Action? { read_event("1970-01-01T00:00:00Z A {words}")?.action }
 

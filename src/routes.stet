@@ -1,4 +1,4 @@
-// What the yield engineers supply: a route's steps, waiting limits and rework loops.
+// What the yield engineers supply: a route's steps, step times, waiting limits and rework loops.
 
 pub type Span = Duration where it >= 0s
 
@@ -28,6 +28,7 @@ pub type Route {
   pub readonly steps: List<Text>,
   pub readonly limits: List<Limit>,
   pub readonly loops: List<ReworkLoop>,
+  pub readonly step_times: Map<Text, Span>,  // the shortest time of each step that takes any
   internal readonly loops_latest_first: List<ReworkLoop>,
   loop_ranges: Map<Text, (Size, Size)>,  // each loop's `loop_range`, by name
   limit_steps: List<(Size?, Size?)>,     // where each limit's two steps are among the route's own
@@ -89,14 +90,20 @@ pub RouteError is Shown {
   }
 }
 
-pub fn Route.new(name: Str, steps: [Text], limits: [Limit], loops: [ReworkLoop]) -> Route
-    fails RouteError {
-  // **As supplied.** No step, limit or loop is dropped or changed.
+pub fn Route.new(
+  name: Str,
+  steps: [Text],
+  limits: [Limit],
+  loops: [ReworkLoop],
+  step_times: Map<Text, Span> = Map(),
+) -> Route fails RouteError {
+  // **As supplied.** No step, limit, loop or step time is dropped or changed.
   claim if succeeds {
     result.name == name
       and result.steps == steps
       and result.limits == limits
       and result.loops == loops
+      and result.step_times == step_times
   }
 
   if steps.is_empty() { fail RouteError.no_steps }
@@ -113,12 +120,14 @@ pub fn Route.new(name: Str, steps: [Text], limits: [Limit], loops: [ReworkLoop])
 
   for limit in limits { check_limit(limit, paths) }
   for rework in loops { check_repairs(rework, steps, limits) }
+  for step, _ in step_times { check_step(step, paths) }
   loops_latest_first = loops.sorted_by(rework => loop_ranges[rework.name]).reversed()
   Route {
     name,
     steps: copy steps,
     limits: copy limits,
     loops: copy loops,
+    step_times,
     loops_latest_first,
     loop_ranges,
     limit_steps: limits.map(limit => (steps.find(limit.from), steps.find(limit.to))),
@@ -138,14 +147,15 @@ fn check_distinct(names: [Text]) {
 // started with its second step behind it would never stop, and so would spoil a good wafer.
 fn check_limit(limit: Limit, paths: [List<Text>]) {
   if limit.name.starts_with("#") { fail RouteError.unwaivable_name(limit.name) }
-  for step in [limit.from, limit.to] {
-    if not paths.any(path => path.has(step)) { fail RouteError.unknown_step(step) }
-  }
-
+  for step in [limit.from, limit.to] { check_step(step, paths) }
   for path in paths {
     start = path.find_last_where(step => step == limit.from) else continue
     if not path[start + 1..].has(limit.to) { fail RouteError.endless_limit(limit.name) }
   }
+}
+
+fn check_step(step: Str, paths: [List<Text>]) {
+  if not paths.any(path => path.has(step)) { fail RouteError.unknown_step(step) }
 }
 
 // A loop can only make a wait good by repeating the step that started it.
