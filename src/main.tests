@@ -25,12 +25,25 @@ const five_limits = """
     limit to-oxide from clean to oxide within 2h
   """
 
+const timed = """
+  route litho
+    steps clean coat expose develop inspect etch
+    takes clean 30m coat 30m expose 1h develop 30m inspect 1h strip 2h
+    limit surface from clean to etch within 12h waivable 2h
+    limit resist from coat to expose within 2h waivable 30m
+    limit image from expose to develop within 1h
+    loop recoat via strip back-to coat until etch repairs resist,image allowed 1
+  """
+
+const too_slow = "{timed}\n  limit bare from strip to expose within 20m"
+
 fn with_tool(scene: fn()) {
   files = [
     ("routes", routes),
     ("history", history),
     ("two-loops", two_loops),
     ("five-limits", five_limits),
+    ("too-slow", too_slow),
     ("windows", "\u{feff}route r\r\nsteps a\r\n"),
     ("plain", "route litho\n  steps clean coat\n"),
     ("noted", "route litho\n  steps clean coat #main flow\n"),
@@ -289,5 +302,12 @@ test "a time for an unknown step is refused" with scenarios {
   with_tool(() => {
     expect run_command("misspelled -")
       == refused("misspelled:1: route litho: it has no step exposure")
+  })
+}
+
+test "a route is refused if its steps can't be done within a limit" with scenarios {
+  with_tool(() => {
+    expect run_command("too-slow -")
+      == refused("too-slow:1: route litho: the steps inside limit bare take longer than it allows")
   })
 }

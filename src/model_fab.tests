@@ -3,12 +3,42 @@
 import ./fabs { Event }
 import ./lots { Move }
 import ./model { Diary }
-import ./routes { Limit, ReworkLoop }
+import ./routes { Limit, ReworkLoop, Span }
 import ./verdicts { Need }
 import ./wafers { Waiver }
 
 // A route, as the engineers supplied it.
-pub data Plan { name: Text, steps: List<Text>, limits: List<Limit>, loops: List<ReworkLoop> }
+pub data Plan {
+  name: Text,
+  steps: List<Text>,
+  limits: List<Limit>,
+  loops: List<ReworkLoop>,
+  step_times: Map<Text, Span> = Map(),
+}
+
+pub fn Plan.time_of(self, step: Str) -> Duration { @step_times.get(step) else 0s }
+
+// Whether a lot that never waits would miss the limit, on the route or from the start of a loop.
+pub fn Plan.is_too_slow_for(self, limit: Limit) -> Bool {
+  var paths: List<List<Text>> = [@steps]
+  for rework in @loops {
+    paths.push(rework.steps + @steps[(@steps.find(rework.back_to) else panic("it's a step"))..])
+  }
+
+  for path in paths {
+    var now = 0s, started: Duration? = none
+    for step in path {
+      if step == limit.to and started.take() is some(start) and now - start > limit.max_wait {
+        return true
+      }
+
+      now += @time_of(step)
+      if step == limit.from and started is none { started = now }
+    }
+  }
+
+  false
+}
 
 pub data Progress {
   in_step: Text? = none,

@@ -2,6 +2,10 @@
 
 pub type Span = Duration where it >= 0s
 
+// Step times are added up in microseconds, since a sum of Durations stops at 36,000 years, and the
+// difference between two such sums would then be wrong.
+pub type Micros = i128
+
 // A wafer that has finished the step `from` has to begin the step `to` within `max_wait`.
 pub data Limit {
   name: Text,
@@ -32,6 +36,8 @@ pub type Route {
   internal readonly loops_latest_first: List<ReworkLoop>,
   loop_ranges: Map<Text, (Size, Size)>,  // each loop's `loop_range`, by name
   limit_steps: List<(Size?, Size?)>,     // where each limit's two steps are among the route's own
+  step_positions: Map<Text, Size>,
+  times_before: List<Micros>,  // for each position, how long the steps before it take
 }
   // A name stands for one step, one limit or one loop.
   claim are_distinct(@steps)
@@ -72,6 +78,7 @@ pub type RouteError =
   | unknown_limit(Text)
   | unwaivable_name(limit: Text)
   | endless_limit(Text)
+  | too_slow(limit: Text)
   | forward_loop(Text)
   | false_repair(rework: Text, limit: Text)
 
@@ -84,6 +91,7 @@ pub RouteError is Shown {
       :unknown_limit(limit) => "it has no limit {limit}"
       :unwaivable_name(limit) => "limit {limit} begins with #, so a history couldn't waive it"
       :endless_limit(limit) => "limit {limit} can start with its second step no longer ahead"
+      :too_slow(limit) => "the steps inside limit {limit} take longer than it allows"
       :forward_loop(rework) => "loop {rework} closes before the step that it goes back to"
       :false_repair(rework, limit) => "loop {rework} doesn't repeat the step that starts {limit}"
     }
@@ -122,7 +130,7 @@ pub fn Route.new(
   for rework in loops { check_repairs(rework, steps, limits) }
   for step, _ in step_times { check_step(step, paths) }
   loops_latest_first = loops.sorted_by(rework => loop_ranges[rework.name]).reversed()
-  Route {
+  route = Route {
     name,
     steps: copy steps,
     limits: copy limits,
@@ -131,7 +139,29 @@ pub fn Route.new(
     loops_latest_first,
     loop_ranges,
     limit_steps: limits.map(limit => (steps.find(limit.from), steps.find(limit.to))),
+    step_positions: positions_of(steps),
+    times_before: running_totals(steps, step_times),
   }
+
+  for limit in limits { route.check_can_be_met(limit) }
+  route
+}
+
+fn positions_of(steps: [Text]) -> Map<Text, Size> {
+  var positions = Map<Text, Size>()
+  for position, step in steps { positions[step] = position }
+  positions
+}
+
+fn running_totals(steps: [Text], step_times: Map<Text, Span>) -> List<Micros> {
+  var totals: List<Micros> = [0]
+  for position, step in steps { totals.push(totals[position] + micros_for(step, step_times)) }
+  totals
+}
+
+// A step without a time takes none.
+pub fn micros_for(step: Str, step_times: Map<Text, Span>) -> Int {
+  (step_times.get(step) else 0s).micros()
 }
 
 fn check_distinct(names: [Text]) {
@@ -151,6 +181,25 @@ fn check_limit(limit: Limit, paths: [List<Text>]) {
   for path in paths {
     start = path.find_last_where(step => step == limit.from) else continue
     if not path[start + 1..].has(limit.to) { fail RouteError.endless_limit(limit.name) }
+  }
+}
+
+// A lot that never waits has to meet the limit, wherever it finishes the limit's first step.
+fn Route.check_can_be_met(self, limit: Limit) {
+  var starts = List<Place>()
+  if @steps.find(limit.from) is some(first) { starts.push(Place { position: first + 1 }) }
+  for rework in @loops {
+    (position, _) = @loop_ranges[rework.name]
+    for index, step in rework.steps {
+      if step != limit.from { continue }
+      starts.push(Place { detour: copy rework.steps[index + 1..], position })
+    }
+  }
+
+  for place in starts {
+    if @time_until(place, limit.to) is some(time) and time > limit.max_wait.micros() {
+      fail RouteError.too_slow(limit.name)
+    }
   }
 }
 
@@ -191,6 +240,20 @@ pub data Place {
 // The next step to begin, or none at the end of the route.
 pub fn Route.next_step(self, place: Place) -> Text? {
   place.detour.first() else @steps.get(place.position)
+}
+
+// How long the steps take that a lot has yet to begin before it next begins this one. None if it
+// isn't ahead. It's asked for every limit and loop of every lot, so it doesn't walk the route.
+internal fn Route.time_until(self, place: Place, step: Str) -> Micros? {
+  var detour_time: Micros = 0
+  for other in place.detour {
+    if other == step { return detour_time }
+    detour_time += micros_for(other, @step_times)
+  }
+
+  position = try @step_positions.get(step)
+  if position < place.position { return none }
+  detour_time + @times_before[position] - @times_before[place.position]
 }
 
 internal fn Route.after_beginning(self, place: Place) -> Place {

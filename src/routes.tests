@@ -124,3 +124,40 @@ test "a route is refused just when a lot could start a clock that would never st
     }
   }
 }
+
+test "a route is refused just when a lot that never waits would miss a limit" {
+  steps: List<Text> = ["a", "b", "c", "d"]
+  detours: List<List<Text>> = [[], ["x"], ["a"], ["x", "x"], ["x", "c", "x"], ["b", "x", "a"]]
+  loops = [
+    ReworkLoop {
+      name: "one",
+      back_to: each("a", "b", "c"),
+      steps: detours[each(0..6)],
+      allowed: 1,
+    },
+    ReworkLoop { name: "two", back_to: "c", steps: ["x", "y"], allowed: 1 },
+  ]
+
+  times = Map<Text, Span>.of_pairs([("a", 1m), ("b", 2m), ("c", 4m), ("d", 8m), ("x", 16m)])
+  for from in steps + ["x", "y"] {
+    for to in steps {
+      _ = Route("r", steps, [limit("l", from, to)], loops) catch :endless_limit(_) { continue }
+      for minutes in 0..40 {
+        limits = [Limit { name: "l", from, to, max_wait: 1m * minutes, max_waiver: 1h }]
+        plan = Plan { name: "r", steps, limits: copy limits, loops: copy loops, step_times: times }
+        if plan.is_too_slow_for(limits[0]) {
+          expect Route("r", steps, limits, loops, times) fails :too_slow("l")
+        } else {
+          expect Route("r", steps, limits, loops, times) succeeds
+        }
+      }
+    }
+  }
+}
+
+test "steps that take ages don't hide the times of those after them" {
+  ages = 24h * 365 * 30_000
+  steps: List<Text> = ["x", "y", "a", "b", "c"]
+  times = Map<Text, Span>.of_pairs([("x", ages), ("y", ages), ("b", 1h + 1us)])
+  expect Route("r", steps, [limit("l", "a", "c")], [], times) fails :too_slow("l")
+}
