@@ -8,6 +8,9 @@ import ./src/report
 import ./src/routes
 import ./src/verdicts
 import ./src/wafers
+import ./src/forecasts
+
+pub type Forecast = forecasts.Forecast
 
 // What the yield engineers supply.
 pub type Route = routes.Route

@@ -1,5 +1,6 @@
 // The factory, as its history has left it. This is where a caller of the library starts.
 import time
+import ./forecasts { Forecast }
 import ./lots { Lot, LotError, Move, has_only_waiver }
 import ./routes { Place, Route }
 import ./verdicts { Need, Objection }
@@ -34,6 +35,7 @@ pub data Status {
   moves: List<Move>,                // what the whole lot may do next
   deadline: Moment?,                // none if no clock is running
   time_left: Duration?,             // negative once the deadline has passed
+  forecast: Forecast,
 }
 
 pub type Fab {
@@ -282,6 +284,7 @@ pub fn Fab.status(self, name: Str, now: Moment) -> Status fails FabError {
     moves: verdicts.allowed_moves(lot, now),
     deadline,
     time_left: deadline.map(moment => moment - now),
+    forecast: Forecast(lot, now),
   }
 }
 

@@ -149,6 +149,7 @@ test "a status says how long a lot has left, and what it needs" {
     moves: [:rework("recoat"), :rework("reclean")],
     deadline: at(13h),
     time_left: -1h,
+    forecast: Forecast { step_end: none },
   }
 
   expect fab.status("A", at(10h)).time_left == 3h

@@ -55,6 +55,25 @@ fn random_plan(edit rng: Rng, name: Str) -> Plan {
   Plan { name, steps, limits, loops }
 }
 
+// Some routes get no step times. The others get those of a few tries that their limits have room
+// for.
+fn add_step_times(edit rng: Rng, edit plan: Plan) {
+  if rng.below(4) == 0 { return }
+  for _ in 0..10 {
+    var longer = copy plan
+    longer.step_times[pick(edit rng, steps + ["strip"])] = random_span(edit rng, 7)
+    if longer.limits.any(limit => longer.is_too_slow_for(limit)) {
+      expect route_of(longer) fails :too_slow(_)
+    } else {
+      plan = longer
+    }
+  }
+}
+
+fn route_of(plan: Plan) -> Route {
+  Route(plan.name, plan.steps, plan.limits, plan.loops, plan.step_times)
+}
+
 // Most of these are possible, and many of those break the rules.
 fn random_action(edit rng: Rng, members: [ModelWafer]) -> Action {
   var wafers = Set.of(members.filter(_ => rng.below(2) == 0).map(wafer => copy wafer.name))
@@ -146,6 +165,7 @@ fn expect_same_lot(lot: Lot, status: Status, members: [ModelWafer], now: Moment)
   expect status.deadline == model_fab.earliest_deadline(members)
   expect status.need == model_fab.worst_need(members, now)
   expect status.moves == model_fab.allowed_moves(members, now)
+  expect status.forecast.step_end == members[0].step_end(now)
 
   for move in members[0].progress.possible_moves(members[0].plan) {
     expect verdicts.objections_to(lot, move, now).is_empty() == status.moves.has(move)
@@ -329,8 +349,10 @@ test "they agree when one event starts clocks both by finishing a step and by re
 fn compare_history(seed: u64) {
   var rng = random.new(seed), fab = Fab(), now = at(0s)
   var model = ModelFab { plans: [random_plan(edit rng, "route0"), random_plan(edit rng, "route1")] }
-  for plan in model.plans {
-    fab.add_route(Route(plan.name, plan.steps, plan.limits, plan.loops))
+  var times_rng = random.new(~seed)  // With its own, a seed has the same history with any times.
+  for edit plan in model.plans {
+    add_step_times(edit times_rng, edit plan)
+    fab.add_route(route_of(plan))
   }
 
   first = Event { at: now, lot: "A", action: :start("route0", names("1 2 3 4")) }

@@ -6,6 +6,7 @@ pub type Lot {
   pub readonly route: Frozen<Route>,
   pub readonly wafers: List<Wafer>,
   pub readonly place: Place = Place {},
+  pub readonly step_began: Moment? = none,  // when it began the step that it's in
   pub readonly holds: Set<Text> = Set(),
   internal readonly is_off_route: Bool = false,  // whether it has rework steps left to finish
 }
@@ -172,6 +173,7 @@ internal fn Lot.make_move(edit self, move: Move, now: Moment) {
   }
 
   @place = place
+  @step_began = if move is :begin(_) { now } else { none }
 }
 
 // One pass starts the clocks of a finished step and of a rejoined route, to keep the route's order.
@@ -236,7 +238,14 @@ internal fn Lot.split(edit self, names: Set<Text>) -> Lot {
 
   leaving = @wafers.filter(wafer => names.has(wafer.name))
   @wafers.retain(wafer => not names.has(wafer.name))
-  Lot { route: @route, wafers: leaving, place: @place, holds: @holds, is_off_route: @is_off_route }
+  Lot {
+    route: @route,
+    wafers: leaving,
+    place: @place,
+    step_began: @step_began,
+    holds: @holds,
+    is_off_route: @is_off_route,
+  }
 }
 
 // Removes the named wafers, which may be all of them, and returns them.
@@ -255,7 +264,13 @@ internal fn Lot.merged_with(self, other: Lot) -> Lot {
 
   // One of them may be in its last rework step, and the other in a route step of the same name.
   is_off_route = @is_off_route or other.is_off_route
-  Lot { ..self, wafers: @wafers + other.wafers, holds: @holds.union(other.holds), is_off_route }
+  Lot {
+    ..self,
+    wafers: @wafers + other.wafers,
+    step_began: @step_began.map(began => max(began, other.step_began else began)),
+    holds: @holds.union(other.holds),
+    is_off_route,
+  }
 }
 
 // Waives an overrun on all of the wafers that the waiver names, or else fails and waives none.

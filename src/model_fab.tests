@@ -89,6 +89,7 @@ pub data ModelWafer {
   plan: Plan,
   progress: Progress,
   is_off_route: Bool = false,  // from a rework until it has no rework steps left to finish
+  step_began: Moment = Moment.epoch(),
   holds: Set<Text> = Set(),
   diary: Diary = Diary {},
 }
@@ -106,12 +107,17 @@ fn ModelWafer.make_move(edit self, move: Move, now: Moment) {
     )
   )
 
+  if move is :begin(_) { @step_began = now }
   if move is :rework(_) { @is_off_route = true }
   if @is_off_route and @progress.in_step is none and @progress.rework_steps.is_empty() {
     behind = @plan.steps.filter(step => not @progress.route_steps.has(step))
     @diary.entries.push((now, :rejoined(behind, @progress.route_steps)))
     @is_off_route = false
   }
+}
+
+pub fn ModelWafer.step_end(self, now: Moment) -> Moment? {
+  max(@step_began + @plan.time_of(try @progress.in_step), now)
 }
 
 fn ModelWafer.can_waive(self, waiver: Waiver, now: Moment) -> Bool {
@@ -322,6 +328,8 @@ pub fn ModelFab.apply(edit self, event: Event) {
       @wafers.sort_by(wafer => wafer.lot == lot)  // Those that join come last.
       @edit_members(lot, wafer => wafer.lot = event.lot)
       @edit_members(event.lot, wafer => wafer.holds = holds)
+      began = @members(event.lot).map(wafer => wafer.step_began).max() else panic("it has wafers")
+      @edit_members(event.lot, wafer => wafer.step_began = began)
     }
     :hold(hold) => @edit_members(event.lot, wafer => _ = wafer.holds.add(hold))
     :release(hold) => @edit_members(event.lot, wafer => wafer.holds.retain(other => other != hold))
