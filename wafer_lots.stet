@@ -10,8 +10,6 @@ import ./src/verdicts
 import ./src/wafers
 import ./src/forecasts
 
-pub type Forecast = forecasts.Forecast
-
 // What the yield engineers supply.
 pub type Route = routes.Route
 pub type Limit = routes.Limit
@@ -37,6 +35,10 @@ pub type Wait = wafers.Wait
 pub type Breach = fabs.Breach
 pub type Scrapped = fabs.Scrapped
 pub type Report = report.Report
+
+// What the step times say about the way ahead.
+pub type Forecast = forecasts.Forecast
+pub type StartBy = forecasts.StartBy
 
 // Why something was refused.
 pub type RouteError = routes.RouteError

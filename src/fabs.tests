@@ -149,7 +149,10 @@ test "a status says how long a lot has left, and what it needs" {
     moves: [:rework("recoat"), :rework("reclean")],
     deadline: at(13h),
     time_left: -1h,
-    forecast: Forecast { step_end: none },
+    forecast: Forecast {
+      step_end: none,
+      start_by: forecasts.StartBy { at: at(13h), limit: "surface" },
+    },
   }
 
   expect fab.status("A", at(10h)).time_left == 3h

@@ -1,14 +1,63 @@
 // What the step times say about a lot's way ahead, at best. It's only advice, so no need, move or
 // breach may depend on anything here.
 import ./lots { Lot }
-import ./routes { Micros, micros_for }
+import ./routes { Limit, Micros, Place, Route, micros_for }
+import ./wafers { Wait }
 
 pub data Forecast {
-  step_end: Moment?,  // when the step that the lot is in will end, or none if it's between steps
+  step_end: Moment?,   // when the step that the lot is in will end, or none if it's between steps
+  start_by: StartBy?,  // none if no clock is running
 }
 
+// The last moment at which a lot can begin its next step, and the limit that makes it so.
+pub data StartBy { at: Moment, limit: Text }
+
 internal fn Forecast.new(lot: Lot, now: Moment) -> Forecast {
-  Forecast { step_end: step_end(lot, now) }
+  clocks = limit_clocks(lot)
+  Forecast { step_end: step_end(lot, now), start_by: start_by(lot.route, lot.place, clocks) }
+}
+
+// Stands for the running clocks of one limit, on all of a lot's wafers.
+data LimitClock {
+  limit: read Limit,
+  deadline: Micros,  // the earliest, with any waiver
+}
+
+// These are in the route's order of limits.
+fn limit_clocks(lot: Lot) -> List<LimitClock> {
+  from lot
+
+  var deadlines = Map<Text, Micros>()
+  for wafer in lot.wafers {
+    for wait in wafer.waits {
+      if wait.stopped is not none { continue }
+      edit earliest = deadlines.get_or_insert(wait.limit.name, deadline_of(wait))
+      earliest = min(earliest, deadline_of(wait))
+    }
+  }
+
+  var clocks = List<LimitClock>()
+  for limit in lot.route.limits {
+    if deadlines.get(limit.name) is some(deadline) { clocks.push(LimitClock { limit, deadline }) }
+  }
+
+  clocks
+}
+
+fn deadline_of(wait: Wait) -> Micros {
+  wait.started.micros() + wait.limit.max_wait.micros() + wait.waived.micros()
+}
+
+// A tie goes to the first of the clocks.
+fn start_by(route: Route, place: Place, clocks: [LimitClock]) -> StartBy? {
+  times = clocks.map(clock => clock.deadline - time_to_reach(route, place, clock.limit))
+  first = try times.find_min_by(time => time)
+  StartBy { at: moment_at(times[first]), limit: clocks[first].limit.name }
+}
+
+// How long the steps take before the one that stops a running clock.
+fn time_to_reach(route: Route, place: Place, limit: Limit) -> Micros {
+  route.time_until(place, limit.to) else panic("a route is refused if a clock could never stop")
 }
 
 fn step_end(lot: Lot, now: Moment) -> Moment? {

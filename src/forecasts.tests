@@ -1,5 +1,5 @@
 import ./notation
-import ./samples { at, names, run }
+import ./samples { at, names, run, waiver }
 
 // A new lot on the route `a b c d`, with these times, limits and loops.
 fn lot_on(rules: [Str]) -> Lot {
@@ -29,4 +29,55 @@ test "a split keeps the step's beginning, and a merge takes the later one" {
   expect step_end(merged, at(2h)) == at(4h)
   child = merged.split(names("W1"))
   expect step_end(child, at(3h)) == at(4h)
+}
+
+fn due(elapsed: Duration, limit: Str) -> StartBy { StartBy { at: at(elapsed), limit } }
+
+test "a lot has to start in time for the steps that it has yet to begin" {
+  var lot = lot_on(["takes a 1m b 1h c 2h d 4h", "limit ad from a to d within 10h"])
+  expect Forecast(lot, at(0s)).start_by is none
+  run(edit lot, "a", 0s)
+  expect Forecast(lot, at(0s)).start_by == due(7h, "ad")
+  lot.make_move(:begin("b"), at(1h))
+  expect Forecast(lot, at(1h)).start_by == due(8h, "ad")
+  lot.make_move(:finish("b"), at(1h))
+  run(edit lot, "c", 1h)
+  expect Forecast(lot, at(20h)).start_by == due(10h, "ad")
+}
+
+test "a tie goes to the route's first limit, and not to the first clock to start" {
+  var lot =
+    lot_on(["takes c 1h", "limit bc from b to c within 2h", "limit ad from a to d within 4h"])
+
+  run(edit lot, "a", 0s)
+  run(edit lot, "b", 1h)
+  expect Forecast(lot, at(1h)).start_by == due(3h, "bc")
+}
+
+test "a waiver moves the start-by time once every wafer has it" {
+  var lot = lot_on(["takes b 30m", "limit ac from a to c within 1h waivable 2h"])
+  run(edit lot, "a", 0s)
+  (first, second) = each(("W1", "W2"), ("W2", "W1"))
+  lot.waive(waiver("ac", 1, 2h, first), at(61m))
+  expect Forecast(lot, at(61m)).start_by == due(30m, "ac")
+  lot.waive(waiver("ac", 1, 1h, second), at(61m))
+  expect Forecast(lot, at(61m)).start_by == due(90m, "ac")
+}
+
+test "rework steps count, up to the first that stops the clock" {
+  var lot = lot_on([
+    "takes b 1h c 2h x 10m",
+    "limit ac from a to c within 5h",
+    "loop redo via x,x,c,x back-to b allowed 1",
+  ])
+
+  run(edit lot, "a", 0s)
+  lot.make_move(:rework("redo"), at(0s))
+  expect Forecast(lot, at(0s)).start_by == due(4h + 40m, "ac")
+}
+
+test "a start-by time is right even if its deadline is too far off to be a Moment" {
+  var lot = lot_on(["takes b 30000y", "limit ac from a to c within 30000y1h"])
+  run(edit lot, "a", 0s)
+  expect Forecast(lot, at(0s)).start_by == due(1h, "ac")
 }

@@ -146,6 +146,21 @@ fn is_fit_after_reworks(lot: Lot, most: Int, now: Moment) -> Bool {
   false
 }
 
+// Really makes the moves from `start` on, with no waiting, and watches the clocks that are running.
+fn meets_every_deadline(lot: Lot, plan: Plan, start: Moment) -> Bool {
+  var moved = copy lot, time = start
+  var clocks = lot.wafers.flat_map(wafer => wafer.waits.filter(wait => wait.stopped is none))
+  if lot.place.in_step is some(step) { moved.make_move(:finish(step), time) }
+  loop {
+    step = copy (moved.route.next_step(moved.place) else return clocks.is_empty())
+    if clocks.any(clock => clock.is_outstanding(time)) { return false }
+    moved.make_move(:begin(step), time)
+    clocks.retain(clock => clock.limit.to != step)
+    time += plan.time_of(step)
+    moved.make_move(:finish(step), time)
+  }
+}
+
 fn expect_agreement(fab: Fab, model: ModelFab, now: Moment) {
   expect fab.lots.keys().sorted() == model.lot_names().sorted()
   expect fab.breaches.map(breach => (breach.at, copy breach.lot, copy breach.move))
@@ -166,6 +181,12 @@ fn expect_same_lot(lot: Lot, status: Status, members: [ModelWafer], now: Moment)
   expect status.need == model_fab.worst_need(members, now)
   expect status.moves == model_fab.allowed_moves(members, now)
   expect status.forecast.step_end == members[0].step_end(now)
+  expect status.forecast.start_by.map(start => (start.at, copy start.limit))
+    == model_fab.start_by(members)
+  if status.forecast.start_by is some(start) {
+    expect meets_every_deadline(lot, members[0].plan, start.at)
+    expect not meets_every_deadline(lot, members[0].plan, start.at + 1us)
+  }
 
   for move in members[0].progress.possible_moves(members[0].plan) {
     expect verdicts.objections_to(lot, move, now).is_empty() == status.moves.has(move)

@@ -2,7 +2,7 @@
 // the name of the one that it's in, and keeps its own holds, diary and list of steps to do.
 import ./fabs { Event }
 import ./lots { Move }
-import ./model { Diary }
+import ./model { Diary, Run }
 import ./routes { Limit, ReworkLoop, Span }
 import ./verdicts { Need }
 import ./wafers { Waiver }
@@ -118,6 +118,21 @@ fn ModelWafer.make_move(edit self, move: Move, now: Moment) {
 
 pub fn ModelWafer.step_end(self, now: Moment) -> Moment? {
   max(@step_began + @plan.time_of(try @progress.in_step), now)
+}
+
+// When it would next begin the step, if it set off at `start` and never waited.
+pub fn ModelWafer.arrival(self, step: Str, start: Moment) -> Moment {
+  var time = start
+  for next in @progress.rework_steps + @progress.route_steps {
+    if next == step { return time }
+    time += @plan.time_of(next)
+  }
+
+  panic("the step is ahead")
+}
+
+pub fn ModelWafer.running(self, limit: Limit) -> List<Run> {
+  @diary.runs(limit).filter(run => run.end is none)
 }
 
 fn ModelWafer.can_waive(self, waiver: Waiver, now: Moment) -> Bool {
@@ -248,6 +263,23 @@ pub fn worst_need(members: [ModelWafer], now: Moment) -> Need {
 
 pub fn earliest_deadline(members: [ModelWafer]) -> Moment? {
   members.flat_map(wafer => wafer.diary.deadlines(wafer.plan.limits)).min()
+}
+
+// The earliest start-by time, with the first limit that has it.
+pub fn start_by(members: [ModelWafer]) -> (Moment, Text)? {
+  var earliest: (Moment, Text)? = none
+  for limit in members[0].plan.limits {
+    for wafer in members {
+      for run in wafer.running(limit) {
+        deadline = run.start + limit.max_wait + run.waived
+        time = deadline - (wafer.arrival(limit.to, deadline) - deadline)
+        if earliest is some((other, _)) and other <= time { continue }
+        earliest = (time, limit.name)
+      }
+    }
+  }
+
+  earliest
 }
 
 pub data ModelBreach { at: Moment, lot: Text, move: Move, reasons: List<Text> }
