@@ -2,13 +2,13 @@
 pub module
 
 import ./src/fabs
+import ./src/forecasts
 import ./src/lots
 import ./src/notation
 import ./src/report
 import ./src/routes
 import ./src/verdicts
 import ./src/wafers
-import ./src/forecasts
 
 // What the yield engineers supply.
 pub type Route = routes.Route

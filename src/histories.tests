@@ -232,22 +232,42 @@ fn move_words(move: Move) -> Text {
 fn expect_true_report(report: Report, model: ModelFab, now: Moment) {
   lots = model.lot_names().sorted_by(name => {
     members = model.members(name)
-    deadline = model_fab.earliest_deadline(members) else now + 1000h
-    (-Int(model_fab.worst_need(members, now)), deadline, copy name)
+    start_by = model_fab.start_by(members).map(((start, _)) => start) else now + 1000h
+    (-Int(model_fab.worst_need(members, now)), start_by, copy name)
   })
 
   sections = report.text.split_text("\n\n").filter(section => section.starts_with("Lot "))
   expect sections.size == lots.size
   for index, name in lots {
-    expect_true_section(sections[index].lines(), model.members(name), now)
-    expect_true_waits(sections[index].lines(), model.members(name), now)
-    expect_true_remedies(sections[index].lines(), model.members(name), now)
+    var lines = sections[index].lines()
+    members = model.members(name)
+    if not members[0].plan.step_times.is_empty() {
+      expect lines.remove(3) == start_line(members, now)
+    }
+
+    expect not lines.any(line => line.starts_with("  start by"))
+    expect_true_section(lines, members, now)
+    expect_true_waits(lines, members, now)
+    expect_true_remedies(lines, members, now)
   }
 
   expect report.needs_engineer == model.wafers.any(wafer => wafer.need(now) != :nothing)
 
   (_, breaches) = report.text.cut_text("\nMoves that broke the rules\n")
   expect (breaches else "") == model.breaches.map(breach => breach_line(breach)).join("")
+}
+
+fn start_line(members: [ModelWafer], now: Moment) -> Text {
+  (start, limit) = model_fab.start_by(members) else return "  start by  none"
+  line = "  start by  {start_words(start, limit, now)}"
+  step = members[0].progress.in_step else return line
+  end = members[0].step_end(now) else panic("it's in a step")
+  if end > now and end > start { "{line}; in {step} until {time.Timestamp.of(end)}" } else { line }
+}
+
+fn start_words(start: Moment, limit: Str, now: Moment) -> Text {
+  side = if start < now { "ago" } else { "left" }
+  "{time.Timestamp.of(start)} ({span_words((start - now).abs())} {side}) for {limit}"
 }
 
 fn breach_line(breach: ModelBreach) -> Text {

@@ -2,6 +2,7 @@
 import printf
 import time
 import ./fabs { Breach, Fab, FabError, Status }
+import ./forecasts { Forecast, StartBy }
 import ./lots { Lot, Move }
 import ./routes { ReworkLoop }
 import ./verdicts { Need, Objection }
@@ -12,8 +13,8 @@ part nothing_left_out
 pub data Report { text: Text, needs_engineer: Bool }
 
 pub fn Report.new(fab: Fab, now: Moment) -> Report fails FabError {
-  // **What an engineer reads.** Under each lot's heading are its own need, deadline and moves, and
-  // then all of its details.
+  // **What an engineer reads.** Under each lot's heading are its own need, deadline, start-by time
+  // and moves, and then all of its details.
   claim if succeeds {
     every name, lot in fab.lots {
       result.text.contains(
@@ -21,6 +22,7 @@ pub fn Report.new(fab: Fab, now: Moment) -> Report fails FabError {
           heading(name, lot),
           verdicts.lot_need(lot, now),
           lot.deadline(),
+          start_lines(lot, Forecast(lot, now), now),
           verdicts.allowed_moves(lot, now),
           detail_lines(lot, now),
           now,
@@ -43,6 +45,7 @@ pub fn Report.new(fab: Fab, now: Moment) -> Report fails FabError {
           heading(earlier, fab.lots[earlier]),
           its.need,
           its.deadline,
+          start_lines(fab.lots[earlier], its.forecast, now),
           its.moves,
           detail_lines(fab.lots[earlier], now),
           now,
@@ -51,15 +54,24 @@ pub fn Report.new(fab: Fab, now: Moment) -> Report fails FabError {
     }
 
     lot = fab.lots[name]
-    details = detail_lines(lot, now)
-    text.add(section(heading(name, lot), status.need, status.deadline, status.moves, details, now))
+    text.add(
+      section(
+        heading(name, lot),
+        status.need,
+        status.deadline,
+        start_lines(lot, status.forecast, now),
+        status.moves,
+        detail_lines(lot, now),
+        now,
+      )
+    )
   }
 
   text.add(printed(record_lines(fab)))
   Report { text, needs_engineer: statuses.any(((_, status)) => status.need != :nothing) }
 }
 
-// The worst need comes first, and then the earliest deadline.
+// The worst need comes first, and then the earliest start-by time.
 fn statuses_by_urgency(fab: Fab, now: Moment) -> List<(Text, Status)> {
   claim if succeeds {
     every name, _ in fab.lots {
@@ -73,12 +85,14 @@ fn statuses_by_urgency(fab: Fab, now: Moment) -> List<(Text, Status)> {
         and status.need == verdicts.lot_need(lot, now)
         and status.deadline == lot.deadline()
         and status.moves == verdicts.allowed_moves(lot, now)
+        and status.forecast == Forecast(lot, now)
     }
   }
 
   var statuses = fab.lots.map((name, _) => (copy name, fab.status(name, now)))
   statuses.sort_by(((name, status)) => {
-    (-Int(status.need), status.deadline is none, status.deadline else now, name[..])
+    start_by = status.forecast.start_by?.at
+    (-Int(status.need), start_by is none, start_by else now, name[..])
   })
 
   statuses
@@ -112,6 +126,7 @@ fn section(
   title: Str,
   need: Need,
   deadline: Moment?,
+  start: [Text],
   moves: [Move],
   details: [Text],
   now: Moment,
@@ -119,15 +134,34 @@ fn section(
   claim result.ends_with(printed(details))
 
   choices = moves.map(move => move_text(move))
-  summary = printed([
+  standing = printed([
     "",
     title,
     "  needs     {need_text(need)}",
     "  deadline  {if deadline is some(due) { deadline_text(due, now) } else { "none" }}",
-    "  may       {if choices.is_empty() { "not move" } else { choices.join(", or ") }}",
   ])
 
-  summary + printed(details)
+  may = printed([
+    "  may       {if choices.is_empty() { "not move" } else { choices.join(", or ") }}",
+  ])
+  standing + printed(start) + may + printed(details)
+}
+
+// One line, or none on a route with no step times.
+fn start_lines(lot: Lot, forecast: Forecast, now: Moment) -> List<Text> {
+  if lot.route.step_times.is_empty() { return [] }
+  start = forecast.start_by else return ["  start by  none"]
+  var line = "  start by  {start_text(start, now)}"
+  if (lot.place.in_step, forecast.step_end) is (some(step), some(end))
+      and end > max(now, start.at) {
+    line.add("; in {step} until {unwritable_text(end) else moment_text(end)}")
+  }
+
+  [line]
+}
+
+fn start_text(start: StartBy, now: Moment) -> Text {
+  "{deadline_text(start.at, now)} for {start.limit}"
 }
 
 fn detail_lines(lot: Lot, now: Moment) -> List<Text> {
@@ -289,10 +323,16 @@ fn objection_text(objection: Objection) -> Text {
 }
 
 fn deadline_text(due: Moment, now: Moment) -> Text {
-  // A timestamp has no way to write a later year.
-  if time.Timestamp.of(due).moment() != due { return "a time after the year 9999" }
+  if unwritable_text(due) is some(words) { return words }
   relative = if due < now { "{span_text(now - due)} ago" } else { "{span_text(due - now)} left" }
   "{moment_text(due)} ({relative})"
+}
+
+// What to say of a moment that a timestamp has no way to write. None for any other.
+fn unwritable_text(moment: Moment) -> Text? {
+  nearest = time.Timestamp.of(moment).moment()
+  if moment > nearest { return "a time after the year 9999" }
+  if moment < nearest { "a time before the year 0" } else { none }
 }
 
 fn moment_text(moment: Moment) -> Text { "{time.Timestamp.of(moment)}" }

@@ -217,3 +217,52 @@ test span_text {
 }
 
 expect deadline_text(at(24h * 365 * 9000), at(0s)) == "a time after the year 9999"
+
+// Each lot is started on the route, with a wafer of its own name, and then makes its moves.
+fn timed_report(rules: [Str], lots: [(Str, Str)], elapsed: Duration) -> List<Text> {
+  var fab = Fab()
+  fab.add_route(notation.read_routes("route r\nsteps a b c d\n{rules.join("\n")}")[0])
+  for (name, moves) in lots {
+    for action in "start r {name},{moves}".split(',') {
+      fab.apply(notation.read_event("{at(0s)} {name} {action}") else panic("not blank"))
+    }
+  }
+
+  Report(fab, at(elapsed)).text.lines().map(line => copy line)
+}
+
+test "lots are listed by start-by time, and then by name whatever their deadlines" {
+  rules = [
+    "takes b 3h c 1h",
+    "limit ad from a to d within 6h",
+    "limit bc from b to c within 2h",
+    "limit cd from c to d within 1h",
+  ]
+
+  lots = [
+    ("idle", "begin a"),
+    ("in-b", "begin a,finish a,begin b"),
+    ("tie1", "begin a,finish a"),
+    ("tie2", "begin a,finish a,begin b,finish b"),
+    ("tie3", "begin a,finish a"),
+    ("urgent", "begin a,finish a,begin b,finish b,begin c,finish c"),
+  ]
+
+  headings = timed_report(rules, lots, 0s).filter(line => line.starts_with("Lot "))
+  expect headings.map(line => line[4..].cut(' ').0).join(" ") == "urgent tie1 tie2 tie3 in-b idle"
+}
+
+test "a route whose steps all take 0s still has step times" {
+  expect timed_report(["takes a 0s"], [("A", "begin a")], 0s).has("  start by  none")
+}
+
+test "a start-by time or a step's end may be out of a timestamp's reach" {
+  rules = [
+    "takes x 30000y",
+    "limit ac from a to c within 1h",
+    "loop redo via x,x,x back-to b allowed 1",
+  ]
+
+  expect timed_report(rules, [("A", "begin a,finish a,rework redo,begin x")], 0s)
+    .has("  start by  a time before the year 0 for ac; in x until a time after the year 9999")
+}
