@@ -39,6 +39,7 @@ pub type Report = report.Report
 // What the step times say about the way ahead.
 pub type Forecast = forecasts.Forecast
 pub type StartBy = forecasts.StartBy
+pub type Miss = forecasts.Miss
 
 // Why something was refused.
 pub type RouteError = routes.RouteError
@@ -58,4 +59,10 @@ pub fn read_event(line: Str) -> Event? fails SyntaxError { notation.read_event(l
 // it.
 pub fn objections_to(lot: Lot, move: Move, now: Moment) -> List<Objection> fails LotError {
   verdicts.objections_to(lot, move, now)
+}
+
+// How far one of the lot's running clocks will go over at best. None unless the lot can't reach its
+// second step until after both now and its deadline.
+pub fn miss_at_best(lot: Lot, wait: Wait, now: Moment) -> Miss? {
+  forecasts.miss_at_best(lot, wait, now)
 }

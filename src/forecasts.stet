@@ -1,7 +1,7 @@
 // What the step times say about a lot's way ahead, at best. It's only advice, so no need, move or
 // breach may depend on anything here.
 import ./lots { Lot }
-import ./routes { Limit, Micros, Place, Route, micros_for }
+import ./routes { Limit, Micros, Place, Route, Span, micros_for }
 import ./wafers { Wait }
 
 pub data Forecast {
@@ -60,6 +60,23 @@ fn time_to_reach(route: Route, place: Place, limit: Limit) -> Micros {
   route.time_until(place, limit.to) else panic("a route is refused if a clock could never stop")
 }
 
+// A running clock that can't be met, with its whole overrun at best, whether or not that's waived.
+pub data Miss { overrun: Span, is_too_long_to_waive: Bool }
+
+// None unless this is a running clock whose second step the lot can't reach until after both now
+// and its deadline.
+pub fn miss_at_best(lot: Lot, wait: Wait, now: Moment) -> Miss? {
+  if wait.stopped is not none { return none }
+  arrival = ready_at(lot, now) + (try lot.route.time_until(lot.place, wait.limit.to))
+  if arrival <= max(now.micros(), deadline_of(wait)) { return none }
+
+  overrun = arrival - wait.started.micros() - wait.limit.max_wait.micros()
+  Miss {
+    overrun: duration_of(overrun),
+    is_too_long_to_waive: overrun > wait.limit.max_waiver.micros(),
+  }
+}
+
 fn step_end(lot: Lot, now: Moment) -> Moment? {
   if lot.place.in_step is none { none } else { moment_at(ready_at(lot, now)) }
 }
@@ -70,7 +87,9 @@ fn ready_at(lot: Lot, now: Moment) -> Micros {
   max(began.micros() + micros_for(step, lot.route.step_times), now.micros())
 }
 
-// Like any arithmetic on a Moment, this stops at 18,000 years from 1970.
-fn moment_at(micros: Micros) -> Moment {
-  Moment.epoch() + Int(micros.clamp(Int.min_value(), Int.max_value())) * 1us
+// Like any arithmetic on times, these two stop at the ends of their types' ranges.
+fn moment_at(micros: Micros) -> Moment { Moment.epoch() + duration_of(micros) }
+
+fn duration_of(micros: Micros) -> Duration {
+  Int(micros.clamp(Int.min_value(), Int.max_value())) * 1us
 }

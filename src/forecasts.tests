@@ -81,3 +81,23 @@ test "a start-by time is right even if its deadline is too far off to be a Momen
   run(edit lot, "a", 0s)
   expect Forecast(lot, at(0s)).start_by == due(1h, "ac")
 }
+
+test "a clock is missed just after its start-by time, and can be waived up to its limit" {
+  var lot = lot_on(["takes b 1h", "limit ac from a to c within 2h waivable 30m"])
+  run(edit lot, "a", 0s)
+  wait = lot.wafers[0].waits[0]
+  expect miss_at_best(lot, wait, at(1h)) is none
+  expect miss_at_best(lot, wait, at(1h + 1us)) == Miss { overrun: 1us, is_too_long_to_waive: false }
+  expect miss_at_best(lot, wait, at(90m)) == Miss { overrun: 30m, is_too_long_to_waive: false }
+  expect miss_at_best(lot, wait, at(90m + 1us))?.is_too_long_to_waive == true
+}
+
+test "nothing is forecast for a late clock that the lot could stop now, or that has stopped" {
+  var lot =
+    lot_on(["takes b 1h", "limit ac from a to c within 2h", "loop redo back-to a allowed 1"])
+  run(edit lot, "a b", 0s)
+  expect miss_at_best(lot, lot.wafers[0].waits[0], at(5h)) is none
+  run(edit lot, "c", 5h)
+  lot.make_move(:rework("redo"), at(5h))
+  expect miss_at_best(lot, lot.wafers[0].waits[0], at(5h)) is none
+}

@@ -317,13 +317,16 @@ fn expect_true_waits(lines: [Str], members: [ModelWafer], now: Moment) {
       if not line.starts_with("    ") {
         is_its = names(subject).has(wafer.name)
       } else if is_its {
+        // A forecast ends its line, even after any remedies.
+        expect not notes.contains("at best")
+          or notes.cut_last(';').1?.starts_with(" at best") == true
         facts = notes.split_text("; ").filter(note => not is_about_remedies(note))
         listed.push("{subject.trim()}: {facts.join("; ")}")
       }
     }
 
     runs = wafer.diary.all_runs(wafer.plan.limits).sorted_by(run => run.started_by)
-    expect listed == runs.map(run => run_words(run, now))
+    expect listed == runs.map(run => run_words(wafer, run, now))
   }
 }
 
@@ -331,7 +334,7 @@ fn is_about_remedies(note: Str) -> Bool {
   note == "no remedy" or note.starts_with("waive up to ") or note.starts_with("rework ")
 }
 
-fn run_words(run: Run, now: Moment) -> Text {
+fn run_words(wafer: ModelWafer, run: Run, now: Moment) -> Text {
   var name = copy run.limit.name, facts = List<Text>()
   if run.excess(now) > 0s {
     name.add("#{run.number}")
@@ -344,6 +347,14 @@ fn run_words(run: Run, now: Moment) -> Text {
   due = run.start + run.limit.max_wait + run.waived
   if run.end is none and now <= due {
     facts.push("begin {run.limit.to} by {time.Timestamp.of(due)} ({span_words(due - now)} left)")
+  }
+
+  if run.end is none {
+    arrival = wafer.arrival(run.limit.to, wafer.step_end(now) else now)
+    warning = if run.excess(arrival) > run.limit.max_waiver { ", too long to waive" } else { "" }
+    if arrival > now and arrival > due {
+      facts.push("at best {span_words(run.excess(arrival))} over{warning}")
+    }
   }
 
   "{name}: {facts.join("; ")}"

@@ -43,6 +43,7 @@ fn with_tool(scene: fn()) {
     ("history", history),
     ("two-loops", two_loops),
     ("five-limits", five_limits),
+    ("timed", timed),
     ("too-slow", too_slow),
     ("windows", "\u{feff}route r\r\nsteps a\r\n"),
     ("plain", "route litho\n  steps clean coat\n"),
@@ -310,4 +311,81 @@ test "a route is refused if its steps can't be done within a limit" with scenari
     expect run_command("too-slow -")
       == refused("too-slow:1: route litho: the steps inside limit bare take longer than it allows")
   })
+}
+
+test "a merged lot is in its step until the later of its parts would be" with scenarios {
+  input = """
+    2027-01-08T06:00:00Z A start litho W1 W2 W3
+    2027-01-08T06:00:00Z A begin clean
+    2027-01-08T06:30:00Z A finish clean
+    2027-01-08T14:00:00Z A split B W3
+    2027-01-08T15:00:00Z A begin coat
+    2027-01-08T15:10:00Z A finish coat
+    2027-01-08T15:10:00Z B begin coat
+    2027-01-08T15:20:00Z B finish coat
+    2027-01-08T15:50:00Z A begin expose
+    2027-01-08T16:10:00Z B begin expose
+    2027-01-08T16:15:00Z A split C W2
+    2027-01-08T16:20:00Z A merge B
+    """
+  stdout = """
+    As of 2027-01-08T16:20:00Z
+
+    Lot A on litho, in expose
+      needs     nothing
+      deadline  2027-01-08T18:30:00Z (2h10m left)
+      start by  2027-01-08T17:00:00Z (40m left) for surface; in expose until 2027-01-08T17:10:00Z
+      may       finish expose
+      W1 W3: good
+        surface: begin etch by 2027-01-08T18:30:00Z (2h10m left); at best 10m over
+
+    Lot C on litho, in expose
+      needs     nothing
+      deadline  2027-01-08T18:30:00Z (2h10m left)
+      start by  2027-01-08T17:00:00Z (40m left) for surface
+      may       finish expose
+      W2: good
+        surface: begin etch by 2027-01-08T18:30:00Z (2h10m left)
+
+    """
+  expect_report("timed -", input, 0, stdout)
+}
+
+test "a waiver moves the start-by time, and the overrun at best is still the whole" with scenarios {
+  input = """
+    2027-01-08T06:00:00Z A start litho W1 W2
+    2027-01-08T06:00:00Z A begin clean
+    2027-01-08T06:30:00Z A finish clean
+    2027-01-08T15:00:00Z A begin coat
+    2027-01-08T15:30:00Z A finish coat
+    2027-01-08T15:30:00Z A begin expose
+    2027-01-08T16:30:00Z A finish expose
+    2027-01-08T16:30:00Z A begin develop
+    2027-01-08T17:00:00Z A finish develop
+    2027-01-08T18:20:00Z A begin inspect
+    2027-01-08T18:40:00Z A split B W2
+    2027-01-08T18:40:00Z A waive surface#1 1h W1
+    2027-01-08T18:50:00Z B waive surface#1 30m W2
+    """
+  stdout = """
+    As of 2027-01-08T18:50:00Z
+
+    Lot B on litho, in inspect
+      needs     nothing
+      deadline  2027-01-08T19:00:00Z (10m left)
+      start by  2027-01-08T19:00:00Z (10m left) for surface; in inspect until 2027-01-08T19:20:00Z
+      may       finish inspect
+      W2: good; 20m over in all
+        surface#1: 20m over and counting; waived up to 30m; begin etch by 2027-01-08T19:00:00Z (10m left); at best 50m over
+
+    Lot A on litho, in inspect
+      needs     nothing
+      deadline  2027-01-08T19:30:00Z (40m left)
+      start by  2027-01-08T19:30:00Z (40m left) for surface
+      may       finish inspect
+      W1: good; 20m over in all
+        surface#1: 20m over and counting; waived up to 1h; begin etch by 2027-01-08T19:30:00Z (40m left)
+
+    """
+  expect_report("timed -", input, 0, stdout)
 }

@@ -2,7 +2,7 @@
 import printf
 import time
 import ./fabs { Breach, Fab, FabError, Status }
-import ./forecasts { Forecast, StartBy }
+import ./forecasts { Forecast, Miss, StartBy }
 import ./lots { Lot, Move }
 import ./routes { ReworkLoop }
 import ./verdicts { Need, Objection }
@@ -218,7 +218,10 @@ fn wafer_lines(lot: Lot, wafer: Wafer, now: Moment) -> List<Text> {
   verdict: Text = if need == :nothing { "good" } else { "needs {need_text(need)}" }
   var lines: List<Text> = [([verdict] + record_of(wafer, now)).join("; ")]
   loops: List<ReworkLoop> = if need == :nothing { [] } else { loops_to_list(lot, wafer) }
-  for wait in wafer.waits { lines.push(wait_text(wait, need, loops, now)) }
+  for wait in wafer.waits {
+    lines.push(wait_text(wait, need, loops, forecasts.miss_at_best(lot, wait, now), now))
+  }
+
   lines
 }
 
@@ -239,7 +242,7 @@ fn record_of(wafer: Wafer, now: Moment) -> List<Text> {
   notes
 }
 
-fn wait_text(wait: Wait, need: Need, loops: [ReworkLoop], now: Moment) -> Text {
+fn wait_text(wait: Wait, need: Need, loops: [ReworkLoop], miss: Miss?, now: Moment) -> Text {
   claim shows_wait(result, wait, now)
 
   overrun = wait.overrun(now)
@@ -261,7 +264,13 @@ fn wait_text(wait: Wait, need: Need, loops: [ReworkLoop], now: Moment) -> Text {
     }
   }
 
+  if miss is some(ahead) { notes.push(miss_text(ahead)) }
   wait_line(if overrun > 0s { "{wait.id()}" } else { copy wait.limit.name }, notes)
+}
+
+fn miss_text(miss: Miss) -> Text {
+  text = "at best {span_text(miss.overrun)} over"
+  if miss.is_too_long_to_waive { "{text}, too long to waive" } else { text }
 }
 
 fn due_text(step: Str, due: Moment, now: Moment) -> Text {
