@@ -39,6 +39,7 @@ pub type Report = report.Report
 // What the step times say about the way ahead.
 pub type Forecast = forecasts.Forecast
 pub type StartBy = forecasts.StartBy
+pub type ReworkForecast = forecasts.ReworkForecast
 pub type Miss = forecasts.Miss
 
 // Why something was refused.

@@ -278,13 +278,15 @@ pub fn Fab.status(self, name: Str, now: Moment) -> Status fails FabError {
   @check_time(now)
   lot = @lot(name)
   deadline = lot.deadline()
+  moves = verdicts.allowed_moves(lot, now)
+  forecast = Forecast(lot, moves, now)
   Status {
     need: verdicts.lot_need(lot, now),
     wafer_needs: lot.wafers.map(wafer => (copy wafer.name, verdicts.wafer_need(lot, wafer, now))),
-    moves: verdicts.allowed_moves(lot, now),
+    moves,
     deadline,
     time_left: deadline.map(moment => moment - now),
-    forecast: Forecast(lot, now),
+    forecast,
   }
 }
 

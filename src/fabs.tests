@@ -152,6 +152,7 @@ test "a status says how long a lot has left, and what it needs" {
     forecast: Forecast {
       step_end: none,
       start_by: forecasts.StartBy { at: at(13h), limit: "surface" },
+      reworks: [],
     },
   }
 

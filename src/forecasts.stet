@@ -1,44 +1,94 @@
 // What the step times say about a lot's way ahead, at best. It's only advice, so no need, move or
 // breach may depend on anything here.
-import ./lots { Lot }
-import ./routes { Limit, Micros, Place, Route, Span, micros_for }
+import ./lots { Lot, Move }
+import ./routes { Limit, Micros, Place, ReworkLoop, Route, Span, micros_for }
+import ./verdicts
 import ./wafers { Wait }
 
 pub data Forecast {
   step_end: Moment?,   // when the step that the lot is in will end, or none if it's between steps
   start_by: StartBy?,  // none if no clock is running
+
+  // Each rework that the lot may take, or might but for holds. Empty if the route has no step
+  // times.
+  reworks: List<ReworkForecast>,
 }
 
 // The last moment at which a lot can begin its next step, and the limit that makes it so.
 pub data StartBy { at: Moment, limit: Text }
 
-internal fn Forecast.new(lot: Lot, now: Moment) -> Forecast {
+// If the lot took a loop now, counting only the running clocks that the loop doesn't repair.
+pub data ReworkForecast {
+  loop_name: Text,
+  start_by: StartBy?,
+  too_long_to_waive: List<Text>,  // the limits that would go further over than may be waived
+}
+
+// `moves` are those that the lot may make now, which are too slow to work out twice.
+internal fn Forecast.new(lot: Lot, moves: [Move], now: Moment) -> Forecast {
   clocks = limit_clocks(lot)
-  Forecast { step_end: step_end(lot, now), start_by: start_by(lot.route, lot.place, clocks) }
+  Forecast {
+    step_end: step_end(lot, now),
+    start_by: start_by(lot.route, lot.place, clocks),
+    reworks: loops_to_forecast(lot, moves, now)
+      .map(rework => if_reworked(lot, rework, clocks, now)),
+  }
+}
+
+fn loops_to_forecast(lot: Lot, moves: [Move], now: Moment) -> List<ReworkLoop> {
+  if lot.route.step_times.is_empty() { return [] }
+
+  unheld = if lot.holds.is_empty() {
+    copy moves
+  } else {
+    verdicts.allowed_moves(lot.released(), now)
+  }
+
+  lot.route.loops.filter(
+    rework => unheld.any(move => move is :rework(name) and name == rework.name)
+  )
+}
+
+fn if_reworked(lot: Lot, rework: ReworkLoop, clocks: [LimitClock], now: Moment) -> ReworkForecast {
+  place = lot.route.after_rework(lot.place, rework) else panic("the lot may take the loop")
+  repaired = Set.of(rework.repairs)
+  running = clocks.filter(clock => not repaired.has(clock.limit.name))
+  too_long = running.filter(clock => {
+    arrival = now.micros() + time_to_reach(lot.route, place, clock.limit)
+    overrun_at(arrival, clock.limit, clock.started) > clock.limit.max_waiver.micros()
+  })
+
+  ReworkForecast {
+    loop_name: rework.name,
+    start_by: start_by(lot.route, place, running),
+    too_long_to_waive: too_long.map(clock => copy clock.limit.name),
+  }
 }
 
 // Stands for the running clocks of one limit, on all of a lot's wafers.
 data LimitClock {
   limit: read Limit,
   deadline: Micros,  // the earliest, with any waiver
+  started: Moment,   // the earliest, which may be another wafer's
 }
 
 // These are in the route's order of limits.
 fn limit_clocks(lot: Lot) -> List<LimitClock> {
   from lot
 
-  var deadlines = Map<Text, Micros>()
+  var earliest = Map<Text, (Micros, Moment)>()
   for wafer in lot.wafers {
     for wait in wafer.waits {
       if wait.stopped is not none { continue }
-      edit earliest = deadlines.get_or_insert(wait.limit.name, deadline_of(wait))
-      earliest = min(earliest, deadline_of(wait))
+      edit times = earliest.get_or_insert(wait.limit.name, (deadline_of(wait), wait.started))
+      times = (min(times.0, deadline_of(wait)), min(times.1, wait.started))
     }
   }
 
   var clocks = List<LimitClock>()
   for limit in lot.route.limits {
-    if deadlines.get(limit.name) is some(deadline) { clocks.push(LimitClock { limit, deadline }) }
+    (deadline, started) = earliest.get(limit.name) else continue
+    clocks.push(LimitClock { limit, deadline, started })
   }
 
   clocks
@@ -46,6 +96,11 @@ fn limit_clocks(lot: Lot) -> List<LimitClock> {
 
 fn deadline_of(wait: Wait) -> Micros {
   wait.started.micros() + wait.limit.max_wait.micros() + wait.waived.micros()
+}
+
+// Negative if it's in time.
+fn overrun_at(arrival: Micros, limit: Limit, started: Moment) -> Micros {
+  arrival - started.micros() - limit.max_wait.micros()
 }
 
 // A tie goes to the first of the clocks.
@@ -70,7 +125,7 @@ pub fn miss_at_best(lot: Lot, wait: Wait, now: Moment) -> Miss? {
   arrival = ready_at(lot, now) + (try lot.route.time_until(lot.place, wait.limit.to))
   if arrival <= max(now.micros(), deadline_of(wait)) { return none }
 
-  overrun = arrival - wait.started.micros() - wait.limit.max_wait.micros()
+  overrun = overrun_at(arrival, wait.limit, wait.started)
   Miss {
     overrun: duration_of(overrun),
     is_too_long_to_waive: overrun > wait.limit.max_waiver.micros(),

@@ -31,18 +31,22 @@ test "a split keeps the step's beginning, and a merge takes the later one" {
   expect step_end(child, at(3h)) == at(4h)
 }
 
+fn forecast_at(lot: Lot, elapsed: Duration) -> Forecast {
+  Forecast(lot, verdicts.allowed_moves(lot, at(elapsed)), at(elapsed))
+}
+
 fn due(elapsed: Duration, limit: Str) -> StartBy { StartBy { at: at(elapsed), limit } }
 
 test "a lot has to start in time for the steps that it has yet to begin" {
   var lot = lot_on(["takes a 1m b 1h c 2h d 4h", "limit ad from a to d within 10h"])
-  expect Forecast(lot, at(0s)).start_by is none
+  expect forecast_at(lot, 0s).start_by is none
   run(edit lot, "a", 0s)
-  expect Forecast(lot, at(0s)).start_by == due(7h, "ad")
+  expect forecast_at(lot, 0s).start_by == due(7h, "ad")
   lot.make_move(:begin("b"), at(1h))
-  expect Forecast(lot, at(1h)).start_by == due(8h, "ad")
+  expect forecast_at(lot, 1h).start_by == due(8h, "ad")
   lot.make_move(:finish("b"), at(1h))
   run(edit lot, "c", 1h)
-  expect Forecast(lot, at(20h)).start_by == due(10h, "ad")
+  expect forecast_at(lot, 20h).start_by == due(10h, "ad")
 }
 
 test "a tie goes to the route's first limit, and not to the first clock to start" {
@@ -51,7 +55,7 @@ test "a tie goes to the route's first limit, and not to the first clock to start
 
   run(edit lot, "a", 0s)
   run(edit lot, "b", 1h)
-  expect Forecast(lot, at(1h)).start_by == due(3h, "bc")
+  expect forecast_at(lot, 1h).start_by == due(3h, "bc")
 }
 
 test "a waiver moves the start-by time once every wafer has it" {
@@ -59,9 +63,9 @@ test "a waiver moves the start-by time once every wafer has it" {
   run(edit lot, "a", 0s)
   (first, second) = each(("W1", "W2"), ("W2", "W1"))
   lot.waive(waiver("ac", 1, 2h, first), at(61m))
-  expect Forecast(lot, at(61m)).start_by == due(30m, "ac")
+  expect forecast_at(lot, 61m).start_by == due(30m, "ac")
   lot.waive(waiver("ac", 1, 1h, second), at(61m))
-  expect Forecast(lot, at(61m)).start_by == due(90m, "ac")
+  expect forecast_at(lot, 61m).start_by == due(90m, "ac")
 }
 
 test "rework steps count, up to the first that stops the clock" {
@@ -73,13 +77,13 @@ test "rework steps count, up to the first that stops the clock" {
 
   run(edit lot, "a", 0s)
   lot.make_move(:rework("redo"), at(0s))
-  expect Forecast(lot, at(0s)).start_by == due(4h + 40m, "ac")
+  expect forecast_at(lot, 0s).start_by == due(4h + 40m, "ac")
 }
 
 test "a start-by time is right even if its deadline is too far off to be a Moment" {
   var lot = lot_on(["takes b 30000y", "limit ac from a to c within 30000y1h"])
   run(edit lot, "a", 0s)
-  expect Forecast(lot, at(0s)).start_by == due(1h, "ac")
+  expect forecast_at(lot, 0s).start_by == due(1h, "ac")
 }
 
 test "a clock is missed just after its start-by time, and can be waived up to its limit" {
@@ -100,4 +104,21 @@ test "nothing is forecast for a late clock that the lot could stop now, or that 
   run(edit lot, "c", 5h)
   lot.make_move(:rework("redo"), at(5h))
   expect miss_at_best(lot, lot.wafers[0].waits[0], at(5h)) is none
+}
+
+test "one wafer may set a rework's start-by time, and another be the one that it would lose" {
+  var older = lot_on([
+    "takes x 90m",
+    "limit ac from a to c within 2h waivable 1h",
+    "loop redo via x back-to b allowed 1",
+  ])
+
+  var newer = older.split(names("W2"))
+  run(edit older, "a", 0s)
+  run(edit newer, "a", 45m)
+  older.waive(waiver("ac", 1, 1h, "W1"), at(2h + 10m))
+  var lot = if each(true, false) { older.merged_with(newer) } else { newer.merged_with(older) }
+  if each(true, false) { lot.hold("review") }
+  expect forecast_at(lot, 2h + 10m).reworks
+    == [ReworkForecast { loop_name: "redo", start_by: due(75m, "ac"), too_long_to_waive: ["ac"] }]
 }

@@ -243,9 +243,12 @@ fn expect_true_report(report: Report, model: ModelFab, now: Moment) {
     members = model.members(name)
     if not members[0].plan.step_times.is_empty() {
       expect lines.remove(3) == start_line(members, now)
+      for rework in model_fab.loops_but_for_holds(members, now) {
+        expect lines.remove(4) == rework_line(members, rework, now)
+      }
     }
 
-    expect not lines.any(line => line.starts_with("  start by"))
+    expect not lines.any(line => line.starts_with("  start by") or line.starts_with("  if rework"))
     expect_true_section(lines, members, now)
     expect_true_waits(lines, members, now)
     expect_true_remedies(lines, members, now)
@@ -263,6 +266,14 @@ fn start_line(members: [ModelWafer], now: Moment) -> Text {
   step = members[0].progress.in_step else return line
   end = members[0].step_end(now) else panic("it's in a step")
   if end > now and end > start { "{line}; in {step} until {time.Timestamp.of(end)}" } else { line }
+}
+
+fn rework_line(members: [ModelWafer], rework: ReworkLoop, now: Moment) -> Text {
+  sent = model_fab.sent_around(members, rework)
+  (start, limit) = model_fab.start_by(sent) else return "  if rework {rework.name}: no deadline"
+  line = "  if rework {rework.name}: start by {start_words(start, limit, now)}"
+  lost = model_fab.too_long_to_waive(sent, now)
+  if lost.is_empty() { line } else { "{line}; too long to waive: {lost.join(" ")}" }
 }
 
 fn start_words(start: Moment, limit: Str, now: Moment) -> Text {

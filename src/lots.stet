@@ -231,6 +231,9 @@ internal fn Lot.release(edit self, hold: Str) {
   @holds.swap_remove(hold)
 }
 
+// The lot as it would be with no holds.
+internal fn Lot.released(self) -> Lot { Lot { ..self, holds: Set() } }
+
 // Moves the named wafers to a new lot, at the same place and with the same holds.
 internal fn Lot.split(edit self, names: Set<Text>) -> Lot {
   @check_has(names)

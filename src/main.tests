@@ -35,6 +35,24 @@ const timed = """
     loop recoat via strip back-to coat until etch repairs resist,image allowed 1
   """
 
+const timed_and_plain = """
+  {timed}
+  route plain
+    steps wash bake
+    limit damp from wash to bake within 10h
+  """
+
+const timed_gate = """
+  route gate
+    steps clean rinse dry oxide
+    takes rinse 30m dry 1h brush 1h
+    limit bare from clean to oxide within 3h
+    limit wet from clean to dry within 2h waivable 10m
+    limit tight from rinse to oxide within 1h
+    loop reclean back-to clean until oxide repairs bare,wet,tight allowed 1
+    loop scrub via brush back-to rinse until oxide repairs tight allowed 1
+  """
+
 const too_slow = "{timed}\n  limit bare from strip to expose within 20m"
 
 fn with_tool(scene: fn()) {
@@ -44,6 +62,8 @@ fn with_tool(scene: fn()) {
     ("two-loops", two_loops),
     ("five-limits", five_limits),
     ("timed", timed),
+    ("timed-and-plain", timed_and_plain),
+    ("timed-gate", timed_gate),
     ("too-slow", too_slow),
     ("windows", "\u{feff}route r\r\nsteps a\r\n"),
     ("plain", "route litho\n  steps clean coat\n"),
@@ -388,4 +408,152 @@ test "a waiver moves the start-by time, and the overrun at best is still the who
 
     """
   expect_report("timed -", input, 0, stdout)
+}
+
+test "lots are listed by start-by time, which is the deadline on a route with no step times"
+    with scenarios {
+  input = """
+    2027-01-08T06:00:00Z A start litho W1 W2
+    2027-01-08T06:00:00Z A begin clean
+    2027-01-08T06:00:00Z B start plain W3
+    2027-01-08T06:00:00Z B begin wash
+    2027-01-08T06:30:00Z A finish clean
+    2027-01-08T06:30:00Z B finish wash
+    2027-01-08T07:00:00Z C start litho W4
+    """
+  stdout = """
+    As of 2027-01-08T15:30:00Z
+
+    Lot A on litho, waiting for coat
+      needs     nothing
+      deadline  2027-01-08T18:30:00Z (3h left)
+      start by  2027-01-08T15:30:00Z (0s left) for surface
+      may       begin coat, or rework recoat
+      if rework recoat: start by 2027-01-08T13:30:00Z (2h ago) for surface
+      W1 W2: good
+        surface: begin etch by 2027-01-08T18:30:00Z (3h left)
+
+    Lot B on plain, waiting for bake
+      needs     nothing
+      deadline  2027-01-08T16:30:00Z (1h left)
+      may       begin bake
+      W3: good
+        damp: begin bake by 2027-01-08T16:30:00Z (1h left)
+
+    Lot C on litho, waiting for clean
+      needs     nothing
+      deadline  none
+      start by  none
+      may       begin clean
+      W4: good
+
+    """
+  expect_report("timed-and-plain - --at 2027-01-08T15:30:00Z", input, 0, stdout)
+}
+
+test "a lot with time left may already be unable to meet its clock" with scenarios {
+  input = """
+    2027-01-08T06:00:00Z A start litho W1
+    2027-01-08T06:00:00Z A begin clean
+    2027-01-08T06:00:00Z B start litho W2
+    2027-01-08T06:00:00Z B begin clean
+    2027-01-08T06:30:00Z A finish clean
+    2027-01-08T06:40:00Z B finish clean
+    """
+  stdout = """
+    As of 2027-01-08T17:40:00Z
+
+    Lot A on litho, waiting for coat
+      needs     nothing
+      deadline  2027-01-08T18:30:00Z (50m left)
+      start by  2027-01-08T15:30:00Z (2h10m ago) for surface
+      may       begin coat, or rework recoat
+      if rework recoat: start by 2027-01-08T13:30:00Z (4h10m ago) for surface; too long to waive: surface
+      W1: good
+        surface: begin etch by 2027-01-08T18:30:00Z (50m left); at best 2h10m over, too long to waive
+
+    Lot B on litho, waiting for coat
+      needs     nothing
+      deadline  2027-01-08T18:40:00Z (1h left)
+      start by  2027-01-08T15:40:00Z (2h ago) for surface
+      may       begin coat, or rework recoat
+      if rework recoat: start by 2027-01-08T13:40:00Z (4h ago) for surface; too long to waive: surface
+      W2: good
+        surface: begin etch by 2027-01-08T18:40:00Z (1h left); at best 2h over
+
+    """
+  expect_report("timed - --at 2027-01-08T17:40:00Z", input, 0, stdout)
+}
+
+test "a lot on hold is told what a rework would mean" with scenarios {
+  input = """
+    2027-01-08T06:00:00Z A start litho W1 W2
+    2027-01-08T06:00:00Z A begin clean
+    2027-01-08T06:30:00Z A finish clean
+    2027-01-08T07:00:00Z A begin coat
+    2027-01-08T07:30:00Z A finish coat
+    2027-01-08T10:30:00Z A split B W2
+    2027-01-08T10:30:00Z B rework recoat
+    2027-01-08T10:30:00Z A hold scanner-down
+    """
+  stdout = """
+    As of 2027-01-08T11:00:00Z
+
+    Lot A on litho, waiting for expose
+      needs     rework
+      deadline  2027-01-08T09:30:00Z (1h30m ago)
+      start by  2027-01-08T09:30:00Z (1h30m ago) for resist
+      may       not move
+      if rework recoat: start by 2027-01-08T13:30:00Z (2h30m left) for surface
+      held for  scanner-down
+      W1: needs rework; 1h30m over in all
+        surface: begin etch by 2027-01-08T18:30:00Z (7h30m left)
+        resist#1: 1h30m over and counting; rework recoat
+
+    Lot B on litho, waiting for strip
+      needs     nothing
+      deadline  2027-01-08T18:30:00Z (7h30m left)
+      start by  2027-01-08T13:30:00Z (2h30m left) for surface
+      may       begin strip
+      W2: good; 1 x recoat; 1h over in all
+        surface: begin etch by 2027-01-08T18:30:00Z (7h30m left)
+        resist#1: 1h over; repaired
+
+    """
+  expect_report("timed - --at 2027-01-08T11:00:00Z", input, 1, stdout)
+}
+
+test "a rework may leave no deadline, or take several limits beyond a waiver" with scenarios {
+  input = """
+    2027-01-08T06:00:00Z A start gate W1 W2
+    2027-01-08T06:00:00Z A begin clean
+    2027-01-08T06:00:00Z A finish clean
+    2027-01-08T06:00:00Z A split B W2
+    2027-01-08T06:10:00Z B begin rinse
+    """
+  stdout = """
+    As of 2027-01-08T07:00:00Z
+
+    Lot A on gate, waiting for rinse
+      needs     nothing
+      deadline  2027-01-08T08:00:00Z (1h left)
+      start by  2027-01-08T07:30:00Z (30m left) for bare
+      may       begin rinse, or rework reclean, or rework scrub
+      if rework reclean: no deadline
+      if rework scrub: start by 2027-01-08T06:30:00Z (30m ago) for bare; too long to waive: bare wet
+      W1: good
+        bare: begin oxide by 2027-01-08T09:00:00Z (2h left)
+        wet: begin dry by 2027-01-08T08:00:00Z (1h left)
+
+    Lot B on gate, in rinse
+      needs     nothing
+      deadline  2027-01-08T08:00:00Z (1h left)
+      start by  2027-01-08T08:00:00Z (1h left) for bare
+      may       finish rinse
+      W2: good
+        bare: begin oxide by 2027-01-08T09:00:00Z (2h left)
+        wet: begin dry by 2027-01-08T08:00:00Z (1h left)
+
+    """
+  expect_report("timed-gate - --at 2027-01-08T07:00:00Z", input, 0, stdout)
 }

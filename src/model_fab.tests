@@ -282,6 +282,32 @@ pub fn start_by(members: [ModelWafer]) -> (Moment, Text)? {
   earliest
 }
 
+// The loops that the lot may take, or might but for holds.
+pub fn loops_but_for_holds(members: [ModelWafer], now: Moment) -> List<ReworkLoop> {
+  moves = allowed_moves(members.map(wafer => ModelWafer { ..wafer, holds: Set() }), now)
+  members[0].plan.loops.filter(rework => moves.has(:rework(rework.name)))
+}
+
+// The wafers where the loop would put them, with no new clocks, and none for the limits it repairs.
+pub fn sent_around(members: [ModelWafer], rework: ReworkLoop) -> List<ModelWafer> {
+  var sent = copy members
+  for edit wafer in sent {
+    wafer.progress.follow(wafer.plan, :rework(rework.name))
+    wafer.plan.limits.retain(limit => not rework.repairs.has(limit.name))
+  }
+
+  sent
+}
+
+// The limits that would go too far over to waive, for a lot that sets off now.
+pub fn too_long_to_waive(members: [ModelWafer], now: Moment) -> List<Text> {
+  limits = members[0].plan.limits.filter(limit => members.any(wafer => {
+    wafer.running(limit).any(run => run.excess(wafer.arrival(limit.to, now)) > limit.max_waiver)
+  }))
+
+  limits.map(limit => copy limit.name)
+}
+
 pub data ModelBreach { at: Moment, lot: Text, move: Move, reasons: List<Text> }
 
 pub data ModelFab {

@@ -2,7 +2,7 @@
 import printf
 import time
 import ./fabs { Breach, Fab, FabError, Status }
-import ./forecasts { Forecast, Miss, StartBy }
+import ./forecasts { Forecast, Miss, ReworkForecast, StartBy }
 import ./lots { Lot, Move }
 import ./routes { ReworkLoop }
 import ./verdicts { Need, Objection }
@@ -14,16 +14,18 @@ pub data Report { text: Text, needs_engineer: Bool }
 
 pub fn Report.new(fab: Fab, now: Moment) -> Report fails FabError {
   // **What an engineer reads.** Under each lot's heading are its own need, deadline, start-by time
-  // and moves, and then all of its details.
+  // and moves, what each rework would mean, and then all of its details.
   claim if succeeds {
     every name, lot in fab.lots {
+      spec forecast = Forecast(lot, verdicts.allowed_moves(lot, now), now)
       result.text.contains(
         section(
           heading(name, lot),
           verdicts.lot_need(lot, now),
           lot.deadline(),
-          start_lines(lot, Forecast(lot, now), now),
+          start_lines(lot, forecast, now),
           verdicts.allowed_moves(lot, now),
+          forecast.reworks,
           detail_lines(lot, now),
           now,
         )
@@ -47,6 +49,7 @@ pub fn Report.new(fab: Fab, now: Moment) -> Report fails FabError {
           its.deadline,
           start_lines(fab.lots[earlier], its.forecast, now),
           its.moves,
+          its.forecast.reworks,
           detail_lines(fab.lots[earlier], now),
           now,
         )
@@ -61,6 +64,7 @@ pub fn Report.new(fab: Fab, now: Moment) -> Report fails FabError {
         status.deadline,
         start_lines(lot, status.forecast, now),
         status.moves,
+        status.forecast.reworks,
         detail_lines(lot, now),
         now,
       )
@@ -85,7 +89,7 @@ fn statuses_by_urgency(fab: Fab, now: Moment) -> List<(Text, Status)> {
         and status.need == verdicts.lot_need(lot, now)
         and status.deadline == lot.deadline()
         and status.moves == verdicts.allowed_moves(lot, now)
-        and status.forecast == Forecast(lot, now)
+        and status.forecast == Forecast(lot, status.moves, now)
     }
   }
 
@@ -128,6 +132,7 @@ fn section(
   deadline: Moment?,
   start: [Text],
   moves: [Move],
+  reworks: [ReworkForecast],
   details: [Text],
   now: Moment,
 ) -> Text {
@@ -141,10 +146,9 @@ fn section(
     "  deadline  {if deadline is some(due) { deadline_text(due, now) } else { "none" }}",
   ])
 
-  may = printed([
-    "  may       {if choices.is_empty() { "not move" } else { choices.join(", or ") }}",
-  ])
-  standing + printed(start) + may + printed(details)
+  may = "  may       {if choices.is_empty() { "not move" } else { choices.join(", or ") }}"
+  options = printed([may] + reworks.map(rework => rework_line(rework, now)))
+  standing + printed(start) + options + printed(details)
 }
 
 // One line, or none on a route with no step times.
@@ -158,6 +162,18 @@ fn start_lines(lot: Lot, forecast: Forecast, now: Moment) -> List<Text> {
   }
 
   [line]
+}
+
+fn rework_line(rework: ReworkForecast, now: Moment) -> Text {
+  var line = "  if rework {rework.loop_name}: "
+  line.add(
+    if rework.start_by is some(start) { "start by {start_text(start, now)}" } else { "no deadline" }
+  )
+  if not rework.too_long_to_waive.is_empty() {
+    line.add("; too long to waive: {rework.too_long_to_waive.join(" ")}")
+  }
+
+  line
 }
 
 fn start_text(start: StartBy, now: Moment) -> Text {
