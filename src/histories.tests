@@ -438,3 +438,33 @@ fn compare_history(seed: u64) {
     }
   }
 }
+
+test "step times only advise" (seed: u64) {
+  var rng = random.new(seed), plain = Fab(), timed = Fab(), now = at(0s)
+  var model = ModelFab { plans: [random_plan(edit rng, "route0"), random_plan(edit rng, "route1")] }
+  for edit plan in model.plans {
+    plain.add_route(route_of(plan))
+    add_step_times(edit rng, edit plan)
+    timed.add_route(route_of(plan))
+  }
+
+  for _ in 0..150 {
+    if rng.below(3) == 0 { now += random_span(edit rng, 4) }
+    event = random_event(edit rng, model, now)
+    if model.can_happen(event) { model.apply(event) }
+    expect refusal(edit timed, event) == refusal(edit plain, event)
+    expect timed.breaches == plain.breaches
+    expect timed.lots.keys() == plain.lots.keys()
+    for name, _ in plain.lots {
+      status = plain.status(name, now)
+      expect Status { ..timed.status(name, now), forecast: status.forecast } == status
+    }
+  }
+
+  expect Report(timed, now).needs_engineer == Report(plain, now).needs_engineer
+}
+
+fn refusal(edit fab: Fab, event: Event) -> Text? {
+  fab.apply(event) catch e { return "{e}" }
+  none
+}
