@@ -1,6 +1,6 @@
 #!/bin/sh
 # Replays about 500,000 events: 400 lots of 25 wafers, on a route with 600 steps, 200 overlapping
-# limits and 100 loops. Then does the same with every lot too slow for the limits.
+# limits and 100 loops. Then does the same with step times, and with every lot too slow for the limits.
 set -eu
 
 awk 'BEGIN {
@@ -38,6 +38,12 @@ write_history() {
 write_history 20 > prompt
 "$PROGRAM" routes prompt > out
 test "$(grep -c '^  may       begin s596, or rework redo594$' out)" = 400
+
+awk 'BEGIN { for (s = 0; s < 600; s++) print "takes s" s " 10m"; print "takes strip 1h" }' |
+  cat routes - > timed
+"$PROGRAM" timed prompt > out
+test "$(grep -c '^  start by  .* (1h left) for short594$' out)" = 400
+test "$(grep -c '^  if rework redo594: no deadline$' out)" = 400
 
 write_history 90 > slow
 code=0

@@ -15,6 +15,7 @@ sed -n '/^```stet$/,/^```$/p' "$project/README.md" | grep -v '^```' > src/exampl
 
 cat > src/main.stet <<'END'
 import fab/wafer_lots { Event, Fab, Limit, OverrunId, Report, ReworkLoop, Route, Waiver }
+import fab/wafer_lots { Forecast, Miss, ReworkForecast, Span, StartBy }
 import ./example
 
 fn at(elapsed: Duration) -> Moment { Moment.epoch() + elapsed }
@@ -42,6 +43,33 @@ test "a factory can be built from values, and asked about" {
   fab.apply(Event { at: now, lot: "A", action: :move(:begin("expose")) })
   expect fab.breaches[0].objections == [:needs_engineer(["W2"])]
   expect fab.status("B", now) fails wafer_lots.FabError.unknown_lot("B")
+}
+
+test "step times can be supplied, and what they say comes back as values" {
+  limit = Limit { name: "resist", from: "coat", to: "expose", max_wait: 2h, max_waiver: 30m }
+  rebake = ReworkLoop { name: "rebake", back_to: "bake", steps: ["cool"], allowed: 1 }
+  times = Map<Text, Span>.of_pairs([("bake", 1h), ("cool", 20m)])
+  var fab = Fab()
+  fab.add_route(Route("litho", ["coat", "bake", "expose"], [limit], [rebake], times))
+  fab.apply(Event { at: at(0s), lot: "A", action: :start("litho", Set.of(["W1"])) })
+  fab.apply(Event { at: at(0s), lot: "A", action: :move(:begin("coat")) })
+  fab.apply(Event { at: at(0s), lot: "A", action: :move(:finish("coat")) })
+
+  now = at(75m)
+  if_rebaked = ReworkForecast {
+    loop_name: "rebake",
+    start_by: StartBy { at: at(40m), limit: "resist" },
+    too_long_to_waive: ["resist"],
+  }
+
+  start_by = StartBy { at: at(1h), limit: "resist" }
+  expect fab.status("A", now).forecast
+    == Forecast { step_end: none, start_by, reworks: [if_rebaked] }
+
+  fab.apply(Event { at: now, lot: "A", action: :move(:begin("bake")) })
+  expect fab.status("A", now).forecast.step_end == at(135m)
+  expect wafer_lots.miss_at_best(fab.lots["A"], fab.lots["A"].wafers[0].waits[0], now)
+    == Miss { overrun: 15m, is_too_long_to_waive: false }
 }
 
 test "a factory can be read from text" {

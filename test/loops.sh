@@ -40,3 +40,11 @@ expect_prompt_report 0 6 rework     # Each leads back to the one before.
 expect_prompt_report 0 300 rework   # Each overlaps half of the others.
 expect_prompt_report 0 600 rework   # None closes.
 expect_prompt_report 600 600 rework # None closes, and all go back to the first step.
+
+# With step times, each lot is told about all 100 loops, though it's late and on hold.
+awk 'BEGIN { for (s = 0; s < 600; s++) print "takes s" s " 1m" }' >> routes
+awk 'BEGIN { for (lot = 0; lot < 400; lot++) print "2027-01-01T00:00:00Z L" lot " hold audit" }' >> history
+code=0
+timeout 30 "$PROGRAM" routes history --at 2027-01-02T00:00:00Z > out || code=$?
+test "$code" = 1
+test "$(grep -c '^  if rework redo' out)" = $((400 * 100))
