@@ -180,6 +180,23 @@ pub fn Fab.apply(edit self, event: Event) fails FabError | LotError | WaiverErro
       }
   }
 
+  // **A step's beginning.** A split gives it to both lots, and a merge takes the later of the two.
+  claim if succeeds
+      and (old @lots).get(event.lot) is some(before)
+      and @lots.get(event.lot) is some(after) {
+    match event.action {
+      :move(:begin(_)) => after.step_began == event.at
+      :move(_) => after.step_began is none
+      :split(new_lot, _) =>
+        after.step_began == before.step_began and @lots[new_lot].step_began == before.step_began
+      :merge(joining_lot) => if (before.step_began, (old @lots)[joining_lot].step_began)
+          is (some(one), some(other)) {
+        after.step_began == max(one, other)
+      }
+      else => after.step_began == before.step_began
+    }
+  }
+
   // **Breaches.** Beginning a step is recorded as a breach just when the lot wasn't fit to
   // continue. So is a rework on hold, or one too many.
   claim if succeeds and event.action is :move(:begin(_)) {
@@ -227,12 +244,7 @@ pub fn Fab.apply(edit self, event: Event) fails FabError | LotError | WaiverErro
 }
 
 spec fn Fab.can_happen(self, event: Event) -> Bool {
-  if event.action is :start(route, names) {
-    return not @lots.has(event.lot)
-      and @routes.has(route)
-      and not names.is_empty()
-      and every name in names { not @started_wafers.has(name) }
-  }
+  if event.action is :start(route, names) { return @can_start(event.lot, route, names) }
 
   @lots.get(event.lot) is some(lot) and match event.action {
     :start(_, _) => false
@@ -251,6 +263,13 @@ spec fn Fab.can_happen(self, event: Event) -> Bool {
   }
 }
 
+spec fn Fab.can_start(self, lot: Str, route: Str, names: Set<Text>) -> Bool {
+  not @lots.has(lot)
+    and @routes.has(route)
+    and not names.is_empty()
+    and every name in names { not @started_wafers.has(name) }
+}
+
 // The same route, the same step of it, and the same rework steps still to do.
 spec fn is_at_same_place(lot: Lot, other: Lot) -> Bool {
   identical(lot.route, other.route) and lot.place == other.place
@@ -263,6 +282,7 @@ pub fn Fab.status(self, name: Str, now: Moment) -> Status fails FabError {
     result.need == verdicts.lot_need(@lots[name], now)
       and result.moves == verdicts.allowed_moves(@lots[name], now)
       and result.deadline == @lots[name].deadline()
+      and result.forecast == Forecast(@lots[name], result.moves, now)
   }
 
   claim if succeeds {
@@ -299,6 +319,20 @@ fn Fab.lot(self, name: Str) -> edit Lot fails FabError {
 }
 
 fn Fab.start_lot(edit self, name: Str, route_name: Str, wafers: Set<Text>) {
+  claim succeeds == (old self).can_start(name, route_name, wafers)
+  claim if fails { identical(self, old self) }
+  claim identical(self, Fab { ..old self, lots: @lots, started_wafers: @started_wafers })
+  claim every other: Text {
+    other == name or identical(@lots.get(other), (old @lots).get(other))
+  }
+
+  claim @started_wafers.has_all(old @started_wafers)
+  claim if succeeds {
+    @lots.has(name)
+      and identical(@lots[name], Lot((old @routes)[route_name], wafers))
+      and @started_wafers.has_all(wafers)
+  }
+
   if @lots.has(name) { fail FabError.lot_exists(name) }
   route = @routes.get(route_name) else fail FabError.unknown_route(route_name)
   if wafers.is_empty() { fail FabError.no_wafers }

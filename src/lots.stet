@@ -24,6 +24,9 @@ pub type Lot {
     every wait in wafer.waits { @route.limits.has(wait.limit) }
   }
 
+  // It has a beginning just when it's in a step.
+  claim (@step_began is none) == (@place.in_step is none)
+
   // Its place shows whether it's off its route, except in what may be the last of its rework steps.
   claim if @place.in_step is none or not @place.detour.is_empty() {
     @is_off_route == not @place.detour.is_empty()
@@ -95,7 +98,7 @@ internal fn Lot.place_after(self, move: Move) -> Place {
 // Whether the move could be made from where the lot is, rightly or wrongly.
 pub spec fn Lot.offers(self, move: Move) -> Bool {
   match move {
-    :begin(step) => @place.in_step is none and @steps_ahead(@place).first() == step
+    :begin(step) => @place.in_step is none and @route.steps_ahead(@place).first() == step
     :finish(step) => @place.in_step == step
     :rework(name) => @place.in_step is none and any rework in @route.loops {
       rework.name == name and @route.is_open(@place.position, rework)
@@ -108,7 +111,7 @@ pub spec fn Lot.offers(self, move: Move) -> Bool {
 pub spec fn Lot.leads_to(self, move: Move, after: Place) -> Bool {
   match move {
     :begin(step) => after.in_step == step
-      and @steps_ahead(@place) == [step] + @steps_ahead(after)
+      and @route.steps_ahead(@place) == [step] + @route.steps_ahead(after)
       and after.position == @place.position + if @place.detour.is_empty() { 1 } else { 0 }
     :finish(_) => after == Place { ..@place, in_step: none }
     :rework(name) => after.in_step is none and every rework in @route.loops {
@@ -119,10 +122,6 @@ pub spec fn Lot.leads_to(self, move: Move, after: Place) -> Bool {
       }
     }
   }
-}
-
-spec fn Lot.steps_ahead(self, place: Place) -> [Text] {
-  place.detour + @route.steps_from(place.position)
 }
 
 fn Lot.check_between_steps(self) {
@@ -142,6 +141,10 @@ internal fn Lot.make_move(edit self, move: Move, now: Moment) {
   claim if succeeds {
     @is_off_route
       == ((old @is_off_route or move is :rework(_)) and not (old self).rejoins(move, @place))
+  }
+
+  claim if succeeds {
+    @step_began == if move is :begin(_) { some(now) } else { none }
   }
 
   claim identical(@route, old @route) and identical(@holds, old @holds)

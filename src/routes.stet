@@ -46,15 +46,17 @@ pub type Route {
 
   // The saved ranges are those that the loops' steps give.
   claim every rework in @loops {
-    @loop_ranges.get(rework.name) is some((first, last))
-      and @steps.find(rework.back_to) == first
-      and if rework.until is some(step) { @steps.find(step) == last } else { last == @steps.size }
+    @loop_ranges.get(rework.name) is some(range) and is_range_of(rework, range, @steps)
   }
 
   // So are the saved positions of the limits' steps.
   claim @limit_steps.size == @limits.size and every i, limit in @limits {
     @limit_steps[i] == (@steps.find(limit.from), @steps.find(limit.to))
   }
+
+  // And so are those of all its steps, and the times before each.
+  claim are_positions(@step_positions, @steps)
+  claim are_running_totals(@times_before, @steps, @step_times)
 
   // The same loops, sorted by where they go back to and then by where they close.
   claim every rework in @loops { @loops_latest_first.has(rework) }
@@ -69,6 +71,28 @@ spec fn are_distinct(names: [Text]) -> Bool {
   every i in 0..names.size {
     every j in 0..i { names[i] != names[j] }
   }
+}
+
+spec fn is_range_of(rework: ReworkLoop, range: (Size, Size), steps: [Text]) -> Bool {
+  (first, last) = range
+  steps.find(rework.back_to) == first
+    and if rework.until is some(step) { steps.find(step) == last } else { last == steps.size }
+}
+
+spec fn are_positions(positions: Map<Text, Size>, steps: [Text]) -> Bool {
+  opaque
+  every step: Text { positions.get(step) == steps.find(step) }
+}
+
+spec fn are_running_totals(totals: [Micros], steps: [Text], step_times: Map<Text, Span>) -> Bool {
+  opaque
+  totals.size == steps.size + 1
+    and every i, total in totals { total == total_time(steps[..i], step_times) }
+}
+
+// How many microseconds the steps take, one after another.
+pub spec fn total_time(steps: [Text], step_times: Map<Text, Span>) -> Int {
+  steps.sum(step => if step_times.get(step) is some(time) { time.micros() } else { 0 })
 }
 
 pub type RouteError =
@@ -120,7 +144,11 @@ pub fn Route.new(
   check_distinct(loops.map(rework => rework.name))
 
   var paths: List<List<Text>> = [copy steps], loop_ranges = Map<Text, (Size, Size)>()
-  for rework in loops {
+  for done, rework in loops {
+    invariant every earlier in loops[..done] {
+      loop_ranges.get(earlier.name) is some(range) and is_range_of(earlier, range, steps)
+    }
+
     (first, last) = loop_range(steps, rework)
     loop_ranges[rework.name] = (first, last)
     paths.push(rework.steps + steps[first..])
@@ -148,12 +176,17 @@ pub fn Route.new(
 }
 
 fn positions_of(steps: [Text]) -> Map<Text, Size> {
+  proved require are_distinct(steps)
+  claim are_positions(result, steps)
+
   var positions = Map<Text, Size>()
   for position, step in steps { positions[step] = position }
   positions
 }
 
 fn running_totals(steps: [Text], step_times: Map<Text, Span>) -> List<Micros> {
+  claim are_running_totals(result, steps, step_times)
+
   var totals: List<Micros> = [0]
   for position, step in steps { totals.push(totals[position] + micros_for(step, step_times)) }
   totals
@@ -245,8 +278,14 @@ pub fn Route.next_step(self, place: Place) -> Text? {
 // How long the steps take that a lot has yet to begin before it next begins this one. None if it
 // isn't ahead. It's asked for every limit and loop of every lot, so it doesn't walk the route.
 internal fn Route.time_until(self, place: Place, step: Str) -> Micros? {
+  claim (result is not none) == @steps_ahead(place).has(step)
+  claim if result is some(time) { time == @time_before(place, step) }
+
   var detour_time: Micros = 0
-  for other in place.detour {
+  for done, other in place.detour {
+    invariant detour_time == total_time(place.detour[..done], @step_times)
+    invariant not place.detour[..done].has(step)
+
     if other == step { return detour_time }
     detour_time += micros_for(other, @step_times)
   }
@@ -303,8 +342,17 @@ pub spec fn Route.is_inside(self, position: Size, limit: Limit) -> Bool {
 }
 
 // The route's own steps, from this position to the end.
-pub spec fn Route.steps_from(self, position: Size) -> [Text] {
-  @steps[min(position, @steps.size)..]
+spec fn Route.steps_from(self, position: Size) -> [Text] { @steps[min(position, @steps.size)..] }
+
+// The steps that a lot has yet to begin, in order.
+pub spec fn Route.steps_ahead(self, place: Place) -> [Text] {
+  place.detour + @steps_from(place.position)
+}
+
+// How many microseconds those take, up to the first that has this name.
+pub spec fn Route.time_before(self, place: Place, step: Str) -> Int {
+  ahead = @steps_ahead(place)
+  total_time(ahead[..ahead.find(step) else ahead.size], @step_times)
 }
 
 // Some series of these loops, each of them open in its turn, takes a lot from `start` to `end`.
