@@ -5,6 +5,8 @@ import ./routes { Limit, Micros, Place, ReworkLoop, Route, Span, micros_for }
 import ./verdicts
 import ./wafers { Wait }
 
+part start_by_is_exact
+
 pub data Forecast {
   step_end: Moment?,   // when the step that the lot is in will end, or none if it's between steps
   start_by: StartBy?,  // none if no clock is running
@@ -26,10 +28,25 @@ pub data ReworkForecast {
 
 // `moves` are those that the lot may make now, which are too slow to work out twice.
 internal fn Forecast.new(lot: Lot, moves: [Move], now: Moment) -> Forecast {
+  // **Start by.** A lot that sets off by then and never waits meets every running clock, and one
+  // that sets off any later misses one.
+  claim is_start_by(result.start_by, lot, lot.place, [])
+
+  // **Reworks.** The same goes for a lot that's just been sent around a loop, and each limit that
+  // it would then be too late to waive is named.
+  claim every forecast in result.reworks {
+    any rework in lot.route.loops {
+      rework.name == forecast.loop_name
+        and lot.route.after_rework(lot.place, rework) is some(place)
+        and is_start_by(forecast.start_by, lot, place, rework.repairs)
+        and are_too_long(forecast.too_long_to_waive, lot, place, rework.repairs, now)
+    }
+  }
+
   clocks = limit_clocks(lot)
   Forecast {
     step_end: step_end(lot, now),
-    start_by: start_by(lot.route, lot.place, clocks),
+    start_by: start_by(lot, lot.place, clocks),
     reworks: loops_to_forecast(lot, moves, now)
       .map(rework => if_reworked(lot, rework, clocks, now)),
   }
@@ -50,18 +67,20 @@ fn loops_to_forecast(lot: Lot, moves: [Move], now: Moment) -> List<ReworkLoop> {
 }
 
 fn if_reworked(lot: Lot, rework: ReworkLoop, clocks: [LimitClock], now: Moment) -> ReworkForecast {
+  proved require stands_for(clocks, lot, [])
+  claim result.loop_name == rework.name
+  claim lot.route.after_rework(lot.place, rework) is some(after)
+    and is_start_by(result.start_by, lot, after, rework.repairs)
+    and are_too_long(result.too_long_to_waive, lot, after, rework.repairs, now)
+
   place = lot.route.after_rework(lot.place, rework) else panic("the lot may take the loop")
   repaired = Set.of(rework.repairs)
   running = clocks.filter(clock => not repaired.has(clock.limit.name))
-  too_long = running.filter(clock => {
-    arrival = now.micros() + time_to_reach(lot.route, place, clock.limit)
-    overrun_at(arrival, clock.limit, clock.started) > clock.limit.max_waiver.micros()
-  })
-
+  prove stands_for(running, lot, rework.repairs)
   ReworkForecast {
     loop_name: rework.name,
-    start_by: start_by(lot.route, place, running),
-    too_long_to_waive: too_long.map(clock => copy clock.limit.name),
+    start_by: start_by(lot, place, running),
+    too_long_to_waive: too_long_to_waive(lot, place, running, now),
   }
 }
 
@@ -76,22 +95,51 @@ data LimitClock {
 fn limit_clocks(lot: Lot) -> List<LimitClock> {
   from lot
 
+  claim stands_for(result, lot, [])
+
+  earliest = earliest_times(lot)
+  var clocks = List<LimitClock>()
+  for done, limit in lot.route.limits {
+    invariant every clock in clocks {
+      lot.route.limits.has(clock.limit)
+        and earliest.get(clock.limit.name) == (clock.deadline, clock.started)
+    }
+
+    invariant every earlier in lot.route.limits[..done] {
+      if earliest.has(earlier.name) {
+        any clock in clocks { clock.limit == earlier }
+      }
+    }
+
+    (deadline, started) = earliest.get(limit.name) else continue
+    clocks.push(LimitClock { limit, deadline, started })
+  }
+
+  clocks
+}
+
+// The earliest deadline and start of each limit's running clocks, by its name.
+fn earliest_times(lot: Lot) -> Map<Text, (Micros, Moment)> {
+  claim every wafer in lot.wafers { covers(result, wafer.waits) }
+  claim every limit, times in result { are_from(lot, limit, times) }
+
   var earliest = Map<Text, (Micros, Moment)>()
-  for wafer in lot.wafers {
-    for wait in wafer.waits {
+  for wafers_done, wafer in lot.wafers {
+    invariant every earlier in lot.wafers[..wafers_done] { covers(earliest, earlier.waits) }
+    invariant every limit, times in earliest { are_from(lot, limit, times) }
+
+    for done, wait in wafer.waits {
+      invariant every earlier in lot.wafers[..wafers_done] { covers(earliest, earlier.waits) }
+      invariant covers(earliest, wafer.waits[..done])
+      invariant every limit, times in earliest { are_from(lot, limit, times) }
+
       if wait.stopped is not none { continue }
       edit times = earliest.get_or_insert(wait.limit.name, (deadline_of(wait), wait.started))
       times = (min(times.0, deadline_of(wait)), min(times.1, wait.started))
     }
   }
 
-  var clocks = List<LimitClock>()
-  for limit in lot.route.limits {
-    (deadline, started) = earliest.get(limit.name) else continue
-    clocks.push(LimitClock { limit, deadline, started })
-  }
-
-  clocks
+  earliest
 }
 
 fn deadline_of(wait: Wait) -> Micros {
@@ -104,14 +152,43 @@ fn overrun_at(arrival: Micros, limit: Limit, started: Moment) -> Micros {
 }
 
 // A tie goes to the first of the clocks.
-fn start_by(route: Route, place: Place, clocks: [LimitClock]) -> StartBy? {
-  times = clocks.map(clock => clock.deadline - time_to_reach(route, place, clock.limit))
+fn start_by(lot: Lot, place: Place, clocks: [LimitClock]) -> StartBy? {
+  claim every repairs: List<Text> {
+    if stands_for(clocks, lot, repairs) { is_start_by(result, lot, place, repairs) }
+  }
+
+  times = clocks.map(clock => clock.deadline - time_to_reach(lot.route, place, clock.limit))
   first = try times.find_min_by(time => time)
   StartBy { at: moment_at(times[first]), limit: clocks[first].limit.name }
 }
 
+// The limits that would go further over than may be waived, if the lot set off from `place` now.
+fn too_long_to_waive(lot: Lot, place: Place, clocks: [LimitClock], now: Moment) -> List<Text> {
+  claim every repairs: List<Text> {
+    if stands_for(clocks, lot, repairs) { are_too_long(result, lot, place, repairs, now) }
+  }
+
+  var limits = List<Text>()
+  for done, clock in clocks {
+    invariant every name: Text {
+      limits.has(name) == any earlier in clocks[..done] {
+        earlier.limit.name == name and is_too_long(lot.route, place, earlier, now)
+      }
+    }
+
+    arrival = now.micros() + time_to_reach(lot.route, place, clock.limit)
+    if overrun_at(arrival, clock.limit, clock.started) > clock.limit.max_waiver.micros() {
+      limits.push(clock.limit.name)
+    }
+  }
+
+  limits
+}
+
 // How long the steps take before the one that stops a running clock.
 fn time_to_reach(route: Route, place: Place, limit: Limit) -> Micros {
+  claim route.steps_ahead(place).has(limit.to) and result == route.time_before(place, limit.to)
+
   route.time_until(place, limit.to) else panic("a route is refused if a clock could never stop")
 }
 
@@ -121,6 +198,19 @@ pub data Miss { overrun: Span, is_too_long_to_waive: Bool }
 // None unless this is a running clock whose second step the lot can't reach until after both now
 // and its deadline.
 pub fn miss_at_best(lot: Lot, wait: Wait, now: Moment) -> Miss? {
+  // **Clocks that can't be met.** One is given just when even the soonest start is too late for it.
+  spec start = max(step_end_micros(lot) else now.micros(), now.micros())
+  spec overrun_at_best = overrun_from(lot.route, lot.place, wait, start)
+  claim (result is not none)
+    == (wait.stopped is none
+      and lot.route.steps_ahead(lot.place).has(wait.limit.to)
+      and not is_met(lot.route, lot.place, wait, start)
+      and start + lot.route.time_before(lot.place, wait.limit.to) > now.micros())
+  claim if result is some(miss) {
+    miss.overrun.micros() == min(overrun_at_best, 2 * last_micros)
+      and miss.is_too_long_to_waive == (overrun_at_best > wait.limit.max_waiver.micros())
+  }
+
   if wait.stopped is not none { return none }
   arrival = ready_at(lot, now) + (try lot.route.time_until(lot.place, wait.limit.to))
   if arrival <= max(now.micros(), deadline_of(wait)) { return none }

@@ -1,0 +1,127 @@
+// What a forecast means, in terms of each wafer's own clocks and of a walk through the steps ahead.
+// Times here are exact numbers of microseconds.
+part of forecasts
+
+// Setting off from `place` at `start` and never waiting, the lot is in time for this clock.
+spec fn is_met(route: Route, place: Place, wait: Wait, start: Int) -> Bool {
+  route.steps_ahead(place).has(wait.limit.to)
+    and overrun_from(route, place, wait, start) <= wait.waived.micros()
+}
+
+spec fn overrun_from(route: Route, place: Place, wait: Wait, start: Int) -> Int {
+  waited = start + route.time_before(place, wait.limit.to) - wait.started.micros()
+  waited - wait.limit.max_wait.micros()
+}
+
+// When the step that the lot is in will have had its time.
+spec fn step_end_micros(lot: Lot) -> Int? {
+  (some(step), some(began)) = (lot.place.in_step, lot.step_began) else return none
+  began.micros() + routes.total_time([step], lot.route.step_times)
+}
+
+spec fn is_counted(wait: Wait, repairs: [Text]) -> Bool {
+  wait.stopped is none and not repairs.has(wait.limit.name)
+}
+
+// Setting off then meets every clock that's counted, and any later misses one of the limit that's
+// named. If there's no time, no clock is counted.
+spec fn is_start_by(start_by: StartBy?, lot: Lot, place: Place, repairs: [Text]) -> Bool {
+  start = start_by else return every wafer in lot.wafers {
+    every wait in wafer.waits { not is_counted(wait, repairs) }
+  }
+
+  at = start.at.micros()
+  is_soon_enough = every wafer in lot.wafers {
+    every wait in wafer.waits {
+      if is_counted(wait, repairs) { is_met(lot.route, place, wait, at) }
+    }
+  }
+
+  is_last_chance = any wafer in lot.wafers {
+    any wait in wafer.waits {
+      is_counted(wait, repairs)
+        and wait.limit.name == start.limit
+        and (at == last_micros
+          or overrun_from(lot.route, place, wait, at + 1) > wait.waived.micros())
+    }
+  }
+
+  (is_soon_enough or at == -last_micros) and is_last_chance
+}
+
+// A Moment goes this far each side of 1970, and a start-by time that's further off stops there.
+const last_micros = 1 << 59
+
+// The limits are just those with a clock that's counted and would go further over than may be
+// waived.
+spec fn are_too_long(limits: [Text], lot: Lot, place: Place, repairs: [Text], now: Moment) -> Bool {
+  every name: Text {
+    limits.has(name) == any wafer in lot.wafers {
+      any wait in wafer.waits {
+        is_counted(wait, repairs)
+          and wait.limit.name == name
+          and overrun_from(lot.route, place, wait, now.micros()) > wait.limit.max_waiver.micros()
+      }
+    }
+  }
+}
+
+// Each wait that's counted has its limit's clock, and each clock has the earliest of their times.
+spec fn stands_for(clocks: [LimitClock], lot: Lot, repairs: [Text]) -> Bool {
+  has_every_limit = every wafer in lot.wafers {
+    every wait in wafer.waits {
+      if is_counted(wait, repairs) {
+        any clock in clocks {
+          clock.limit == wait.limit
+            and clock.deadline <= deadline_of(wait)
+            and clock.started <= wait.started
+        }
+      }
+    }
+  }
+
+  has_every_limit and every clock in clocks {
+    lot.route.limits.has(clock.limit)
+      and not repairs.has(clock.limit.name)
+      and are_from(lot, clock.limit.name, (clock.deadline, clock.started))
+  }
+}
+
+// The deadline and the start are each that of one of the lot's running clocks for the limit.
+spec fn are_from(lot: Lot, limit: Text, times: (Micros, Moment)) -> Bool {
+  has_deadline = any wafer in lot.wafers {
+    any wait in wafer.waits {
+      wait.stopped is none and wait.limit.name == limit and deadline_of(wait) == times.0
+    }
+  }
+
+  has_deadline and any wafer in lot.wafers {
+    any wait in wafer.waits {
+      wait.stopped is none and wait.limit.name == limit and wait.started == times.1
+    }
+  }
+}
+
+// Each running clock's limit has a deadline and a start that are no later than its own.
+spec fn covers(earliest: Map<Text, (Micros, Moment)>, waits: [Wait]) -> Bool {
+  every wait in waits {
+    if wait.stopped is none {
+      earliest.get(wait.limit.name) is some(times)
+        and times.0 <= deadline_of(wait)
+        and times.1 <= wait.started
+    }
+  }
+}
+
+spec fn is_too_long(route: Route, place: Place, clock: LimitClock, now: Moment) -> Bool {
+  waited = now.micros() + route.time_before(place, clock.limit.to) - clock.started.micros()
+  waited > clock.limit.max_wait.micros() + clock.limit.max_waiver.micros()
+}
+
+// With no step times, a lot's start-by time is its deadline.
+pub proof fn untimed_start_is_deadline(lot: Lot, forecast: Forecast) {
+  require lot.route.step_times.is_empty() and is_start_by(forecast.start_by, lot, lot.place, [])
+  claim forecast.start_by?.at == lot.deadline()
+
+  prove every step: Text { lot.route.time_before(lot.place, step) == 0 }
+}
