@@ -3,7 +3,7 @@ import ./lots { Lot, LotError, Move }
 import ./routes { ReworkLoop, Route }
 import ./wafers { Wafer, Wait, Waiver }
 
-part scrap_is_final
+part scrap_is_final, times_only_advise
 
 // From the mildest to the worst.
 pub type Need = nothing | waiver | rework | scrap
