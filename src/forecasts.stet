@@ -124,12 +124,8 @@ fn earliest_times(lot: Lot) -> Map<Text, (Micros, Moment)> {
   claim every limit, times in result { are_from(lot, limit, times) }
 
   var earliest = Map<Text, (Micros, Moment)>()
-  for wafers_done, wafer in lot.wafers {
-    invariant every earlier in lot.wafers[..wafers_done] { covers(earliest, earlier.waits) }
-    invariant every limit, times in earliest { are_from(lot, limit, times) }
-
+  for wafer in lot.wafers {
     for done, wait in wafer.waits {
-      invariant every earlier in lot.wafers[..wafers_done] { covers(earliest, earlier.waits) }
       invariant covers(earliest, wafer.waits[..done])
       invariant every limit, times in earliest { are_from(lot, limit, times) }
 

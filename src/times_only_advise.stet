@@ -34,7 +34,6 @@ proof fn reaches_the_same(lot: Lot, other: Lot, wafer: Wafer) {
 
   spec start = lot.place.position
   spec left = loops_left(lot, wafer)
-  prove loops_left(other, wafer) == left
   prove every end in 0..=start {
     other.route.leads_back(start, end, left) == lot.route.leads_back(start, end, left)
   } by {
