@@ -62,19 +62,10 @@
   the lot's name. On a route with no step times, a lot's start-by time is its deadline.
 - A step has one time, whether it's met on the route or in a `via` list. A route has step times as soon
   as it has a `takes` line, even if they're all `0s`.
-- A route is refused if the steps between a limit's two steps take longer than its `within`, along the
-  route, or along one loop's `via` steps and on from its `back-to`. If the first step comes twice, they're
-  counted from the earlier, since repeating it doesn't reset the clock.
-- At best, a lot ends its step at its beginning plus its time, or now if that's later, and then never
-  waits. A split keeps the step's beginning, and a merge takes the later of the two.
-- A running clock's start-by time is its deadline, less the times of the steps that the lot has yet to
-  begin before it next begins the limit's second step. A lot's is the earliest, and a tie goes to the
-  route's first limit.
-- A clock's line gives its overrun at best if the lot can't reach its second step until after both now
-  and its deadline.
-- Each rework that the lot may take, or might but for holds, is given the start-by time that it would
-  leave, and the limits that it would put beyond a waiver. Only clocks that are already running, and
-  that the loop doesn't repair, are counted.
+- If a loop's path has a limit's first step twice, the steps that have to fit inside the limit are counted
+  from the earlier, since repeating the step doesn't reset the clock.
+- A time that a timestamp can't show is printed as "a time after the year 9999" or "a time before the
+  year 0".
 - A limit's name can't begin with `#`, even in a route that's built from values. `#3#1` and `#1,#2` are
   refused, like any word that begins with `#` and goes on with more than digits.
 - Lines end with LF or CR LF. One that has a CR inside it is refused, even in a comment.

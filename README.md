@@ -2,7 +2,8 @@
 A library that replays factory lots through steps with overlapping waiting limits, and a small
 command that drives it. It keeps each wafer's clocks, overruns and reworks through splits, merges and
 holds. For each lot it says what it may do next, how long it has left, and whether it needs a waiver,
-rework or scrapping. NOTES.md has the decisions that were made where SPEC.md is silent.
+rework or scrapping. Given the steps' times, it also says when each lot must start. NOTES.md has the
+decisions that were made where SPEC.md is silent.
 
 ## The command
 `stet build` writes the program to tmp/main. Then:
@@ -60,6 +61,39 @@ limit. So a wafer that was just cleaned again can be marked for scrap by the clo
 whichever loop the lot is on, so `strip` to `coat1` is refused if another loop goes through `strip` to a
 later step. Call them `strip1` and `strip2`.
 
+### Step times
+A route may have `takes` lines, anywhere in it, with pairs of a step and its shortest time:
+
+      takes clean 30m coat 30m expose 1h develop 30m inspect 1h strip 2h
+
+A `via` step may have one, and a step without one takes no time. An unknown step, a step given twice
+and a missing or bad length are refused. So is a route where the steps between a limit's two steps take
+longer than its `within`, along the route itself, or along one loop's `via` steps and on from its `back-to`.
+
+Step times only advise, and a route with no `takes` gets none of what they add to the report:
+
+    Lot A on litho, waiting for coat
+      needs     nothing
+      deadline  2027-01-08T18:30:00Z (50m left)
+      start by  2027-01-08T15:30:00Z (2h10m ago) for surface
+      may       begin coat, or rework recoat
+      if rework recoat: start by 2027-01-08T13:30:00Z (4h10m ago) for surface; too long to waive: surface
+      W1: good
+        surface: begin etch by 2027-01-08T18:30:00Z (50m left); at best 2h10m over, too long to waive
+
+- **At best,** a lot ends the step that it's in at its beginning plus its time, or now if that's later,
+  and then runs its rework steps and its route without waiting. Holds and needs are ignored. A split
+  keeps the step's beginning, and a merge takes the later one.
+- **`start by`** is the last time at which the lot can begin its next step and still meet every clock
+  that's running: a clock's deadline, with any waiver, less the times of the steps still to begin before
+  the limit's second step. A tie goes to the route's first limit. If the lot's step will end later than
+  both that time and now, the line ends with `; in expose until 2027-01-08T17:10:00Z`.
+- **`at best`** ends a running clock's line if the lot can't reach its second step until after both now
+  and its deadline. It gives the whole overrun, waived or not, and says if that exceeds `waivable`.
+- **`if rework`** is given for each rework that `may` lists, or would but for holds. It has the start-by
+  time if the lot took the loop now, or `no deadline`, and any limits that would then exceed `waivable`.
+  It counts only the clocks that are already running and that the loop doesn't repair.
+
 ### History
 Each line is `TIME LOT ACTION`, in order of time, with a time such as `2027-01-08T06:00:00Z` or
 `2027-01-08T14:00:00+08:00`. In both files, a `#` that begins a line or stands alone starts a comment.
@@ -103,6 +137,10 @@ pub fn status_after(routes: Str, history: Str, lot: Str, now: Moment) -> Status 
 before it's made, look in the status's `moves`, or ask `objections_to`, which lists every reason why
 not. A breach has the same list in its `objections`.
 
+Step times are an optional last argument of `Route`, as a map from each step to its time. A status's
+`forecast` has the lot's `start_by`, its `step_end` and its `reworks`, and `miss_at_best` gives a clock's
+overrun at best. On a route with no step times, `start_by` is the deadline and `reworks` is empty.
+
 ## What's proved
 These hold for every route and every event that's given to `Fab.apply`. They're about calls that
 return, and don't rule out a crash or running out of memory.
@@ -139,9 +177,25 @@ return, and don't rule out a crash or running out of memory.
   then takes that mark off.
 - An event is refused just when it's out of order, can't have happened or is an invalid waiver. It then
   changes nothing, and no event changes a lot that it doesn't name.
+- A lot that begins its next step by its start-by time, and then runs each step in its time without
+  waiting, meets the deadline of every clock now running on its wafers. Beginning any later misses one
+  of the limit that's named. It has no such time just when no clock is running, and with no step times
+  it's the deadline. A time more than 18,000 years from 1970 is cut off there. Which limit wins a tie is
+  only tested.
+- The same goes for each rework's start-by time, among the running clocks that it doesn't repair, and it
+  names just the limits that would then be too long to waive. Which reworks are listed is only tested,
+  as is naming each limit once and in order.
+- A step's beginning is the time of its `begin`. A split gives it to both lots, a merge takes the later,
+  and nothing else changes it until the step is finished.
+- `miss_at_best` gives an overrun just when a running clock's second step is ahead, and can't be reached
+  until after both now and the deadline. That's the whole overrun, up to 36,000 years, and it's called
+  too long to waive just when it is.
+- Two lots that differ only in their routes' step times have the same deadline and needs, the same moves
+  open to them, and are equally fit to continue. That they're allowed the same reworks, and that a whole
+  history gets the same breaches, refusals and exit code, is only tested.
 - The report has a heading for every lot, followed by that lot's own need, deadline and moves. It says
   that an engineer is needed just when some lot needs one. The words and times in those lines are only
-  tested, as is turning that answer into an exit code.
+  tested, as are the lines and notes that step times add, and turning that answer into an exit code.
 - Below those lines, the report names each of the lot's wafers, followed by a line for every one of its
   running clocks and overruns. That line has the limit's name, the length of any overrun and any
   deadline that's still ahead. How lengths and deadlines are written is only tested.
@@ -149,8 +203,9 @@ return, and don't rule out a crash or running out of memory.
 ## What's only tested
 Random routes and histories are replayed beside a plain model, which calls nothing in the library.
 After every event, the two have to agree on what's accepted, where each wafer is, its holds, reworks,
-total overrun and need, each lot's deadline and moves, and the breaches. The report is compared too,
-from time to time. That checks much of the above a second way, as well as the first four of these:
+total overrun and need, each lot's deadline, start-by time, step's end and moves, and the breaches. The
+report is compared too, from time to time. That checks much of the above a second way, as well as the
+first four of these:
 
 - That a rework is offered whenever it may be, and isn't if it would leave a wafer beyond saving, and
   that a wafer which needs rework is really saved by the reworks that are offered.
@@ -158,11 +213,14 @@ from time to time. That checks much of the above a second way, as well as the fi
 - The order of the report's lots, and the holds and each wafer's need and remedies in it, and the
   order and words of each wafer's clocks and overruns.
 - Each breach's line in the report.
+- That step times only advise. Random histories are replayed both with and without them.
 - The report's list of scrapped wafers, which has examples.
 - Which routes are refused. For clocks that would never stop, small routes are compared with a walk
-  through their moves. The rest have examples.
+  through their moves, and so are those whose steps take too long for a limit. The rest have examples.
 - Reading the two files, and the command, with `--at` and its exit codes.
 - Adding the library to another project, and the example above.
 - Size. test/large.sh replays 480,000 events for 10,000 wafers. That took 0.3 s, or 7 s and 900 MB
   when every wafer overran all 200 limits. test/loops.sh leaves 400 lots late with up to 100 loops open
-  to each, which took about 2 s. Both at once, which no test tries, took 14 s.
+  to each, which took about 2 s. Both at once, which no test tries, took 14 s. Step times add up to a
+  quarter, except that a late lot on hold then costs as much as one that isn't, up to twice as
+  much, since its reworks have to be judged.
