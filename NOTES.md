@@ -1,9 +1,15 @@
 # Notes
 
 ## Open questions
-1. **Should lots with the same need and start-by time be listed by deadline?** The ticket says "ties as
-   today", and ties went by the lot's name, so they still do. The alternative is by deadline, and then
-   by name.
+1. **Does the time in a cancelled step count against the limits that end at it?** The ticket doesn't
+   say. The tool never touched the wafers, and rule 9 needs those clocks running, so they run on from
+   their first start, as if the step hadn't been begun. The alternative is to leave out the time in the
+   tool, which would give each wafer that much longer.
+2. **Where does a cancel leave a lot whose wafers began the step from different places?** A lot in its
+   last rework step can merge with one in the route's step of the same name, and they had different
+   reworks open. By rule 8 the step stays a rework step, now for the whole lot, which has the reworks
+   that the reworked wafers had. Splitting them again before the cancel gives each part its own. The
+   alternative is to refuse that cancel until they're split.
 
 ## Rules that must always hold
 1. Splitting or merging a lot never resets a wafer's clocks, overruns or rework count, and never
@@ -24,6 +30,9 @@
     waiting, meets the deadline of every clock now running on its wafers. Beginning any later misses one.
 13. Step times only advise. On an accepted route they never change a need, a deadline, what a lot may
     do, a breach, which events are refused or the exit code.
+14. A cancelled step is still to do. No wafer gets past it without beginning it again and finishing it.
+15. A cancel never resets a clock, or forgives an overrun or a rework.
+16. A history with no cancel gets the same answer as it did before there were cancels.
 
 ## Other rules
 - A move that shouldn't have been made is replayed, and listed as a breach. Only an event that can't
@@ -36,6 +45,15 @@
   among its moves.
 - A lot may always finish the step that it's in, even on hold. A hold stops it from beginning a step
   or a rework, but not from being split, merged, waived or scrapped.
+- A cancel is refused unless the lot is in that step. It leaves the lot waiting for the step, with the
+  reworks that were open there, and starts no limit. A rework step is next again, and its rework still counts.
+- A cancel may be recorded on hold, is never a breach and is never listed as a move. Holds, waivers and
+  earlier breaches stay. Each part of a lot that was split in the step cancels or finishes by itself.
+- A clock that a cancel sets running again keeps its start, its number and its place in the list, and
+  any waiver, even one that was given during the step.
+- A need doesn't count on a cancel. So a wafer that needs scrapping because its step has closed a loop
+  may only need rework once that step is cancelled.
+- A step that's begun again takes its time from the latest `begin`.
 - A lot can have several holds, and a release lifts only the one that it names. A split gives them to
   both lots, and a merge keeps those of both.
 - Lots merge only on the same route, at the same step, with the same rework steps still to do.
