@@ -8,13 +8,14 @@ pub type Lot {
   pub readonly place: Place = Place {},
   pub readonly step_began: Moment? = none,  // when it began the step that it's in
   pub readonly holds: Set<Text> = Set(),
-  internal readonly is_off_route: Bool = false,  // whether it has rework steps left to finish
 }
   // **No wait goes untimed.** On its route, a wafer between a limit's steps has that clock running.
-  claim if not @is_off_route {
+  claim every wafer in @wafers {
     every limit in @route.limits {
-      if @route.is_inside(@place.position, limit) and @place.in_step != limit.from {
-        every wafer in @wafers { is_timing(wafer.waits, limit) }
+      if not wafer.is_off_route
+          and @route.is_inside(@place.position, limit)
+          and @place.in_step != limit.from {
+        is_timing(wafer.waits, limit)
       }
     }
   }
@@ -27,9 +28,11 @@ pub type Lot {
   // It has a beginning just when it's in a step.
   claim (@step_began is none) == (@place.in_step is none)
 
-  // Its place shows whether it's off its route, except in what may be the last of its rework steps.
+  // Its place shows whether its wafers are off their route, except in a step with no rework steps
+  // to follow. That may be the last rework step of some, and a route step of the same name for
+  // others.
   claim if @place.in_step is none or not @place.detour.is_empty() {
-    @is_off_route == not @place.detour.is_empty()
+    every wafer in @wafers { wafer.is_off_route == not @place.detour.is_empty() }
   }
 
 pub type Move = begin(step: Text) | finish(step: Text) | rework(loop_name: Text)
@@ -139,8 +142,10 @@ internal fn Lot.make_move(edit self, move: Move, now: Moment) {
   claim if succeeds { (old self).leads_to(move, @place) }
   claim if succeeds { (old self).moves_every_wafer(move, self, now) }
   claim if succeeds {
-    @is_off_route
-      == ((old @is_off_route or move is :rework(_)) and not (old self).rejoins(move, @place))
+    every i, wafer in old @wafers {
+      @wafers[i].is_off_route
+        == ((wafer.is_off_route or move is :rework(_)) and not (old self).rejoins(move, @place))
+    }
   }
 
   claim if succeeds {
@@ -154,7 +159,9 @@ internal fn Lot.make_move(edit self, move: Move, now: Moment) {
     :begin(step) => {
       // Any limit that the lot is still inside doesn't end here, so its clock runs on.
       prove every limit in @route.limits {
-        if not @is_off_route and @route.is_inside(place.position, limit) and limit.from != step {
+        if @place.detour.is_empty()
+            and @route.is_inside(place.position, limit)
+            and limit.from != step {
           @route.is_inside(@place.position, limit) and limit.to != step
         }
       }
@@ -165,19 +172,23 @@ internal fn Lot.make_move(edit self, move: Move, now: Moment) {
     :rework(name) => {
       rework = copy @loop_named(name)
       for edit wafer in @wafers { wafer.rework(rework, now) }
-      @is_off_route = true
     }
   }
 
   if move is not :begin(_) {
-    rejoins = @is_off_route and place.detour.is_empty()
+    rejoins = place.detour.is_empty() and @is_off_route()
     start_clocks(edit @wafers, @route, move, if rejoins { place.position } else { none }, now)
-    if rejoins { @is_off_route = false }
+    if rejoins {
+      for edit wafer in @wafers { wafer.rejoin_route() }
+    }
   }
 
   @place = place
   @step_began = if move is :begin(_) { now } else { none }
 }
+
+// Whether any of its wafers has rework steps left to finish.
+internal fn Lot.is_off_route(self) -> Bool { @wafers.any(wafer => wafer.is_off_route) }
 
 // One pass starts the clocks of a finished step and of a rejoined route, to keep the route's order.
 fn start_clocks(edit wafers: List<Wafer>, route: Route, move: Move, rejoined: Size?, now: Moment) {
@@ -201,7 +212,7 @@ spec fn limits_started(route: Route, move: Move, rejoined: Size?) -> [Limit] {
 
 // A lot rejoins its route with the move that leaves it no rework steps to finish.
 spec fn Lot.rejoins(self, move: Move, after: Place) -> Bool {
-  (@is_off_route or move is :rework(_)) and after.in_step is none and after.detour.is_empty()
+  (@is_off_route() or move is :rework(_)) and after.in_step is none and after.detour.is_empty()
 }
 
 pub spec fn Lot.limits_started_by(self, move: Move, after: Place) -> [Limit] {
@@ -244,14 +255,7 @@ internal fn Lot.split(edit self, names: Set<Text>) -> Lot {
 
   leaving = @wafers.filter(wafer => names.has(wafer.name))
   @wafers.retain(wafer => not names.has(wafer.name))
-  Lot {
-    route: @route,
-    wafers: leaving,
-    place: @place,
-    step_began: @step_began,
-    holds: @holds,
-    is_off_route: @is_off_route,
-  }
+  Lot { route: @route, wafers: leaving, place: @place, step_began: @step_began, holds: @holds }
 }
 
 // Removes the named wafers, which may be all of them, and returns them.
@@ -268,14 +272,11 @@ internal fn Lot.merged_with(self, other: Lot) -> Lot {
 
   if other.route.name != @route.name or other.place != @place { fail LotError.different_places }
 
-  // One of them may be in its last rework step, and the other in a route step of the same name.
-  is_off_route = @is_off_route or other.is_off_route
   Lot {
     ..self,
     wafers: @wafers + other.wafers,
     step_began: @step_began.map(began => max(began, other.step_began else began)),
     holds: @holds.union(other.holds),
-    is_off_route,
   }
 }
 

@@ -67,8 +67,9 @@ pub fn Wait.deadline(self) -> Moment? {
 pub type Wafer {
   pub readonly name: Text,
   pub readonly waits: List<Wait> = [],
-  pub readonly reworks: List<Text> = [],     // the loop that it took each time
+  pub readonly reworks: List<Text> = [],  // the loop that it took each time
   pub readonly is_overworked: Bool = false,  // whether it took a loop more often than is allowed
+  internal readonly is_off_route: Bool = false,  // whether it has rework steps left to finish
 }
   // A repaired wait's clock isn't running.
   claim every wait in @waits { not wait.is_repaired or wait.stopped is not none }
@@ -82,6 +83,8 @@ pub type Wafer {
       @waits[i].limit.name != @waits[j].limit.name or @waits[i].number > @waits[j].number
     }
   }
+
+pub Wafer is Equal
 
 internal fn Wafer.new(name: Str) -> Wafer { Wafer { name } }
 
@@ -183,6 +186,7 @@ internal fn Wafer.rework(edit self, rework: ReworkLoop, now: Moment) {
 
   if not @has_rework_left(rework) { @is_overworked = true }
   @reworks.push(rework.name)
+  @is_off_route = true
   for edit wait in @waits {
     if not rework.repairs.has(wait.limit.name) { continue }
     wait.stopped = wait.stopped else now
@@ -214,6 +218,8 @@ spec fn Wait.after_rework(self, rework: ReworkLoop, now: Moment) -> Wait {
   if not rework.repairs.has(@limit.name) { return self }
   Wait { ..self, stopped: @stopped else now, is_repaired: true }
 }
+
+internal fn Wafer.rejoin_route(edit self) { @is_off_route = false }
 
 pub fn Wafer.has_rework_left(self, rework: ReworkLoop) -> Bool {
   claim result == (@reworks.count_of(rework.name) < rework.allowed)

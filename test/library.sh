@@ -42,6 +42,7 @@ test "a factory can be built from values, and asked about" {
 
   fab.apply(Event { at: now, lot: "A", action: :move(:begin("expose")) })
   expect fab.breaches[0].objections == [:needs_engineer(["W2"])]
+  expect fab.lots["A"].wafers[0] != fab.lots["A"].wafers[1]
   expect fab.status("B", now) fails wafer_lots.FabError.unknown_lot("B")
 }
 
