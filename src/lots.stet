@@ -168,7 +168,7 @@ internal fn Lot.make_move(edit self, move: Move, now: Moment) {
 
       for edit wafer in @wafers { wafer.begin_step(step, now) }
     }
-    :finish(_) => {}
+    :finish(_) => for edit wafer in @wafers { wafer.finish_step() }
     :rework(name) => {
       rework = copy @loop_named(name)
       for edit wafer in @wafers { wafer.rework(rework, now) }

@@ -63,6 +63,10 @@ pub fn Wait.deadline(self) -> Moment? {
   if @stopped is none { @started + @limit.max_wait + @waived } else { none }
 }
 
+// A clock that was stopped by beginning a step, and where it was among the wafer's waits. One that
+// was on time has left them, so it's kept here, still running, in case the step is cancelled.
+type Stop = late(index: Size) | on_time(index: Size, wait: Wait)
+
 // `waits` has the running clocks and every overrun. A wait that ends on time is dropped.
 pub type Wafer {
   pub readonly name: Text,
@@ -70,6 +74,7 @@ pub type Wafer {
   pub readonly reworks: List<Text> = [],  // the loop that it took each time
   pub readonly is_overworked: Bool = false,  // whether it took a loop more often than is allowed
   internal readonly is_off_route: Bool = false,  // whether it has rework steps left to finish
+  stops: List<Stop> = [],  // those of the step that it's in, in the order that they were made
 }
   // A repaired wait's clock isn't running.
   claim every wait in @waits { not wait.is_repaired or wait.stopped is not none }
@@ -146,12 +151,29 @@ internal fn Wafer.begin_step(edit self, step: Str, now: Moment) {
     }
   }
 
-  for edit wait in @waits {
-    if wait.stopped is none and wait.limit.to == step { wait.stopped = now }
+  for index in reverse 0..@waits.size {
+    if @waits[index].stopped is not none or @waits[index].limit.to != step { continue }
+    if @waits[index].overrun(now) > 0s {
+      @waits[index].stopped = now
+      @stops.push(:late(index))
+    } else {
+      @stops.push(:on_time(index, @waits.remove(index)))
+    }
   }
+}
 
-  prove @waits == (old @waits).map(wait => wait.after_beginning(step, now))
-  drop_timely(edit @waits, now)
+// The clocks that the step stopped now stay stopped.
+internal fn Wafer.finish_step(edit self) { @stops.clear() }
+
+// The tool never touched the wafer, so the clocks that the step stopped run on as if it hadn't
+// begun.
+internal fn Wafer.cancel_step(edit self) {
+  while @stops.pop() is some(stop) {
+    match take stop {
+      :late(index) => @waits[index].stopped = none
+      :on_time(index, wait) => @waits.insert(index, wait)
+    }
+  }
 }
 
 // The clocks that end at this step have stopped, and nothing else about the wafer differs.

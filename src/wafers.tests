@@ -44,7 +44,45 @@ test "a wafer's overruns of one limit are numbered" {
   for (start, end) in [(0h, 2h), (3h, 4h), (5h, 7h)] {
     wafer.start_clock(short(), at(start))
     wafer.begin_step("b", at(end))
+    wafer.finish_step()
   }
 
   expect wafer.waits.map(wait => (wait.number, wait.started)) == [(1, at(0h)), (2, at(5h))]
+}
+
+test "a cancel puts back each clock that the step stopped, late or not, where it was" {
+  var wafer = Wafer("W1")
+  for number in 0..4 {
+    limit = Limit { name: "limit{number}", from: "a", to: each("b", "c"), max_wait: each(1h, 3h) }
+    wafer.start_clock(limit, at(0s))
+  }
+
+  before = copy wafer
+  for elapsed in [1h, 2h, 4h] {
+    wafer.begin_step("b", at(elapsed))
+    wafer.cancel_step()
+    expect wafer == before
+  }
+}
+
+test "a cancel leaves alone an earlier overrun that stopped at the very same time" {
+  var wafer = waiting_wafer()
+  wafer.begin_step("b", at(2h))
+  wafer.finish_step()
+  wafer.start_clock(short(), at(2h))
+  before = copy wafer
+  wafer.begin_step("b", at(2h))
+  wafer.cancel_step()
+  expect wafer == before
+}
+
+test "a waiver that's given during a step outlasts its cancel, and goes no further than it says" {
+  var wafer = Wafer("W1")
+  wafer.start_clock(Limit { ..short(), max_waiver: 30m }, at(0s))
+  wafer.begin_step("b", at(70m))
+  wafer.waive(OverrunId { limit: "short", number: 1 }, 20m, at(75m))
+  expect wafer.is_good(at(2h))
+  wafer.cancel_step()
+  expect wafer.deadline() == at(80m)
+  expect not wafer.is_good(at(81m))
 }
