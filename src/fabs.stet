@@ -11,6 +11,7 @@ pub data Event { at: Moment, lot: Text, action: Action }
 pub type Action =
   | start(route: Text, wafers: Set<Text>)
   | move(Move)
+  | cancel(step: Text)
   | split(new_lot: Text, wafers: Set<Text>)
   | merge(joining_lot: Text)
   | hold(Text)
@@ -232,6 +233,7 @@ pub fn Fab.apply(edit self, event: Event) fails FabError | LotError | WaiverErro
   match event.action {
     :start(route, wafers) => @start_lot(event.lot, route, wafers)
     :move(move) => @move_lot(event.lot, move, event.at)
+    :cancel(step) => @lot(event.lot).cancel(step)
     :split(new_lot, wafers) => @split(event.lot, new_lot, wafers)
     :merge(joining_lot) => @merge(event.lot, joining_lot)
     :hold(hold) => @lot(event.lot).hold(hold)
@@ -249,6 +251,7 @@ spec fn Fab.can_happen(self, event: Event) -> Bool {
   @lots.get(event.lot) is some(lot) and match event.action {
     :start(_, _) => false
     :move(move) => lot.offers(move)
+    :cancel(step) => lot.place.in_step == step
     :split(new_lot, names) => not @lots.has(new_lot)
       and lot.has_wafers(names)
       and any wafer in lot.wafers { not names.has(wafer.name) }

@@ -171,3 +171,49 @@ test "a late move is replayed as a breach, and its overrun stays outstanding" {
   expect fab.breaches == [Breach { at: at(4h), lot: "A", move: :begin("expose"), objections }]
   expect fab.status("A", at(4h)).need == :rework
 }
+
+test "a cancel needs a lot that's in that step" {
+  var fab = two_lots()
+  expect fab.record(1h, "C", :cancel("coat")) fails FabError.unknown_lot("C")
+  expect fab.record(1h, "A", :cancel("clean")) fails LotError.not_in_step("clean")
+  expect fab.record(1h, "A", :cancel("coat")) fails LotError.not_in_step("coat")
+  fab.record(1h, "A", :move(:begin("coat")))
+  expect fab.record(1h, "A", :cancel("clean")) fails LotError.not_in_step("clean")
+  fab.record(1h, "A", :cancel("coat"))
+  expect fab.record(1h, "A", :cancel("coat")) fails LotError.not_in_step("coat")
+  expect fab.record(1h, "A", :move(:finish("coat"))) fails LotError.not_in_step("coat")
+}
+
+test "a wafer that was in time for a cancelled step can be late for it after all" {
+  var fab = two_lots()
+  fab.run(1h, "A", "coat")
+  fab.record(2h, "A", :move(:begin("expose")))
+  fab.record(3h + 10m, "A", :cancel("expose"))
+  expect fab.breaches.is_empty()
+  expect fab.status("A", at(3h + 10m)).deadline == at(3h)
+  expect fab.status("A", at(3h + 10m)).need == :waiver
+  fab.run(3h + 20m, "A", "expose")
+  expect fab.breaches.map(breach => breach.at) == [at(3h + 20m)]
+  expect fab.lots["A"].wafers[0].total_overrun(at(4h)) == 20m
+}
+
+test "lots that merged during a step get their own clocks back from a cancel" {
+  var fab = two_lots()
+  fab.run(1h, "A", "coat")
+  fab.run(2h, "B", "clean coat")
+  for lot in ["A", "B"] { fab.record(3h + 10m, lot, :move(:begin("expose"))) }
+  fab.record(3h + 20m, "B", :merge("A"))
+  fab.record(3h + 30m, "B", :cancel("expose"))
+  expect fab.lots["B"].wafers.map(wafer => wafer.deadline() else panic("it's waiting"))
+    == [at(4h), at(4h), at(3h), at(3h), at(3h)]
+}
+
+test "a cancel reopens a loop that its step had closed, which can save a wafer" {
+  var fab = two_lots()
+  fab.run(1h, "A", "coat")
+  fab.run(4h, "A", "expose develop")
+  fab.record(4h, "A", :move(:begin("etch")))
+  expect fab.status("A", at(4h)).need == :scrap
+  fab.record(4h, "A", :cancel("etch"))
+  expect fab.status("A", at(4h)).need == :rework
+}

@@ -88,7 +88,7 @@ internal fn Lot.place_after(self, move: Move) -> Place {
       @route.after_beginning(@place)
     }
     :finish(step) => {
-      if @place.in_step != step { fail LotError.not_in_step(step) }
+      @check_in_step(step)
       Place { ..@place, in_step: none }
     }
     :rework(name) => {
@@ -129,6 +129,10 @@ pub spec fn Lot.leads_to(self, move: Move, after: Place) -> Bool {
 
 fn Lot.check_between_steps(self) {
   if @place.in_step is some(current) { fail LotError.in_step(current) }
+}
+
+fn Lot.check_in_step(self, step: Str) {
+  if @place.in_step != step { fail LotError.not_in_step(step) }
 }
 
 internal fn Lot.loop_named(self, name: Str) -> read ReworkLoop fails LotError {
@@ -232,6 +236,18 @@ pub spec fn Lot.moves_every_wafer(self, move: Move, after: Lot, now: Moment) -> 
       }
     }
   }
+}
+
+// Takes the lot out of a step that never ran, and leaves it waiting for that step again.
+internal fn Lot.cancel(edit self, step: Str) {
+  @check_in_step(step)
+
+  // If it's a rework step for any wafer, it has to stay one, or a later rework would drop it.
+  is_rework_step = @is_off_route()
+  for edit wafer in @wafers { wafer.cancel_step(is_rework_step) }
+  if is_rework_step { @place.detour.insert(0, step) } else { @place.position -= 1 }
+  @place.in_step = none
+  @step_began = none
 }
 
 // A hold doesn't stop any clock, since the wafers go on spoiling.

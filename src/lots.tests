@@ -197,3 +197,64 @@ test "a wafer still rejoins if it's merged, in its last rework step, with one on
   merged.make_move(:finish("b"), at(3h))
   expect merged.clocks().sorted() == ["ac@1", "ac@3"]
 }
+
+test "a cancel leaves a lot just as it was before it began the step, however often" {
+  var lot = lot_after(each("", "clean", "clean coat", "clean coat expose develop"))
+  for _ in 0..each(0..3) {
+    if lot.place.position > 0 { lot.make_move(:rework("recoat"), at(0s)) }
+  }
+
+  before = copy lot
+  step = lot.route.next_step(lot.place) else panic("it isn't at the end")
+  for elapsed in [1h, 3h, 20h] {
+    lot.make_move(:begin(step), at(elapsed))
+    lot.cancel(step)
+    expect lot == before
+  }
+}
+
+test "a lot rejoins its route when its last rework step is finished, and not when it's cancelled" {
+  var lot = lot_before_d(["limit ab from a to b within 1h", "loop redo via x back-to b allowed 1"])
+  lot.make_move(:rework("redo"), at(1h))
+  lot.make_move(:begin("x"), at(2h))
+  lot.cancel("x")
+  expect lot.deadline() is none
+  run(edit lot, "x", 3h)
+  expect lot.clocks() == ["ab@3", "ab@3"]
+}
+
+// One lot, and the two that merged into it as they were before they began b. That's a route step
+// for W1, and the last rework step for W2.
+fn merged_in_b() -> (Lot, Lot, Lot) {
+  var on_route = lot_before_d([
+    "limit ab from a to b within 9h",
+    "loop touch-up via b back-to c allowed 1",
+    "loop direct back-to b allowed 2",
+  ])
+
+  var reworked = on_route.split(names("W2"))
+  on_route.make_move(:rework("direct"), at(1h))
+  reworked.make_move(:rework("touch-up"), at(1h))
+  var lots = [copy on_route, copy reworked]
+  for edit lot in lots { lot.make_move(:begin("b"), at(2h)) }
+  kept = each(0, 1)
+  (lots[kept].merged_with(lots[1 - kept]), on_route, reworked)
+}
+
+test "a cancelled step stays a rework step if it was one for any of the lot's wafers" {
+  var (lot, _, reworked) = merged_in_b()
+  lot.cancel("b")
+  expect lot.place == reworked.place
+  expect lot.clocks().sorted() == ["", "ab@1"]
+  lot.make_move(:rework("direct"), at(3h))
+  expect run(edit lot, "b b c d", 3h) succeeds
+}
+
+test "wafers that are split again before a cancel each go back to their own place" {
+  var (lot, on_route, reworked) = merged_in_b()
+  var child = lot.split(names("W2"))
+  lot.cancel("b")
+  child.cancel("b")
+  expect lot == on_route
+  expect child == reworked
+}

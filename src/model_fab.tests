@@ -90,11 +90,13 @@ pub data ModelWafer {
   progress: Progress,
   is_off_route: Bool = false,  // from a rework until it has no rework steps left to finish
   step_began: Moment = Moment.epoch(),
+  began_from: Progress? = none,  // where it was waiting before its latest `begin`
   holds: Set<Text> = Set(),
   diary: Diary = Diary {},
 }
 
 fn ModelWafer.make_move(edit self, move: Move, now: Moment) {
+  if move is :begin(_) { @began_from = @progress }
   @progress.follow(@plan, move)
   @diary.entries.push(
     (
@@ -114,6 +116,14 @@ fn ModelWafer.make_move(edit self, move: Move, now: Moment) {
     @diary.entries.push((now, :rejoined(behind, @progress.route_steps)))
     @is_off_route = false
   }
+}
+
+// The step's beginning is struck from its diary, and any waiver that came after that stays.
+fn ModelWafer.cancel(edit self, leader: ModelWafer) {
+  began = @diary.entries.find_last_where(((_, entry)) => entry is :began(_))
+  @diary.entries.remove(began else panic("it's in a step"))
+  @progress = leader.began_from else panic("it's in a step")
+  @is_off_route = leader.is_off_route
 }
 
 pub fn ModelWafer.step_end(self, now: Moment) -> Moment? {
@@ -343,6 +353,7 @@ pub fn ModelFab.can_happen(self, event: Event) -> Bool {
   match event.action {
     :start(_, _) => false
     :move(move) => first.progress.possible_moves(first.plan).has(move)
+    :cancel(step) => first.progress.in_step == step
     :split(lot, names) =>
       @members(lot).is_empty() and are_among(names, members) and names.size < members.size
     :merge(lot) => lot != event.lot and @members(lot).any(other => {
@@ -378,6 +389,12 @@ pub fn ModelFab.apply(edit self, event: Event) {
       }
 
       @edit_members(event.lot, wafer => wafer.make_move(move, event.at))
+    }
+    :cancel(_) => {
+      // The wafers that began it as a rework step, if there are any, decide where the lot waits.
+      members = @members(event.lot)
+      leader = members.first_where(wafer => wafer.is_off_route) else members[0]
+      @edit_members(event.lot, wafer => wafer.cancel(leader))
     }
     :split(lot, names) =>
       @edit_members(event.lot, wafer => if names.has(wafer.name) { wafer.lot = lot })

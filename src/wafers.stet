@@ -167,7 +167,8 @@ internal fn Wafer.finish_step(edit self) { @stops.clear() }
 
 // The tool never touched the wafer, so the clocks that the step stopped run on as if it hadn't
 // begun.
-internal fn Wafer.cancel_step(edit self) {
+internal fn Wafer.cancel_step(edit self, is_rework_step: Bool) {
+  @is_off_route = is_rework_step
   while @stops.pop() is some(stop) {
     match take stop {
       :late(index) => @waits[index].stopped = none
