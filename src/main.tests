@@ -53,6 +53,16 @@ const timed_gate = """
     loop scrub via brush back-to rinse until oxide repairs tight allowed 1
   """
 
+const baked = """
+  route litho
+    steps clean coat bake expose develop inspect etch
+    limit surface from clean to etch within 12h waivable 2h
+    limit resist from coat to expose within 2h waivable 30m
+    loop recoat via strip back-to coat until inspect repairs resist allowed 1
+  """
+
+const timed_baked = "{baked}\n  takes coat 30m bake 1h expose 30m strip 1h"
+
 const too_slow = "{timed}\n  limit bare from strip to expose within 20m"
 
 fn with_tool(scene: fn()) {
@@ -64,6 +74,8 @@ fn with_tool(scene: fn()) {
     ("timed", timed),
     ("timed-and-plain", timed_and_plain),
     ("timed-gate", timed_gate),
+    ("baked", baked),
+    ("timed-baked", timed_baked),
     ("too-slow", too_slow),
     ("windows", "\u{feff}route r\r\nsteps a\r\n"),
     ("plain", "route litho\n  steps clean coat\n"),
@@ -556,4 +568,233 @@ test "a rework may leave no deadline, or take several limits beyond a waiver" wi
 
     """
   expect_report("timed-gate - --at 2027-01-08T07:00:00Z", input, 0, stdout)
+}
+
+test "a cancelled step is waited for again, and starts no limit" with scenarios {
+  input = """
+    2027-01-08T06:00:00Z A start litho W1 W2
+    2027-01-08T06:00:00Z A begin clean
+    2027-01-08T06:30:00Z A finish clean
+    2027-01-08T06:40:00Z A begin coat
+    2027-01-08T06:50:00Z A cancel coat
+    """
+  stdout = """
+    As of 2027-01-08T10:00:00Z
+
+    Lot A on litho, waiting for coat
+      needs     nothing
+      deadline  2027-01-08T18:30:00Z (8h30m left)
+      may       begin coat, or rework recoat
+      W1 W2: good
+        surface: begin etch by 2027-01-08T18:30:00Z (8h30m left)
+
+    """
+  expect_report("baked - --at 2027-01-08T10:00:00Z", input, 0, stdout)
+}
+
+test "a cancel on hold is no breach, and leaves the hold and the breach before it" with scenarios {
+  input = """
+    2027-01-08T06:00:00Z A start litho W1 W2
+    2027-01-08T06:00:00Z A begin clean
+    2027-01-08T06:30:00Z A finish clean
+    2027-01-08T06:40:00Z A begin coat
+    2027-01-08T07:10:00Z A finish coat
+    2027-01-08T07:20:00Z A hold recipe
+    2027-01-08T07:30:00Z A begin bake
+    2027-01-08T07:40:00Z A cancel bake
+    """
+  stdout = """
+    As of 2027-01-08T07:40:00Z
+
+    Lot A on litho, waiting for bake
+      needs     nothing
+      deadline  2027-01-08T09:10:00Z (1h30m left)
+      may       not move
+      held for  recipe
+      W1 W2: good
+        surface: begin etch by 2027-01-08T18:30:00Z (10h50m left)
+        resist: begin expose by 2027-01-08T09:10:00Z (1h30m left)
+
+    Moves that broke the rules
+      2027-01-08T07:30:00Z A begin bake: the lot was on hold
+
+    """
+  expect_report("baked -", input, 0, stdout)
+}
+
+test "each part of a lot that was split in a step cancels or finishes by itself" with scenarios {
+  input = """
+    2027-01-08T06:00:00Z A start litho W1 W2
+    2027-01-08T06:00:00Z A begin clean
+    2027-01-08T06:30:00Z A finish clean
+    2027-01-08T06:40:00Z A begin coat
+    2027-01-08T06:45:00Z A split B W2
+    2027-01-08T06:50:00Z B cancel coat
+    2027-01-08T07:10:00Z A finish coat
+    2027-01-08T07:20:00Z B begin coat
+    2027-01-08T07:50:00Z B finish coat
+    """
+  stdout = """
+    As of 2027-01-08T07:50:00Z
+
+    Lot A on litho, waiting for bake
+      needs     nothing
+      deadline  2027-01-08T09:10:00Z (1h20m left)
+      may       begin bake, or rework recoat
+      W1: good
+        surface: begin etch by 2027-01-08T18:30:00Z (10h40m left)
+        resist: begin expose by 2027-01-08T09:10:00Z (1h20m left)
+
+    Lot B on litho, waiting for bake
+      needs     nothing
+      deadline  2027-01-08T09:50:00Z (2h left)
+      may       begin bake, or rework recoat
+      W2: good
+        surface: begin etch by 2027-01-08T18:30:00Z (10h40m left)
+        resist: begin expose by 2027-01-08T09:50:00Z (2h left)
+
+    """
+  expect_report("baked -", input, 0, stdout)
+}
+
+test "a cancelled rework step is next again, and the rework still counts" with scenarios {
+  input = """
+    2027-01-08T06:00:00Z A start litho W1 W2
+    2027-01-08T06:00:00Z A begin clean
+    2027-01-08T06:30:00Z A finish clean
+    2027-01-08T06:40:00Z A begin coat
+    2027-01-08T07:10:00Z A finish coat
+    2027-01-08T07:20:00Z A rework recoat
+    2027-01-08T07:30:00Z A begin strip
+    2027-01-08T07:40:00Z A cancel strip
+    """
+  stdout = """
+    As of 2027-01-08T07:40:00Z
+
+    Lot A on litho, waiting for strip
+      needs     nothing
+      deadline  2027-01-08T18:30:00Z (10h50m left)
+      may       begin strip
+      W1 W2: good; 1 x recoat
+        surface: begin etch by 2027-01-08T18:30:00Z (10h50m left)
+
+    """
+  expect_report("baked -", input, 0, stdout)
+}
+
+test "a cancel reopens the rework that its step closed" with scenarios {
+  input = """
+    2027-01-08T06:00:00Z A start litho W1 W2
+    2027-01-08T06:00:00Z A begin clean
+    2027-01-08T06:30:00Z A finish clean
+    2027-01-08T06:40:00Z A begin coat
+    2027-01-08T07:10:00Z A finish coat
+    2027-01-08T07:10:00Z A begin bake
+    2027-01-08T07:40:00Z A finish bake
+    2027-01-08T07:50:00Z A begin expose
+    2027-01-08T08:20:00Z A finish expose
+    2027-01-08T08:20:00Z A begin develop
+    2027-01-08T08:50:00Z A finish develop
+    2027-01-08T09:00:00Z A begin inspect
+    2027-01-08T09:10:00Z A cancel inspect
+    """
+  stdout = """
+    As of 2027-01-08T09:10:00Z
+
+    Lot A on litho, waiting for inspect
+      needs     nothing
+      deadline  2027-01-08T18:30:00Z (9h20m left)
+      may       begin inspect, or rework recoat
+      W1 W2: good
+        surface: begin etch by 2027-01-08T18:30:00Z (9h20m left)
+
+    """
+  expect_report("baked -", input, 0, stdout)
+}
+
+test "a step that's begun again takes its time from the latest begin" with scenarios {
+  input = """
+    2027-01-08T06:00:00Z A start litho W1 W2
+    2027-01-08T06:00:00Z A begin clean
+    2027-01-08T06:30:00Z A finish clean
+    2027-01-08T06:40:00Z A begin coat
+    2027-01-08T07:10:00Z A finish coat
+    2027-01-08T07:20:00Z A begin bake
+    2027-01-08T07:30:00Z A cancel bake
+    2027-01-08T08:20:00Z A begin bake
+    """
+  stdout = """
+    As of 2027-01-08T08:20:00Z
+
+    Lot A on litho, in bake
+      needs     nothing
+      deadline  2027-01-08T09:10:00Z (50m left)
+      start by  2027-01-08T09:10:00Z (50m left) for resist; in bake until 2027-01-08T09:20:00Z
+      may       finish bake
+      W1 W2: good
+        surface: begin etch by 2027-01-08T18:30:00Z (10h10m left)
+        resist: begin expose by 2027-01-08T09:10:00Z (50m left); at best 10m over
+
+    """
+  expect_report("timed-baked -", input, 0, stdout)
+}
+
+test "a step that's finished can't be cancelled" with scenarios {
+  input = """
+    2027-01-08T06:00:00Z A start litho W1 W2
+    2027-01-08T06:00:00Z A begin clean
+    2027-01-08T06:30:00Z A finish clean
+    2027-01-08T06:40:00Z A begin coat
+    2027-01-08T07:10:00Z A finish coat
+    2027-01-08T07:20:00Z A cancel coat
+    """
+  with_tool(() => {
+    expect run_command("baked -", input: input) == refused("-:6: lot A: it isn't in step coat")
+  })
+}
+
+test "a cancelled step can't be skipped" with scenarios {
+  input = """
+    2027-01-08T06:00:00Z A start litho W1 W2
+    2027-01-08T06:00:00Z A begin clean
+    2027-01-08T06:30:00Z A finish clean
+    2027-01-08T06:40:00Z A begin coat
+    2027-01-08T06:50:00Z A cancel coat
+    2027-01-08T07:00:00Z A begin bake
+    """
+  with_tool(() => {
+    expect run_command("baked -", input: input)
+      == refused("-:6: lot A: its next step is coat, not bake")
+  })
+}
+
+test "the clock that a cancelled step stopped runs on, with its place and its waiver"
+    with scenarios {
+  input = """
+    2027-01-08T06:00:00Z A start litho W1 W2
+    2027-01-08T06:00:00Z A begin clean
+    2027-01-08T06:30:00Z A finish clean
+    2027-01-08T07:40:00Z A begin coat
+    2027-01-08T07:45:00Z A waive prime#1 30m W1
+    2027-01-08T07:50:00Z A cancel coat
+    """
+  stdout = """
+    As of 2027-01-08T07:50:00Z
+
+    Lot A on litho, waiting for coat
+      needs     a waiver
+      deadline  2027-01-08T07:30:00Z (20m ago)
+      may       rework recoat
+      W1: good; 20m over in all
+        surface: begin etch by 2027-01-08T18:30:00Z (10h40m left)
+        prime#1: 20m over and counting; waived up to 30m; begin coat by 2027-01-08T08:00:00Z (10m left)
+      W2: needs a waiver; 20m over in all
+        surface: begin etch by 2027-01-08T18:30:00Z (10h40m left)
+        prime#1: 20m over and counting; waive up to 30m
+
+    Moves that broke the rules
+      2027-01-08T07:40:00Z A begin coat: W1 W2 needed an engineer
+
+    """
+  expect_report("two-loops -", input, 1, stdout)
 }

@@ -161,6 +161,7 @@ table Verb | operands: Str {
   start    | "ROUTE WAFER..."
   begin    | "STEP"
   finish   | "STEP"
+  cancel   | "STEP"
   rework   | "LOOP"
   split    | "NEW-LOT WAFER..."
   merge    | "OTHER-LOT"
@@ -175,6 +176,7 @@ fn read_action(words: [Str]) -> Action {
     ["start", route, _, ..] => :start(route, read_wafers(words[2..]))
     ["begin", step] => :move(:begin(step))
     ["finish", step] => :move(:finish(step))
+    ["cancel", step] => :cancel(step)
     ["rework", name] => :move(:rework(name))
     ["split", lot, _, ..] => :split(lot, read_wafers(words[2..]))
     ["merge", lot] => :merge(lot)

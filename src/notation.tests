@@ -69,6 +69,7 @@ test "each action is read" {
   expect action_of("start litho W1 #2 # two wafers") == :start("litho", names("W1 #2"))
   expect action_of("begin coat") == :move(:begin("coat"))
   expect action_of("finish coat") == :move(:finish("coat"))
+  expect action_of("cancel coat") == :cancel("coat")
   expect action_of("rework recoat") == :move(:rework("recoat"))
   expect action_of("split B W1 W2") == :split("B", names("W1 W2"))
   expect action_of("merge B") == :merge("B")
@@ -90,6 +91,7 @@ test event_problem {
   "TIME A"                => "expected `TIME LOT ACTION ...`"
   "06:00 A begin coat"    => "expected a time, such as 2027-01-08T06:00:00Z, not 06:00"
   "TIME A begin coat now" => "expected `begin STEP`"
+  "TIME A cancel"         => "expected `cancel STEP`"
   "TIME A waive x#1 1h"   => "expected `waive LIMIT#NUMBER LENGTH WAFER...`"
   "TIME A waive x 1h W1"  => "expected an overrun, such as x#1, not x"
   "TIME A scrap W1 W2 W1" => "wafer W1 is named twice"
