@@ -5,6 +5,7 @@ import ./fabs { Action, Event, Fab, Status }
 import ./lots { Lot, Move }
 import ./model { Run }
 import ./model_fab { ModelBreach, ModelFab, ModelWafer, Plan }
+import ./notation
 import ./report { Report }
 import ./routes { Limit, ReworkLoop, Route }
 import ./samples { at, names }
@@ -114,6 +115,23 @@ fn random_event(edit rng: Rng, model: ModelFab, now: Moment) -> Event {
   actor = if rng.below(20) == 0 { pick(edit rng, lot_names) } else { copy lot }
   when = if rng.below(30) == 0 { now - 10m } else { now }
   Event { at: when, lot: actor, action: random_action(edit rng, model.members(lot)) }
+}
+
+// A cancel for one of the lots. Most are of the step that it's in, if it's in one.
+fn random_cancel(edit rng: Rng, model: ModelFab, now: Moment) -> Event {
+  lot = pick(edit rng, lot_names)
+  in_step = model.members(lot).first()?.progress.in_step
+  any_step = pick(edit rng, steps + ["strip"])
+  step = if rng.below(8) == 0 { any_step } else { in_step else any_step }
+  Event { at: now, lot, action: :cancel(step) }
+}
+
+fn random_event_or_cancel(edit rng: Rng, model: ModelFab, now: Moment) -> Event {
+  if rng.below(5) == 0 {
+    random_cancel(edit rng, model, now)
+  } else {
+    random_event(edit rng, model, now)
+  }
 }
 
 // Finds a wafer's need by taking the library's advice: every waiver, and then every series of the
@@ -409,8 +427,34 @@ test "they agree when one event starts clocks both by finishing a step and by re
   compare_history(2568)
 }
 
-fn compare_history(seed: u64) {
-  var rng = random.new(seed), fab = Fab(), now = at(0s)
+test "they agree when steps are cancelled" (seed: u64) {
+  set_time_limit(120s)
+  compare_history(seed, has_cancels: true)
+}
+
+// Random histories never get here by themselves.
+test "they agree after a merge in a step that's a rework step for only some wafers" (seed: u64) {
+  set_time_limit(120s)
+  var rng = random.new(seed), fab = Fab(), plan = random_plan(edit rng, "route0")
+  plan.loops.push(ReworkLoop { name: "loop3", back_to: "c", steps: ["b"], allowed: 2 })
+  fab.add_route(route_of(plan))
+
+  var model = ModelFab { plans: [plan] }
+  history = """
+    A start route0 1 2 3 4; A begin a; A finish a; A split B 3 4; B begin b; B finish b
+    B rework loop3; A begin b; B begin b; {pick(edit rng, ["A merge B", "B merge A"])}
+    """
+  for words in history.replace("\n", ";").split(';') {
+    event = notation.read_event("1970-01-01T00:00:00Z {words}") else panic("it isn't blank")
+    fab.apply(event)
+    model.apply(event)
+  }
+
+  compare_events(edit rng, edit fab, edit model, 30, has_cancels: true)
+}
+
+fn compare_history(seed: u64, has_cancels: Bool = false) {
+  var rng = random.new(seed), fab = Fab()
   var model = ModelFab { plans: [random_plan(edit rng, "route0"), random_plan(edit rng, "route1")] }
   var times_rng = random.new(~seed)  // With its own, a seed has the same history with any times.
   for edit plan in model.plans {
@@ -418,13 +462,28 @@ fn compare_history(seed: u64) {
     fab.add_route(route_of(plan))
   }
 
-  first = Event { at: now, lot: "A", action: :start("route0", names("1 2 3 4")) }
+  first = Event { at: at(0s), lot: "A", action: :start("route0", names("1 2 3 4")) }
   fab.apply(first)
   model.apply(first)
+  compare_events(edit rng, edit fab, edit model, 150, has_cancels)
+}
 
-  for _ in 0..150 {
+fn compare_events(
+  edit rng: Rng,
+  edit fab: Fab,
+  edit model: ModelFab,
+  count: Int,
+  has_cancels: Bool,
+) {
+  var now = at(0s)
+  for _ in 0..count {
     if rng.below(3) == 0 { now += random_span(edit rng, 4) }
-    event = random_event(edit rng, model, now)
+    event = if has_cancels {
+      random_event_or_cancel(edit rng, model, now)
+    } else {
+      random_event(edit rng, model, now)
+    }
+
     can_happen = model.can_happen(event)
     var is_accepted = true
     fab.apply(event) catch _ { is_accepted = false }
@@ -450,7 +509,7 @@ test "step times only advise" (seed: u64) {
 
   for _ in 0..150 {
     if rng.below(3) == 0 { now += random_span(edit rng, 4) }
-    event = random_event(edit rng, model, now)
+    event = random_event_or_cancel(edit rng, model, now)
     if model.can_happen(event) { model.apply(event) }
     expect refusal(edit timed, event) == refusal(edit plain, event)
     expect timed.breaches == plain.breaches
