@@ -1,6 +1,7 @@
 #!/bin/sh
 # Replays about 500,000 events: 400 lots of 25 wafers, on a route with 600 steps, 200 overlapping
-# limits and 100 loops. Then does the same with step times, and with every lot too slow for the limits.
+# limits and 100 loops. Then does the same with step times, and with every lot too slow for the limits,
+# and with every step cancelled once.
 set -eu
 
 awk 'BEGIN {
@@ -53,3 +54,9 @@ test "$(grep -c '^  needs     scrapping$' out)" = 400
 test "$(grep -c 'needed an engineer$' out)" = $((400 * 594))
 test "$(grep -c '^    [a-z]*[0-9]*#1: ' out)" = $((400 * 198))
 test "$(grep -c '^    [a-z]*594: begin ' out)" = $((400 * 2))
+
+# A step that's cancelled and begun again at once leaves the same report.
+"$PROGRAM" routes prompt > out
+awk '$3 == "begin" { print; print $1, $2, "cancel", $4 } { print }' prompt > cancelled
+"$PROGRAM" routes cancelled > out-cancelled
+cmp out out-cancelled

@@ -73,6 +73,19 @@ test "step times can be supplied, and what they say comes back as values" {
     == Miss { overrun: 15m, is_too_long_to_waive: false }
 }
 
+test "a cancel is applied like any other event" {
+  limit = Limit { name: "resist", from: "coat", to: "expose", max_wait: 2h }
+  var fab = Fab()
+  fab.add_route(Route("litho", ["coat", "expose"], [limit], []))
+  fab.apply(Event { at: at(0s), lot: "A", action: :start("litho", Set.of(["W1"])) })
+  fab.apply(Event { at: at(0s), lot: "A", action: :move(:begin("coat")) })
+  fab.apply(Event { at: at(0s), lot: "A", action: :move(:finish("coat")) })
+  fab.apply(Event { at: at(1h), lot: "A", action: :move(:begin("expose")) })
+  fab.apply(Event { at: at(90m), lot: "A", action: :cancel("expose") })
+  expect fab.status("A", at(90m)).moves == [:begin("expose")]
+  expect fab.status("A", at(90m)).time_left == 30m
+}
+
 test "a factory can be read from text" {
   history = "1970-01-01T00:00:00Z A start litho W1"
   status = example.status_after("route litho\nsteps coat", history, "A", at(0s))
