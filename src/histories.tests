@@ -440,10 +440,12 @@ test "they agree after a merge in a step that's a rework step for only some wafe
   fab.add_route(route_of(plan))
 
   var model = ModelFab { plans: [plan] }
-  history = """
+  (kept, joining) = pick(edit rng, [("A", "B"), ("B", "A")])
+  var history = """
     A start route0 1 2 3 4; A begin a; A finish a; A split B 3 4; B begin b; B finish b
-    B rework loop3; A begin b; B begin b; {pick(edit rng, ["A merge B", "B merge A"])}
+    B rework loop3; A begin b; B begin b; {kept} merge {joining}
     """
+  if rng.below(2) == 0 { history.add("; {kept} cancel b") }
   for words in history.replace("\n", ";").split(';') {
     event = notation.read_event("1970-01-01T00:00:00Z {words}") else panic("it isn't blank")
     fab.apply(event)
