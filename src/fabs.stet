@@ -51,6 +51,9 @@ pub type Fab {
   claim every name, route in @routes { route.name == name }
   claim every _, lot in @lots { identical(@routes.get(lot.route.name), some(lot.route)) }
 
+  // A lot goes when its last wafer does.
+  claim every _, lot in @lots { not lot.wafers.is_empty() }
+
 pub type FabError =
   | route_exists(Text)
   | unknown_route(Text)
@@ -121,6 +124,11 @@ pub fn Fab.apply(edit self, event: Event) fails FabError | LotError | WaiverErro
       and @lots[event.lot].holds == before.holds
   }
 
+  // **Cancels.** A cancelled step is still to do, and no clock is reset or rework forgotten.
+  claim if succeeds and event.action is :cancel(step) {
+    (old @lots)[event.lot].cancels_to(step, @lots[event.lot])
+  }
+
   // **Splits.** Each wafer ends up in one of the two lots exactly as it was. Both are held, and
   // have the same steps still to do.
   claim if succeeds and event.action is :split(new_lot, names) {
@@ -187,7 +195,7 @@ pub fn Fab.apply(edit self, event: Event) fails FabError | LotError | WaiverErro
       and @lots.get(event.lot) is some(after) {
     match event.action {
       :move(:begin(_)) => after.step_began == event.at
-      :move(_) => after.step_began is none
+      :move(_) | :cancel(_) => after.step_began is none
       :split(new_lot, _) =>
         after.step_began == before.step_began and @lots[new_lot].step_began == before.step_began
       :merge(joining_lot) => if (before.step_began, (old @lots)[joining_lot].step_began)

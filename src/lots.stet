@@ -1,6 +1,7 @@
 // A lot: wafers that move along a route together.
 import ./routes { Limit, Place, ReworkLoop, Route }
-import ./wafers { Wafer, Waiver, has_begun, has_started, is_only_waived, is_reworked, is_timing }
+import ./wafers { Wafer, Waiver }
+import ./wafers { has_begun, has_resumed, has_started, is_only_waived, is_reworked, is_timing }
 
 pub type Lot {
   pub readonly route: Frozen<Route>,
@@ -23,6 +24,26 @@ pub type Lot {
   // Each clock is for one of the route's own limits.
   claim every wafer in @wafers {
     every wait in wafer.waits { @route.limits.has(wait.limit) }
+  }
+
+  // Both would still hold after a cancel, which takes a wafer on its route back by one step.
+  claim every wafer in @wafers {
+    if @place.in_step is some(step) and not wafer.is_off_route {
+      @route.steps.get(@place.position - 1) == step and every limit in @route.limits {
+        if @route.is_inside(@place.position - 1, limit) {
+          is_timing(wafer.waits_if_cancelled(), limit)
+        }
+      }
+    }
+  }
+
+  claim every wafer in @wafers {
+    every wait in wafer.waits_if_cancelled() { @route.limits.has(wait.limit) }
+  }
+
+  // Between steps, there's nothing for a cancel to undo.
+  claim if @place.in_step is none {
+    every wafer in @wafers { wafer.has_no_stops() }
   }
 
   // It has a beginning just when it's in a step.
@@ -159,6 +180,8 @@ internal fn Lot.make_move(edit self, move: Move, now: Moment) {
   claim identical(@route, old @route) and identical(@holds, old @holds)
 
   place = @place_after(move)
+  rejoins =
+    move is not :begin(_) and place.detour.is_empty() and (move is :rework(_) or @is_off_route())
   match move {
     :begin(step) => {
       // Any limit that the lot is still inside doesn't end here, so its clock runs on.
@@ -180,11 +203,7 @@ internal fn Lot.make_move(edit self, move: Move, now: Moment) {
   }
 
   if move is not :begin(_) {
-    rejoins = place.detour.is_empty() and @is_off_route()
     start_clocks(edit @wafers, @route, move, if rejoins { place.position } else { none }, now)
-    if rejoins {
-      for edit wafer in @wafers { wafer.rejoin_route() }
-    }
   }
 
   @place = place
@@ -196,8 +215,15 @@ internal fn Lot.is_off_route(self) -> Bool { @wafers.any(wafer => wafer.is_off_r
 
 // One pass starts the clocks of a finished step and of a rejoined route, to keep the route's order.
 fn start_clocks(edit wafers: List<Wafer>, route: Route, move: Move, rejoined: Size?, now: Moment) {
+  proved require every wafer in wafers { wafer.has_no_stops() }
   claim wafers.size == old wafers.size and every i, wafer in old wafers {
     has_started(wafer, wafers[i], limits_started(route, move, rejoined), now)
+      and wafers[i].has_no_stops()
+      and wafers[i].is_off_route == (wafer.is_off_route and rejoined is none)
+  }
+
+  if rejoined is not none {
+    for edit wafer in wafers { wafer.rejoin_route() }
   }
 
   for index, limit in route.limits {
@@ -240,6 +266,11 @@ pub spec fn Lot.moves_every_wafer(self, move: Move, after: Lot, now: Moment) -> 
 
 // Takes the lot out of a step that never ran, and leaves it waiting for that step again.
 internal fn Lot.cancel(edit self, step: Str) {
+  proved require not @wafers.is_empty()
+  claim succeeds == (old @place.in_step == step)
+  claim if fails { identical(self, old self) }
+  claim if succeeds { (old self).cancels_to(step, self) }
+
   @check_in_step(step)
 
   // If it's a rework step for any wafer, it has to stay one, or a later rework would drop it.
@@ -248,6 +279,29 @@ internal fn Lot.cancel(edit self, step: Str) {
   if is_rework_step { @place.detour.insert(0, step) } else { @place.position -= 1 }
   @place.in_step = none
   @step_began = none
+}
+
+// The step is first among those still to do, as a rework step if it was one for any wafer. Each
+// wafer has the clocks that it had before the step, and the holds are as they were.
+pub spec fn Lot.cancels_to(self, step: Text, after: Lot) -> Bool {
+  identical(after.route, @route)
+    and identical(after.holds, @holds)
+    and after.step_began is none
+    and after.place.in_step is none
+    and @route.steps_ahead(after.place) == [step] + @route.steps_ahead(@place)
+    and after.place.position == @place.position - (if @is_off_route() { 0 } else { 1 })
+    and after.wafers.size == @wafers.size
+    and every i, wafer in @wafers { has_resumed(wafer, after.wafers[i]) }
+}
+
+// **A cancel undoes a begin,** so the lot has the same steps to do, reworks open and clocks
+// running. The conditions are what `Fab.apply` claims of each.
+pub proof fn cancel_undoes_begin(before: Lot, during: Lot, after: Lot, step: Text, now: Moment) {
+  require not before.wafers.is_empty() and identical(during.route, before.route)
+  require before.offers(:begin(step)) and before.leads_to(:begin(step), during.place)
+  require before.moves_every_wafer(:begin(step), during, now) and during.cancels_to(step, after)
+
+  claim after.place == before.place and after.wafers == before.wafers
 }
 
 // A hold doesn't stop any clock, since the wafers go on spoiling.
@@ -266,10 +320,13 @@ internal fn Lot.released(self) -> Lot { Lot { ..self, holds: Set() } }
 
 // Moves the named wafers to a new lot, at the same place and with the same holds.
 internal fn Lot.split(edit self, names: Set<Text>) -> Lot {
+  claim if succeeds { not @wafers.is_empty() and not result.wafers.is_empty() }
+
   @check_has(names)
   if @wafers.all(wafer => names.has(wafer.name)) { fail LotError.nothing_left }
 
   leaving = @wafers.filter(wafer => names.has(wafer.name))
+  prove names.keys().first() is some(name) and any wafer in leaving { wafer.name == name }
   @wafers.retain(wafer => not names.has(wafer.name))
   Lot { route: @route, wafers: leaving, place: @place, step_began: @step_began, holds: @holds }
 }

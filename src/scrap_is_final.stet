@@ -1,7 +1,7 @@
 // Scrapping a wafer can't be undone. These lemmas say that none is scrapped needlessly, and don't
 // depend on how remedies are found: a wafer that's marked for scrap stays marked, whatever is
 // tried. Their conditions are what `Fab.apply` claims of each event, so they cover any series of
-// these.
+// these. A cancel isn't among them: it's not a remedy that can be chosen, and it may reopen a loop.
 part of verdicts
 
 pub proof fn no_waiver_saves_scrap(before: Lot, after: Lot, waiver: Waiver, now: Moment) {

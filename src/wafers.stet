@@ -1,6 +1,8 @@
 // One wafer's clocks and overruns. They belong to the wafer, and go with it from lot to lot.
 import ./routes { Limit, ReworkLoop, Span }
 
+part cancel_restores_clocks
+
 // One run of a limit's clock.
 pub data Wait {
   limit: Limit,
@@ -83,11 +85,26 @@ pub type Wafer {
   claim every wait in @waits { wait.waived <= wait.limit.max_waiver }
 
   // **Overruns' names.** No two of a wafer's overruns have the same name.
-  claim every i in 0..@waits.size {
+  claim are_numbered(@waits)
+
+  // A wait that has stopped is an overrun.
+  claim every wait in @waits { wait.is_running_or_late() }
+
+  // All of that would still hold after a cancel.
+  claim are_numbered(resumed(@waits, @stops))
+  claim every wait in resumed(@waits, @stops) {
+    (not wait.is_repaired or wait.stopped is not none)
+      and wait.waived <= wait.limit.max_waiver
+      and wait.is_running_or_late()
+  }
+
+spec fn are_numbered(waits: [Wait]) -> Bool {
+  every i in 0..waits.size {
     every j in 0..i {
-      @waits[i].limit.name != @waits[j].limit.name or @waits[i].number > @waits[j].number
+      waits[i].limit.name != waits[j].limit.name or waits[i].number > waits[j].number
     }
   }
+}
 
 pub Wafer is Equal
 
@@ -95,6 +112,7 @@ internal fn Wafer.new(name: Str) -> Wafer { Wafer { name } }
 
 // Does nothing if the limit's clock is already running, since that would reset it.
 internal fn Wafer.start_clock(edit self, limit: Limit, now: Moment) {
+  proved require @has_no_stops()
   claim (old @waits).is_prefix_of(@waits)
   claim @waits.any(wait => wait.limit.name == limit.name and wait.stopped is none)
   claim has_started(old self, self, [limit], now)
@@ -151,7 +169,11 @@ internal fn Wafer.begin_step(edit self, step: Str, now: Moment) {
     }
   }
 
+  spec before = @waits
   for index in reverse 0..@waits.size {
+    invariant resumed(@waits, @stops) == (old self).waits_if_cancelled()
+    invariant @waits == before[..index] + waits_after_beginning(before[index..], step, now)
+
     if @waits[index].stopped is not none or @waits[index].limit.to != step { continue }
     if @waits[index].overrun(now) > 0s {
       @waits[index].stopped = now
@@ -168,8 +190,12 @@ internal fn Wafer.finish_step(edit self) { @stops.clear() }
 // The tool never touched the wafer, so the clocks that the step stopped run on as if it hadn't
 // begun.
 internal fn Wafer.cancel_step(edit self, is_rework_step: Bool) {
+  claim has_resumed(old self, self) and @is_off_route == is_rework_step
+
   @is_off_route = is_rework_step
   while @stops.pop() is some(stop) {
+    invariant resumed(@waits, @stops) == (old self).waits_if_cancelled()
+
     match take stop {
       :late(index) => @waits[index].stopped = none
       :on_time(index, wait) => @waits.insert(index, wait)
@@ -177,10 +203,24 @@ internal fn Wafer.cancel_step(edit self, is_rework_step: Bool) {
   }
 }
 
-// The clocks that end at this step have stopped, and nothing else about the wafer differs.
+// It has the clocks that it had before its step, and all of its reworks still count.
+pub spec fn has_resumed(before: Wafer, after: Wafer) -> Bool {
+  has_same_reworks(before, after)
+    and after.waits == before.waits_if_cancelled()
+    and after.has_no_stops()
+}
+
+// The clocks that end at this step have stopped, until any cancel, and nothing else about the wafer
+// differs.
 pub spec fn has_begun(before: Wafer, after: Wafer, step: Str, now: Moment) -> Bool {
-  spec waits = before.waits.map(wait => wait.after_beginning(step, now))
-  has_same_reworks(before, after) and after.waits == waits.filter(wait => wait.is_running_or_late())
+  has_same_reworks(before, after)
+    and after.is_off_route == before.is_off_route
+    and after.waits == waits_after_beginning(before.waits, step, now)
+    and after.waits_if_cancelled() == before.waits_if_cancelled()
+}
+
+spec fn waits_after_beginning(waits: [Wait], step: Str, now: Moment) -> [Wait] {
+  waits.map(wait => wait.after_beginning(step, now)).filter(wait => wait.is_running_or_late())
 }
 
 spec fn Wait.after_beginning(self, step: Str, now: Moment) -> Wait {
@@ -193,7 +233,8 @@ spec fn Wait.is_running_or_late(self) -> Bool {
 
 // Counts a rework, and stops and repairs the waits of the limits that its loop lists.
 internal fn Wafer.rework(edit self, rework: ReworkLoop, now: Moment) {
-  claim is_reworked(old self, self, rework, [], now)
+  proved require @has_no_stops()
+  claim is_reworked(old self, self, rework, [], now) and @is_off_route
 
   // **Rework count.** Every rework is counted, and one too many marks the wafer for good.
   claim @reworks == old @reworks + [rework.name]
@@ -265,10 +306,12 @@ internal fn Wafer.waive(edit self, overrun: OverrunId, up_to: Span, now: Moment)
   index = @waits.find_where(
     wait => wait.id() == overrun and not wait.is_repaired and wait.overrun(now) > 0s
   ) else fail WaiverError.no_such_overrun(@name)
+  proof waiver_outlasts_cancel(@waits, @stops, overrun, up_to)
   edit wait = @waits[index]
   if up_to > wait.limit.max_waiver { fail WaiverError.above_max_waiver }
   if up_to < wait.overrun(now) { fail WaiverError.too_short(@name) }
   wait.waived = up_to
+  prove @waits == with_waiver(old @waits, overrun, up_to)
 }
 
 // The overrun has begun and isn't repaired, and the waiver covers it without going too far.
@@ -286,6 +329,9 @@ pub spec fn Wafer.can_waive(self, overrun: OverrunId, up_to: Span, now: Moment) 
 // The named overrun is waived as far as `up_to`, and nothing else about the wafer differs.
 pub spec fn is_only_waived(before: Wafer, after: Wafer, overrun: OverrunId, up_to: Span) -> Bool {
   has_same_reworks(before, after)
+    and after.is_off_route == before.is_off_route
+    and after.stops == before.stops
+    and after.waits_if_cancelled() == with_waiver(before.waits_if_cancelled(), overrun, up_to)
     and after.waits.size == before.waits.size
     and every i, wait in before.waits {
       if wait.limit.name == overrun.limit and wait.number == overrun.number {
