@@ -45,15 +45,10 @@
   among its moves.
 - A lot may always finish the step that it's in, even on hold. A hold stops it from beginning a step
   or a rework, but not from being split, merged, waived or scrapped.
-- A cancel is refused unless the lot is in that step. It leaves the lot waiting for the step, with the
-  reworks that were open there, and starts no limit. A rework step is next again, and its rework still counts.
-- A cancel may be recorded on hold, is never a breach and is never listed as a move. Holds, waivers and
-  earlier breaches stay. Each part of a lot that was split in the step cancels or finishes by itself.
 - A clock that a cancel sets running again keeps its start, its number and its place in the list, and
   any waiver, even one that was given during the step.
 - A need doesn't count on a cancel. So a wafer that needs scrapping because its step has closed a loop
   may only need rework once that step is cancelled.
-- A step that's begun again takes its time from the latest `begin`.
 - A lot can have several holds, and a release lifts only the one that it names. A split gives them to
   both lots, and a merge keeps those of both.
 - Lots merge only on the same route, at the same step, with the same rework steps still to do.

@@ -104,12 +104,22 @@ and a line with `#hot` or `#3a` is refused. A limit's name can't begin with `#` 
 |-|-|
 | `start ROUTE WAFER...` | A new lot was released to the route's first step. |
 | `begin STEP`, `finish STEP` | The lot went into a step, or came out. |
+| `cancel STEP` | It came out of a step that the tool never ran. |
 | `rework LOOP` | It was sent around a rework loop. |
 | `split NEW-LOT WAFER...` | Those wafers left for a new lot. |
 | `merge OTHER-LOT` | The other lot's wafers joined this one. |
 | `hold REASON`, `release REASON` | A hold was placed or lifted. |
 | `waive resist#2 30m WAFER...` | Those wafers' second overrun of `resist` was accepted, up to 30 minutes. |
 | `scrap WAFER...` | Those wafers were scrapped. |
+
+A **cancel** is refused unless the lot is in that step. It leaves the lot waiting for the step again, with
+the reworks that were open there, and the limits that run from the step don't start. A rework step is
+next again, and its rework still counts. Each part of a lot that was split in the step cancels or finishes
+by itself. A cancel may be recorded on hold, is never a breach and is never on the `may` line. Holds,
+waivers and earlier breaches stay. A step that's begun again takes its time from the latest `begin`.
+
+**The time in a cancelled step counts as waiting.** The clocks that the step stopped run on from their
+first start, so a lot that went in on time can come out late.
 
 **A history that's cut off in mid-line can be misread.** A last line with no line ending is taken to be
 complete, so in a file that's still being written, `scrap W12` may be read as `scrap W1`.
@@ -135,7 +145,8 @@ pub fn status_after(routes: Str, history: Str, lot: Str, now: Moment) -> Status 
 
 `apply` records a move that broke the rules in `fab.breaches`, and doesn't refuse it. To stop one
 before it's made, look in the status's `moves`, or ask `objections_to`, which lists every reason why
-not. A breach has the same list in its `objections`.
+not. A breach has the same list in its `objections`. A cancel is the action `:cancel(step)`, and isn't a
+`Move`.
 
 Step times are an optional last argument of `Route`, as a map from each step to its time. A status's
 `forecast` has the lot's `start_by`, its `step_end` and its `reworks`, and `miss_at_best` gives a clock's
@@ -149,8 +160,13 @@ return, and don't rule out a crash or running out of memory.
 - A split or a merge leaves every wafer exactly as it was, with its clocks, overruns, waivers and
   reworks, and loses no wafer or hold. Scrapping records the named wafers and leaves the others alone.
   A wafer can't be started twice.
-- Only a move changes where a wafer is. A split gives both lots the steps still to do, lots merge only
-  if those are the same, and no move skips one. A rework adds its own steps after any that are left.
+- Only a move or a cancel changes where a wafer is. A split gives both lots the steps still to do, lots
+  merge only if those are the same, and no move skips one. A rework adds its own steps after any that
+  are left.
+- A cancel is accepted just when the lot is in that step, and puts the step first among those still to
+  do. It changes no hold, rework count or breach. Each wafer gets back just the clocks and overruns that
+  it had before the step, in their order and with any waivers since, through any splits and merges. A
+  cancel straight after a `begin` leaves the lot's place and wafers exactly as they were.
 - A move reaches every wafer of its lot. Finishing a step starts the clocks that begin there, and
   rejoining the route starts those whose steps the lot is between, unless they're running already.
   Beginning a step stops those that end there. A rework is counted on each wafer, and repairs the limits
@@ -174,7 +190,7 @@ return, and don't rule out a crash or running out of memory.
 - A wafer needs the mildest remedy that deals with all its overruns, and a lot needs what its worst
   wafer does. A wafer is marked for scrap just when it was reworked too often, or has an overrun that's
   too long to waive and that no series of loops open to it would repair. No waiver, rework or waiting
-  then takes that mark off.
+  then takes that mark off, though a cancel that reopens a loop can.
 - An event is refused just when it's out of order, can't have happened or is an invalid waiver. It then
   changes nothing, and no event changes a lot that it doesn't name.
 - A lot that begins its next step by its start-by time, and then runs each step in its time without
@@ -186,7 +202,7 @@ return, and don't rule out a crash or running out of memory.
   names just the limits that would then be too long to waive. Which reworks are listed is only tested,
   as is naming each limit once and in order.
 - A step's beginning is the time of its `begin`. A split gives it to both lots, a merge takes the later,
-  and nothing else changes it until the step is finished.
+  and nothing else changes it until the step is finished or cancelled.
 - `miss_at_best` gives an overrun just when a running clock's second step is ahead, and can't be reached
   until after both now and the deadline. That's the whole overrun, up to 36,000 years, and it's called
   too long to waive just when it is.
@@ -201,11 +217,11 @@ return, and don't rule out a crash or running out of memory.
   deadline that's still ahead. How lengths and deadlines are written is only tested.
 
 ## What's only tested
-Random routes and histories are replayed beside a plain model, which calls nothing in the library.
-After every event, the two have to agree on what's accepted, where each wafer is, its holds, reworks,
-total overrun and need, each lot's deadline, start-by time, step's end and moves, and the breaches. The
-report is compared too, from time to time. That checks much of the above a second way, as well as the
-first four of these:
+Random routes and histories, with and without cancels, are replayed beside a plain model, which calls
+nothing in the library. After every event, the two have to agree on what's accepted, where each wafer
+is, its holds, reworks, total overrun and need, each lot's deadline, start-by time, step's end and
+moves, and the breaches. The report is compared too, from time to time. That checks much of the above a
+second way, as well as the first four of these:
 
 - That a rework is offered whenever it may be, and isn't if it would leave a wafer beyond saving, and
   that a wafer which needs rework is really saved by the reworks that are offered.
@@ -214,13 +230,15 @@ first four of these:
   order and words of each wafer's clocks and overruns.
 - Each breach's line in the report.
 - That step times only advise. Random histories are replayed both with and without them.
+- That a history with no cancel gets the answer that it did before there were cancels. The earlier
+  examples and random histories still have theirs.
 - The report's list of scrapped wafers, which has examples.
 - Which routes are refused. For clocks that would never stop, small routes are compared with a walk
   through their moves, and so are those whose steps take too long for a limit. The rest have examples.
 - Reading the two files, and the command, with `--at` and its exit codes.
 - Adding the library to another project, and the example above.
-- Size. test/large.sh replays 480,000 events for 10,000 wafers. That took 0.3 s, or 7 s and 900 MB
-  when every wafer overran all 200 limits. test/loops.sh leaves 400 lots late with up to 100 loops open
-  to each, which took about 2 s. Both at once, which no test tries, took 14 s. Step times add up to a
-  quarter, except that a late lot on hold then costs as much as one that isn't, up to twice as
-  much, since its reworks have to be judged.
+- Size. test/large.sh replays 480,000 events for 10,000 wafers. That took 0.3 s, or 7 s and 900 MB when
+  every wafer overran all 200 limits. With every step cancelled once, they took 0.4 s and 8 s.
+  test/loops.sh leaves 400 lots late with up to 100 loops open to each, which took about 2 s. Both at
+  once, which no test tries, took 14 s. Step times add up to a quarter, except that a late lot on hold
+  then costs as much as one that isn't, up to twice as much, since its reworks have to be judged.
