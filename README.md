@@ -117,6 +117,7 @@ the reworks that were open there, and the limits that run from the step don't st
 next again, and its rework still counts. Each part of a lot that was split in the step cancels or finishes
 by itself. A cancel may be recorded on hold, is never a breach and is never on the `may` line. Holds,
 waivers and earlier breaches stay. A step that's begun again takes its time from the latest `begin`.
+A lot that merged during the step may not get all its reworks back: see "Cancels" under "What's proved".
 
 **The time in a cancelled step counts as waiting.** The clocks that the step stopped run on from their
 first start, so a lot that went in on time can come out late.
@@ -153,68 +154,89 @@ Step times are an optional last argument of `Route`, as a map from each step to 
 overrun at best. On a route with no step times, `start_by` is the deadline and `reworks` is empty.
 
 ## What's proved
-These hold for every route and every event that's given to `Fab.apply`. They're about calls that
-return, and don't rule out a crash or running out of memory.
+These hold for every route and every event that's given to the library. They don't rule out a crash or
+running out of memory. Reading the two files, and the command with its exit code, are only tested. So are
+the words of the report, and the order of what it lists.
 
+**Events**
 - A route is kept just as it was supplied, and can't be replaced by another of the same name.
+- An event is refused just when it's out of order, can't have happened or is an invalid waiver. It then
+  changes nothing. No event changes a lot that it doesn't name.
 - A split or a merge leaves every wafer exactly as it was, with its clocks, overruns, waivers and
   reworks, and loses no wafer or hold. Scrapping records the named wafers and leaves the others alone.
   A wafer can't be started twice.
-- Only a move or a cancel changes where a wafer is. A split gives both lots the steps still to do, lots
-  merge only if those are the same, and no move skips one. A rework adds its own steps after any that
-  are left.
-- A cancel is accepted just when the lot is in that step, and puts the step first among those still to
-  do. It changes no hold, rework count or breach. Each wafer gets back just the clocks and overruns that
-  it had before the step, in their order and with any waivers since, through any splits and merges. A
-  cancel straight after a `begin` leaves the lot's place and wafers exactly as they were.
+- No wafer skips a step. Only a move (a `begin`, `finish` or `rework`) or a cancel changes where it is. A
+  split gives both lots the steps still to do, and lots merge only if those are the same. A rework adds its
+  own steps after any that are left from an earlier one.
+- A hold or a release changes no clock, and places or lifts only the hold that it names.
+- A waiver changes only the overrun and the wafers that it names, and never goes further than the
+  limit allows.
+
+**Clocks**
 - A move reaches every wafer of its lot. Finishing a step starts the clocks that begin there, and
   rejoining the route starts those whose steps the lot is between, unless they're running already.
   Beginning a step stops those that end there. A rework is counted on each wafer, and repairs the limits
-  that its loop lists. No other clock or overrun changes.
+  that its loop lists. The move changes no other clock or overrun.
 - When a lot has no rework steps left to finish, is past a limit's first step and has yet to begin the
   second, each of its wafers has that limit's clock running.
-- A hold or a release changes no clock, and places or lifts only the hold that it names.
 - A lot's deadline is the earliest of its wafers' running clocks, and a running clock needs an engineer
   just when its own deadline has passed.
-- A waiver changes only the overrun and the wafers that it names, and never goes further than the
-  limit allows.
-- A lot is told that it may begin its next step just when it has no hold, no wafer was reworked too
-  often, and every overrun is waived or repaired. It may always finish the step that it's in.
+
+**Cancels**
+- A lot can cancel only the step that it's in, which is then its next step again. No hold, rework count
+  or breach changes.
+- Each wafer gets back just the clocks and overruns that it had before the step, with any waivers since,
+  even if its lot was split or merged during the step.
+- A cancel straight after a `begin` leaves the lot's place and wafers exactly as they were, so the same
+  reworks are open. **That doesn't hold after every merge.** If the step is a rework step for only some of
+  the lot's wafers, the others can lose a rework, and so be marked for scrap. Split them off before the
+  cancel.
+
+**What a lot needs, and may do**
+- A lot is fit to continue when it has no hold, no wafer was reworked too often, and every overrun is
+  waived or repaired. It's told that it may begin its next step just when it's fit. It may always finish
+  the step that it's in.
 - A lot is never told that it may take a loop that isn't open to it, take one on hold, or rework a
   wafer that has used up that loop's allowance.
-- Beginning a step is recorded as a breach just when the lot wasn't fit to continue. A rework on hold,
-  or one too many, is recorded too. Each breach has its own time, lot and move, and none is forgotten.
-- A breach says that the lot was on hold just when it was, and names every wafer that was at fault and
-  no other: for a step, those that weren't fit, and for a rework, those that need scrapping after it.
-  Which reason a wafer comes under, the order and the words are only tested.
 - A wafer needs the mildest remedy that deals with all its overruns, and a lot needs what its worst
-  wafer does. A wafer is marked for scrap just when it was reworked too often, or has an overrun that's
-  too long to waive and that no series of loops open to it would repair. No waiver, rework or waiting
-  then takes that mark off, though a cancel that reopens a loop can.
-- An event is refused just when it's out of order, can't have happened or is an invalid waiver. It then
-  changes nothing, and no event changes a lot that it doesn't name.
+  wafer does.
+- A wafer is marked for scrap just when it was reworked too often, or has an overrun that's too long to
+  waive and that no series of loops from where it is would repair. No waiver, rework or waiting takes that
+  mark off. A cancel can, by reopening a loop, and so can beginning a step against the rules, if a loop
+  opens there.
+
+**Breaches**
+- Beginning a step is recorded as a breach just when the lot wasn't fit to continue.
+- A rework on hold, or one too many, is recorded as a breach. That any other rework is a breach just when
+  a wafer needs scrapping after it is only tested.
+- Each breach has its own time, lot and move, and none is forgotten. It says that the lot was on hold just
+  when it was. It names every wafer that was at fault and no other: for a step, those that needed an
+  engineer, and for a rework, those that need scrapping after it. Which reason a wafer comes under is only
+  tested.
+
+**Step times,** for times within 18,000 years of 1970
 - A lot that begins its next step by its start-by time, and then runs each step in its time without
-  waiting, meets the deadline of every clock now running on its wafers. Beginning any later misses one
-  of the limit that's named. It has no such time just when no clock is running, and with no step times
-  it's the deadline. A time more than 18,000 years from 1970 is cut off there. Which limit wins a tie is
-  only tested.
-- The same goes for each rework's start-by time, among the running clocks that it doesn't repair, and it
-  names just the limits that would then be too long to waive. Which reworks are listed is only tested,
-  as is naming each limit once and in order.
+  waiting, meets the deadline of every clock now running on its wafers. If it begins any later, it misses
+  the limit that's named. This needs each running clock's second step to be still ahead, which is checked
+  on every call, and not proved. Which limit is named in a tie is only tested.
+- A lot has a start-by time just when a clock is running. With no step times, it's the deadline.
+- The start-by time that's given for a rework is exact in the same way, for the running clocks that the
+  loop doesn't repair. The limits that it calls too long to waive are just those that would be. Which
+  reworks get such a forecast is only tested.
 - A step's beginning is the time of its `begin`. A split gives it to both lots, a merge takes the later,
   and nothing else changes it until the step is finished or cancelled.
-- `miss_at_best` gives an overrun just when a running clock's second step is ahead, and can't be reached
-  until after both now and the deadline. That's the whole overrun, up to 36,000 years, and it's called
-  too long to waive just when it is.
-- Two lots that differ only in their routes' step times have the same deadline and needs, the same moves
-  open to them, and are equally fit to continue. That they're allowed the same reworks, and that a whole
-  history gets the same breaches, refusals and exit code, is only tested.
-- The report has a heading for every lot, followed by that lot's own need, deadline and moves. It says
-  that an engineer is needed just when some lot needs one. The words and times in those lines are only
-  tested, as are the lines and notes that step times add, and turning that answer into an exit code.
-- Below those lines, the report names each of the lot's wafers, followed by a line for every one of its
-  running clocks and overruns. That line has the limit's name, the length of any overrun and any
-  deadline that's still ahead. How lengths and deadlines are written is only tested.
+- A running clock has an overrun "at best" (`miss_at_best`) just when its second step is ahead, and can't
+  be reached until after both now and the deadline. That's the whole overrun, and it's called too long to
+  waive just when it is.
+- Step times change no lot's deadline or needs, or whether it's fit to continue. That they don't change
+  which reworks it may take, or a history's breaches and refusals, is only tested.
+
+**The report**
+- Every lot has its own part of the report, made from that lot's need, deadline, moves and forecast. That
+  each of those is then printed, and printed correctly, is only tested.
+- That part names each of the lot's wafers, with a line for every one of its running clocks and overruns.
+  The line names the limit. The lengths and deadlines that are printed in it are only tested.
+- `Report.needs_engineer` is true just when some lot needs a waiver, rework or scrapping.
 
 ## What's only tested
 Random routes and histories, with and without cancels, are replayed beside a plain model, which calls
