@@ -65,6 +65,14 @@ const timed_baked = "{baked}\n  takes coat 30m bake 1h expose 30m strip 1h"
 
 const too_slow = "{timed}\n  limit bare from strip to expose within 20m"
 
+const rinsed = """
+  route r
+    steps coat clean etch
+    limit resist from coat to clean within 1h
+    loop recoat back-to coat until clean repairs resist allowed 1
+    loop rinse via clean back-to etch allowed 1
+  """
+
 fn with_tool(scene: fn()) {
   files = [
     ("routes", routes),
@@ -77,6 +85,7 @@ fn with_tool(scene: fn()) {
     ("baked", baked),
     ("timed-baked", timed_baked),
     ("too-slow", too_slow),
+    ("rinsed", rinsed),
     ("windows", "\u{feff}route r\r\nsteps a\r\n"),
     ("plain", "route litho\n  steps clean coat\n"),
     ("noted", "route litho\n  steps clean coat #main flow\n"),
@@ -797,4 +806,61 @@ test "the clock that a cancelled step stopped runs on, with its place and its wa
 
     """
   expect_report("two-loops -", input, 1, stdout)
+}
+
+test "a cancel is refused if the step is a rework step for only some wafers" with scenarios {
+  input = """
+    2027-01-08T06:00:00Z A start r W1 W2
+    2027-01-08T06:00:00Z A begin coat
+    2027-01-08T06:10:00Z A finish coat
+    2027-01-08T06:20:00Z A split B W2
+    2027-01-08T06:20:00Z A begin clean
+    2027-01-08T06:30:00Z A finish clean
+    2027-01-08T06:40:00Z A rework rinse
+    2027-01-08T06:50:00Z A begin clean
+    2027-01-08T06:50:00Z B begin clean
+    2027-01-08T06:55:00Z A merge B
+    2027-01-08T07:20:00Z A cancel clean
+    """
+  with_tool(() => {
+    expect run_command("rinsed -", input: input) == refused(
+      "-:11: lot A: clean is a rework step for only some of its wafers, so split it first"
+    )
+  })
+}
+
+test "each part of such a lot gets its own reworks back from a cancel" with scenarios {
+  input = """
+    2027-01-08T06:00:00Z A start r W1 W2
+    2027-01-08T06:00:00Z A begin coat
+    2027-01-08T06:10:00Z A finish coat
+    2027-01-08T06:20:00Z A split B W2
+    2027-01-08T06:20:00Z A begin clean
+    2027-01-08T06:30:00Z A finish clean
+    2027-01-08T06:40:00Z A rework rinse
+    2027-01-08T06:50:00Z A begin clean
+    2027-01-08T06:50:00Z B begin clean
+    2027-01-08T06:55:00Z A merge B
+    2027-01-08T07:20:00Z A split B W2
+    2027-01-08T07:20:00Z A cancel clean
+    2027-01-08T07:20:00Z B cancel clean
+    """
+  stdout = """
+    As of 2027-01-08T07:20:00Z
+
+    Lot B on r, waiting for clean
+      needs     rework
+      deadline  2027-01-08T07:10:00Z (10m ago)
+      may       rework recoat
+      W2: needs rework; 10m over in all
+        resist#1: 10m over and counting; rework recoat
+
+    Lot A on r, waiting for clean
+      needs     nothing
+      deadline  none
+      may       begin clean
+      W1: good; 1 x rinse
+
+    """
+  expect_report("rinsed -", input, 1, stdout)
 }
