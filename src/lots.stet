@@ -1,6 +1,6 @@
 // A lot: wafers that move along a route together.
 import ./routes { Limit, Place, ReworkLoop, Route }
-import ./wafers { Wafer, Waiver }
+import ./wafers { Wafer, Waiver, has_same_reworks }
 import ./wafers { has_begun, has_resumed, has_started, is_only_waived, is_reworked, is_timing }
 
 pub type Lot {
@@ -302,6 +302,26 @@ pub proof fn cancel_undoes_begin(before: Lot, during: Lot, after: Lot, step: Tex
   require before.moves_every_wafer(:begin(step), during, now) and during.cancels_to(step, after)
 
   claim after.place == before.place and after.wafers == before.wafers
+}
+
+// **A cancel takes no rework away,** whatever lot a wafer is in by then. `during` is any that it
+// could have reached by splits, merges, holds and waivers, which keep its place and its reworks.
+pub proof fn cancel_keeps_reworks(
+  before: Lot,
+  during: Lot,
+  after: Lot,
+  step: Text,
+  i: Size,
+  j: Size,
+) {
+  require before.offers(:begin(step)) and before.leads_to(:begin(step), during.place)
+  require i < before.wafers.size and j < during.wafers.size
+  require identical(during.route, before.route)
+    and during.wafers[j].is_off_route == before.wafers[i].is_off_route
+    and has_same_reworks(before.wafers[i], during.wafers[j])
+  require during.cancels_to(step, after)
+
+  claim after.place == before.place and has_same_reworks(before.wafers[i], after.wafers[j])
 }
 
 // A hold doesn't stop any clock, since the wafers go on spoiling.

@@ -119,11 +119,10 @@ fn ModelWafer.make_move(edit self, move: Move, now: Moment) {
 }
 
 // The step's beginning is struck from its diary, and any waiver that came after that stays.
-fn ModelWafer.cancel(edit self, leader: ModelWafer) {
+fn ModelWafer.cancel(edit self) {
   began = @diary.entries.find_last_where(((_, entry)) => entry is :began(_))
   @diary.entries.remove(began else panic("it's in a step"))
-  @progress = leader.began_from else panic("it's in a step")
-  @is_off_route = leader.is_off_route
+  @progress = @began_from else panic("it's in a step")
 }
 
 pub fn ModelWafer.step_end(self, now: Moment) -> Moment? {
@@ -390,12 +389,7 @@ pub fn ModelFab.apply(edit self, event: Event) {
 
       @edit_members(event.lot, wafer => wafer.make_move(move, event.at))
     }
-    :cancel(_) => {
-      // The wafers that began it as a rework step, if there are any, decide where the lot waits.
-      members = @members(event.lot)
-      leader = members.first_where(wafer => wafer.is_off_route) else members[0]
-      @edit_members(event.lot, wafer => wafer.cancel(leader))
-    }
+    :cancel(_) => @edit_members(event.lot, wafer => wafer.cancel())
     :split(lot, names) =>
       @edit_members(event.lot, wafer => if names.has(wafer.name) { wafer.lot = lot })
     :merge(lot) => {

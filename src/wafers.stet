@@ -148,7 +148,7 @@ pub spec fn is_timing(waits: [Wait], limit: Limit) -> Bool {
   any wait in waits { wait.limit.name == limit.name and wait.stopped is none }
 }
 
-spec fn has_same_reworks(before: Wafer, after: Wafer) -> Bool {
+pub spec fn has_same_reworks(before: Wafer, after: Wafer) -> Bool {
   after.name == before.name
     and after.reworks == before.reworks
     and after.is_overworked == before.is_overworked
