@@ -1,15 +1,7 @@
 # Notes
 
 ## Open questions
-1. **Does the time in a cancelled step count against the limits that end at it?** The ticket doesn't
-   say. The tool never touched the wafers, and rule 9 needs those clocks running, so they run on from
-   their first start, as if the step hadn't been begun. The alternative is to leave out the time in the
-   tool, which would give each wafer that much longer.
-2. **Where does a cancel leave a lot whose wafers began the step from different places?** A lot in its
-   last rework step can merge with one in the route's step of the same name, and they had different
-   reworks open. By rule 8 the step stays a rework step, now for the whole lot, which has the reworks
-   that the reworked wafers had. Splitting them again before the cancel gives each part its own. The
-   alternative is to refuse that cancel until they're split.
+None.
 
 ## Rules that must always hold
 1. Splitting or merging a lot never resets a wafer's clocks, overruns or rework count, and never
@@ -33,6 +25,7 @@
 14. A cancelled step is still to do. No wafer gets past it without beginning it again and finishing it.
 15. A cancel never resets a clock, or forgives an overrun or a rework.
 16. A history with no cancel gets the same answer as it did before there were cancels.
+17. A cancel never takes away a rework that was open to a wafer before the step began.
 
 ## Other rules
 - A move that shouldn't have been made is replayed, and listed as a breach. Only an event that can't

@@ -117,7 +117,9 @@ the reworks that were open there, and the limits that run from the step don't st
 next again, and its rework still counts. Each part of a lot that was split in the step cancels or finishes
 by itself. A cancel may be recorded on hold, is never a breach and is never on the `may` line. Holds,
 waivers and earlier breaches stay. A step that's begun again takes its time from the latest `begin`.
-A lot that merged during the step may not get all its reworks back: see "Cancels" under "What's proved".
+
+After a merge, the step may be a rework step for some of the lot's wafers and not for others. Such a lot
+can finish it, but a cancel is refused until they're `split` apart, since they began it from different places.
 
 **The time in a cancelled step counts as waiting.** The clocks that the step stopped run on from their
 first start, so a lot that went in on time can come out late.
@@ -183,14 +185,12 @@ the words of the report, and the order of what it lists.
   just when its own deadline has passed.
 
 **Cancels**
-- A lot can cancel only the step that it's in, which is then its next step again. No hold, rework count
-  or breach changes.
+- A lot can cancel only the step that it's in, and just when that's a rework step for all of its wafers
+  or for none. It's then its next step again. No hold, rework count or breach changes.
 - Each wafer gets back just the clocks and overruns that it had before the step, with any waivers since,
   even if its lot was split or merged during the step.
-- A cancel straight after a `begin` leaves the lot's place and wafers exactly as they were, so the same
-  reworks are open. **That doesn't hold after every merge.** If the step is a rework step for only some of
-  the lot's wafers, the others can lose a rework, and so be marked for scrap. Split them off before the
-  cancel.
+- A cancel straight after a `begin` leaves the lot's place and wafers exactly as they were. Even after
+  splits and merges, it puts each wafer back where it began the step, with the same reworks open to it.
 
 **What a lot needs, and may do**
 - A lot is fit to continue when it has no hold, no wafer was reworked too often, and every overrun is

@@ -259,7 +259,7 @@ spec fn Fab.can_happen(self, event: Event) -> Bool {
   @lots.get(event.lot) is some(lot) and match event.action {
     :start(_, _) => false
     :move(move) => lot.offers(move)
-    :cancel(step) => lot.place.in_step == step
+    :cancel(step) => lot.can_cancel(step)
     :split(new_lot, names) => not @lots.has(new_lot)
       and lot.has_wafers(names)
       and any wafer in lot.wafers { not names.has(wafer.name) }

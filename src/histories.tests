@@ -445,13 +445,17 @@ test "they agree after a merge in a step that's a rework step for only some wafe
     A start route0 1 2 3 4; A begin a; A finish a; A split B 3 4; B begin b; B finish b
     B rework loop3; A begin b; B begin b; {kept} merge {joining}
     """
-  if rng.below(2) == 0 { history.add("; {kept} cancel b") }
+  if rng.below(2) == 0 {
+    history.add("; {kept} split C 3 4; {kept} cancel b; C cancel b")
+  }
+
   for words in history.replace("\n", ";").split(';') {
     event = notation.read_event("1970-01-01T00:00:00Z {words}") else panic("it isn't blank")
     fab.apply(event)
     model.apply(event)
   }
 
+  expect_agreement(fab, model, at(0s))
   compare_events(edit rng, edit fab, edit model, 30, has_cancels: true)
 }
 

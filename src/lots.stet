@@ -69,6 +69,7 @@ pub type LotError =
   | no_wafers_named
   | not_in_lot(wafer: Text)
   | nothing_left
+  | partly_reworking(step: Text)
   | different_places
   | already_held(Text)
   | not_held(Text)
@@ -85,6 +86,8 @@ pub LotError is Shown {
       :no_wafers_named => "no wafers are named"
       :not_in_lot(wafer) => "it has no wafer {wafer}"
       :nothing_left => "a split has to leave it a wafer"
+      :partly_reworking(step) =>
+        "{step} is a rework step for only some of its wafers, so split it first"
       :different_places => "lots can only merge at the same place on the same route"
       :already_held(hold) => "it already has the hold {hold}"
       :not_held(hold) => "it has no hold {hold}"
@@ -267,31 +270,43 @@ pub spec fn Lot.moves_every_wafer(self, move: Move, after: Lot, now: Moment) -> 
 // Takes the lot out of a step that never ran, and leaves it waiting for that step again.
 internal fn Lot.cancel(edit self, step: Str) {
   proved require not @wafers.is_empty()
-  claim succeeds == (old @place.in_step == step)
+  claim succeeds == (old self).can_cancel(step)
   claim if fails { identical(self, old self) }
   claim if succeeds { (old self).cancels_to(step, self) }
 
   @check_in_step(step)
 
-  // If it's a rework step for any wafer, it has to stay one, or a later rework would drop it.
+  // Otherwise its wafers began the step from two places, and it can only go back to one.
   is_rework_step = @is_off_route()
-  for edit wafer in @wafers { wafer.cancel_step(is_rework_step) }
+  if not @wafers.all(wafer => wafer.is_off_route == is_rework_step) {
+    fail LotError.partly_reworking(step)
+  }
+
+  for edit wafer in @wafers { wafer.cancel_step() }
   if is_rework_step { @place.detour.insert(0, step) } else { @place.position -= 1 }
   @place.in_step = none
   @step_began = none
 }
 
-// The step is first among those still to do, as a rework step if it was one for any wafer. Each
-// wafer has the clocks that it had before the step, and the holds are as they were.
+// It's in the step, which is a rework step for all of its wafers or for none.
+pub spec fn Lot.can_cancel(self, step: Str) -> Bool {
+  @place.in_step == step
+    and (@wafers.all(wafer => wafer.is_off_route) or @wafers.all(wafer => not wafer.is_off_route))
+}
+
+// The step is first among those still to do, as a rework step for just the wafers that it was one
+// for. Each wafer has the clocks that it had before the step, and the holds are as they were.
 pub spec fn Lot.cancels_to(self, step: Text, after: Lot) -> Bool {
   identical(after.route, @route)
     and identical(after.holds, @holds)
     and after.step_began is none
     and after.place.in_step is none
     and @route.steps_ahead(after.place) == [step] + @route.steps_ahead(@place)
-    and after.place.position == @place.position - (if @is_off_route() { 0 } else { 1 })
     and after.wafers.size == @wafers.size
-    and every i, wafer in @wafers { has_resumed(wafer, after.wafers[i]) }
+    and every i, wafer in @wafers {
+      has_resumed(wafer, after.wafers[i])
+        and after.place.position == @place.position - (if wafer.is_off_route { 0 } else { 1 })
+    }
 }
 
 // **A cancel undoes a begin,** so the lot has the same steps to do, reworks open and clocks

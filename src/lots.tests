@@ -241,13 +241,14 @@ fn merged_in_b() -> (Lot, Lot, Lot) {
   (lots[kept].merged_with(lots[1 - kept]), on_route, reworked)
 }
 
-test "a cancelled step stays a rework step if it was one for any of the lot's wafers" {
-  var (lot, _, reworked) = merged_in_b()
-  lot.cancel("b")
-  expect lot.place == reworked.place
-  expect lot.clocks().sorted() == ["", "ab@1"]
-  lot.make_move(:rework("direct"), at(3h))
-  expect run(edit lot, "b b c d", 3h) succeeds
+test "a step that's a rework step for only some wafers can be finished, but not cancelled" {
+  var (lot, _, _) = merged_in_b()
+  before = copy lot
+  expect lot.cancel("c") fails :not_in_step("c")
+  expect lot.cancel("b") fails :partly_reworking("b")
+  expect lot == before
+  lot.make_move(:finish("b"), at(3h))
+  expect run(edit lot, "c d", 3h) succeeds
 }
 
 test "wafers that are split again before a cancel each go back to their own place" {

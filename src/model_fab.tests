@@ -353,6 +353,7 @@ pub fn ModelFab.can_happen(self, event: Event) -> Bool {
     :start(_, _) => false
     :move(move) => first.progress.possible_moves(first.plan).has(move)
     :cancel(step) => first.progress.in_step == step
+      and members.all(wafer => wafer.is_off_route == first.is_off_route)
     :split(lot, names) =>
       @members(lot).is_empty() and are_among(names, members) and names.size < members.size
     :merge(lot) => lot != event.lot and @members(lot).any(other => {

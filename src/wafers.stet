@@ -189,10 +189,9 @@ internal fn Wafer.finish_step(edit self) { @stops.clear() }
 
 // The tool never touched the wafer, so the clocks that the step stopped run on as if it hadn't
 // begun.
-internal fn Wafer.cancel_step(edit self, is_rework_step: Bool) {
-  claim has_resumed(old self, self) and @is_off_route == is_rework_step
+internal fn Wafer.cancel_step(edit self) {
+  claim has_resumed(old self, self)
 
-  @is_off_route = is_rework_step
   while @stops.pop() is some(stop) {
     invariant resumed(@waits, @stops) == (old self).waits_if_cancelled()
 
@@ -206,6 +205,7 @@ internal fn Wafer.cancel_step(edit self, is_rework_step: Bool) {
 // It has the clocks that it had before its step, and all of its reworks still count.
 pub spec fn has_resumed(before: Wafer, after: Wafer) -> Bool {
   has_same_reworks(before, after)
+    and after.is_off_route == before.is_off_route
     and after.waits == before.waits_if_cancelled()
     and after.has_no_stops()
 }

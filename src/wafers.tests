@@ -60,7 +60,7 @@ test "a cancel puts back each clock that the step stopped, late or not, where it
   before = copy wafer
   for elapsed in [1h, 2h, 4h] {
     wafer.begin_step("b", at(elapsed))
-    wafer.cancel_step(is_rework_step: false)
+    wafer.cancel_step()
     expect wafer == before
   }
 }
@@ -72,7 +72,7 @@ test "a cancel leaves alone an earlier overrun that stopped at the very same tim
   wafer.start_clock(short(), at(2h))
   before = copy wafer
   wafer.begin_step("b", at(2h))
-  wafer.cancel_step(is_rework_step: false)
+  wafer.cancel_step()
   expect wafer == before
 }
 
@@ -82,7 +82,7 @@ test "a waiver that's given during a step outlasts its cancel, and goes no furth
   wafer.begin_step("b", at(70m))
   wafer.waive(OverrunId { limit: "short", number: 1 }, 20m, at(75m))
   expect wafer.is_good(at(2h))
-  wafer.cancel_step(is_rework_step: false)
+  wafer.cancel_step()
   expect wafer.deadline() == at(80m)
   expect not wafer.is_good(at(81m))
 }
