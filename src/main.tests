@@ -73,6 +73,13 @@ const rinsed = """
     loop rinse via clean back-to etch allowed 1
   """
 
+const recoated = """
+  route r
+    steps clean coat expose
+    limit resist from coat to expose within 2h
+    loop recoat back-to coat repairs resist allowed 2
+  """
+
 fn with_tool(scene: fn()) {
   files = [
     ("routes", routes),
@@ -86,6 +93,7 @@ fn with_tool(scene: fn()) {
     ("timed-baked", timed_baked),
     ("too-slow", too_slow),
     ("rinsed", rinsed),
+    ("recoated", recoated),
     ("windows", "\u{feff}route r\r\nsteps a\r\n"),
     ("plain", "route litho\n  steps clean coat\n"),
     ("noted", "route litho\n  steps clean coat #main flow\n"),
@@ -863,4 +871,71 @@ test "each part of such a lot gets its own reworks back from a cancel" with scen
 
     """
   expect_report("rinsed -", input, 1, stdout)
+}
+
+test "a rework that's recorded twice is refused" with scenarios {
+  input = """
+    2027-01-08T06:00:00Z A start r W1
+    2027-01-08T06:00:00Z A begin clean
+    2027-01-08T06:00:00Z A finish clean
+    2027-01-08T06:00:00Z A begin coat
+    2027-01-08T06:00:00Z A finish coat
+    2027-01-08T06:10:00Z A rework recoat
+    2027-01-08T06:10:00Z A rework recoat
+    """
+  with_tool(() => {
+    expect run_command("recoated -", input: input)
+      == refused("-:7: lot A: it has already taken loop recoat, and has finished no step since")
+  })
+}
+
+test "a loop isn't offered again until a step is finished, or another wafer joins" with scenarios {
+  input = """
+    2027-01-08T06:00:00Z A start r W1 W2 W3 W4 W5
+    2027-01-08T06:00:00Z A begin clean
+    2027-01-08T06:00:00Z A finish clean
+    2027-01-08T06:00:00Z A split E W5
+    2027-01-08T06:00:00Z A begin coat
+    2027-01-08T06:00:00Z A finish coat
+    2027-01-08T06:10:00Z A rework recoat
+    2027-01-08T06:10:00Z A split B W2
+    2027-01-08T06:10:00Z A split C W3
+    2027-01-08T06:10:00Z A split D W4
+    2027-01-08T06:20:00Z B begin coat
+    2027-01-08T06:20:00Z C begin coat
+    2027-01-08T06:30:00Z B cancel coat
+    2027-01-08T06:30:00Z C finish coat
+    2027-01-08T06:30:00Z D merge E
+    """
+  stdout = """
+    As of 2027-01-08T06:30:00Z
+
+    Lot C on r, waiting for expose
+      needs     nothing
+      deadline  2027-01-08T08:30:00Z (2h left)
+      may       begin expose, or rework recoat
+      W3: good; 1 x recoat
+        resist: begin expose by 2027-01-08T08:30:00Z (2h left)
+
+    Lot A on r, waiting for coat
+      needs     nothing
+      deadline  none
+      may       begin coat
+      W1: good; 1 x recoat
+
+    Lot B on r, waiting for coat
+      needs     nothing
+      deadline  none
+      may       begin coat
+      W2: good; 1 x recoat
+
+    Lot D on r, waiting for coat
+      needs     nothing
+      deadline  none
+      may       begin coat, or rework recoat
+      W4: good; 1 x recoat
+      W5: good
+
+    """
+  expect_report("recoated -", input, 0, stdout)
 }
