@@ -124,6 +124,9 @@ pub fn Fab.apply(edit self, event: Event) fails FabError | LotError | WaiverErro
       and @lots[event.lot].holds == before.holds
   }
 
+  // **No move counts twice.** If its line is given again, that's refused.
+  claim if succeeds and event.action is :move(_) { not @can_happen(event) }
+
   // **Cancels.** A cancelled step is still to do, and no clock is reset or rework forgotten.
   claim if succeeds and event.action is :cancel(step) {
     (old @lots)[event.lot].cancels_to(step, @lots[event.lot])

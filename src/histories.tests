@@ -529,6 +529,24 @@ test "step times only advise" (seed: u64) {
   expect Report(timed, now).needs_engineer == Report(plain, now).needs_engineer
 }
 
+test "an event that's given twice in a row has the effect of one" (seed: u64) {
+  var rng = random.new(seed), once = Fab(), twice = Fab(), now = at(0s)
+  var model = ModelFab { plans: [random_plan(edit rng, "route0"), random_plan(edit rng, "route1")] }
+  for plan in model.plans {
+    once.add_route(route_of(plan))
+    twice.add_route(route_of(plan))
+  }
+
+  for _ in 0..150 {
+    if rng.below(3) == 0 { now += random_span(edit rng, 4) }
+    event = random_event_or_cancel(edit rng, model, now)
+    if model.can_happen(event) { model.apply(event) }
+    expect refusal(edit twice, event) == refusal(edit once, event)
+    _ = refusal(edit twice, event)
+    expect twice == once
+  }
+}
+
 fn refusal(edit fab: Fab, event: Event) -> Text? {
   fab.apply(event) catch e { return "{e}" }
   none
