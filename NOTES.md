@@ -24,8 +24,11 @@ None.
     do, a breach, which events are refused or the exit code.
 14. A cancelled step is still to do. No wafer gets past it without beginning it again and finishing it.
 15. A cancel never resets a clock, or forgives an overrun or a rework.
-16. A history with no cancel gets the same answer as it did before there were cancels.
+16. A history with no cancel gets the same answer as it did before there were cancels, apart from the
+    rule on repeating a rework.
 17. A cancel never takes away a rework that was open to a wafer before the step began.
+18. A `rework` line given twice in a row never counts twice.
+19. Refusing a repeated rework never leaves a wafer needing scrapping.
 
 ## Other rules
 - A move that shouldn't have been made is replayed, and listed as a breach. Only an event that can't
@@ -53,6 +56,8 @@ None.
 - Overruns are numbered for each wafer and limit, so wafers in a merged lot may need separate waivers.
 - A rework repairs at the moment that it's recorded, and can't be recorded while the lot is in a step.
   If a second is recorded before the first one's steps are done, its steps follow those.
+- A lot may repeat a loop if even one of its wafers hasn't taken it since finishing a step, as after a
+  merge. That counts on every wafer, so split the others off to spare their allowance.
 - A rework is offered only if every wafer has an allowance left, and none would need scrapping after
   it. A wafer that's reworked too often anyway needs scrapping, and no waiver changes that.
 - A loop counts as a remedy if the lot can take it where it is, on finishing its step, or after other

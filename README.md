@@ -112,6 +112,11 @@ and a line with `#hot` or `#3a` is refused. A limit's name can't begin with `#` 
 | `waive resist#2 30m WAFER...` | Those wafers' second overrun of `resist` was accepted, up to 30 minutes. |
 | `scrap WAFER...` | Those wafers were scrapped. |
 
+A **repeated rework** is refused: that's one whose loop every wafer in the lot has taken since it last
+finished a step, or since it started. That's so even on hold, or with no allowance left, and such a loop is
+off the `may` line. A cancelled step isn't finished, and a split changes nothing. A different loop may
+follow at once.
+
 A **cancel** is refused unless the lot is in that step. It leaves the lot waiting for the step again, with
 the reworks that were open there, and the limits that run from the step don't start. A rework step is
 next again, and its rework still counts. Each part of a lot that was split in the step cancels or finishes

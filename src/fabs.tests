@@ -217,3 +217,22 @@ test "a cancel reopens a loop that its step had closed, which can save a wafer" 
   fab.record(4h, "A", :cancel("etch"))
   expect fab.status("A", at(4h)).need == :rework
 }
+
+test "a loop can't be repeated on hold, with no allowance left, or by way of another loop" {
+  var fab = two_lots()
+  fab.record(1h, "B", :move(:rework("reclean")))
+  expect fab.record(1h, "B", :move(:rework("reclean"))) fails LotError.repeated_rework("reclean")
+
+  fab.record(1h, "A", :move(:rework("recoat")))
+  fab.record(1h, "A", :hold("audit"))
+  expect fab.record(1h, "A", :move(:rework("recoat"))) fails LotError.repeated_rework("recoat")
+  expect fab.breaches.is_empty()
+
+  fab.add_route(Route("other", ["a"], [], ["x", "y"].map(name => {
+    routes.ReworkLoop { name, back_to: "a", allowed: 2 }
+  })))
+
+  fab.record(1h, "C", :start("other", names("C1")))
+  for name in ["x", "y"] { fab.record(1h, "C", :move(:rework(name))) }
+  expect fab.record(1h, "C", :move(:rework("x"))) fails LotError.repeated_rework("x")
+}

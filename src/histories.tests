@@ -206,7 +206,7 @@ fn expect_same_lot(lot: Lot, status: Status, members: [ModelWafer], now: Moment)
     expect not meets_every_deadline(lot, members[0].plan, start.at + 1us)
   }
 
-  for move in members[0].progress.possible_moves(members[0].plan) {
+  for move in model_fab.possible_moves(members) {
     expect verdicts.objections_to(lot, move, now).is_empty() == status.moves.has(move)
   }
 

@@ -1,6 +1,6 @@
 // A lot: wafers that move along a route together.
 import ./routes { Limit, Place, ReworkLoop, Route }
-import ./wafers { Wafer, Waiver, has_same_reworks }
+import ./wafers { Wafer, Waiver, has_finished, has_same_reworks }
 import ./wafers { has_begun, has_resumed, has_started, is_only_waived, is_reworked, is_timing }
 
 pub type Lot {
@@ -66,6 +66,7 @@ pub type LotError =
   | route_finished
   | unknown_loop(Text)
   | loop_out_of_reach(Text)
+  | repeated_rework(loop_name: Text)
   | no_wafers_named
   | not_in_lot(wafer: Text)
   | nothing_left
@@ -83,6 +84,7 @@ pub LotError is Shown {
       :route_finished => "it has finished its route"
       :unknown_loop(name) => "its route has no loop {name}"
       :loop_out_of_reach(name) => "loop {name} can't be taken from where it is"
+      :repeated_rework(name) => "it has already taken loop {name}, and has finished no step since"
       :no_wafers_named => "no wafers are named"
       :not_in_lot(wafer) => "it has no wafer {wafer}"
       :nothing_left => "a split has to leave it a wafer"
@@ -117,7 +119,13 @@ internal fn Lot.place_after(self, move: Move) -> Place {
     }
     :rework(name) => {
       @check_between_steps()
-      @route.after_rework(@place, @loop_named(name)) else fail LotError.loop_out_of_reach(name)
+      place =
+        @route.after_rework(@place, @loop_named(name)) else fail LotError.loop_out_of_reach(name)
+      if @wafers.all(wafer => wafer.recent_reworks.has(name)) {
+        fail LotError.repeated_rework(name)
+      }
+
+      place
     }
   }
 }
@@ -127,9 +135,11 @@ pub spec fn Lot.offers(self, move: Move) -> Bool {
   match move {
     :begin(step) => @place.in_step is none and @route.steps_ahead(@place).first() == step
     :finish(step) => @place.in_step == step
-    :rework(name) => @place.in_step is none and any rework in @route.loops {
-      rework.name == name and @route.is_open(@place.position, rework)
-    }
+    :rework(name) => @place.in_step is none
+      and (any wafer in @wafers { not wafer.recent_reworks.has(name) })
+      and any rework in @route.loops {
+        rework.name == name and @route.is_open(@place.position, rework)
+      }
   }
 }
 
@@ -259,7 +269,7 @@ pub spec fn Lot.moves_every_wafer(self, move: Move, after: Lot, now: Moment) -> 
   after.wafers.size == @wafers.size and every i, wafer in @wafers {
     match move {
       :begin(step) => has_begun(wafer, after.wafers[i], step, now)
-      :finish(_) => has_started(wafer, after.wafers[i], limits, now)
+      :finish(_) => has_finished(wafer, after.wafers[i], limits, now)
       :rework(name) => every rework in @route.loops {
         if rework.name == name { is_reworked(wafer, after.wafers[i], rework, limits, now) }
       }

@@ -1,5 +1,5 @@
 import ./notation
-import ./samples { at, lot_after, names, run, waiver }
+import ./samples { at, litho, lot_after, names, run, waiver }
 import ./wafers { WaiverError }
 
 test "the deadline comes from whichever limit runs out first" {
@@ -199,9 +199,12 @@ test "a wafer still rejoins if it's merged, in its last rework step, with one on
 }
 
 test "a cancel leaves a lot just as it was before it began the step, however often" {
-  var lot = lot_after(each("", "clean", "clean coat", "clean coat expose develop"))
-  for _ in 0..each(0..3) {
-    if lot.place.position > 0 { lot.make_move(:rework("recoat"), at(0s)) }
+  route = litho()
+  loops = ["recoat", "restrip"].map(name => ReworkLoop { ..route.loops[0], name })
+  var lot = Lot(Frozen.of(Route("litho", route.steps, route.limits, loops)), names("W1 W2 W3"))
+  run(edit lot, each("", "clean", "clean coat", "clean coat expose develop"), 0s)
+  for rework in loops[..each(0..3)] {
+    if lot.place.position > 0 { lot.make_move(:rework(rework.name), at(0s)) }
   }
 
   before = copy lot

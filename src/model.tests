@@ -76,6 +76,16 @@ pub fn Diary.reworks(self) -> List<ReworkLoop> {
   @entries.filter_map(((_, entry)) => if entry is :reworked(rework) { copy rework } else { none })
 }
 
+// Whether it has taken the loop since it last finished a step.
+pub fn Diary.has_just_taken(self, name: Str) -> Bool {
+  for _, (_, entry) in reverse @entries {
+    if entry is :finished(_) { return false }
+    if entry is :reworked(rework) and rework.name == name { return true }
+  }
+
+  false
+}
+
 pub fn Diary.is_fit(self, limits: [Limit], now: Moment) -> Bool {
   reworks = @reworks()
   reworks.all(rework => reworks.count(other => other == rework) <= rework.allowed)

@@ -48,8 +48,8 @@ pub data Progress {
 
 pub fn Progress.next_step(self) -> Text? { (@rework_steps + @route_steps).first() }
 
-// Every move that could be made from here, rightly or wrongly.
-pub fn Progress.possible_moves(self, plan: Plan) -> List<Move> {
+// Every move that the route has from here.
+pub fn Progress.open_moves(self, plan: Plan) -> List<Move> {
   if @in_step is some(step) { return [:finish(step)] }
 
   var moves = List<Move>()
@@ -184,7 +184,7 @@ pub fn ModelWafer.remedies(self, now: Moment) -> List<(Text, Text)> {
 fn ModelWafer.saving_loops(self, most: Int, now: Moment) -> Set<Text> {
   var loops = Set<Text>()
   if most == 0 { return loops }
-  for move in @progress.possible_moves(@plan) {
+  for move in possible_moves([copy self]) {
     :rework(name) = move else continue
     after = @after(move, now)
     later = after.saving_loops(most - 1, now)
@@ -210,7 +210,7 @@ fn ModelWafer.after_every_waiver(self, now: Moment) -> ModelWafer {
 
 fn ModelWafer.is_fit_after_reworks(self, most: Int, now: Moment) -> Bool {
   @diary.is_fit(@plan.limits, now)
-    or (most > 0 and @progress.possible_moves(@plan).any(move => {
+    or (most > 0 and possible_moves([copy self]).any(move => {
       move is :rework(_) and @after(move, now).is_fit_after_reworks(most - 1, now)
     }))
 }
@@ -247,9 +247,15 @@ fn ModelWafer.fault(self, move: Move, now: Moment) -> Fault? {
 
 // These take the wafers of one lot.
 
+// Every move that could be made, rightly or wrongly.
+pub fn possible_moves(members: [ModelWafer]) -> List<Move> {
+  members[0].progress.open_moves(members[0].plan).filter(move => {
+    not (move is :rework(name) and members.all(wafer => wafer.diary.has_just_taken(name)))
+  })
+}
+
 pub fn allowed_moves(members: [ModelWafer], now: Moment) -> List<Move> {
-  possible = members[0].progress.possible_moves(members[0].plan)
-  possible.filter(move => members.all(wafer => wafer.may(move, now)))
+  possible_moves(members).filter(move => members.all(wafer => wafer.may(move, now)))
 }
 
 // Why the move would be wrong, in the report's words.
@@ -351,7 +357,7 @@ pub fn ModelFab.can_happen(self, event: Event) -> Bool {
   first = members.first() else return false
   match event.action {
     :start(_, _) => false
-    :move(move) => first.progress.possible_moves(first.plan).has(move)
+    :move(move) => possible_moves(members).has(move)
     :cancel(step) => first.progress.in_step == step
       and members.all(wafer => wafer.is_off_route == first.is_off_route)
     :split(lot, names) =>

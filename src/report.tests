@@ -145,7 +145,13 @@ test "a wafer that needs scrapping is offered no rework, and the overrun to blam
 }
 
 test "a lot at the end of its route still shows a wafer that was reworked too often" {
-  var history = "00:00 A start litho W1\n00:00 A rework reclean\n00:00 A rework reclean"
+  var history = """
+    00:00 A start litho W1
+    00:00 A rework reclean
+    00:00 A begin clean
+    00:00 A finish clean
+    00:00 A rework reclean
+    """
   for step in litho().steps { history.add("\n01:00 A begin {step}\n01:00 A finish {step}") }
 
   report = report_after(history, 1h)

@@ -92,7 +92,7 @@ fn can_strand_clock(plan: Plan, progress: Progress, reworks: Int) -> Bool {
     return true
   }
 
-  progress.possible_moves(plan).any(move => {
+  progress.open_moves(plan).any(move => {
     left = if move is :rework(_) { reworks - 1 } else { reworks }
     var after = copy progress
     after.follow(plan, move)

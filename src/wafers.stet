@@ -76,6 +76,7 @@ pub type Wafer {
   pub readonly reworks: List<Text> = [],  // the loop that it took each time
   pub readonly is_overworked: Bool = false,  // whether it took a loop more often than is allowed
   internal readonly is_off_route: Bool = false,  // whether it has rework steps left to finish
+  internal readonly recent_reworks: List<Text> = [],  // those since it last finished a step
   stops: List<Stop> = [],  // those of the step that it's in, in the order that they were made
 }
   // A repaired wait's clock isn't running.
@@ -151,6 +152,7 @@ pub spec fn is_timing(waits: [Wait], limit: Limit) -> Bool {
 pub spec fn has_same_reworks(before: Wafer, after: Wafer) -> Bool {
   after.name == before.name
     and after.reworks == before.reworks
+    and after.recent_reworks == before.recent_reworks
     and after.is_overworked == before.is_overworked
 }
 
@@ -184,8 +186,20 @@ internal fn Wafer.begin_step(edit self, step: Str, now: Moment) {
   }
 }
 
-// The clocks that the step stopped now stay stopped.
-internal fn Wafer.finish_step(edit self) { @stops.clear() }
+// The clocks that the step stopped now stay stopped, and any loop may be taken again.
+internal fn Wafer.finish_step(edit self) {
+  @stops.clear()
+  @recent_reworks.clear()
+}
+
+// Its reworks all still count, but none is recent, and these limits' clocks have been started.
+pub spec fn has_finished(before: Wafer, after: Wafer, limits: [Limit], now: Moment) -> Bool {
+  after.name == before.name
+    and after.reworks == before.reworks
+    and after.recent_reworks.is_empty()
+    and after.is_overworked == before.is_overworked
+    and adds_clocks(before.waits, after.waits, limits, now)
+}
 
 // The tool never touched the wafer, so the clocks that the step stopped run on as if it hadn't
 // begun.
@@ -250,6 +264,7 @@ internal fn Wafer.rework(edit self, rework: ReworkLoop, now: Moment) {
 
   if not @has_rework_left(rework) { @is_overworked = true }
   @reworks.push(rework.name)
+  @recent_reworks.push(rework.name)
   @is_off_route = true
   for edit wait in @waits {
     if not rework.repairs.has(wait.limit.name) { continue }
@@ -273,6 +288,7 @@ pub spec fn is_reworked(
   spec waits = before.waits.map(wait => wait.after_rework(rework, now))
   after.name == before.name
     and after.reworks == before.reworks + [rework.name]
+    and after.recent_reworks == before.recent_reworks + [rework.name]
     and after.is_overworked
       == (before.is_overworked or after.reworks.count_of(rework.name) > rework.allowed)
     and adds_clocks(waits.filter(wait => wait.is_running_or_late()), after.waits, limits, now)
