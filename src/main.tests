@@ -80,6 +80,26 @@ const recoated = """
     loop recoat back-to coat repairs resist allowed 2
   """
 
+const redried = """
+  route r
+    steps clean coat
+    takes dry 2h
+    limit bare from strip to coat within 1h
+    loop recoat via strip back-to coat allowed 1
+    loop redry via dry back-to coat allowed 1
+  """
+
+const rebaked = """
+  route r
+    steps clean coat etch
+    takes strip 1h30m dry 1h30m bake 1h40m
+    limit bare from strip to coat within 1h waivable 30m
+    limit surface from clean to etch within 3h
+    loop recoat via strip back-to coat allowed 1
+    loop redry via dry back-to coat allowed 1
+    loop rebake via bake back-to coat allowed 1
+  """
+
 fn with_tool(scene: fn()) {
   files = [
     ("routes", routes),
@@ -94,6 +114,8 @@ fn with_tool(scene: fn()) {
     ("too-slow", too_slow),
     ("rinsed", rinsed),
     ("recoated", recoated),
+    ("redried", redried),
+    ("rebaked", rebaked),
     ("windows", "\u{feff}route r\r\nsteps a\r\n"),
     ("plain", "route litho\n  steps clean coat\n"),
     ("noted", "route litho\n  steps clean coat #main flow\n"),
@@ -938,4 +960,54 @@ test "a loop isn't offered again until a step is finished, or another wafer join
 
     """
   expect_report("recoated -", input, 0, stdout)
+}
+
+test "a rework is known to be too long for a clock that's yet to start" with scenarios {
+  input = """
+    2027-01-08T06:00:00Z A start r W1
+    2027-01-08T06:00:00Z A begin clean
+    2027-01-08T06:00:00Z A finish clean
+    2027-01-08T06:00:00Z A begin coat
+    2027-01-08T06:00:00Z A finish coat
+    2027-01-08T06:00:00Z A rework recoat
+    """
+  stdout = """
+    As of 2027-01-08T06:00:00Z
+
+    Lot A on r, waiting for strip
+      needs     nothing
+      deadline  none
+      start by  none
+      may       begin strip, or rework redry
+      if rework redry: no deadline; too long to waive: bare
+      W1: good; 1 x recoat
+
+    """
+  expect_report("redried -", input, 0, stdout)
+}
+
+test "such limits are named with the running ones, unless a waiver would do" with scenarios {
+  input = """
+    2027-01-08T06:00:00Z A start r W1
+    2027-01-08T06:00:00Z A begin clean
+    2027-01-08T06:00:00Z A finish clean
+    2027-01-08T06:00:00Z A begin coat
+    2027-01-08T06:00:00Z A finish coat
+    2027-01-08T06:00:00Z A rework recoat
+    """
+  stdout = """
+    As of 2027-01-08T06:00:00Z
+
+    Lot A on r, waiting for strip
+      needs     nothing
+      deadline  2027-01-08T09:00:00Z (3h left)
+      start by  2027-01-08T07:30:00Z (1h30m left) for surface
+      may       begin strip, or rework redry, or rework rebake
+      if rework redry: start by 2027-01-08T06:00:00Z (0s left) for surface
+      if rework rebake: start by 2027-01-08T05:50:00Z (10m ago) for surface; too long to waive: bare surface
+      W1: good; 1 x recoat
+        surface: begin etch by 2027-01-08T09:00:00Z (3h left)
+
+    """
+  expect_report("rebaked -", input, 0, stdout)
 }
