@@ -58,11 +58,11 @@ fn random_plan(edit rng: Rng, name: Str) -> Plan {
 
 // Some routes get no step times. The others get those of a few tries that their limits have room
 // for.
-fn add_step_times(edit rng: Rng, edit plan: Plan) {
+fn add_step_times(edit rng: Rng, edit plan: Plan, via_steps: [Text] = ["strip"]) {
   if rng.below(4) == 0 { return }
   for _ in 0..10 {
     var longer = copy plan
-    longer.step_times[pick(edit rng, steps + ["strip"])] = random_span(edit rng, 7)
+    longer.step_times[pick(edit rng, steps + via_steps)] = random_span(edit rng, 7)
     if longer.limits.any(limit => longer.is_too_slow_for(limit)) {
       expect route_of(longer) fails :too_slow(_)
     } else {
@@ -179,6 +179,25 @@ fn meets_every_deadline(lot: Lot, plan: Plan, start: Moment) -> Bool {
   }
 }
 
+// Really takes the loop and then every step, with no waiting, and names the limits that this takes
+// too far over to waive.
+fn lost_by_rework(lot: Lot, plan: Plan, loop_name: Str, now: Moment) -> List<Text> {
+  var moved = copy lot, time = now, lost = Set<Text>()
+  moved.make_move(:rework(loop_name), now)
+  while moved.route.next_step(moved.place) is some(next) {
+    step = copy next
+    for wait in moved.wafers.flat_map(wafer => copy wafer.waits) {
+      if wait.stopped is none and wait.needs_repair(time) { lost.add(wait.limit.name) }
+    }
+
+    moved.make_move(:begin(step), time)
+    time += plan.time_of(step)
+    moved.make_move(:finish(step), time)
+  }
+
+  plan.limits.map(limit => copy limit.name).filter(name => lost.has(name))
+}
+
 fn expect_agreement(fab: Fab, model: ModelFab, now: Moment) {
   expect fab.lots.keys().sorted() == model.lot_names().sorted()
   expect fab.breaches.map(breach => (breach.at, copy breach.lot, copy breach.move))
@@ -204,6 +223,10 @@ fn expect_same_lot(lot: Lot, status: Status, members: [ModelWafer], now: Moment)
   if status.forecast.start_by is some(start) {
     expect meets_every_deadline(lot, members[0].plan, start.at)
     expect not meets_every_deadline(lot, members[0].plan, start.at + 1us)
+  }
+
+  for rework in status.forecast.reworks {
+    expect rework.too_long_to_waive == lost_by_rework(lot, members[0].plan, rework.loop_name, now)
   }
 
   for move in model_fab.possible_moves(members) {
@@ -449,6 +472,49 @@ test "they agree after a merge in a step that's a rework step for only some wafe
     history.add("; {kept} split C 3 4; {kept} cancel b; C cancel b")
   }
 
+  replay(edit fab, edit model, history)
+  compare_events(edit rng, edit fab, edit model, 30, has_cancels: true)
+}
+
+// Few random histories take one loop on top of another that has long steps.
+test "they agree when reworks pile up, with limits from their steps" (seed: u64) {
+  set_time_limit(120s)
+  var rng = random.new(seed), fab = Fab(), plan = random_plan(edit rng, "route0")
+  for (step, to) in [("x", "c"), ("y", "d")] {
+    (max_wait, max_waiver) = (random_span(edit rng, 6), random_span(edit rng, 3))
+    plan.limits.insert(rng.below(5), Limit {
+      name: "from-{step}",
+      from: step,
+      to,
+      max_wait,
+      max_waiver,
+    })
+  }
+
+  vias: List<List<Text>> = [["x"], ["y", "x"], ["x", "c", "y"], ["strip"]]
+  for edit rework in plan.loops {
+    rework = ReworkLoop { name: rework.name, back_to: "b", steps: pick(edit rng, vias), allowed: 2 }
+    if rework.steps.has("x") and rng.below(2) == 0 { rework.repairs.push("from-x") }
+  }
+
+  plan.loops.push(ReworkLoop {
+    name: "loop3",
+    back_to: "a",
+    steps: ["x", "y", "strip"],
+    allowed: 1,
+  })
+
+  add_step_times(edit rng, edit plan, ["x", "y", "strip"])
+  fab.add_route(route_of(plan))
+
+  var model = ModelFab { plans: [plan] }
+  history = "A start route0 1 2; A begin a; A finish a; A rework loop{rng.below(3)}"
+  replay(edit fab, edit model, history)
+  compare_events(edit rng, edit fab, edit model, 20, has_cancels: true)
+}
+
+// The events are all at one time, and are separated by semicolons or lines.
+fn replay(edit fab: Fab, edit model: ModelFab, history: Str) {
   for words in history.replace("\n", ";").split(';') {
     event = notation.read_event("1970-01-01T00:00:00Z {words}") else panic("it isn't blank")
     fab.apply(event)
@@ -456,7 +522,6 @@ test "they agree after a merge in a step that's a rework step for only some wafe
   }
 
   expect_agreement(fab, model, at(0s))
-  compare_events(edit rng, edit fab, edit model, 30, has_cancels: true)
 }
 
 fn compare_history(seed: u64, has_cancels: Bool = false) {
