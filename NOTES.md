@@ -25,7 +25,7 @@ None.
 14. A cancelled step is still to do. No wafer gets past it without beginning it again and finishing it.
 15. A cancel never resets a clock, or forgives an overrun or a rework.
 16. A history with no cancel gets the same answer as it did before there were cancels, apart from the
-    rule on repeating a rework.
+    rules on repeating a rework and on what's too long to waive.
 17. A cancel never takes away a rework that was open to a wafer before the step began.
 18. A `rework` line given twice in a row never counts twice.
 19. Refusing a repeated rework never leaves a wafer needing scrapping.

@@ -91,8 +91,12 @@ Step times only advise, and a route with no `takes` gets none of what they add t
 - **`at best`** ends a running clock's line if the lot can't reach its second step until after both now
   and its deadline. It gives the whole overrun, waived or not, and says if that exceeds `waivable`.
 - **`if rework`** is given for each rework that `may` lists, or would but for holds. It has the start-by
-  time if the lot took the loop now, or `no deadline`, and any limits that would then exceed `waivable`.
-  It counts only the clocks that are already running and that the loop doesn't repair.
+  time if the lot took the loop now, or `no deadline`. That counts only the clocks that are already running
+  and that the loop doesn't repair.
+- **`too long to waive`** ends that line, with the limits of those clocks that would then exceed `waivable`.
+  It also names each limit that runs from a rework step still to do, if the steps that would then lie
+  between its two steps take longer than `within` plus `waivable`. Limits are named once, in the route's
+  order. **A clock that's yet to start, and could be waived, isn't named,** even if it's sure to go over.
 
 ### History
 Each line is `TIME LOT ACTION`, in order of time, with a time such as `2027-01-08T06:00:00Z` or
@@ -226,8 +230,9 @@ the words of the report, and the order of what it lists.
   on every call, and not proved. Which limit is named in a tie is only tested.
 - A lot has a start-by time just when a clock is running. With no step times, it's the deadline.
 - The start-by time that's given for a rework is exact in the same way, for the running clocks that the
-  loop doesn't repair. The limits that it calls too long to waive are just those that would be. Which
-  reworks get such a forecast is only tested.
+  loop doesn't repair. The limits that it calls too long to waive are just those that would be, on one of
+  those clocks or on one that a rework step has yet to start. Which reworks get such a forecast, and that
+  no other clock could be lost, are only tested.
 - A step's beginning is the time of its `begin`. A split gives it to both lots, a merge takes the later,
   and nothing else changes it until the step is finished or cancelled.
 - A running clock has an overrun "at best" (`miss_at_best`) just when its second step is ahead, and can't

@@ -19,11 +19,14 @@ pub data Forecast {
 // The last moment at which a lot can begin its next step, and the limit that makes it so.
 pub data StartBy { at: Moment, limit: Text }
 
-// If the lot took a loop now, counting only the running clocks that the loop doesn't repair.
+// If the lot took a loop now.
 pub data ReworkForecast {
   loop_name: Text,
-  start_by: StartBy?,
-  too_long_to_waive: List<Text>,  // the limits that would go further over than may be waived
+  start_by: StartBy?,  // for the running clocks that the loop doesn't repair
+
+  // The limits that would go further over than may be waived, on one of those clocks or on one that
+  // a rework step has yet to start.
+  too_long_to_waive: List<Text>,
 }
 
 // `moves` are those that the lot may make now, which are too slow to work out twice.
@@ -164,21 +167,60 @@ fn too_long_to_waive(lot: Lot, place: Place, clocks: [LimitClock], now: Moment) 
     if stands_for(clocks, lot, repairs) { are_too_long(result, lot, place, repairs, now) }
   }
 
-  var limits = List<Text>()
+  var running = Set<Text>()
   for done, clock in clocks {
     invariant every name: Text {
-      limits.has(name) == any earlier in clocks[..done] {
+      running.has(name) == any earlier in clocks[..done] {
         earlier.limit.name == name and is_too_long(lot.route, place, earlier, now)
       }
     }
 
     arrival = now.micros() + time_to_reach(lot.route, place, clock.limit)
     if overrun_at(arrival, clock.limit, clock.started) > clock.limit.max_waiver.micros() {
-      limits.push(clock.limit.name)
+      running.add(clock.limit.name)
     }
   }
 
-  limits
+  lot.route.limits.filter_map(limit => {
+    is_lost = running.has(limit.name) or will_be_too_long(lot.route, place, limit)
+    if is_lost { copy limit.name } else { none }
+  })
+}
+
+// Whether a rework step that's still to do would start a clock that goes too far over to waive.
+// Each loop's own steps fit their limits, but another loop's can come between.
+fn will_be_too_long(route: Route, place: Place, limit: Limit) -> Bool {
+  claim result == starts_too_long(route, place, limit)
+
+  if not place.detour.has(limit.from) { return false }
+
+  // From the end of each rework step to the limit's second step.
+  var gap = route.time_until(Place { position: place.position }, limit.to)
+  for index, step in reverse place.detour {
+    invariant (gap is not none) == route.steps_ahead(after_steps(place, index)).has(limit.to)
+    invariant if gap is some(time) {
+      time == route.time_before(after_steps(place, index), limit.to)
+    }
+
+    invariant every later in index..place.detour.size {
+      not starts_too_long_at(route, place, later, limit)
+    }
+
+    proof step_adds_its_time(route, place, index, limit.to)
+    if step == limit.from
+        and gap is some(time)
+        and time > limit.max_wait.micros() + limit.max_waiver.micros() {
+      return true
+    }
+
+    gap = if step == limit.to {
+      0
+    } else {
+      gap.map(time => time + micros_for(step, route.step_times))
+    }
+  }
+
+  false
 }
 
 // How long the steps take before the one that stops a running clock.

@@ -310,10 +310,10 @@ fn start_line(members: [ModelWafer], now: Moment) -> Text {
 }
 
 fn rework_line(members: [ModelWafer], rework: ReworkLoop, now: Moment) -> Text {
-  sent = model_fab.sent_around(members, rework)
-  (start, limit) = model_fab.start_by(sent) else return "  if rework {rework.name}: no deadline"
-  line = "  if rework {rework.name}: start by {start_words(start, limit, now)}"
-  lost = model_fab.too_long_to_waive(sent, now)
+  due = model_fab.start_by(model_fab.sent_around(members, rework))
+    .map(((start, limit)) => "start by {start_words(start, limit, now)}")
+  line = "  if rework {rework.name}: {due else "no deadline"}"
+  lost = model_fab.too_long_to_waive(members, rework, now)
   if lost.is_empty() { line } else { "{line}; too long to waive: {lost.join(" ")}" }
 }
 

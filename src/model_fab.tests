@@ -25,16 +25,19 @@ pub fn Plan.is_too_slow_for(self, limit: Limit) -> Bool {
     paths.push(rework.steps + @steps[(@steps.find(rework.back_to) else panic("it's a step"))..])
   }
 
-  for path in paths {
-    var now = 0s, started: Duration? = none
-    for step in path {
-      if step == limit.to and started.take() is some(start) and now - start > limit.max_wait {
-        return true
-      }
+  paths.any(path => @misses(limit, path, 0s))
+}
 
-      now += @time_of(step)
-      if step == limit.from and started is none { started = now }
+// Whether a lot that follows the path and never waits would go over the limit by more than `slack`.
+fn Plan.misses(self, limit: Limit, path: [Text], slack: Duration) -> Bool {
+  var now = 0s, started: Duration? = none
+  for step in path {
+    if step == limit.to and started.take() is some(start) and now - start > limit.max_wait + slack {
+      return true
     }
+
+    now += @time_of(step)
+    if step == limit.from and started is none { started = now }
   }
 
   false
@@ -314,10 +317,15 @@ pub fn sent_around(members: [ModelWafer], rework: ReworkLoop) -> List<ModelWafer
   sent
 }
 
-// The limits that would go too far over to waive, for a lot that sets off now.
-pub fn too_long_to_waive(members: [ModelWafer], now: Moment) -> List<Text> {
-  limits = members[0].plan.limits.filter(limit => members.any(wafer => {
-    wafer.running(limit).any(run => run.excess(wafer.arrival(limit.to, now)) > limit.max_waiver)
+// The limits that would go too far over to waive, for a lot that takes the loop and sets off now.
+pub fn too_long_to_waive(members: [ModelWafer], rework: ReworkLoop, now: Moment) -> List<Text> {
+  plan = members[0].plan
+  limits = plan.limits.filter(limit => sent_around(members, rework).any(wafer => {
+    ahead = wafer.progress.rework_steps + wafer.progress.route_steps
+    running = wafer.running(limit).filter(_ => not rework.repairs.has(limit.name))
+    running.any(run => run.excess(wafer.arrival(limit.to, now)) > limit.max_waiver)
+      or (wafer.progress.rework_steps.has(limit.from)
+        and plan.misses(limit, ahead, limit.max_waiver))
   }))
 
   limits.map(limit => copy limit.name)

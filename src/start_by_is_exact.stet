@@ -52,18 +52,49 @@ spec fn is_start_by(start_by: StartBy?, lot: Lot, place: Place, repairs: [Text])
 // A Moment goes this far each side of 1970, and a start-by time that's further off stops there.
 const last_micros = 1 << 59
 
-// The limits are just those with a clock that's counted and would go further over than may be
-// waived.
+// The limits are just those that would go further over than may be waived, on a clock that's
+// counted or on one that a rework step has yet to start.
 spec fn are_too_long(limits: [Text], lot: Lot, place: Place, repairs: [Text], now: Moment) -> Bool {
   every name: Text {
-    limits.has(name) == any wafer in lot.wafers {
+    spec is_running = any wafer in lot.wafers {
       any wait in wafer.waits {
         is_counted(wait, repairs)
           and wait.limit.name == name
           and overrun_from(lot.route, place, wait, now.micros()) > wait.limit.max_waiver.micros()
       }
     }
+
+    limits.has(name)
+      == (is_running or any limit in lot.route.limits {
+        limit.name == name and starts_too_long(lot.route, place, limit)
+      })
   }
+}
+
+spec fn starts_too_long(route: Route, place: Place, limit: Limit) -> Bool {
+  any index in 0..place.detour.size { starts_too_long_at(route, place, index, limit) }
+}
+
+// This rework step is the limit's first, and the steps from there to its second take too long.
+spec fn starts_too_long_at(route: Route, place: Place, index: Int, limit: Limit) -> Bool {
+  after = after_steps(place, index + 1)
+  place.detour.get(index) == limit.from
+    and route.steps_ahead(after).has(limit.to)
+    and route.time_before(after, limit.to) > limit.max_wait.micros() + limit.max_waiver.micros()
+}
+
+// Where a lot waits once it has done this many of its rework steps.
+spec fn after_steps(place: Place, count: Int) -> Place {
+  Place { detour: place.detour[count.clamp(0, place.detour.size)..], position: place.position }
+}
+
+proof fn step_adds_its_time(route: Route, place: Place, index: Size, to: Text) {
+  require index < place.detour.size
+
+  spec step = place.detour[index]
+  spec rest = route.time_before(after_steps(place, index + 1), to)
+  claim route.time_before(after_steps(place, index), to)
+    == if step == to { 0 } else { micros_for(step, route.step_times) + rest }
 }
 
 // Each wait that's counted has its limit's clock, and each clock has the earliest of their times.
