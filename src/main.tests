@@ -116,6 +116,7 @@ fn with_tool(scene: fn()) {
     ("recoated", recoated),
     ("redried", redried),
     ("rebaked", rebaked),
+    ("wide", "# litho\u{a0}line\nroute r\n  steps 洗浄\u{3000}etch # 工程\n"),
     ("windows", "\u{feff}route r\r\nsteps a\r\n"),
     ("plain", "route litho\n  steps clean coat\n"),
     ("noted", "route litho\n  steps clean coat #main flow\n"),
@@ -1010,4 +1011,13 @@ test "such limits are named with the running ones, unless a waiver would do" wit
 
     """
   expect_report("rebaked -", input, 0, stdout)
+}
+
+test "a no-break or full-width space is refused, in either file" with scenarios {
+  with_tool(() => {
+    expect run_command("plain -", input: "2027-01-08T06:00:00Z A start litho W1\u{a0}W2\n")
+      == refused("-:1: the line has the odd space U+00A0: use a plain one")
+    expect run_command("wide -", input: "2027-01-08T06:00:00Z A start r W1\n")
+      == refused("wide:3: the line has the odd space U+3000: use a plain one")
+  })
 }
