@@ -168,3 +168,45 @@ test "a limit can't be named by a number, since its overruns couldn't be" {
 }
 
 expect action_of("scrap #{"9".repeat(30)}") == :scrap(names("#{"9".repeat(30)}"))
+
+// Unicode's White_Space characters beyond ASCII, as its PropList.txt gives them.
+const odd_spaces = [
+  "0085", "00A0", "1680", "2000", "2001", "2002", "2003", "2004", "2005", "2006", "2007", "2008",
+  "2009", "200A", "2028", "2029", "202F", "205F", "3000",
+]
+
+fn char_of(code: Str) -> Char {
+  Char.of(u32(code.parse_digits(16) else panic("it's hex"))) else panic("it's a character")
+}
+
+fn space_problem(code: Str) -> Text { "the line has the odd space U+{code}: use a plain one" }
+
+test "an odd space is refused anywhere before a comment, and ignored inside one" {
+  code = each(odd_spaces)
+  for (line, is_event) in [
+    ("2027-01-08T06:00:00Z A start r W1 #2 # note", true),
+    ("  steps c #2 # note", false),
+    (" # note", true),
+    (" # note", false),
+  ] {
+    comment = line.size - "# note".size
+    for index in 0..=line.size {
+      odd = "{line[..index]}{char_of(code)}{line[index..]}"
+      problem = if is_event { event_problem(odd) } else { route_problem(odd).trim_prefix("3: ") }
+
+      // Straight after a #, it keeps that from standing alone, which only matters after a word.
+      is_in_comment = index > comment + 1 or (index > comment and line.trim().starts_with("#"))
+      expect problem == if is_in_comment { "none" } else { space_problem(code) }
+    }
+  }
+}
+
+expect event_problem("TIME A start r #hot W1\u{2003}W2\u{a0} \u{3000}") == space_problem("2003")
+
+test "a name may have any other character beyond ASCII" {
+  spaces = odd_spaces.map(code => char_of(code))
+  for number in 0x80..=0x10ffff {
+    char = Char.of(u32(number)) else continue
+    if not spaces.has(char) { expect words_of("W{char} x") == ["W{char}", "x"] }
+  }
+}
