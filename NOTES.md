@@ -25,7 +25,7 @@ None.
 14. A cancelled step is still to do. No wafer gets past it without beginning it again and finishing it.
 15. A cancel never resets a clock, or forgives an overrun or a rework.
 16. A history with no cancel gets the same answer as it did before there were cancels, apart from the
-    rules on repeating a rework and on what's too long to waive.
+    rules on repeated reworks, on what's too long to waive and on odd spaces.
 17. A cancel never takes away a rework that was open to a wafer before the step began.
 18. A `rework` line given twice in a row never counts twice.
 19. Refusing a repeated rework never leaves a wafer needing scrapping.
@@ -79,5 +79,7 @@ None.
   year 0".
 - A limit's name can't begin with `#`, even in a route that's built from values. `#3#1` and `#1,#2` are
   refused, like any word that begins with `#` and goes on with more than digits.
+- Only ASCII spaces let a `#` stand alone or begin a line, so `W1 #` with an odd space straight after it
+  is refused. Names that are given to the library as values aren't checked for spaces.
 - Lines end with LF or CR LF. One that has a CR inside it is refused, even in a comment.
 - The command stops at the first line that's refused, even one after `--at`, and prints no report.

@@ -104,6 +104,11 @@ Each line is `TIME LOT ACTION`, in order of time, with a time such as `2027-01-0
 Outside a comment, a word that begins with `#` may only go on with the digits 0 to 9. So `#3` is a name,
 and a line with `#hot` or `#3a` is refused. A limit's name can't begin with `#` at all.
 
+Names may have letters of any script. But in both files, a line is refused if it has, outside a comment, a
+character beyond ASCII that Unicode counts as white space, such as a no-break or full-width space. The
+message gives the first, as in `U+00A0`. **Other invisible characters aren't caught,** so `W1` with a
+zero-width space (U+200B) after it is a different wafer from `W1`.
+
 | Action | What happened |
 |-|-|
 | `start ROUTE WAFER...` | A new lot was released to the route's first step. |

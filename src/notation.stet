@@ -20,14 +20,27 @@ fn words_of(line: Str) -> List<Str> {
   var words = List<Str>()
   for word in line.words() {
     if word == "#" or (words.is_empty() and word.starts_with("#")) { break }
-    if word.strip_prefix("#") is some(rest) and not rest.bytes.all(byte => byte.is_digit()) {
-      fail SyntaxError { message: "can't read {word}: a comment needs a space after its #" }
-    }
-
+    check_no_odd_space(word)
     words.push(word)
   }
 
+  for word in words {
+    if word.strip_prefix("#") is some(rest) and not rest.bytes.all(byte => byte.is_digit()) {
+      fail SyntaxError { message: "can't read {word}: a comment needs a space after its #" }
+    }
+  }
+
   words
+}
+
+// Only ASCII separates words, so any other space would make one name that looks like two.
+fn check_no_odd_space(word: Str) {
+  for char in word.chars {
+    if Int(char) > 0x7f and char.is_space() {
+      code = Int(char).hex(4).upper_ascii()
+      fail SyntaxError { message: "the line has the odd space U+{code}: use a plain one" }
+    }
+  }
 }
 
 // A route whose lines are still being read.

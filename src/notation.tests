@@ -127,7 +127,10 @@ fn hash_words() -> List<Text> {
   marks.flat_map(first => marks.map(second => "#{first}{second}") + ["#{first}"])
 }
 
-fn hash_problem(word: Str) -> Text { "can't read {word}: a comment needs a space after its #" }
+fn hash_problem(word: Str) -> Text {
+  if word.contains("\u{a0}") { return space_problem("00A0") }
+  "can't read {word}: a comment needs a space after its #"
+}
 
 test "a word that begins with # is a number or is refused, wherever it is in either file" {
   for word in hash_words() {
@@ -152,9 +155,17 @@ test "a word that begins with # is a number or is refused, wherever it is in eit
   }
 }
 
-test "a # may be followed by anything in a comment, or inside a word" {
+test "a # may be followed by anything in a comment, and by all but a space inside a word" {
   for word in hash_words() {
     expect read_event("  {word} {word}") is none
+    if word.contains("\u{a0}") {
+      expect event_problem("TIME A hold x{word}") == space_problem("00A0")
+      expect route_problem("steps x{word}") == "3: {space_problem("00A0")}"
+      expect action_of("hold x # {word}") == :hold("x")
+      expect route_problem("{word} {word}\nsteps x # {word}") == "none"
+      continue
+    }
+
     expect action_of("hold x{word} # {word}") == :hold("x{word}")
     expect read_routes("{word} {word}\nroute r\nsteps x{word} # {word}")[0].steps == ["x{word}"]
   }
