@@ -43,3 +43,23 @@ expect_report() {
 
 write_history 400 > history
 expect_report 90 routes history "384555998 121521555"
+
+# A tenth as many lots, in other shapes. First the loops are listed the other way round.
+write_history 40 > history
+{ grep -v '^loop' routes; grep '^loop' routes | sort -k2.2n; } > reversed
+expect_report 30 reversed history "877469514 11548875"
+
+# With step times, each lot is told about all 100 loops, though it's on hold.
+awk 'BEGIN { for (s = 0; s < 600; s++) print "takes s" s " 1m" }' | cat routes - > timed
+awk 'BEGIN { for (l = 0; l < 40; l++) print "2027-01-25T18:00:00Z L" l " hold audit" }' |
+  cat history - > held
+expect_report 30 timed held "2850259948 11608195"
+
+# No two of a lot's wafers are alike, since each has its own waiver.
+sed 's/waivable 4h/waivable 6h/' routes > lenient
+awk 'BEGIN {
+  for (l = 0; l < 40; l++) {
+    for (w = 0; w < 25; w++) print "2027-01-25T18:00:00Z L" l " waive b" 6 * w "#1 5h L" l "-" w
+  }
+}' | cat history - > waived
+expect_report 30 lenient waived "2502971609 165285035"
