@@ -274,8 +274,8 @@ second way, as well as the first four of these:
   through their moves, and so are those whose steps take too long for a limit. The rest have examples.
 - Reading the two files, and the command, with `--at` and its exit codes.
 - Adding the library to another project, and the example above.
-- Size. test/large.sh replays 480,000 events for 10,000 wafers. That took 0.3 s, or 7 s and 900 MB when
-  every wafer overran all 200 limits. With every step cancelled once, they took 0.4 s and 8 s.
-  test/loops.sh leaves 400 lots late with up to 100 loops open to each, which took about 2 s. Both at
-  once, which no test tries, took 14 s. Step times add up to a quarter, except that a late lot on hold
-  then costs as much as one that isn't, up to twice as much, since its reworks have to be judged.
+- Size. test/large.sh replays 480,000 events for 10,000 wafers. That took under a second, even with every
+  step cancelled once, or 11 s and 900 MB when every wafer overran all 200 limits. test/loops.sh leaves 400
+  lots late with up to 100 loops open to each, which took about a second. test/repairs.sh has both at once,
+  with each loop repairing every limit that it repeats, which took 12 s, mostly in replaying the events.
+  A lot whose wafers all differ takes longer, in step with its part of the report.

@@ -6,14 +6,14 @@ spec fn shows_wafer(lines: [Text], wafer: Wafer, now: Moment) -> Bool {
 }
 
 spec fn shows_wafer_at(lines: [Text], top: Int, wafer: Wafer, now: Moment) -> Bool {
-  lists_waits(lines, top, wafer, now) and lines[top].contains(wafer.name)
+  lists_waits(lines, top, wafer.waits, now) and lines[top].contains(wafer.name)
 }
 
-// The lines after `top` are for the wafer's waits, one each.
-spec fn lists_waits(lines: [Text], top: Int, wafer: Wafer, now: Moment) -> Bool {
+// The lines after `top` are for a wafer's waits, one each.
+spec fn lists_waits(lines: [Text], top: Int, waits: [Wait], now: Moment) -> Bool {
   0 <= top
-    and top + wafer.waits.size < lines.size
-    and every i, wait in wafer.waits { shows_wait(lines[top + 1 + i], wait, now) }
+    and top + waits.size < lines.size
+    and every i, wait in waits { shows_wait(lines[top + 1 + i], wait, now) }
 }
 
 // The line names the limit, says how long any overrun is, and gives any deadline that's still

@@ -4,9 +4,9 @@ import time
 import ./fabs { Breach, Fab, FabError, Status }
 import ./forecasts { Forecast, Miss, ReworkForecast, StartBy }
 import ./lots { Lot, Move }
-import ./routes { ReworkLoop }
+import ./routes { Route }
 import ./verdicts { Need, Objection }
-import ./wafers { Wafer, Wait }
+import ./wafers { Condition, Wafer, Wait }
 
 part nothing_left_out
 
@@ -204,13 +204,16 @@ fn detail_lines(lot: Lot, now: Moment) -> List<Text> {
 fn group_wafers(lot: Lot, now: Moment) -> Map<List<Text>, List<Text>> {
   claim every wafer in lot.wafers {
     any description, names in result {
-      names.has(wafer.name) and lists_waits(description, 0, wafer, now)
+      names.has(wafer.name) and lists_waits(description, 0, wafer.waits, now)
     }
   }
 
-  var groups = Map<List<Text>, List<Text>>()
+  var groups = Map<List<Text>, List<Text>>(), described = Map<Condition, List<Text>>()
   for wafer in lot.wafers {
-    groups.get_or_insert(wafer_lines(lot, wafer, now), []).push(wafer.name)
+    invariant every condition, lines in described { lists_waits(lines, 0, condition.waits, now) }
+
+    description = described.get_or_insert_by(wafer.condition(), () => wafer_lines(lot, wafer, now))
+    groups.get_or_insert(description, []).push(wafer.name)
   }
 
   groups
@@ -228,23 +231,23 @@ fn group_lines(names: [Text], description: [Text]) -> List<Text> {
 
 // A summary, and then a line for each wait.
 fn wafer_lines(lot: Lot, wafer: Wafer, now: Moment) -> List<Text> {
-  claim lists_waits(result, 0, wafer, now)
+  claim lists_waits(result, 0, wafer.waits, now)
 
   need = verdicts.wafer_need(lot, wafer, now)
   verdict: Text = if need == :nothing { "good" } else { "needs {need_text(need)}" }
   var lines: List<Text> = [([verdict] + record_of(wafer, now)).join("; ")]
-  loops: List<ReworkLoop> = if need == :nothing { [] } else { loops_to_list(lot, wafer) }
+  loops = if need == :nothing {
+    Set<Text>()
+  } else {
+    verdicts.loops_in_reach(lot.route, lot.place.position, wafer)
+  }
+
   for wait in wafer.waits {
-    lines.push(wait_text(wait, need, loops, forecasts.miss_at_best(lot, wait, now), now))
+    remedies = remedies_for(wait, lot.route, loops, now)
+    lines.push(wait_text(wait, need, remedies, forecasts.miss_at_best(lot, wait, now), now))
   }
 
   lines
-}
-
-// The loops in the wafer's reach, in the order that the route gives them.
-fn loops_to_list(lot: Lot, wafer: Wafer) -> List<ReworkLoop> {
-  in_reach = verdicts.loops_in_reach(lot, wafer)
-  lot.route.loops.filter(rework => in_reach.has(rework))
 }
 
 fn record_of(wafer: Wafer, now: Moment) -> List<Text> {
@@ -258,7 +261,7 @@ fn record_of(wafer: Wafer, now: Moment) -> List<Text> {
   notes
 }
 
-fn wait_text(wait: Wait, need: Need, loops: [ReworkLoop], miss: Miss?, now: Moment) -> Text {
+fn wait_text(wait: Wait, need: Need, remedies: [Text], miss: Miss?, now: Moment) -> Text {
   claim shows_wait(result, wait, now)
 
   overrun = wait.overrun(now)
@@ -272,7 +275,6 @@ fn wait_text(wait: Wait, need: Need, loops: [ReworkLoop], miss: Miss?, now: Mome
   if wait.deadline() is some(due) and due >= now { notes.push(due_text(wait.limit.to, due, now)) }
 
   if wait.is_outstanding(now) {
-    remedies = remedies_for(wait, loops, now)
     if remedies.is_empty() {
       notes.push("no remedy")
     } else if need != :scrap {  // Dealing with this overrun wouldn't save the wafer.
@@ -299,14 +301,17 @@ fn wait_line(label: Str, notes: [Text]) -> Text {
   "    {label}: {notes.join("; ")}"
 }
 
-fn remedies_for(wait: Wait, loops: [ReworkLoop], now: Moment) -> List<Text> {
+// The loops are those in the wafer's reach, and are listed in the order that the route gives them.
+fn remedies_for(wait: Wait, route: Route, loops: Set<Text>, now: Moment) -> List<Text> {
   var remedies = List<Text>()
+  if not wait.is_outstanding(now) { return remedies }
   if not wait.needs_repair(now) {
     remedies.push("waive up to {span_text(wait.limit.max_waiver)}")
   }
 
-  for rework in loops {
-    if rework.repairs.has(wait.limit.name) { remedies.push("rework {rework.name}") }
+  repairers = route.repairers.get(wait.limit.name) else return remedies
+  for name in repairers {
+    if loops.has(name) { remedies.push("rework {name}") }
   }
 
   remedies

@@ -34,8 +34,9 @@ pub type Route {
   pub readonly loops: List<ReworkLoop>,
   pub readonly step_times: Map<Text, Span>,  // the shortest time of each step that takes any
   internal readonly loops_latest_first: List<ReworkLoop>,
+  internal readonly repairers: Map<Text, Set<Text>>,  // the loops that repair each limit, in order
   loop_ranges: Map<Text, (Size, Size)>,  // each loop's `loop_range`, by name
-  limit_steps: List<(Size?, Size?)>,     // where each limit's two steps are among the route's own
+  limit_steps: List<(Size?, Size?)>,  // where each limit's two steps are among the route's own
   step_positions: Map<Text, Size>,
   times_before: List<Micros>,  // for each position, how long the steps before it take
 }
@@ -57,6 +58,9 @@ pub type Route {
   // And so are those of all its steps, and the times before each.
   claim are_positions(@step_positions, @steps)
   claim are_running_totals(@times_before, @steps, @step_times)
+
+  // Each limit's saved repairers are the loops that list it.
+  claim are_repairers(@repairers, @loops)
 
   // The same loops, sorted by where they go back to and then by where they close.
   claim every rework in @loops { @loops_latest_first.has(rework) }
@@ -82,6 +86,18 @@ spec fn is_range_of(rework: ReworkLoop, range: (Size, Size), steps: [Text]) -> B
 spec fn are_positions(positions: Map<Text, Size>, steps: [Text]) -> Bool {
   opaque
   every step: Text { positions.get(step) == steps.find(step) }
+}
+
+spec fn are_repairers(repairers: Map<Text, Set<Text>>, loops: [ReworkLoop]) -> Bool {
+  opaque
+  every limit: Text, name: Text {
+    lists(repairers, limit, name)
+      == any rework in loops { rework.name == name and rework.repairs.has(limit) }
+  }
+}
+
+spec fn lists(repairers: Map<Text, Set<Text>>, limit: Text, name: Text) -> Bool {
+  repairers.get(limit) is some(names) and names.has(name)
 }
 
 spec fn are_running_totals(totals: [Micros], steps: [Text], step_times: Map<Text, Span>) -> Bool {
@@ -165,6 +181,7 @@ pub fn Route.new(
     loops: copy loops,
     step_times,
     loops_latest_first,
+    repairers: repairers_of(loops),
     loop_ranges,
     limit_steps: limits.map(limit => (steps.find(limit.from), steps.find(limit.to))),
     step_positions: positions_of(steps),
@@ -182,6 +199,28 @@ fn positions_of(steps: [Text]) -> Map<Text, Size> {
   var positions = Map<Text, Size>()
   for position, step in steps { positions[step] = position }
   positions
+}
+
+fn repairers_of(loops: [ReworkLoop]) -> Map<Text, Set<Text>> {
+  claim are_repairers(result, loops)
+
+  var repairers = Map<Text, Set<Text>>()
+  for done, rework in loops {
+    invariant are_repairers(repairers, loops[..done])
+
+    spec before = repairers
+    for added, limit in rework.repairs {
+      invariant every other: Text, name: Text {
+        lists(repairers, other, name)
+          == (lists(before, other, name)
+            or (name == rework.name and rework.repairs[..added].has(other)))
+      }
+
+      repairers.get_or_insert(limit, Set()).add(rework.name)
+    }
+  }
+
+  repairers
 }
 
 fn running_totals(steps: [Text], step_times: Map<Text, Span>) -> List<Micros> {
@@ -293,6 +332,14 @@ internal fn Route.time_until(self, place: Place, step: Str) -> Micros? {
   position = try @step_positions.get(step)
   if position < place.position { return none }
   detour_time + @times_before[position] - @times_before[place.position]
+}
+
+// Whether any of the loops with these names repairs the limit. It doesn't search their lists, which
+// may each have every limit.
+internal fn Route.is_repaired_by(self, limit: Str, names: Set<Text>) -> Bool {
+  claim result == any rework in @loops { names.has(rework.name) and rework.repairs.has(limit) }
+
+  @repairers.get(limit) is some(repairers) and repairers.has_any(names)
 }
 
 internal fn Route.after_beginning(self, place: Place) -> Place {

@@ -33,12 +33,12 @@ pub proof fn no_rework_saves_scrap(before: Lot, after: Lot, name: Text, i: Size,
 
     if not reworked.is_overworked {
       // The loop was in reach, so it can't be one that repairs the overrun.
-      prove is_in_reach(before, wafer, taken)
+      prove is_in_reach(before.route, before.place.position, wafer, taken)
 
       // Nor does it bring any other loop into reach.
       prove every end in 0..=after.place.position {
-        if after.route.leads_back(after.place.position, end, loops_left(after, reworked)) {
-          before.route.leads_back(before.place.position, end, loops_left(before, wafer))
+        if after.route.leads_back(after.place.position, end, loops_left(after.route, reworked)) {
+          before.route.leads_back(before.place.position, end, loops_left(before.route, wafer))
         }
       } by {
         series_extends(
@@ -47,19 +47,22 @@ pub proof fn no_rework_saves_scrap(before: Lot, after: Lot, name: Text, i: Size,
           taken,
           after.place.position,
           end,
-          loops_left(before, wafer),
-          loops_left(after, reworked),
+          loops_left(before.route, wafer),
+          loops_left(after.route, reworked),
         )
       }
 
       prove every rework in before.route.loops {
-        if is_in_reach(after, reworked, rework) { is_in_reach(before, wafer, rework) }
+        if is_in_reach(after.route, after.place.position, reworked, rework) {
+          is_in_reach(before.route, before.place.position, wafer, rework)
+        }
       }
 
       prove every wait in wafer.waits {
         if not is_covered(wait, wait.limit.max_waiver, now)
-            and not can_be_repaired(before, wafer, wait) {
-          reworked.waits.has(wait) and not can_be_repaired(after, reworked, wait)
+            and not can_be_repaired(before.route, before.place.position, wafer, wait) {
+          reworked.waits.has(wait)
+            and not can_be_repaired(after.route, after.place.position, reworked, wait)
         }
       }
     }

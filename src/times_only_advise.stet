@@ -15,7 +15,8 @@ pub proof fn times_change_no_verdict(lot: Lot, other: Lot, now: Moment) {
 
   prove every wafer in lot.wafers {
     every rework in lot.route.loops {
-      is_in_reach(other, wafer, rework) == is_in_reach(lot, wafer, rework)
+      is_in_reach(other.route, other.place.position, wafer, rework)
+        == is_in_reach(lot.route, lot.place.position, wafer, rework)
     }
   } by {
     reaches_the_same(lot, other, wafer)
@@ -29,11 +30,12 @@ spec fn have_same_rules(route: Route, other: Route) -> Bool {
 proof fn reaches_the_same(lot: Lot, other: Lot, wafer: Wafer) {
   require have_same_rules(lot.route, other.route) and other.place == lot.place
   claim every rework in lot.route.loops {
-    is_in_reach(other, wafer, rework) == is_in_reach(lot, wafer, rework)
+    is_in_reach(other.route, other.place.position, wafer, rework)
+      == is_in_reach(lot.route, lot.place.position, wafer, rework)
   }
 
   spec start = lot.place.position
-  spec left = loops_left(lot, wafer)
+  spec left = loops_left(lot.route, wafer)
   prove every end in 0..=start {
     other.route.leads_back(start, end, left) == lot.route.leads_back(start, end, left)
   } by {

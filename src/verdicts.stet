@@ -1,7 +1,7 @@
 // What a lot needs from an engineer, and what it may do next.
 import ./lots { Lot, LotError, Move }
 import ./routes { ReworkLoop, Route }
-import ./wafers { Wafer, Wait, Waiver }
+import ./wafers { Condition, Wafer, Wait, Waiver }
 
 part scrap_is_final, times_only_advise
 
@@ -14,30 +14,35 @@ fn worst(needs: [Need]) -> Need {
   if needs.has(:waiver) { :waiver } else { :nothing }
 }
 
-// The loops that a wafer may take, either from where its lot is or once other loops have taken it
-// back far enough.
-pub fn loops_in_reach(lot: Lot, wafer: Wafer) -> List<read ReworkLoop> {
-  from lot
+// The names of the loops that a wafer may take, either from the position `start` or once other
+// loops have taken it back far enough.
+pub fn loops_in_reach(route: Route, start: Size, wafer: Wafer) -> Set<Text> {
+  claim every rework in route.loops {
+    result.has(rework.name) == is_in_reach(route, start, wafer, rework)
+  }
 
-  claim every rework in lot.route.loops { result.has(rework) == is_in_reach(lot, wafer, rework) }
-  claim every rework in result { lot.route.loops.has(rework) }
+  claim every name in result {
+    any rework in route.loops { rework.name == name }
+  }
 
   // Taking every open loop in this order never jumps over one that could have been taken.
-  var loops = List<read ReworkLoop>(), position = lot.place.position
-  for done, rework in lot.route.loops_latest_first {
-    invariant has_taken_all(lot, wafer, done, position)
-    invariant every taken in loops {
-      lot.route.loops.has(taken) and is_in_reach(lot, wafer, taken)
+  var loops = Set<Text>(), position = start
+  for done, rework in route.loops_latest_first {
+    invariant has_taken_all(route, start, wafer, done, position)
+    invariant every name in loops {
+      any taken in route.loops {
+        taken.name == name and is_in_reach(route, start, wafer, taken)
+      }
     }
 
-    invariant every earlier in lot.route.loops_latest_first[..done] {
-      if is_in_reach(lot, wafer, earlier) { loops.has(earlier) }
+    invariant every earlier in route.loops_latest_first[..done] {
+      if is_in_reach(route, start, wafer, earlier) { loops.has(earlier.name) }
     }
 
-    proof is_open_in_its_turn(lot, wafer, done, position)
+    proof is_open_in_its_turn(route, start, wafer, done, position)
     if not wafer.has_rework_left(rework) { continue }
-    position = lot.route.return_position(position, rework) else continue
-    loops.push(rework)
+    position = route.return_position(position, rework) else continue
+    loops.add(rework.name)
   }
 
   loops
@@ -45,32 +50,32 @@ pub fn loops_in_reach(lot: Lot, wafer: Wafer) -> List<read ReworkLoop> {
 
 // A series of loops leads to `position`. That's as far back as any of the first `done` loops that
 // are in reach would go, and isn't past where the others go back to.
-spec fn has_taken_all(lot: Lot, wafer: Wafer, done: Int, position: Size) -> Bool {
-  lot.route.leads_back(lot.place.position, position, loops_left(lot, wafer))
-    and every i, rework in lot.route.loops_latest_first {
-      lot.route.steps.find(rework.back_to) is some(first)
+spec fn has_taken_all(route: Route, start: Size, wafer: Wafer, done: Int, position: Size) -> Bool {
+  route.leads_back(start, position, loops_left(route, wafer))
+    and every i, rework in route.loops_latest_first {
+      route.steps.find(rework.back_to) is some(first)
         and if i < done {
-          if is_in_reach(lot, wafer, rework) { position <= first }
+          if is_in_reach(route, start, wafer, rework) { position <= first }
         } else {
-          position == lot.place.position or first <= position
+          position == start or first <= position
         }
     }
 }
 
-proof fn is_open_in_its_turn(lot: Lot, wafer: Wafer, done: Size, position: Size) {
-  require done < lot.route.loops_latest_first.size and has_taken_all(lot, wafer, done, position)
+proof fn is_open_in_its_turn(route: Route, start: Size, wafer: Wafer, done: Size, position: Size) {
+  require done < route.loops_latest_first.size
+    and has_taken_all(route, start, wafer, done, position)
 
-  spec rework = lot.route.loops_latest_first[done]
-  claim if is_in_reach(lot, wafer, rework) { lot.route.is_open(position, rework) }
+  spec rework = route.loops_latest_first[done]
+  claim if is_in_reach(route, start, wafer, rework) { route.is_open(position, rework) }
 
-  spec start = lot.place.position
-  spec left = loops_left(lot, wafer)
-  if lot.route.steps.find(rework.back_to) is some(first) {
+  spec left = loops_left(route, wafer)
+  if route.steps.find(rework.back_to) is some(first) {
     // The loops that lead to any later position have had their turn.
     prove every end in first + 1..=start {
-      if lot.route.leads_back(start, end, left) { position <= end }
+      if route.leads_back(start, end, left) { position <= end }
     } by {
-      unfold lot.route.leads_back(start, end, left) 1
+      unfold route.leads_back(start, end, left) 1
     }
   }
 }
@@ -85,16 +90,21 @@ pub fn wafer_need(lot: Lot, wafer: Wafer, now: Moment) -> Need {
   // **No needless scrap.**
   claim (result != :scrap)
     == (not wafer.is_overworked and every wait in wafer.waits {
-      is_covered(wait, wait.limit.max_waiver, now) or can_be_repaired(lot, wafer, wait)
+      is_covered(wait, wait.limit.max_waiver, now)
+        or can_be_repaired(lot.route, lot.place.position, wafer, wait)
     })
 
+  need_at(lot.route, lot.place.position, wafer, now)
+}
+
+fn need_at(route: Route, position: Size, wafer: Wafer, now: Moment) -> Need {
   if wafer.is_good(now) { return :nothing }
   if wafer.is_overworked { return :scrap }
   if not wafer.waits.any(wait => wait.needs_repair(now)) { return :waiver }
 
-  loops = loops_in_reach(lot, wafer)
+  loops = loops_in_reach(route, position, wafer)
   is_repairable = wafer.waits.all(wait => {
-    not wait.needs_repair(now) or loops.any(rework => rework.repairs.has(wait.limit.name))
+    not wait.needs_repair(now) or route.is_repaired_by(wait.limit.name, loops)
   })
 
   if is_repairable { :rework } else { :scrap }
@@ -189,16 +199,28 @@ fn losses_in_rework(lot: Lot, after: Lot, rework: ReworkLoop, now: Moment) -> Li
 }
 
 // Whether a loop is open and has nothing against it. Every status asks this of every loop, so it
-// stops as soon as it knows, where `objections_to` would go on to find every reason.
-fn is_allowed(lot: Lot, rework: ReworkLoop, now: Moment) -> Bool {
-  move: Move = :rework(rework.name)
-  _ = lot.place_after(move) catch _ { return false }
+// stops as soon as it knows, where `objections_to` would go on to find every reason. `unfit` stands
+// for all the wafers that need an engineer, since no other could be lost by a rework that it has
+// left.
+fn is_allowed(lot: Lot, unfit: [read Wafer], rework: ReworkLoop, now: Moment) -> Bool {
+  place = lot.place_after(:rework(rework.name)) catch _ { return false }
   if not lot.holds.is_empty() { return false }
   if not lot.wafers.all(wafer => wafer.has_rework_left(rework)) { return false }
-  if lot.wafers.all(wafer => wafer.is_good(now)) { return true }
 
-  after = lot_after_move(lot, move, now)
-  after.wafers.all(wafer => wafer_need(after, wafer, now) != :scrap)
+  // The rework needn't be tried. Its loop is open where it leads, so its own repairs count there.
+  unfit.all(wafer => need_at(lot.route, place.position, wafer, now) != :scrap)
+}
+
+// The wafers that need an engineer, leaving out any that's just like an earlier one.
+fn distinct_unfit(lot: Lot, now: Moment) -> List<read Wafer> {
+  from lot
+
+  var unfit = List<read Wafer>(), seen = Set<Condition>()
+  for wafer in lot.wafers {
+    if not wafer.is_good(now) and seen.add(wafer.condition()) { unfit.push(wafer) }
+  }
+
+  unfit
 }
 
 fn lot_after_move(lot: Lot, move: Move, now: Moment) -> Lot {
@@ -241,8 +263,9 @@ pub fn allowed_moves(lot: Lot, now: Moment) -> List<Move> {
   var moves = List<Move>()
   can_continue = lot.holds.is_empty() and lot.wafers.all(wafer => wafer.is_good(now))
   if can_continue and lot.route.next_step(lot.place) is some(step) { moves.push(:begin(step)) }
+  unfit = distinct_unfit(lot, now)
   for rework in lot.route.loops {
-    if is_allowed(lot, rework, now) { moves.push(:rework(rework.name)) }
+    if is_allowed(lot, unfit, rework, now) { moves.push(:rework(rework.name)) }
   }
 
   moves
@@ -289,19 +312,18 @@ spec fn Objection.named(self) -> [Text] {
   }
 }
 
-spec fn loops_left(lot: Lot, wafer: Wafer) -> [ReworkLoop] {
-  lot.route.loops.filter(rework => wafer.reworks.count_of(rework.name) < rework.allowed)
+spec fn loops_left(route: Route, wafer: Wafer) -> [ReworkLoop] {
+  route.loops.filter(rework => wafer.reworks.count_of(rework.name) < rework.allowed)
 }
 
-spec fn is_in_reach(lot: Lot, wafer: Wafer, rework: ReworkLoop) -> Bool {
-  wafer.reworks.count_of(rework.name) < rework.allowed and any position in 0..=lot.place.position {
-    lot.route.leads_back(lot.place.position, position, loops_left(lot, wafer))
-      and lot.route.is_open(position, rework)
+spec fn is_in_reach(route: Route, start: Size, wafer: Wafer, rework: ReworkLoop) -> Bool {
+  wafer.reworks.count_of(rework.name) < rework.allowed and any position in 0..=start {
+    route.leads_back(start, position, loops_left(route, wafer)) and route.is_open(position, rework)
   }
 }
 
-spec fn can_be_repaired(lot: Lot, wafer: Wafer, wait: Wait) -> Bool {
-  any rework in lot.route.loops {
-    rework.repairs.has(wait.limit.name) and is_in_reach(lot, wafer, rework)
+spec fn can_be_repaired(route: Route, start: Size, wafer: Wafer, wait: Wait) -> Bool {
+  any rework in route.loops {
+    rework.repairs.has(wait.limit.name) and is_in_reach(route, start, wafer, rework)
   }
 }
