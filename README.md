@@ -184,6 +184,10 @@ the words of the report, and the order of what it lists.
 - No wafer skips a step. Only a move (a `begin`, `finish` or `rework`) or a cancel changes where it is. A
   split gives both lots the steps still to do, and lots merge only if those are the same. A rework adds its
   own steps after any that are left from an earlier one.
+- A move that's given twice in a row is refused the second time. A rework that's open is refused just when
+  every wafer in the lot has taken that loop since it last finished a step.
+- Refusing such a repeat costs no wafer. It would have repaired nothing that isn't repaired already, and
+  taken the lot no further back, so it could open no other loop.
 - A hold or a release changes no clock, and places or lifts only the hold that it names.
 - A waiver changes only the overrun and the wafers that it names, and never goes further than the
   limit allows.
@@ -267,12 +271,15 @@ second way, as well as the first four of these:
   order and words of each wafer's clocks and overruns.
 - Each breach's line in the report.
 - That step times only advise. Random histories are replayed both with and without them.
-- That a history with no cancel gets the answer that it did before there were cancels. The earlier
-  examples and random histories still have theirs.
+- That any other event, given twice in a row, has the effect of one. Random histories are replayed with
+  every event doubled.
+- That a history with no cancel gets the answer that it did before there were cancels, apart from the
+  exceptions in NOTES.md. The earlier examples still have theirs.
 - The report's list of scrapped wafers, which has examples.
 - Which routes are refused. For clocks that would never stop, small routes are compared with a walk
   through their moves, and so are those whose steps take too long for a limit. The rest have examples.
-- Reading the two files, and the command, with `--at` and its exit codes.
+- Reading the two files, and the command, with `--at` and its exit codes. Every character beyond ASCII is
+  tried, as an odd space or as part of a name.
 - Adding the library to another project, and the example above.
 - Size. test/large.sh replays 480,000 events for 10,000 wafers. That took under a second, even with every
   step cancelled once, or 11 s and 900 MB when every wafer overran all 200 limits. test/loops.sh leaves 400

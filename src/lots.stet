@@ -3,6 +3,8 @@ import ./routes { Limit, Place, ReworkLoop, Route }
 import ./wafers { Wafer, Waiver, has_finished, has_same_reworks }
 import ./wafers { has_begun, has_resumed, has_started, is_only_waived, is_reworked, is_timing }
 
+part repeats_save_nothing
+
 pub type Lot {
   pub readonly route: Frozen<Route>,
   pub readonly wafers: List<Wafer>,
@@ -54,6 +56,13 @@ pub type Lot {
   // others.
   claim if @place.in_step is none or not @place.detour.is_empty() {
     every wafer in @wafers { wafer.is_off_route == not @place.detour.is_empty() }
+  }
+
+  // A loop that a wafer has taken since it last finished a step has no more to give it.
+  claim every wafer in @wafers {
+    every rework in @route.loops {
+      if wafer.recent_reworks.has(rework.name) { has_had_all_of(rework, @route, @place, wafer) }
+    }
   }
 
 pub type Move = begin(step: Text) | finish(step: Text) | rework(loop_name: Text)
@@ -217,6 +226,10 @@ internal fn Lot.make_move(edit self, move: Move, now: Moment) {
 
   if move is not :begin(_) {
     start_clocks(edit @wafers, @route, move, if rejoins { place.position } else { none }, now)
+  }
+
+  if move is :rework(name) {
+    proof rework_undoes_no_repair(old self, name, place, @wafers, now)
   }
 
   @place = place

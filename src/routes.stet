@@ -59,6 +59,9 @@ pub type Route {
   claim are_positions(@step_positions, @steps)
   claim are_running_totals(@times_before, @steps, @step_times)
 
+  // A loop repeats the first step of each limit that it repairs.
+  claim every rework in @loops { repeats_what_it_repairs(rework, @steps, @limits) }
+
   // Each limit's saved repairers are the loops that list it.
   claim are_repairers(@repairers, @loops)
 
@@ -81,6 +84,15 @@ spec fn is_range_of(rework: ReworkLoop, range: (Size, Size), steps: [Text]) -> B
   (first, last) = range
   steps.find(rework.back_to) == first
     and if rework.until is some(step) { steps.find(step) == last } else { last == steps.size }
+}
+
+spec fn repeats_what_it_repairs(rework: ReworkLoop, steps: [Text], limits: [Limit]) -> Bool {
+  every limit in limits {
+    if rework.repairs.has(limit.name) and not rework.steps.has(limit.from) {
+      (steps.find(rework.back_to), steps.find(limit.from)) is (some(first), some(from))
+        and first <= from
+    }
+  }
 }
 
 spec fn are_positions(positions: Map<Text, Size>, steps: [Text]) -> Bool {
@@ -281,6 +293,9 @@ fn check_step(step: Str, paths: [List<Text>]) {
 
 // A loop can only make a wait good by repeating the step that started it.
 fn check_repairs(rework: ReworkLoop, steps: [Text], limits: [Limit]) {
+  proved require are_distinct(steps) and are_distinct(limits.map(limit => limit.name))
+  claim if succeeds { repeats_what_it_repairs(rework, steps, limits) }
+
   (first, last) = loop_range(steps, rework)
   for name in rework.repairs {
     limit = limits.first_where(limit => limit.name == name) else fail RouteError.unknown_limit(name)
