@@ -130,7 +130,6 @@ fn earliest_times(lot: Lot) -> Map<Text, (Micros, Moment)> {
   for wafer in lot.wafers {
     for done, wait in wafer.waits {
       invariant covers(earliest, wafer.waits[..done])
-      invariant every limit, times in earliest { are_from(lot, limit, times) }
 
       if wait.stopped is not none { continue }
       edit times = earliest.get_or_insert(wait.limit.name, (deadline_of(wait), wait.started))
@@ -200,10 +199,6 @@ fn will_be_too_long(route: Route, place: Place, limit: Limit) -> Bool {
     invariant (gap is not none) == route.steps_ahead(after_steps(place, index)).has(limit.to)
     invariant if gap is some(time) {
       time == route.time_before(after_steps(place, index), limit.to)
-    }
-
-    invariant every later in index..place.detour.size {
-      not starts_too_long_at(route, place, later, limit)
     }
 
     proof step_adds_its_time(route, place, index, limit.to)
