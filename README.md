@@ -184,8 +184,8 @@ the words of the report, and the order of what it lists.
 - No wafer skips a step. Only a move (a `begin`, `finish` or `rework`) or a cancel changes where it is. A
   split gives both lots the steps still to do, and lots merge only if those are the same. A rework adds its
   own steps after any that are left from an earlier one.
-- A move that's given twice in a row is refused the second time. A rework that's open is refused just when
-  every wafer in the lot has taken that loop since it last finished a step.
+- A move that's given twice in a row is refused the second time. Between steps, an open loop is refused as a
+  repeat just when every wafer in the lot has taken it since it last finished a step.
 - Refusing such a repeat costs no wafer. It would have repaired nothing that isn't repaired already, and
   taken the lot no further back, so it could open no other loop.
 - A hold or a release changes no clock, and places or lifts only the hold that it names.
