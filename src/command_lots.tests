@@ -116,3 +116,128 @@ test "a rework isn't blamed for a wafer that was lost already" with scenarios {
     """
   expect_report(recoat_or_reshoot, history, 1, stdout)
 }
+
+const recoat_or_reclean = """
+  route litho
+    steps clean coat expose etch
+    limit surface from clean to etch within 12h waivable 2h
+    limit resist from coat to expose within 2h waivable 30m
+    loop recoat via strip back-to coat until etch repairs resist allowed 1
+    loop reclean back-to clean until etch repairs surface allowed 1
+  """
+
+test "scrapped wafers are listed as they were, and a wholly scrapped lot frees its name"
+    with scenarios {
+  history = """
+    2027-01-08T06:00:00Z A start litho W1 W2 W3
+    2027-01-08T06:00:00Z A begin clean
+    2027-01-08T06:30:00Z A finish clean
+    2027-01-08T07:00:00Z A begin coat
+    2027-01-08T07:30:00Z A finish coat
+    2027-01-08T09:50:00Z A split B W3
+    2027-01-08T10:00:00Z B scrap W3
+    2027-01-08T10:10:00Z A rework recoat
+    2027-01-08T10:20:00Z A scrap W1
+    2027-01-08T10:30:00Z B start litho W4
+    """
+  stdout = """
+    As of 2027-01-08T11:00:00Z
+
+    Lot A on litho, waiting for strip
+      needs     nothing
+      deadline  2027-01-08T18:30:00Z (7h30m left)
+      may       begin strip, or rework reclean
+      W2: good; 1 x recoat; 40m over in all
+        surface: begin etch by 2027-01-08T18:30:00Z (7h30m left)
+        resist#1: 40m over; repaired
+
+    Lot B on litho, waiting for clean
+      needs     nothing
+      deadline  none
+      may       begin clean, or rework reclean
+      W4: good
+
+    Scrapped
+      2027-01-08T10:00:00Z B: W3; 30m over in all
+      2027-01-08T10:20:00Z A: W1; 1 x recoat; 40m over in all
+
+    """
+  expect_report(recoat_or_reclean, history, 0, stdout, at: "2027-01-08T11:00:00Z")
+}
+
+test "a split copies a lot's holds, and a merge keeps those of both lots" with scenarios {
+  history = """
+    2027-01-08T06:00:00Z A start litho W1 W2 W3
+    2027-01-08T06:00:00Z A begin clean
+    2027-01-08T06:30:00Z A finish clean
+    2027-01-08T07:00:00Z A begin coat
+    2027-01-08T07:30:00Z A finish coat
+    2027-01-08T07:40:00Z A hold audit
+    2027-01-08T07:40:00Z A hold particles
+    2027-01-08T07:50:00Z A split B W2
+    2027-01-08T07:50:00Z A split C W3
+    2027-01-08T08:00:00Z A release particles
+    2027-01-08T08:00:00Z B release audit
+    2027-01-08T08:00:00Z C release audit
+    2027-01-08T08:00:00Z C release particles
+    2027-01-08T08:10:00Z A merge B
+    """
+  stdout = """
+    As of 2027-01-08T08:10:00Z
+
+    Lot A on litho, waiting for expose
+      needs     nothing
+      deadline  2027-01-08T09:30:00Z (1h20m left)
+      may       not move
+      held for  audit, particles
+      W1 W2: good
+        surface: begin etch by 2027-01-08T18:30:00Z (10h20m left)
+        resist: begin expose by 2027-01-08T09:30:00Z (1h20m left)
+
+    Lot C on litho, waiting for expose
+      needs     nothing
+      deadline  2027-01-08T09:30:00Z (1h20m left)
+      may       begin expose, or rework recoat, or rework reclean
+      W3: good
+        surface: begin etch by 2027-01-08T18:30:00Z (10h20m left)
+        resist: begin expose by 2027-01-08T09:30:00Z (1h20m left)
+
+    """
+  expect_report(recoat_or_reclean, history, 0, stdout)
+}
+
+test "a rework that goes back past a wafer's only remedy is a breach" with scenarios {
+  history = """
+    2027-01-08T06:00:00Z A start litho W1 W2 W3
+    2027-01-08T06:00:00Z A begin clean
+    2027-01-08T06:30:00Z A finish clean
+    2027-01-08T07:00:00Z A begin coat
+    2027-01-08T07:30:00Z A finish coat
+    2027-01-08T09:50:00Z A split B W3
+    2027-01-08T09:50:00Z B rework recoat
+    2027-01-08T10:30:00Z A rework reclean
+    """
+  stdout = """
+    As of 2027-01-08T10:30:00Z
+
+    Lot A on litho, waiting for clean
+      needs     scrapping
+      deadline  2027-01-08T09:30:00Z (1h ago)
+      may       not move
+      W1 W2: needs scrapping; 1 x reclean; 1h over in all
+        resist#1: 1h over and counting; no remedy
+
+    Lot B on litho, waiting for strip
+      needs     nothing
+      deadline  2027-01-08T18:30:00Z (8h left)
+      may       begin strip, or rework reclean
+      W3: good; 1 x recoat; 20m over in all
+        surface: begin etch by 2027-01-08T18:30:00Z (8h left)
+        resist#1: 20m over; repaired
+
+    Moves that broke the rules
+      2027-01-08T10:30:00Z A rework reclean: it left W1 W2 beyond saving
+
+    """
+  expect_report(recoat_or_reclean, history, 1, stdout)
+}

@@ -150,3 +150,71 @@ test "a loop isn't offered again until a step is finished, or another wafer join
     """
   expect_report(two_recoats_allowed, history, 0, stdout)
 }
+
+test "a remedy may be a loop that only opens after another" with scenarios {
+  routes = """
+    route litho
+      steps clean coat expose etch
+      limit surface from clean to etch within 12h waivable 2h
+      limit resist from coat to expose within 2h waivable 30m
+      loop recoat via strip back-to coat until etch repairs resist allowed 1
+      loop reclean back-to clean until coat repairs surface allowed 1
+    """
+  history = """
+    2027-01-08T06:00:00Z A start litho W1
+    2027-01-08T06:00:00Z A begin clean
+    2027-01-08T06:30:00Z A finish clean
+    2027-01-08T07:00:00Z A begin coat
+    2027-01-08T07:30:00Z A finish coat
+    2027-01-08T08:00:00Z A begin expose
+    2027-01-08T08:30:00Z A finish expose
+    """
+  stdout = """
+    As of 2027-01-08T21:00:00Z
+
+    Lot A on litho, waiting for etch
+      needs     rework
+      deadline  2027-01-08T18:30:00Z (2h30m ago)
+      may       rework recoat
+      W1: needs rework; 2h30m over in all
+        surface#1: 2h30m over and counting; rework reclean
+
+    """
+  expect_report(routes, history, 1, stdout, at: "2027-01-08T21:00:00Z")
+}
+
+test "a loop that's repeated after a merge counts on the wafer that has just taken it"
+    with scenarios {
+  routes = """
+    route r
+      steps clean coat expose
+      limit resist from coat to expose within 2h
+      loop recoat back-to coat repairs resist allowed 1
+    """
+  history = """
+    2027-01-08T06:00:00Z A start r W1 W2
+    2027-01-08T06:00:00Z A begin clean
+    2027-01-08T06:30:00Z A finish clean
+    2027-01-08T06:30:00Z A split B W2
+    2027-01-08T07:00:00Z A begin coat
+    2027-01-08T07:30:00Z A finish coat
+    2027-01-08T07:40:00Z A rework recoat
+    2027-01-08T07:50:00Z A merge B
+    2027-01-08T08:00:00Z A rework recoat
+    """
+  stdout = """
+    As of 2027-01-08T08:00:00Z
+
+    Lot A on r, waiting for coat
+      needs     scrapping
+      deadline  none
+      may       not move
+      W1: needs scrapping; 2 x recoat; reworked too often
+      W2: good; 1 x recoat
+
+    Moves that broke the rules
+      2027-01-08T08:00:00Z A rework recoat: W1 had no reworks left
+
+    """
+  expect_report(routes, history, 1, stdout)
+}

@@ -55,6 +55,62 @@ test "--at looks back or ahead, and counts the events at that very time" with sc
   })
 }
 
+const recoat_or_reclean = """
+  route litho
+    steps clean coat expose etch
+    limit surface from clean to etch within 12h waivable 2h
+    limit resist from coat to expose within 2h waivable 30m
+    loop recoat via strip back-to coat until etch repairs resist allowed 1
+    loop reclean back-to clean until etch repairs surface allowed 1
+  """
+
+test "--at may have an offset, and leaves out a later waiver" with scenarios {
+  history = """
+    2027-01-08T06:00:00Z A start litho W1 W2 W3
+    2027-01-08T06:00:00Z A begin clean
+    2027-01-08T06:30:00Z A finish clean
+    2027-01-08T07:00:00Z A begin coat
+    2027-01-08T07:30:00Z A finish coat
+    2027-01-08T09:50:00Z A begin expose
+    2027-01-08T10:20:00Z A finish expose
+    2027-01-08T10:30:00Z A begin etch
+    2027-01-08T11:00:00Z A finish etch
+    2027-01-08T11:10:00Z A waive resist#1 20m W2
+    2027-01-08T12:00:00Z A waive resist#1 20m W1 W3
+    """
+  stdout = """
+    As of 2027-01-08T11:10:00Z
+
+    Lot A on litho, at the end
+      needs     a waiver
+      deadline  none
+      may       not move
+      W1 W3: needs a waiver; 20m over in all
+        resist#1: 20m over; waive up to 30m
+      W2: good; 20m over in all
+        resist#1: 20m over; waived up to 20m
+
+    Moves that broke the rules
+      2027-01-08T09:50:00Z A begin expose: W1 W2 W3 needed an engineer
+      2027-01-08T10:30:00Z A begin etch: W1 W2 W3 needed an engineer
+
+    """
+  expect_report(recoat_or_reclean, history, 1, stdout, at: "2027-01-08T19:10:00+08:00")
+}
+
+test "an invalid waiver is refused, even after --at" with scenarios {
+  history = """
+    2027-01-08T06:00:00Z A start litho W1 W2 W3
+    2027-01-08T06:00:00Z A begin clean
+    2027-01-08T06:30:00Z A finish clean
+    2027-01-08T07:00:00Z A begin coat
+    2027-01-08T07:30:00Z A finish coat
+    2027-01-08T09:50:00Z A waive resist#1 10m W1
+    """
+  message = "-:6: lot A: wafer W1 is already further over than the waiver goes"
+  expect_refusal(recoat_or_reclean, history, message, at: "2027-01-08T08:00:00Z")
+}
+
 test "an event out of order is refused, even behind one that's after --at" with scenarios {
   with_example(() => {
     input = "{example_history}2027-01-08T08:00:00Z A hold late-entry\n"
@@ -80,6 +136,16 @@ test "two routes can't have one name" with scenarios {
 }
 
 test "a history may be empty" with scenarios { expect_report(example_routes, "", 0, "No events\n") }
+
+test "a history may have only comments and blank lines" with scenarios {
+  routes = """
+    route r
+      steps clean coat expose
+      limit resist from coat to expose within 2h
+      loop recoat back-to coat repairs resist allowed 1
+    """
+  expect_report(routes, "# Nothing has been released yet.\n\n", 0, "No events\n")
+}
 
 test "both files may come from Windows" with scenarios {
   with_files([("routes", "\u{feff}route r\r\nsteps a\r\n")], () => {
