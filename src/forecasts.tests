@@ -1,11 +1,4 @@
-import ./notation
-import ./samples { at, names, run, waiver }
-
-// A new lot on the route `a b c d`, with these times, limits and loops.
-fn lot_on(rules: [Str]) -> Lot {
-  route = notation.read_routes("route r\nsteps a b c d\n{rules.join("\n")}")[0]
-  Lot(Frozen.of(route), names("W1 W2"))
-}
+import ./samples { at, lot_on, names, run, waiver }
 
 test "a step ends after its time, or now if that's later" {
   var lot = lot_on(["takes a 1h"])

@@ -5,10 +5,9 @@ import ./fabs { Action, Event, Fab, Status }
 import ./lots { Lot, Move }
 import ./model { Run }
 import ./model_fab { ModelBreach, ModelFab, ModelWafer, Plan }
-import ./notation
 import ./report { Report }
 import ./routes { Limit, ReworkLoop, Route }
-import ./samples { at, names }
+import ./samples { at, events_of, names }
 import ./verdicts { Need }
 import ./wafers { OverrunId, Waiver }
 
@@ -465,12 +464,11 @@ test "they agree after a merge in a step that's a rework step for only some wafe
   var model = ModelFab { plans: [plan] }
   (kept, joining) = pick(edit rng, [("A", "B"), ("B", "A")])
   var history = """
-    A start route0 1 2 3 4; A begin a; A finish a; A split B 3 4; B begin b; B finish b
-    B rework loop3; A begin b; B begin b; {kept} merge {joining}
+    00:00 A start route0 1 2 3 4, begin a, finish a, split B 3 4, begin b
+    00:00 B begin b, finish b, rework loop3, begin b
+    00:00 {kept} merge {joining}
     """
-  if rng.below(2) == 0 {
-    history.add("; {kept} split C 3 4; {kept} cancel b; C cancel b")
-  }
+  if rng.below(2) == 0 { history.add(", split C 3 4, cancel b\n00:00 C cancel b") }
 
   replay(edit fab, edit model, history)
   compare_events(edit rng, edit fab, edit model, 30, has_cancels: true)
@@ -508,15 +506,13 @@ test "they agree when reworks pile up, with limits from their steps" (seed: u64)
   fab.add_route(route_of(plan))
 
   var model = ModelFab { plans: [plan] }
-  history = "A start route0 1 2; A begin a; A finish a; A rework loop{rng.below(3)}"
+  history = "00:00 A start route0 1 2, begin a, finish a, rework loop{rng.below(3)}"
   replay(edit fab, edit model, history)
   compare_events(edit rng, edit fab, edit model, 20, has_cancels: true)
 }
 
-// The events are all at one time, and are separated by semicolons or lines.
 fn replay(edit fab: Fab, edit model: ModelFab, history: Str) {
-  for words in history.replace("\n", ";").split(';') {
-    event = notation.read_event("1970-01-01T00:00:00Z {words}") else panic("it isn't blank")
+  for event in events_of(history) {
     fab.apply(event)
     model.apply(event)
   }

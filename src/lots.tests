@@ -1,5 +1,4 @@
-import ./notation
-import ./samples { at, litho, lot_after, names, run, waiver }
+import ./samples { at, litho, lot_after, lot_on, names, run, waiver }
 import ./wafers { WaiverError }
 
 test "the deadline comes from whichever limit runs out first" {
@@ -132,14 +131,6 @@ test "a rework needs a loop that's open to a lot between steps" {
   expect lot.make_move(:rework("recoat"), at(0s)) fails :loop_out_of_reach("recoat")
 }
 
-// A lot that has been through a, b and c in no time, on a route with these limits and loops.
-fn lot_before_d(rules: [Str]) -> Lot {
-  route = notation.read_routes("route r\nsteps a b c d\n{rules.join("\n")}")[0]
-  var lot = Lot(Frozen.of(route), names("W1 W2"))
-  run(edit lot, "a b c", 0s)
-  lot
-}
-
 // Each wafer's running clocks, with the hour that each started.
 fn Lot.clocks(self) -> List<Text> {
   @wafers.map(wafer => {
@@ -151,27 +142,29 @@ fn Lot.clocks(self) -> List<Text> {
 }
 
 test "rejoining starts clocks in the route's order, and leaves a running one alone" {
-  var lot = lot_before_d([
+  rules = [
     "limit ac from a to c within 1h",
     "limit xb from x to b within 1h",
     "limit ab from a to b within 1h",
     "limit ad from a to d within 9h",
     "limit bc from b to c within 1h",
     "loop redo via x back-to b allowed 1",
-  ])
+  ]
 
+  var lot = lot_on(rules, after: "a b c")
   lot.make_move(:rework("redo"), at(1h))
   run(edit lot, "x", 2h)
   expect lot.clocks()[each(0, 1)] == "ad@0 ac@2 xb@2 ab@2"
 }
 
 test "a lot rejoins only when the steps of all its reworks are finished" {
-  var lot = lot_before_d([
+  rules = [
     "limit ab from a to b within 1h",
     "loop long via x,y back-to c allowed 1",
     "loop direct back-to b allowed 1",
-  ])
+  ]
 
+  var lot = lot_on(rules, after: "a b c")
   for name in ["long", "direct"] { lot.make_move(:rework(name), at(1h)) }
   run(edit lot, "x", 2h)
   lot.make_move(:begin("y"), at(3h))
@@ -182,12 +175,13 @@ test "a lot rejoins only when the steps of all its reworks are finished" {
 }
 
 test "a wafer still rejoins if it's merged, in its last rework step, with one on the route" {
-  var lot = lot_before_d([
+  rules = [
     "limit ac from a to c within 9h",
     "loop touch-up via b back-to c allowed 1",
     "loop direct back-to b allowed 1",
-  ])
+  ]
 
+  var lot = lot_on(rules, after: "a b c")
   var child = lot.split(names("W2"))
   lot.make_move(:rework("direct"), at(1h))
   child.make_move(:rework("touch-up"), at(1h))
@@ -217,7 +211,8 @@ test "a cancel leaves a lot just as it was before it began the step, however oft
 }
 
 test "a lot rejoins its route when its last rework step is finished, and not when it's cancelled" {
-  var lot = lot_before_d(["limit ab from a to b within 1h", "loop redo via x back-to b allowed 1"])
+  rules = ["limit ab from a to b within 1h", "loop redo via x back-to b allowed 1"]
+  var lot = lot_on(rules, after: "a b c")
   lot.make_move(:rework("redo"), at(1h))
   lot.make_move(:begin("x"), at(2h))
   lot.cancel("x")
@@ -229,12 +224,13 @@ test "a lot rejoins its route when its last rework step is finished, and not whe
 // One lot, and the two that merged into it as they were before they began b. That's a route step
 // for W1, and the last rework step for W2.
 fn merged_in_b() -> (Lot, Lot, Lot) {
-  var on_route = lot_before_d([
+  rules = [
     "limit ab from a to b within 9h",
     "loop touch-up via b back-to c allowed 1",
     "loop direct back-to b allowed 2",
-  ])
+  ]
 
+  var on_route = lot_on(rules, after: "a b c")
   var reworked = on_route.split(names("W2"))
   on_route.make_move(:rework("direct"), at(1h))
   reworked.make_move(:rework("touch-up"), at(1h))

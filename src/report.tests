@@ -1,16 +1,16 @@
 import ./notation
-import ./samples { at, litho }
+import ./samples { at, events_of, litho, route_with }
 
-// Each line of the history begins with a time of day.
-fn report_after(history: Str, elapsed: Duration) -> Report {
+fn report_after(history: Str, elapsed: Duration, route: Route = litho()) -> Report {
   var fab = Fab()
-  fab.add_route(litho())
-  for line in history.lines() {
-    event = notation.read_event("1970-01-01T{line[..5]}:00Z{line[5..]}") else panic("not blank")
-    fab.apply(event)
-  }
-
+  fab.add_route(copy route)
+  for event in events_of(history) { fab.apply(event) }
   Report(fab, at(elapsed))
+}
+
+fn lot_order(report: Report) -> Text {
+  headings = report.text.lines().filter_map(line => line.strip_prefix("Lot "))
+  headings.map(heading => heading.cut(' ').0).join(" ")
 }
 
 const coated = """
@@ -53,8 +53,7 @@ test "the worst need comes first, and then the earliest deadline" {
     02:00 sooner finish clean
     03:00 later finish clean
     """
-  headings = report_after(history, 4h).text.lines().filter_map(line => line.strip_prefix("Lot "))
-  expect headings.map(heading => heading.cut(' ').0).join(" ") == "A sooner later idle"
+  expect lot_order(report_after(history, 4h)) == "A sooner later idle"
   expect not report_after(history, 3h).needs_engineer
 }
 
@@ -172,15 +171,6 @@ test "a lot at the end of its route still shows a wafer that was reworked too of
 }
 
 test "no clock or overrun is left out of a long list, whatever has become of them" {
-  (events, elapsed, notes) = each(
-    ("", 30m, ": begin b by 1970-01-01T01:00:00Z (30m left)"),
-    ("", 90m, "#1: 30m over and counting; waive up to 1h, or rework redo"),
-    ("begin b", 3h, "#1: 2h over; rework redo"),
-    ("rework redo", 3h, "#1: 2h over; repaired"),
-    ("begin b,waive", 2h, "#1: 1h over; waived up to 1h"),
-    ("begin b,finish b,begin c", 3h, "#1: 2h over; no remedy"),
-  )
-
   limits = List.filled_by(300, number => "limit{number}")
   var routes = "route r\nsteps a b c\n"
   routes.add("loop redo back-to a until c repairs {limits.join(",")} allowed 1\n")
@@ -188,24 +178,20 @@ test "no clock or overrun is left out of a long list, whatever has become of the
     routes.add("limit {limit} from a to b within 1h waivable 1h\n")
   }
 
-  var fab = Fab()
-  fab.add_route(notation.read_routes(routes)[0])
-  for action in ["start r W1", "begin a", "finish a"] { apply_at(edit fab, 0s, action) }
-  for action in events.split(',') {
-    if action == "waive" {
-      for limit in limits { apply_at(edit fab, elapsed, "waive {limit}#1 1h W1") }
-    } else if action != "" {
-      apply_at(edit fab, elapsed, action)
-    }
-  }
+  all_waived = "02:00 A begin b, {limits.map(limit => "waive {limit}#1 1h W1").join(", ")}"
+  (later, elapsed, notes) = each(
+    ("", 30m, ": begin b by 1970-01-01T01:00:00Z (30m left)"),
+    ("", 90m, "#1: 30m over and counting; waive up to 1h, or rework redo"),
+    ("03:00 A begin b", 3h, "#1: 2h over; rework redo"),
+    ("03:00 A rework redo", 3h, "#1: 2h over; repaired"),
+    (all_waived[..], 2h, "#1: 1h over; waived up to 1h"),
+    ("03:00 A begin b, finish b, begin c", 3h, "#1: 2h over; no remedy"),
+  )
 
-  report = Report(fab, at(elapsed))
+  history = "00:00 A start r W1, begin a, finish a\n{later}"
+  report = report_after(history, elapsed, notation.read_routes(routes)[0])
   expect report.text.lines().filter(line => line.starts_with("    ")).join("\n")
     == limits.map(limit => "    {limit}{notes}").join("\n")
-}
-
-fn apply_at(edit fab: Fab, elapsed: Duration, action: Str) {
-  fab.apply(notation.read_event("{at(elapsed)} A {action}") else panic("not blank"))
 }
 
 test "a name can't send controls to the terminal" {
@@ -224,19 +210,6 @@ test span_text {
 
 expect deadline_text(at(24h * 365 * 9000), at(0s)) == "a time after the year 9999"
 
-// Each lot is started on the route, with a wafer of its own name, and then makes its moves.
-fn timed_report(rules: [Str], lots: [(Str, Str)], elapsed: Duration) -> List<Text> {
-  var fab = Fab()
-  fab.add_route(notation.read_routes("route r\nsteps a b c d\n{rules.join("\n")}")[0])
-  for (name, moves) in lots {
-    for action in "start r {name},{moves}".split(',') {
-      fab.apply(notation.read_event("{at(0s)} {name} {action}") else panic("not blank"))
-    }
-  }
-
-  Report(fab, at(elapsed)).text.lines().map(line => copy line)
-}
-
 test "lots are listed by start-by time, and then by name whatever their deadlines" {
   rules = [
     "takes b 3h c 1h",
@@ -245,21 +218,21 @@ test "lots are listed by start-by time, and then by name whatever their deadline
     "limit cd from c to d within 1h",
   ]
 
-  lots = [
-    ("idle", "begin a"),
-    ("in-b", "begin a,finish a,begin b"),
-    ("tie1", "begin a,finish a"),
-    ("tie2", "begin a,finish a,begin b,finish b"),
-    ("tie3", "begin a,finish a"),
-    ("urgent", "begin a,finish a,begin b,finish b,begin c,finish c"),
-  ]
-
-  headings = timed_report(rules, lots, 0s).filter(line => line.starts_with("Lot "))
-  expect headings.map(line => line[4..].cut(' ').0).join(" ") == "urgent tie1 tie2 tie3 in-b idle"
+  history = """
+    00:00 idle start r W1, begin a
+    00:00 in-b start r W2, begin a, finish a, begin b
+    00:00 tie1 start r W3, begin a, finish a
+    00:00 tie2 start r W4, begin a, finish a, begin b, finish b
+    00:00 tie3 start r W5, begin a, finish a
+    00:00 urgent start r W6, begin a, finish a, begin b, finish b, begin c, finish c
+    """
+  expect lot_order(report_after(history, 0s, route_with(rules)))
+    == "urgent tie1 tie2 tie3 in-b idle"
 }
 
 test "a route whose steps all take 0s still has step times" {
-  expect timed_report(["takes a 0s"], [("A", "begin a")], 0s).has("  start by  none")
+  report = report_after("00:00 A start r W1, begin a", 0s, route_with(["takes a 0s"]))
+  expect report.text.lines().has("  start by  none")
 }
 
 test "a start-by time or a step's end may be out of a timestamp's reach" {
@@ -269,6 +242,8 @@ test "a start-by time or a step's end may be out of a timestamp's reach" {
     "loop redo via x,x,x back-to b allowed 1",
   ]
 
-  expect timed_report(rules, [("A", "begin a,finish a,rework redo,begin x")], 0s)
+  history = "00:00 A start r W1, begin a, finish a, rework redo, begin x"
+  expect report_after(history, 0s, route_with(rules)).text
+    .lines()
     .has("  start by  a time before the year 0 for ac; in x until a time after the year 9999")
 }

@@ -1,5 +1,7 @@
 // What several modules' tests share.
+import ./fabs { Event }
 import ./lots { Lot }
+import ./notation
 import ./routes { Limit, ReworkLoop, Route }
 import ./wafers { OverrunId, Waiver }
 
@@ -57,4 +59,32 @@ pub fn lot_after(steps: Str) -> Lot {
   var lot = Lot(Frozen.of(litho()), names("W1 W2 W3"))
   run(edit lot, steps, 0s)
   lot
+}
+
+// The route `r`, with the steps `a b c d` and these lines of times, limits and loops.
+pub fn route_with(rules: [Str]) -> Route {
+  notation.read_routes("route r\nsteps a b c d\n{rules.join("\n")}")[0]
+}
+
+// A lot of two wafers on that route, which has been through the steps in `after` in no time.
+pub fn lot_on(rules: [Str], after: Str = "") -> Lot {
+  var lot = Lot(Frozen.of(route_with(rules)), names("W1 W2"))
+  run(edit lot, after, 0s)
+  lot
+}
+
+// Reads a history in short form. A line has a time on the first day, a lot, and one or more of its
+// actions, as in `01:30 A begin a, finish a`.
+pub fn events_of(history: Str) -> List<Event> {
+  var events = List<Event>()
+  for line in history.lines() {
+    (time, some(rest)) = line.cut(' ') else panic("a line begins with a time")
+    (lot, some(actions)) = rest.cut(' ') else panic("a lot comes after the time")
+    for action in actions.split(',') {
+      event = notation.read_event("1970-01-01T{time}:00Z {lot} {action}")
+      events.push(event else panic("the line isn't blank"))
+    }
+  }
+
+  events
 }
