@@ -1,14 +1,12 @@
 // Random routes and histories, compared with the factory of model_fab.tests after every event.
 import random { Rng }
-import time
+import ./check_fab { expect_agreement }
+import ./check_report { expect_true_report }
 import ./fabs { Action, Event, Fab, Status }
-import ./lots { Lot, Move }
-import ./model { Run }
-import ./model_fab { ModelBreach, ModelFab, ModelWafer, Plan }
+import ./model_fab { ModelFab, ModelWafer, Plan }
 import ./report { Report }
 import ./routes { Limit, ReworkLoop, Route }
 import ./samples { at, events_of, names }
-import ./verdicts { Need }
 import ./wafers { OverrunId, Waiver }
 
 const steps: List<Text> = ["a", "b", "c", "d", "e"]
@@ -131,313 +129,6 @@ fn random_event_or_cancel(edit rng: Rng, model: ModelFab, now: Moment) -> Event 
   } else {
     random_event(edit rng, model, now)
   }
-}
-
-// Finds a wafer's need by taking the library's advice: every waiver, and then every series of the
-// reworks that it offers.
-fn need_by_search(lot: Lot, name: Str, now: Moment) -> Need {
-  var alone = copy lot
-  if lot.wafers.size > 1 { alone = alone.split(names(name)) }
-  for hold in lot.holds { alone.release(hold) }
-  if lot.place.in_step is some(step) { alone.make_move(:finish(step), now) }
-  if verdicts.lot_need(alone, now) == :nothing { return :nothing }
-
-  for wait in copy alone.wafers[0].waits {
-    waiver = Waiver { overrun: wait.id(), up_to: wait.limit.max_waiver, wafers: names(name) }
-    alone.waive(waiver, now) catch _ {}
-  }
-
-  if is_fit_after_reworks(alone, 0, now) { return :waiver }
-  if is_fit_after_reworks(alone, 3, now) { :rework } else { :scrap }
-}
-
-fn is_fit_after_reworks(lot: Lot, most: Int, now: Moment) -> Bool {
-  if verdicts.lot_need(lot, now) == :nothing { return true }
-  if most == 0 { return false }
-  for move in verdicts.allowed_moves(lot, now) {
-    var after = copy lot
-    after.make_move(move, now)
-    if is_fit_after_reworks(after, most - 1, now) { return true }
-  }
-
-  false
-}
-
-// Really makes the moves from `start` on, with no waiting, and watches the clocks that are running.
-fn meets_every_deadline(lot: Lot, plan: Plan, start: Moment) -> Bool {
-  var moved = copy lot, time = start
-  var clocks = lot.wafers.flat_map(wafer => wafer.waits.filter(wait => wait.stopped is none))
-  if lot.place.in_step is some(step) { moved.make_move(:finish(step), time) }
-  loop {
-    step = copy (moved.route.next_step(moved.place) else return clocks.is_empty())
-    if clocks.any(clock => clock.is_outstanding(time)) { return false }
-    moved.make_move(:begin(step), time)
-    clocks.retain(clock => clock.limit.to != step)
-    time += plan.time_of(step)
-    moved.make_move(:finish(step), time)
-  }
-}
-
-// Really takes the loop and then every step, with no waiting, and names the limits that this takes
-// too far over to waive.
-fn lost_by_rework(lot: Lot, plan: Plan, loop_name: Str, now: Moment) -> List<Text> {
-  var moved = copy lot, time = now, lost = Set<Text>()
-  moved.make_move(:rework(loop_name), now)
-  while moved.route.next_step(moved.place) is some(next) {
-    step = copy next
-    for wait in moved.wafers.flat_map(wafer => copy wafer.waits) {
-      if wait.stopped is none and wait.needs_repair(time) { lost.add(wait.limit.name) }
-    }
-
-    moved.make_move(:begin(step), time)
-    time += plan.time_of(step)
-    moved.make_move(:finish(step), time)
-  }
-
-  plan.limits.map(limit => copy limit.name).filter(name => lost.has(name))
-}
-
-fn expect_agreement(fab: Fab, model: ModelFab, now: Moment) {
-  expect fab.lots.keys().sorted() == model.lot_names().sorted()
-  expect fab.breaches.map(breach => (breach.at, copy breach.lot, copy breach.move))
-    == model.breaches.map(breach => (breach.at, copy breach.lot, copy breach.move))
-  expect fab.scrapped.map(gone => (gone.wafer.name, gone.lot, gone.at)).sorted()
-    == model.scrapped.map(((when, wafer)) => (wafer.name, wafer.lot, when)).sorted()
-
-  for name, lot in fab.lots {
-    expect_same_lot(lot, fab.status(name, now), model.members(name), now)
-  }
-}
-
-fn expect_same_lot(lot: Lot, status: Status, members: [ModelWafer], now: Moment) {
-  expect lot.wafers.map(wafer => copy wafer.name) == members.map(wafer => copy wafer.name)
-
-  limits = members[0].plan.limits
-  expect status.deadline == model_fab.earliest_deadline(members)
-  expect status.need == model_fab.worst_need(members, now)
-  expect status.moves == model_fab.allowed_moves(members, now)
-  expect status.forecast.step_end == members[0].step_end(now)
-  expect status.forecast.start_by.map(start => (start.at, copy start.limit))
-    == model_fab.start_by(members)
-  if status.forecast.start_by is some(start) {
-    expect meets_every_deadline(lot, members[0].plan, start.at)
-    expect not meets_every_deadline(lot, members[0].plan, start.at + 1us)
-  }
-
-  for rework in status.forecast.reworks {
-    expect rework.too_long_to_waive == lost_by_rework(lot, members[0].plan, rework.loop_name, now)
-  }
-
-  for move in model_fab.possible_moves(members) {
-    expect verdicts.objections_to(lot, move, now).is_empty() == status.moves.has(move)
-  }
-
-  // No clock is left running with nothing to stop it.
-  if members[0].progress.next_step() is none { expect status.deadline is none }
-
-  for index, wafer in lot.wafers {
-    member = members.first_where(member => member.name == wafer.name) else panic("compared above")
-    expect lot.route.name == member.plan.name
-    expect lot.place.in_step == member.progress.in_step
-    expect lot.place.detour == member.progress.rework_steps
-    expect steps[lot.place.position..] == member.progress.route_steps
-    expect lot.holds == member.holds
-
-    expect wafer.waits.filter_map(wait => wait.deadline()).sorted()
-      == member.diary.deadlines(limits).sorted()
-    expect wafer.total_overrun(now) == member.diary.total_overrun(limits, now)
-    expect wafer.reworks == member.diary.reworks().map(rework => copy rework.name)
-    (_, need) = status.wafer_needs[index]
-    expect need == member.need(now)
-    expect need == need_by_search(lot, wafer.name, now)
-  }
-}
-
-table need_words(need: Need) -> Str {
-  :nothing => "nothing"
-  :waiver  => "a waiver"
-  :rework  => "rework"
-  :scrap   => "scrapping"
-}
-
-fn move_words(move: Move) -> Text {
-  match move {
-    :begin(step) => "begin {step}"
-    :finish(step) => "finish {step}"
-    :rework(name) => "rework {name}"
-  }
-}
-
-// Reads the report as an engineer would, from the most urgent lot down.
-fn expect_true_report(report: Report, model: ModelFab, now: Moment) {
-  lots = model.lot_names().sorted_by(name => {
-    members = model.members(name)
-    start_by = model_fab.start_by(members).map(((start, _)) => start) else now + 1000h
-    (-Int(model_fab.worst_need(members, now)), start_by, copy name)
-  })
-
-  sections = report.text.split_text("\n\n").filter(section => section.starts_with("Lot "))
-  expect sections.size == lots.size
-  for index, name in lots {
-    var lines = sections[index].lines()
-    members = model.members(name)
-    if not members[0].plan.step_times.is_empty() {
-      expect lines.remove(3) == start_line(members, now)
-      for rework in model_fab.loops_but_for_holds(members, now) {
-        expect lines.remove(4) == rework_line(members, rework, now)
-      }
-    }
-
-    expect not lines.any(line => line.starts_with("  start by") or line.starts_with("  if rework"))
-    expect_true_section(lines, members, now)
-    expect_true_waits(lines, members, now)
-    expect_true_remedies(lines, members, now)
-  }
-
-  expect report.needs_engineer == model.wafers.any(wafer => wafer.need(now) != :nothing)
-
-  (_, breaches) = report.text.cut_text("\nMoves that broke the rules\n")
-  expect (breaches else "") == model.breaches.map(breach => breach_line(breach)).join("")
-}
-
-fn start_line(members: [ModelWafer], now: Moment) -> Text {
-  (start, limit) = model_fab.start_by(members) else return "  start by  none"
-  line = "  start by  {start_words(start, limit, now)}"
-  step = members[0].progress.in_step else return line
-  end = members[0].step_end(now) else panic("it's in a step")
-  if end > now and end > start { "{line}; in {step} until {time.Timestamp.of(end)}" } else { line }
-}
-
-fn rework_line(members: [ModelWafer], rework: ReworkLoop, now: Moment) -> Text {
-  due = model_fab.start_by(model_fab.sent_around(members, rework))
-    .map(((start, limit)) => "start by {start_words(start, limit, now)}")
-  line = "  if rework {rework.name}: {due else "no deadline"}"
-  lost = model_fab.too_long_to_waive(members, rework, now)
-  if lost.is_empty() { line } else { "{line}; too long to waive: {lost.join(" ")}" }
-}
-
-fn start_words(start: Moment, limit: Str, now: Moment) -> Text {
-  side = if start < now { "ago" } else { "left" }
-  "{time.Timestamp.of(start)} ({span_words((start - now).abs())} {side}) for {limit}"
-}
-
-fn breach_line(breach: ModelBreach) -> Text {
-  reasons = breach.reasons.join("; ")
-  "  {time.Timestamp.of(breach.at)} {breach.lot} {move_words(breach.move)}: {reasons}\n"
-}
-
-fn expect_true_section(lines: [Str], members: [ModelWafer], now: Moment) {
-  expect lines[0].starts_with("Lot {members[0].lot} on {members[0].plan.name}, ")
-  expect lines[1] == "  needs     {need_words(model_fab.worst_need(members, now))}"
-  if model_fab.earliest_deadline(members) is some(due) {
-    expect lines[2].starts_with("  deadline  {time.Timestamp.of(due)} (")
-    expect lines[2].ends_with(if due < now { " ago)" } else { " left)" })
-  } else {
-    expect lines[2] == "  deadline  none"
-  }
-
-  moves = model_fab.allowed_moves(members, now).map(move => move_words(move))
-  expect lines[3] == "  may       {if moves.is_empty() { "not move" } else { moves.join(", or ") }}"
-
-  var holds = Set<Text>(), verdicts_given = List<(Text, Text)>()
-  for line in lines[4..] {
-    if line.strip_prefix("  held for  ") is some(list) { holds = names(list.replace(",", "")) }
-    if not line.starts_with("    ") and line.cut_text(": ") is (wafers, some(notes)) {
-      for wafer in wafers.words() { verdicts_given.push((wafer, notes.cut(';').0)) }
-    }
-  }
-
-  expect holds == members[0].holds
-  expect verdicts_given.sorted()
-    == members
-      .map(wafer => {
-        need = wafer.need(now)
-        verdict: Text = if need == :nothing { "good" } else { "needs {need_words(need)}" }
-        (copy wafer.name, verdict)
-      })
-      .sorted()
-}
-
-// Under each wafer are all of its clocks and overruns, in the order that they started, and no
-// others.
-fn expect_true_waits(lines: [Str], members: [ModelWafer], now: Moment) {
-  for wafer in members {
-    var listed = List<Text>(), is_its = false
-    for line in lines[4..] {
-      (subject, some(notes)) = line.cut_text(": ") else continue
-      if not line.starts_with("    ") {
-        is_its = names(subject).has(wafer.name)
-      } else if is_its {
-        // A forecast ends its line, even after any remedies.
-        expect not notes.contains("at best")
-          or notes.cut_last(';').1?.starts_with(" at best") == true
-        facts = notes.split_text("; ").filter(note => not is_about_remedies(note))
-        listed.push("{subject.trim()}: {facts.join("; ")}")
-      }
-    }
-
-    runs = wafer.diary.all_runs(wafer.plan.limits).sorted_by(run => run.started_by)
-    expect listed == runs.map(run => run_words(wafer, run, now))
-  }
-}
-
-fn is_about_remedies(note: Str) -> Bool {
-  note == "no remedy" or note.starts_with("waive up to ") or note.starts_with("rework ")
-}
-
-fn run_words(wafer: ModelWafer, run: Run, now: Moment) -> Text {
-  var name = copy run.limit.name, facts = List<Text>()
-  if run.excess(now) > 0s {
-    name.add("#{run.number}")
-    counting = if run.end is none { " and counting" } else { "" }
-    facts.push("{span_words(run.excess(now))} over{counting}")
-  }
-
-  if run.waived > 0s { facts.push("waived up to {span_words(run.waived)}") }
-  if run.is_repaired { facts.push("repaired") }
-  due = run.start + run.limit.max_wait + run.waived
-  if run.end is none and now <= due {
-    facts.push("begin {run.limit.to} by {time.Timestamp.of(due)} ({span_words(due - now)} left)")
-  }
-
-  if run.end is none {
-    arrival = wafer.arrival(run.limit.to, wafer.step_end(now) else now)
-    warning = if run.excess(arrival) > run.limit.max_waiver { ", too long to waive" } else { "" }
-    if arrival > now and arrival > due {
-      facts.push("at best {span_words(run.excess(arrival))} over{warning}")
-    }
-  }
-
-  "{name}: {facts.join("; ")}"
-}
-
-fn span_words(span: Duration) -> Text {
-  match (span.seconds() / 3600, span.seconds() / 60 % 60) {
-    (0, 0) => "0s"
-    (0, minutes) => "{minutes}m"
-    (hours, 0) => "{hours}h"
-    (hours, minutes) => "{hours}h{minutes}m"
-  }
-}
-
-// A remedy is listed just when it would help to save the wafer.
-fn expect_true_remedies(lines: [Str], members: [ModelWafer], now: Moment) {
-  var listed = List<(Text, Text, Text)>(), wafers = Set<Text>()
-  for line in lines[4..] {
-    (subject, some(notes)) = line.cut_text(": ") else continue
-    if not line.starts_with("    ") { wafers = names(subject) }
-    for note in notes.replace(", or ", "; ").split_text("; ") {
-      remedy = if note.starts_with("waive up to ") { "waive" } else { note }
-      if remedy != "waive" and not remedy.starts_with("rework ") { continue }
-      for wafer in wafers { listed.push((wafer, subject.trim(), remedy)) }
-    }
-  }
-
-  expected = members.flat_map(wafer => {
-    wafer.remedies(now).map(((overrun, remedy)) => (copy wafer.name, copy overrun, copy remedy))
-  })
-
-  expect listed.sorted() == expected.sorted()
 }
 
 test "a factory agrees with its wafers' diaries" (seed: u64) {
