@@ -35,25 +35,41 @@ pub fn expect_true_report(report: Report, model: ModelFab, now: Moment) {
   sections = report.text.split_text("\n\n").filter(section => section.starts_with("Lot "))
   expect sections.size == lots.size
   for index, name in lots {
-    var lines = sections[index].lines()
-    members = model.members(name)
-    if not members[0].plan.step_times.is_empty() {
-      expect lines.remove(3) == start_line(members, now)
-      for rework in model_fab.loops_but_for_holds(members, now) {
-        expect lines.remove(4) == rework_line(members, rework, now)
-      }
-    }
-
-    expect not lines.any(line => line.starts_with("  start by") or line.starts_with("  if rework"))
-    expect_true_section(lines, members, now)
-    expect_true_waits(lines, members, now)
-    expect_true_remedies(lines, members, now)
+    expect_true_section(sections[index].lines(), model.members(name), now)
   }
 
   expect report.needs_engineer == model.wafers.any(wafer => wafer.need(now) != :nothing)
 
   (_, breaches) = report.text.cut_text("\nMoves that broke the rules\n")
   expect (breaches else "") == model.breaches.map(breach => breach_line(breach)).join("")
+}
+
+// A lot's part has a heading, then how the lot stands, and then the details of its holds and
+// wafers.
+fn expect_true_section(lines: [Str], members: [ModelWafer], now: Moment) {
+  expect lines[0].starts_with("Lot {members[0].lot} on {members[0].plan.name}, ")
+
+  standing = standing_lines(members, now)
+  expect lines[1..].first_items(standing.size).join("\n") == standing.join("\n")
+
+  details = lines[1 + standing.size..]
+  expect not details.any(line => line.starts_with("  start by") or line.starts_with("  if rework"))
+  expect_true_verdicts(details, members, now)
+  expect_true_waits(details, members, now)
+  expect_true_remedies(details, members, now)
+}
+
+fn standing_lines(members: [ModelWafer], now: Moment) -> List<Text> {
+  due = model_fab.earliest_deadline(members).map(deadline => due_words(deadline, now))
+  moves = model_fab.allowed_moves(members, now).map(move => move_words(move))
+  needs = "  needs     {need_words(model_fab.worst_need(members, now))}"
+  deadline = "  deadline  {due else "none"}"
+  may = "  may       {if moves.is_empty() { "not move" } else { moves.join(", or ") }}"
+  if members[0].plan.step_times.is_empty() { return [needs, deadline, may] }
+
+  loops = model_fab.loops_but_for_holds(members, now)
+  [needs, deadline, start_line(members, now), may]
+    + loops.map(rework => rework_line(members, rework, now))
 }
 
 fn start_line(members: [ModelWafer], now: Moment) -> Text {
@@ -73,8 +89,12 @@ fn rework_line(members: [ModelWafer], rework: ReworkLoop, now: Moment) -> Text {
 }
 
 fn start_words(start: Moment, limit: Str, now: Moment) -> Text {
-  side = if start < now { "ago" } else { "left" }
-  "{time.Timestamp.of(start)} ({span_words((start - now).abs())} {side}) for {limit}"
+  "{due_words(start, now)} for {limit}"
+}
+
+fn due_words(due: Moment, now: Moment) -> Text {
+  side = if due < now { "ago" } else { "left" }
+  "{time.Timestamp.of(due)} ({span_words((due - now).abs())} {side})"
 }
 
 fn breach_line(breach: ModelBreach) -> Text {
@@ -82,21 +102,10 @@ fn breach_line(breach: ModelBreach) -> Text {
   "  {time.Timestamp.of(breach.at)} {breach.lot} {move_words(breach.move)}: {reasons}\n"
 }
 
-fn expect_true_section(lines: [Str], members: [ModelWafer], now: Moment) {
-  expect lines[0].starts_with("Lot {members[0].lot} on {members[0].plan.name}, ")
-  expect lines[1] == "  needs     {need_words(model_fab.worst_need(members, now))}"
-  if model_fab.earliest_deadline(members) is some(due) {
-    expect lines[2].starts_with("  deadline  {time.Timestamp.of(due)} (")
-    expect lines[2].ends_with(if due < now { " ago)" } else { " left)" })
-  } else {
-    expect lines[2] == "  deadline  none"
-  }
-
-  moves = model_fab.allowed_moves(members, now).map(move => move_words(move))
-  expect lines[3] == "  may       {if moves.is_empty() { "not move" } else { moves.join(", or ") }}"
-
+// The holds are listed, and each wafer is named once, with its own need.
+fn expect_true_verdicts(details: [Str], members: [ModelWafer], now: Moment) {
   var holds = Set<Text>(), verdicts_given = List<(Text, Text)>()
-  for line in lines[4..] {
+  for line in details {
     if line.strip_prefix("  held for  ") is some(list) { holds = names(list.replace(",", "")) }
     if not line.starts_with("    ") and line.cut_text(": ") is (wafers, some(notes)) {
       for wafer in wafers.words() { verdicts_given.push((wafer, notes.cut(';').0)) }
@@ -116,10 +125,10 @@ fn expect_true_section(lines: [Str], members: [ModelWafer], now: Moment) {
 
 // Under each wafer are all of its clocks and overruns, in the order that they started, and no
 // others.
-fn expect_true_waits(lines: [Str], members: [ModelWafer], now: Moment) {
+fn expect_true_waits(details: [Str], members: [ModelWafer], now: Moment) {
   for wafer in members {
     var listed = List<Text>(), is_its = false
-    for line in lines[4..] {
+    for line in details {
       (subject, some(notes)) = line.cut_text(": ") else continue
       if not line.starts_with("    ") {
         is_its = names(subject).has(wafer.name)
@@ -177,9 +186,9 @@ fn span_words(span: Duration) -> Text {
 }
 
 // A remedy is listed just when it would help to save the wafer.
-fn expect_true_remedies(lines: [Str], members: [ModelWafer], now: Moment) {
+fn expect_true_remedies(details: [Str], members: [ModelWafer], now: Moment) {
   var listed = List<(Text, Text, Text)>(), wafers = Set<Text>()
-  for line in lines[4..] {
+  for line in details {
     (subject, some(notes)) = line.cut_text(": ") else continue
     if not line.starts_with("    ") { wafers = names(subject) }
     for note in notes.replace(", or ", "; ").split_text("; ") {
