@@ -6,7 +6,7 @@ import ./fabs { Action, Event, Fab, Status }
 import ./model_fab { ModelFab, ModelWafer, Plan }
 import ./report { Report }
 import ./routes { Limit, ReworkLoop, Route }
-import ./samples { at, events_of, names }
+import ./samples { at, events_of, names, route_with }
 import ./wafers { OverrunId, Waiver }
 
 const steps: List<Text> = ["a", "b", "c", "d", "e"]
@@ -137,7 +137,22 @@ test "a factory agrees with its wafers' diaries" (seed: u64) {
 }
 
 test "they agree when one event starts clocks both by finishing a step and by rejoining" {
-  compare_history(2568)
+  route = route_with([
+    "limit ab from a to b within 1h",
+    "limit xd from x to d within 1h",
+    "limit ac from a to c within 1h",
+    "loop redo via x back-to b allowed 1",
+  ])
+
+  plan = Plan { name: route.name, steps: route.steps, limits: route.limits, loops: route.loops }
+  var fab = Fab(), model = ModelFab { plans: [plan] }
+  fab.add_route(route)
+  history = """
+    00:00 A start r W1, begin a, finish a, begin b, finish b, begin c, finish c
+    00:00 A rework redo, begin x, finish x
+    """
+  replay(edit fab, edit model, history)
+  expect_true_report(Report(fab, at(0s)), model, at(0s))
 }
 
 test "they agree when steps are cancelled" (seed: u64) {
