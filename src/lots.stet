@@ -3,7 +3,7 @@ import ./routes { Limit, Place, ReworkLoop, Route }
 import ./wafers { Wafer, Waiver, has_finished, has_same_reworks }
 import ./wafers { has_begun, has_resumed, has_started, is_only_waived, is_reworked, is_timing }
 
-part repeats_save_nothing
+part cancel_undoes_begin, repeats_save_nothing
 
 pub type Lot {
   pub readonly route: Frozen<Route>,
@@ -202,8 +202,9 @@ internal fn Lot.make_move(edit self, move: Move, now: Moment) {
   claim identical(@route, old @route) and identical(@holds, old @holds)
 
   place = @place_after(move)
-  rejoins =
-    move is not :begin(_) and place.detour.is_empty() and (move is :rework(_) or @is_off_route())
+  rejoins = move is not :begin(_)
+    and place.detour.is_empty()
+    and (move is :rework(_) or @has_wafer_off_route())
   match move {
     :begin(step) => {
       // Any limit that the lot is still inside doesn't end here, so its clock runs on.
@@ -236,8 +237,7 @@ internal fn Lot.make_move(edit self, move: Move, now: Moment) {
   @step_began = if move is :begin(_) { now } else { none }
 }
 
-// Whether any of its wafers has rework steps left to finish.
-internal fn Lot.is_off_route(self) -> Bool { @wafers.any(wafer => wafer.is_off_route) }
+fn Lot.has_wafer_off_route(self) -> Bool { @wafers.any(wafer => wafer.is_off_route) }
 
 // One pass starts the clocks of a finished step and of a rejoined route, to keep the route's order.
 fn start_clocks(edit wafers: List<Wafer>, route: Route, move: Move, rejoined: Size?, now: Moment) {
@@ -268,7 +268,9 @@ spec fn limits_started(route: Route, move: Move, rejoined: Size?) -> [Limit] {
 
 // A lot rejoins its route with the move that leaves it no rework steps to finish.
 spec fn Lot.rejoins(self, move: Move, after: Place) -> Bool {
-  (@is_off_route() or move is :rework(_)) and after.in_step is none and after.detour.is_empty()
+  (@has_wafer_off_route() or move is :rework(_))
+    and after.in_step is none
+    and after.detour.is_empty()
 }
 
 pub spec fn Lot.limits_started_by(self, move: Move, after: Place) -> [Limit] {
@@ -300,10 +302,8 @@ internal fn Lot.cancel(edit self, step: Str) {
   @check_in_step(step)
 
   // Otherwise its wafers began the step from two places, and it can only go back to one.
-  is_rework_step = @is_off_route()
-  if not @wafers.all(wafer => wafer.is_off_route == is_rework_step) {
-    fail LotError.partly_reworking(step)
-  }
+  is_rework_step = @wafers.all(wafer => wafer.is_off_route)
+  if not is_rework_step and @has_wafer_off_route() { fail LotError.partly_reworking(step) }
 
   for edit wafer in @wafers { wafer.cancel_step() }
   if is_rework_step { @place.detour.insert(0, step) } else { @place.position -= 1 }
@@ -330,36 +330,6 @@ pub spec fn Lot.cancels_to(self, step: Text, after: Lot) -> Bool {
       has_resumed(wafer, after.wafers[i])
         and after.place.position == @place.position - (if wafer.is_off_route { 0 } else { 1 })
     }
-}
-
-// **A cancel undoes a begin,** so the lot has the same steps to do, reworks open and clocks
-// running. The conditions are what `Fab.apply` claims of each.
-pub proof fn cancel_undoes_begin(before: Lot, during: Lot, after: Lot, step: Text, now: Moment) {
-  require not before.wafers.is_empty() and identical(during.route, before.route)
-  require before.offers(:begin(step)) and before.leads_to(:begin(step), during.place)
-  require before.moves_every_wafer(:begin(step), during, now) and during.cancels_to(step, after)
-
-  claim after.place == before.place and after.wafers == before.wafers
-}
-
-// **A cancel takes no rework away,** whatever lot a wafer is in by then. `during` is any that it
-// could have reached by splits, merges, holds and waivers, which keep its place and its reworks.
-pub proof fn cancel_keeps_reworks(
-  before: Lot,
-  during: Lot,
-  after: Lot,
-  step: Text,
-  i: Size,
-  j: Size,
-) {
-  require before.offers(:begin(step)) and before.leads_to(:begin(step), during.place)
-  require i < before.wafers.size and j < during.wafers.size
-  require identical(during.route, before.route)
-    and during.wafers[j].is_off_route == before.wafers[i].is_off_route
-    and has_same_reworks(before.wafers[i], during.wafers[j])
-  require during.cancels_to(step, after)
-
-  claim after.place == before.place and has_same_reworks(before.wafers[i], after.wafers[j])
 }
 
 // A hold doesn't stop any clock, since the wafers go on spoiling.
