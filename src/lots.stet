@@ -202,79 +202,113 @@ internal fn Lot.make_move(edit self, move: Move, now: Moment) {
   claim identical(@route, old @route) and identical(@holds, old @holds)
 
   place = @place_after(move)
-  rejoins = move is not :begin(_)
-    and place.detour.is_empty()
-    and (move is :rework(_) or @has_wafer_off_route())
   match move {
-    :begin(step) => {
-      // Any limit that the lot is still inside doesn't end here, so its clock runs on.
-      prove every limit in @route.limits {
-        if @place.detour.is_empty()
-            and @route.is_inside(place.position, limit)
-            and limit.from != step {
-          @route.is_inside(@place.position, limit) and limit.to != step
-        }
-      }
+    :begin(step) => @begin_step(step, place, now)
+    :finish(step) => @finish_step(step, place, now)
+    :rework(name) => @rework(name, place, now)
+  }
+}
 
-      for edit wafer in @wafers { wafer.begin_step(step, now) }
-    }
-    :finish(_) => for edit wafer in @wafers { wafer.finish_step() }
-    :rework(name) => {
-      rework = copy @loop_named(name)
-      for edit wafer in @wafers { wafer.rework(rework, now) }
+// Each of these three makes one kind of move, to the place that `place_after` gave.
+
+fn Lot.begin_step(edit self, step: Text, take place: Place, now: Moment) {
+  proved require @offers(:begin(step)) and @leads_to(:begin(step), place)
+
+  // Any limit that the lot is still inside doesn't end here, so its clock runs on.
+  prove every limit in @route.limits {
+    if @place.detour.is_empty() and @route.is_inside(place.position, limit) and limit.from != step {
+      @route.is_inside(@place.position, limit) and limit.to != step
     }
   }
 
-  if move is not :begin(_) {
-    start_clocks(edit @wafers, @route, move, if rejoins { place.position } else { none }, now)
-  }
+  for edit wafer in @wafers { wafer.begin_step(step, now) }
+  @place = place
+  @step_began = now
+}
 
-  if move is :rework(name) {
-    proof rework_undoes_no_repair(old self, name, place, @wafers, now)
+fn Lot.finish_step(edit self, step: Text, take place: Place, now: Moment) {
+  proved require @offers(:finish(step)) and @leads_to(:finish(step), place)
+
+  is_last_rework_step = place.detour.is_empty() and @has_wafer_off_route()
+  for edit wafer in @wafers { wafer.finish_step() }
+  if is_last_rework_step {
+    rejoin_route(edit @wafers, @route, place.position, finished: step, now)
+  } else {
+    start_clocks_from(edit @wafers, @route, step, now)
   }
 
   @place = place
-  @step_began = if move is :begin(_) { now } else { none }
+  @step_began = none
+}
+
+fn Lot.rework(edit self, name: Text, take place: Place, now: Moment) {
+  proved require @offers(:rework(name)) and @leads_to(:rework(name), place)
+
+  rework = copy @loop_named(name)
+  for edit wafer in @wafers { wafer.rework(rework, now) }
+  if place.detour.is_empty() {
+    rejoin_route(edit @wafers, @route, place.position, finished: none, now)
+  }
+
+  proof rework_undoes_no_repair(old self, name, place, @wafers, now)
+  @place = place
 }
 
 fn Lot.has_wafer_off_route(self) -> Bool { @wafers.any(wafer => wafer.is_off_route) }
 
-// One pass starts the clocks of a finished step and of a rejoined route, to keep the route's order.
-fn start_clocks(edit wafers: List<Wafer>, route: Route, move: Move, rejoined: Size?, now: Moment) {
+// Starts the clocks of the limits that run from a step that the wafers have finished.
+fn start_clocks_from(edit wafers: List<Wafer>, route: Route, step: Text, now: Moment) {
   proved require every wafer in wafers { wafer.has_no_stops() }
   claim wafers.size == old wafers.size and every i, wafer in old wafers {
-    has_started(wafer, wafers[i], limits_started(route, move, rejoined), now)
+    has_started(wafer, wafers[i], route.limits.filter(limit => limit.from == step), now)
       and wafers[i].has_no_stops()
-      and wafers[i].is_off_route == (wafer.is_off_route and rejoined is none)
+      and wafers[i].is_off_route == wafer.is_off_route
   }
 
-  if rejoined is not none {
-    for edit wafer in wafers { wafer.rejoin_route() }
-  }
-
-  for index, limit in route.limits {
-    if (move is :finish(step) and limit.from == step)
-        or (rejoined is some(position) and route.is_timed_at(position, index)) {
-      for edit wafer in wafers { wafer.start_clock(limit, now) }
-    }
+  for limit in route.limits {
+    if limit.from != step { continue }
+    for edit wafer in wafers { wafer.start_clock(limit, now) }
   }
 }
 
-spec fn limits_started(route: Route, move: Move, rejoined: Size?) -> [Limit] {
-  route.limits.filter(limit => {
-    move == :finish(limit.from) or (rejoined is some(position) and route.is_inside(position, limit))
-  })
+// Puts the wafers back on their route, and starts the clocks of the limits that they're then
+// inside. Those of a step that they've just `finished` start in the same pass, to keep the route's
+// order.
+fn rejoin_route(
+  edit wafers: List<Wafer>,
+  route: Route,
+  position: Size,
+  finished: Str?,
+  now: Moment,
+) {
+  proved require every wafer in wafers { wafer.has_no_stops() }
+  spec limits =
+    route.limits.filter(limit => finished == limit.from or route.is_inside(position, limit))
+  claim wafers.size == old wafers.size and every i, wafer in old wafers {
+    has_started(wafer, wafers[i], limits, now)
+      and wafers[i].has_no_stops()
+      and not wafers[i].is_off_route
+  }
+
+  for edit wafer in wafers { wafer.rejoin_route() }
+  for index, limit in route.limits {
+    if finished != limit.from and not route.is_timed_at(position, index) { continue }
+    for edit wafer in wafers { wafer.start_clock(limit, now) }
+  }
 }
 
 // A lot rejoins its route with the move that leaves it no rework steps to finish.
 spec fn Lot.rejoins(self, move: Move, after: Place) -> Bool {
-  (@has_wafer_off_route() or move is :rework(_))
+  (move is :rework(_) or any wafer in @wafers { wafer.is_off_route })
     and after.in_step is none
     and after.detour.is_empty()
 }
 
 pub spec fn Lot.limits_started_by(self, move: Move, after: Place) -> [Limit] {
-  limits_started(@route, move, if @rejoins(move, after) { after.position } else { none })
+  @route.limits.filter(limit => {
+    move == :finish(limit.from)
+      or (@rejoins(move, after) and @route.is_inside(after.position, limit))
+  })
 }
 
 // Beginning a step stops each wafer's clocks, finishing one or rejoining the route starts them, and
