@@ -79,26 +79,21 @@ pub type Wafer {
   internal readonly recent_reworks: List<Text> = [],  // those since it last finished a step
   stops: List<Stop> = [],  // those of the step that it's in, in the order that they were made
 }
-  // A repaired wait's clock isn't running.
-  claim every wait in @waits { not wait.is_repaired or wait.stopped is not none }
+  // Its waits keep their rules, and still would after a cancel.
+  claim are_sound(@waits)
+  claim are_sound(resumed(@waits, @stops))
 
-  // **Waiver limits.** No overrun is waived further than its limit allows.
-  claim every wait in @waits { wait.waived <= wait.limit.max_waiver }
-
-  // **Overruns' names.** No two of a wafer's overruns have the same name.
-  claim are_numbered(@waits)
-
-  // A wait that has stopped is an overrun.
-  claim every wait in @waits { wait.is_running_or_late() }
-
-  // All of that would still hold after a cancel.
-  claim are_numbered(resumed(@waits, @stops))
-  claim every wait in resumed(@waits, @stops) {
-    (not wait.is_repaired or wait.stopped is not none)
+spec fn are_sound(waits: [Wait]) -> Bool {
+  are_numbered(waits) and every wait in waits {
+    // A wait that has stopped is an overrun, and one that's repaired has stopped.
+    wait.is_running_or_late()
+      and (not wait.is_repaired or wait.stopped is not none)
+      // **Waiver limits.** No overrun is waived further than its limit allows.
       and wait.waived <= wait.limit.max_waiver
-      and wait.is_running_or_late()
   }
+}
 
+// **Overruns' names.** No two of a wafer's overruns have the same name.
 spec fn are_numbered(waits: [Wait]) -> Bool {
   every i in 0..waits.size {
     every j in 0..i {
@@ -114,8 +109,6 @@ internal fn Wafer.new(name: Str) -> Wafer { Wafer { name } }
 // Does nothing if the limit's clock is already running, since that would reset it.
 internal fn Wafer.start_clock(edit self, limit: Limit, now: Moment) {
   proved require @has_no_stops()
-  claim (old @waits).is_prefix_of(@waits)
-  claim @waits.any(wait => wait.limit.name == limit.name and wait.stopped is none)
   claim has_started(old self, self, [limit], now)
 
   var number = 1
@@ -248,11 +241,9 @@ spec fn Wait.is_running_or_late(self) -> Bool {
 // Counts a rework, and stops and repairs the waits of the limits that its loop lists.
 internal fn Wafer.rework(edit self, rework: ReworkLoop, now: Moment) {
   proved require @has_no_stops()
-  claim is_reworked(old self, self, rework, [], now) and @is_off_route
 
   // **Rework count.** Every rework is counted, and one too many marks the wafer for good.
-  claim @reworks == old @reworks + [rework.name]
-  claim @is_overworked == (old @is_overworked or @reworks.count_of(rework.name) > rework.allowed)
+  claim is_reworked(old self, self, rework, [], now) and @is_off_route
 
   // **Repairs.** The clocks and overruns of the other limits are untouched.
   claim every wait in old @waits {
