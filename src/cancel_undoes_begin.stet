@@ -24,9 +24,18 @@ pub proof fn cancel_keeps_reworks(
   require before.offers(:begin(step)) and before.leads_to(:begin(step), during.place)
   require i < before.wafers.size and j < during.wafers.size
   require identical(during.route, before.route)
+    and during.wafers[j].name == before.wafers[i].name
     and during.wafers[j].is_off_route == before.wafers[i].is_off_route
     and has_same_reworks(before.wafers[i], during.wafers[j])
   require during.cancels_to(step, after)
 
-  claim after.place == before.place and has_same_reworks(before.wafers[i], after.wafers[j])
+  claim after.place == before.place
+    and after.wafers[j].name == before.wafers[i].name
+    and has_same_reworks(before.wafers[i], after.wafers[j])
+}
+
+spec fn has_same_reworks(before: Wafer, after: Wafer) -> Bool {
+  after.reworks == before.reworks
+    and after.recent_reworks == before.recent_reworks
+    and after.is_overworked == before.is_overworked
 }

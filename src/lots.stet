@@ -1,7 +1,7 @@
 // A lot: wafers that move along a route together.
 import ./routes { Limit, Place, ReworkLoop, Route }
-import ./wafers { Wafer, Waiver, has_finished, has_same_reworks }
-import ./wafers { has_begun, has_resumed, has_started, is_only_waived, is_reworked, is_timing }
+import ./wafers { Wafer, Waiver, has_begun, has_finished, has_rejoined, has_resumed }
+import ./wafers { has_started, is_only_waived, is_reworked, is_timing }
 
 part cancel_undoes_begin, repeats_save_nothing
 
@@ -261,8 +261,6 @@ fn start_clocks_from(edit wafers: List<Wafer>, route: Route, step: Text, now: Mo
   proved require every wafer in wafers { wafer.has_no_stops() }
   claim wafers.size == old wafers.size and every i, wafer in old wafers {
     has_started(wafer, wafers[i], route.limits.filter(limit => limit.from == step), now)
-      and wafers[i].has_no_stops()
-      and wafers[i].is_off_route == wafer.is_off_route
   }
 
   for limit in route.limits {
@@ -284,11 +282,8 @@ fn rejoin_route(
   proved require every wafer in wafers { wafer.has_no_stops() }
   spec limits =
     route.limits.filter(limit => finished == limit.from or route.is_inside(position, limit))
-  claim wafers.size == old wafers.size and every i, wafer in old wafers {
-    has_started(wafer, wafers[i], limits, now)
-      and wafers[i].has_no_stops()
-      and not wafers[i].is_off_route
-  }
+  claim wafers.size == old wafers.size
+    and every i, wafer in old wafers { has_rejoined(wafer, wafers[i], limits, now) }
 
   for edit wafer in wafers { wafer.rejoin_route() }
   for index, limit in route.limits {

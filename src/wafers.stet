@@ -123,7 +123,8 @@ internal fn Wafer.start_clock(edit self, limit: Limit, now: Moment) {
 
 // These limits' clocks have been started, and nothing else about the wafer differs.
 pub spec fn has_started(before: Wafer, after: Wafer, limits: [Limit], now: Moment) -> Bool {
-  has_same_reworks(before, after) and adds_clocks(before.waits, after.waits, limits, now)
+  after == Wafer { ..before, waits: after.waits }
+    and adds_clocks(before.waits, after.waits, limits, now)
 }
 
 // Each of these limits has a clock running: the one that already was, or else a new one from `now`.
@@ -140,13 +141,6 @@ spec fn adds_clocks(before: [Wait], after: [Wait], limits: [Limit], now: Moment)
 
 pub spec fn is_timing(waits: [Wait], limit: Limit) -> Bool {
   any wait in waits { wait.limit.name == limit.name and wait.stopped is none }
-}
-
-pub spec fn has_same_reworks(before: Wafer, after: Wafer) -> Bool {
-  after.name == before.name
-    and after.reworks == before.reworks
-    and after.recent_reworks == before.recent_reworks
-    and after.is_overworked == before.is_overworked
 }
 
 // Stops the clocks of the limits that end at this step.
@@ -185,12 +179,11 @@ internal fn Wafer.finish_step(edit self) {
   @recent_reworks.clear()
 }
 
-// Its reworks all still count, but none is recent, and these limits' clocks have been started.
+// Its reworks all still count, but none is recent, and these limits' clocks have been started. It
+// may have rejoined its route.
 pub spec fn has_finished(before: Wafer, after: Wafer, limits: [Limit], now: Moment) -> Bool {
-  after.name == before.name
-    and after.reworks == before.reworks
-    and after.recent_reworks.is_empty()
-    and after.is_overworked == before.is_overworked
+  spec is_off_route = after.is_off_route
+  after == Wafer { ..before, waits: after.waits, stops: [], recent_reworks: [], is_off_route }
     and adds_clocks(before.waits, after.waits, limits, now)
 }
 
@@ -211,17 +204,14 @@ internal fn Wafer.cancel_step(edit self) {
 
 // It has the clocks that it had before its step, and all of its reworks still count.
 pub spec fn has_resumed(before: Wafer, after: Wafer) -> Bool {
-  has_same_reworks(before, after)
-    and after.is_off_route == before.is_off_route
+  after == Wafer { ..before, waits: after.waits, stops: [] }
     and after.waits == before.waits_if_cancelled()
-    and after.has_no_stops()
 }
 
 // The clocks that end at this step have stopped, until any cancel, and nothing else about the wafer
 // differs.
 pub spec fn has_begun(before: Wafer, after: Wafer, step: Str, now: Moment) -> Bool {
-  has_same_reworks(before, after)
-    and after.is_off_route == before.is_off_route
+  after == Wafer { ..before, waits: after.waits, stops: after.stops }
     and after.waits == waits_after_beginning(before.waits, step, now)
     and after.waits_if_cancelled() == before.waits_if_cancelled()
 }
@@ -292,6 +282,13 @@ spec fn Wait.after_rework(self, rework: ReworkLoop, now: Moment) -> Wait {
 
 internal fn Wafer.rejoin_route(edit self) { @is_off_route = false }
 
+// It's back on its route, these limits' clocks have been started, and nothing else about it
+// differs.
+pub spec fn has_rejoined(before: Wafer, after: Wafer, limits: [Limit], now: Moment) -> Bool {
+  after == Wafer { ..before, waits: after.waits, is_off_route: false }
+    and adds_clocks(before.waits, after.waits, limits, now)
+}
+
 pub fn Wafer.has_rework_left(self, rework: ReworkLoop) -> Bool {
   claim result == (@reworks.count_of(rework.name) < rework.allowed)
 
@@ -335,9 +332,7 @@ pub spec fn Wafer.can_waive(self, overrun: OverrunId, up_to: Span, now: Moment) 
 
 // The named overrun is waived as far as `up_to`, and nothing else about the wafer differs.
 pub spec fn is_only_waived(before: Wafer, after: Wafer, overrun: OverrunId, up_to: Span) -> Bool {
-  has_same_reworks(before, after)
-    and after.is_off_route == before.is_off_route
-    and after.stops == before.stops
+  after == Wafer { ..before, waits: after.waits }
     and after.waits_if_cancelled() == with_waiver(before.waits_if_cancelled(), overrun, up_to)
     and after.waits.size == before.waits.size
     and every i, wait in before.waits {
