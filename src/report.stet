@@ -5,8 +5,8 @@ import ./fabs { Breach, Fab, FabError, Status }
 import ./forecasts { Forecast, Miss, ReworkForecast, StartBy }
 import ./lots { Lot, Move }
 import ./routes { Route }
-import ./verdicts { Need, Objection }
-import ./wafers { Condition, Wafer, Wait }
+import ./verdicts { Condition, Need, Objection }
+import ./wafers { Wafer, Wait }
 
 part nothing_left_out
 
@@ -200,7 +200,8 @@ fn detail_lines(lot: Lot, now: Moment) -> List<Text> {
   lines
 }
 
-// Wafers that would be described in the same words are listed together.
+// Wafers that would be described in the same words are listed together. Each `Condition` is
+// described once, so `wafer_lines` mustn't depend on anything else about a wafer.
 fn group_wafers(lot: Lot, now: Moment) -> Map<List<Text>, List<Text>> {
   claim every wafer in lot.wafers {
     any description, names in result {
@@ -212,7 +213,7 @@ fn group_wafers(lot: Lot, now: Moment) -> Map<List<Text>, List<Text>> {
   for wafer in lot.wafers {
     invariant every condition, lines in described { lists_waits(lines, 0, condition.waits, now) }
 
-    description = described.get_or_insert_by(wafer.condition(), () => wafer_lines(lot, wafer, now))
+    description = described.get_or_insert_by(Condition(wafer), () => wafer_lines(lot, wafer, now))
     groups.get_or_insert(description, []).push(wafer.name)
   }
 

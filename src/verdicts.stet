@@ -1,7 +1,7 @@
 // What a lot needs from an engineer, and what it may do next.
 import ./lots { Lot, LotError, Move }
 import ./routes { ReworkLoop, Route }
-import ./wafers { Condition, Wafer, Wait, Waiver }
+import ./wafers { Wafer, Wait, Waiver }
 
 part scrap_is_final, times_only_advise
 
@@ -211,13 +211,22 @@ fn is_allowed(lot: Lot, unfit: [read Wafer], rework: ReworkLoop, now: Moment) ->
   unfit.all(wafer => need_at(lot.route, place.position, wafer, now) != :scrap)
 }
 
+// All that a wafer's need and remedies depend on. Most of a lot's wafers have the same, so
+// `distinct_unfit` and the report's `group_wafers` only work them out for one. If a verdict or a
+// wafer's lines in the report come to read another field, it has to be added here.
+internal data Condition { waits: List<Wait>, reworks: List<Text>, is_overworked: Bool }
+
+internal fn Condition.new(wafer: Wafer) -> Condition {
+  Condition { waits: wafer.waits, reworks: wafer.reworks, is_overworked: wafer.is_overworked }
+}
+
 // The wafers that need an engineer, leaving out any that's just like an earlier one.
 fn distinct_unfit(lot: Lot, now: Moment) -> List<read Wafer> {
   from lot
 
   var unfit = List<read Wafer>(), seen = Set<Condition>()
   for wafer in lot.wafers {
-    if not wafer.is_good(now) and seen.add(wafer.condition()) { unfit.push(wafer) }
+    if not wafer.is_good(now) and seen.add(Condition(wafer)) { unfit.push(wafer) }
   }
 
   unfit

@@ -344,14 +344,6 @@ pub spec fn is_only_waived(before: Wafer, after: Wafer, overrun: OverrunId, up_t
     }
 }
 
-// All that a wafer's need and remedies depend on. Most of a lot's wafers have the same, so these
-// only have to be worked out for one of them.
-internal data Condition { waits: List<Wait>, reworks: List<Text>, is_overworked: Bool }
-
-internal fn Wafer.condition(self) -> Condition {
-  Condition { waits: @waits, reworks: @reworks, is_overworked: @is_overworked }
-}
-
 // Whether it can continue without an engineer.
 pub fn Wafer.is_good(self, now: Moment) -> Bool {
   not @is_overworked and not @waits.any(wait => wait.is_outstanding(now))
