@@ -4,8 +4,7 @@ import time
 import ./fabs { Breach, Fab, FabError, Status }
 import ./forecasts { Forecast, Miss, ReworkForecast, StartBy }
 import ./lots { Lot, Move }
-import ./routes { Route }
-import ./verdicts { Condition, Need, Objection }
+import ./verdicts { Condition, Need, Objection, Remedy }
 import ./wafers { Wafer, Wait }
 
 part nothing_left_out
@@ -244,7 +243,7 @@ fn wafer_lines(lot: Lot, wafer: Wafer, now: Moment) -> List<Text> {
   }
 
   for wait in wafer.waits {
-    remedies = remedies_for(wait, lot.route, loops, now)
+    remedies = verdicts.remedies_for(wait, lot.route, loops, now)
     lines.push(wait_text(wait, need, remedies, forecasts.miss_at_best(lot, wait, now), now))
   }
 
@@ -262,7 +261,7 @@ fn record_of(wafer: Wafer, now: Moment) -> List<Text> {
   notes
 }
 
-fn wait_text(wait: Wait, need: Need, remedies: [Text], miss: Miss?, now: Moment) -> Text {
+fn wait_text(wait: Wait, need: Need, remedies: [Remedy], miss: Miss?, now: Moment) -> Text {
   claim shows_wait(result, wait, now)
 
   overrun = wait.overrun(now)
@@ -279,7 +278,7 @@ fn wait_text(wait: Wait, need: Need, remedies: [Text], miss: Miss?, now: Moment)
     if remedies.is_empty() {
       notes.push("no remedy")
     } else if need != :scrap {  // Dealing with this overrun wouldn't save the wafer.
-      notes.push(remedies.join(", or "))
+      notes.push(remedies_text(remedies))
     }
   }
 
@@ -302,20 +301,17 @@ fn wait_line(label: Str, notes: [Text]) -> Text {
   "    {label}: {notes.join("; ")}"
 }
 
-// The loops are those in the wafer's reach, and are listed in the order that the route gives them.
-fn remedies_for(wait: Wait, route: Route, loops: Set<Text>, now: Moment) -> List<Text> {
-  var remedies = List<Text>()
-  if not wait.is_outstanding(now) { return remedies }
-  if not wait.needs_repair(now) {
-    remedies.push("waive up to {span_text(wait.limit.max_waiver)}")
+fn remedies_text(remedies: [Remedy]) -> Text {
+  var text = ""
+  for index, remedy in remedies {
+    if index > 0 { text.add(", or ") }
+    match remedy {
+      :waive(up_to) => text.add("waive up to {span_text(up_to)}")
+      :rework(name) => text.add("rework {name}")
+    }
   }
 
-  repairers = route.repairers.get(wait.limit.name) else return remedies
-  for name in repairers {
-    if loops.has(name) { remedies.push("rework {name}") }
-  }
-
-  remedies
+  text
 }
 
 fn place_text(lot: Lot) -> Text {

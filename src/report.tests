@@ -1,4 +1,5 @@
 import ./notation
+import ./routes { Route }
 import ./samples { at, events_of, litho, route_with }
 
 fn report_after(history: Str, elapsed: Duration, route: Route = litho()) -> Report {

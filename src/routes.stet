@@ -34,9 +34,9 @@ pub type Route {
   pub readonly loops: List<ReworkLoop>,
   pub readonly step_times: Map<Text, Span>,  // the shortest time of each step that takes any
   internal readonly loops_latest_first: List<ReworkLoop>,
-  internal readonly repairers: Map<Text, Set<Text>>,  // the loops that repair each limit, in order
+  repairers: Map<Text, Set<Text>>,       // the loops that repair each limit, in order
   loop_ranges: Map<Text, (Size, Size)>,  // each loop's `loop_range`, by name
-  limit_steps: List<(Size?, Size?)>,  // where each limit's two steps are among the route's own
+  limit_steps: List<(Size?, Size?)>,     // where each limit's two steps are among the route's own
   step_positions: Map<Text, Size>,
   times_before: List<Micros>,  // for each position, how long the steps before it take
 }
@@ -355,6 +355,14 @@ internal fn Route.is_repaired_by(self, limit: Str, names: Set<Text>) -> Bool {
   claim result == any rework in @loops { names.has(rework.name) and rework.repairs.has(limit) }
 
   @repairers.get(limit) is some(repairers) and repairers.has_any(names)
+}
+
+// The names of the loops that repair the limit, in the route's order.
+internal fn Route.loops_repairing(self, limit: Str) -> List<Str> {
+  from self
+
+  repairers = @repairers.get(limit) else return []
+  repairers.map(name => name[..])
 }
 
 internal fn Route.after_beginning(self, place: Place) -> Place {

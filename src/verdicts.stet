@@ -1,6 +1,6 @@
 // What a lot needs from an engineer, and what it may do next.
 import ./lots { Lot, LotError, Move }
-import ./routes { ReworkLoop, Route }
+import ./routes { ReworkLoop, Route, Span }
 import ./wafers { Wafer, Wait, Waiver }
 
 part scrap_is_final, times_only_advise
@@ -116,6 +116,24 @@ pub fn lot_need(lot: Lot, now: Moment) -> Need {
   claim result == :nothing or any wafer in lot.wafers { wafer_need(lot, wafer, now) == result }
 
   worst(lot.wafers.map(wafer => wafer_need(lot, wafer, now)))
+}
+
+// A way to deal with one overrun.
+internal type Remedy = waive(up_to: Span) | rework(loop_name: Str)
+
+// Any waiver that would cover an outstanding overrun, and then each of the wafer's `loops_in_reach`
+// that repairs it.
+internal fn remedies_for(wait: Wait, route: Route, loops: Set<Text>, now: Moment) -> List<Remedy> {
+  from route
+
+  var remedies = List<Remedy>()
+  if not wait.is_outstanding(now) { return remedies }
+  if not wait.needs_repair(now) { remedies.push(:waive(wait.limit.max_waiver)) }
+  for name in route.loops_repairing(wait.limit.name) {
+    if loops.has(name) { remedies.push(:rework(name)) }
+  }
+
+  remedies
 }
 
 // A reason why a move that the route offers mustn't be made.
