@@ -16,19 +16,17 @@ pub fn Report.new(fab: Fab, now: Moment) -> Report fails FabError {
   // and moves, what each rework would mean, and then all of its details.
   claim if succeeds {
     every name, lot in fab.lots {
-      spec forecast = Forecast(lot, verdicts.allowed_moves(lot, now), now)
-      result.text.contains(
-        section(
-          heading(name, lot),
-          verdicts.lot_need(lot, now),
-          lot.deadline(),
-          start_lines(lot, forecast, now),
-          verdicts.allowed_moves(lot, now),
-          forecast.reworks,
-          detail_lines(lot, now),
-          now,
-        )
-      )
+      spec moves = verdicts.allowed_moves(lot, now)
+      spec standing = Standing {
+        need: verdicts.lot_need(lot, now),
+        deadline: lot.deadline(),
+        moves,
+        forecast: Forecast(lot, moves, now),
+        has_step_times: not lot.route.step_times.is_empty(),
+        in_step: lot.place.in_step,
+      }
+
+      result.text.contains(section(heading(name, lot), standing, detail_lines(lot, now), now))
     }
   }
 
@@ -41,33 +39,12 @@ pub fn Report.new(fab: Fab, now: Moment) -> Report fails FabError {
   var text = printed(["As of {moment_text(now)}"])
   for done, (name, status) in statuses {
     invariant every (earlier, its) in statuses[..done] {
-      text.contains(
-        section(
-          heading(earlier, fab.lots[earlier]),
-          its.need,
-          its.deadline,
-          start_lines(fab.lots[earlier], its.forecast, now),
-          its.moves,
-          its.forecast.reworks,
-          detail_lines(fab.lots[earlier], now),
-          now,
-        )
-      )
+      spec lot = fab.lots[earlier]
+      text.contains(section(heading(earlier, lot), Standing(lot, its), detail_lines(lot, now), now))
     }
 
     lot = fab.lots[name]
-    text.add(
-      section(
-        heading(name, lot),
-        status.need,
-        status.deadline,
-        start_lines(lot, status.forecast, now),
-        status.moves,
-        status.forecast.reworks,
-        detail_lines(lot, now),
-        now,
-      )
-    )
+    text.add(section(heading(name, lot), Standing(lot, status), detail_lines(lot, now), now))
   }
 
   text.add(printed(record_lines(fab)))
@@ -124,43 +101,63 @@ fn record_lines(fab: Fab) -> List<Text> {
 
 fn heading(name: Str, lot: Lot) -> Text { "Lot {name} on {lot.route.name}, {place_text(lot)}" }
 
-// The claim on the report calls this too, so it's given no lot or wafer to work anything out from.
-fn section(
-  title: Str,
+// What's printed of a lot between its heading and the details of its holds and wafers.
+data Standing {
   need: Need,
   deadline: Moment?,
-  start: [Text],
   moves: [Move],
-  reworks: [ReworkForecast],
-  details: [Text],
-  now: Moment,
-) -> Text {
-  claim result.ends_with(printed(details))
-
-  choices = moves.map(move => move_text(move))
-  standing = printed([
-    "",
-    title,
-    "  needs     {need_text(need)}",
-    "  deadline  {if deadline is some(due) { deadline_text(due, now) } else { "none" }}",
-  ])
-
-  may = "  may       {if choices.is_empty() { "not move" } else { choices.join(", or ") }}"
-  options = printed([may] + reworks.map(rework => rework_line(rework, now)))
-  standing + printed(start) + options + printed(details)
+  forecast: read Forecast,
+  has_step_times: Bool,
+  in_step: Str?,
 }
 
-// One line, or none on a route with no step times.
-fn start_lines(lot: Lot, forecast: Forecast, now: Moment) -> List<Text> {
-  if lot.route.step_times.is_empty() { return [] }
-  start = forecast.start_by else return ["  start by  none"]
+fn Standing.new(lot: Lot, status: Status) -> Standing {
+  Standing {
+    need: status.need,
+    deadline: status.deadline,
+    moves: status.moves,
+    forecast: status.forecast,
+    has_step_times: not lot.route.step_times.is_empty(),
+    in_step: lot.place.in_step,
+  }
+}
+
+// A lot's part of the report. The claim on the report calls this too, so it's given no lot or wafer
+// to work anything out from.
+fn section(title: Str, standing: Standing, details: [Text], now: Moment) -> Text {
+  claim result.ends_with(printed(details))
+
+  deadline = standing.deadline.map(due => deadline_text(due, now))
+  var lines: List<Text> = [
+    "",
+    title,
+    "  needs     {need_text(standing.need)}",
+    "  deadline  {deadline else "none"}",
+  ]
+
+  if standing.has_step_times {
+    lines.push(start_line(standing.forecast, standing.in_step, now))
+  }
+
+  lines.push(may_line(standing.moves))
+  for rework in standing.forecast.reworks { lines.push(rework_line(rework, now)) }
+
+  printed(lines) + printed(details)
+}
+
+fn start_line(forecast: Forecast, in_step: Str?, now: Moment) -> Text {
+  start = forecast.start_by else return "  start by  none"
   var line = "  start by  {start_text(start, now)}"
-  if (lot.place.in_step, forecast.step_end) is (some(step), some(end))
-      and end > max(now, start.at) {
+  if (in_step, forecast.step_end) is (some(step), some(end)) and end > max(now, start.at) {
     line.add("; in {step} until {unwritable_text(end) else moment_text(end)}")
   }
 
-  [line]
+  line
+}
+
+fn may_line(moves: [Move]) -> Text {
+  choices = moves.map(move => move_text(move))
+  "  may       {if choices.is_empty() { "not move" } else { choices.join(", or ") }}"
 }
 
 fn rework_line(rework: ReworkForecast, now: Moment) -> Text {
