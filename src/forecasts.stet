@@ -42,7 +42,7 @@ internal fn Forecast.new(lot: Lot, moves: [Move], now: Moment) -> Forecast {
       rework.name == forecast.loop_name
         and lot.route.after_rework(lot.place, rework) is some(place)
         and is_start_by(forecast.start_by, lot, place, rework.repairs)
-        and are_too_long(forecast.too_long_to_waive, lot, place, rework.repairs, now)
+        and names_all_lost_clocks(forecast.too_long_to_waive, lot, place, rework.repairs, now)
     }
   }
 
@@ -74,7 +74,7 @@ fn if_reworked(lot: Lot, rework: ReworkLoop, clocks: [LimitClock], now: Moment) 
   claim result.loop_name == rework.name
   claim lot.route.after_rework(lot.place, rework) is some(after)
     and is_start_by(result.start_by, lot, after, rework.repairs)
-    and are_too_long(result.too_long_to_waive, lot, after, rework.repairs, now)
+    and names_all_lost_clocks(result.too_long_to_waive, lot, after, rework.repairs, now)
 
   place = lot.route.after_rework(lot.place, rework) else panic("the lot may take the loop")
   repaired = Set.of(rework.repairs)
@@ -132,15 +132,17 @@ fn earliest_times(lot: Lot) -> Map<Text, (Micros, Moment)> {
       invariant covers(earliest, wafer.waits[..done])
 
       if wait.stopped is not none { continue }
-      edit times = earliest.get_or_insert(wait.limit.name, (deadline_of(wait), wait.started))
-      times = (min(times.0, deadline_of(wait)), min(times.1, wait.started))
+      edit times = earliest.get_or_insert(wait.limit.name, (exact_deadline(wait), wait.started))
+      times = (min(times.0, exact_deadline(wait)), min(times.1, wait.started))
     }
   }
 
   earliest
 }
 
-fn deadline_of(wait: Wait) -> Micros {
+// A running clock's deadline. `Wait.deadline` gives a Moment, which stops 18,000 years from 1970,
+// so taking step times from that could give the wrong start-by time.
+fn exact_deadline(wait: Wait) -> Micros {
   wait.started.micros() + wait.limit.max_wait.micros() + wait.waived.micros()
 }
 
@@ -160,36 +162,37 @@ fn start_by(lot: Lot, place: Place, clocks: [LimitClock]) -> StartBy? {
   StartBy { at: moment_at(times[first]), limit: clocks[first].limit.name }
 }
 
-// The limits that would go further over than may be waived, if the lot set off from `place` now.
+// The limits that would have a clock lost, if the lot set off from `place` now. A clock is lost if
+// it goes further over than may be waived. It may be running already, or be yet to start.
 fn too_long_to_waive(lot: Lot, place: Place, clocks: [LimitClock], now: Moment) -> List<Text> {
   claim every repairs: List<Text> {
-    if stands_for(clocks, lot, repairs) { are_too_long(result, lot, place, repairs, now) }
+    if stands_for(clocks, lot, repairs) { names_all_lost_clocks(result, lot, place, repairs, now) }
   }
 
-  var running = Set<Text>()
+  var lost_running = Set<Text>()
   for done, clock in clocks {
     invariant every name: Text {
-      running.has(name) == any earlier in clocks[..done] {
-        earlier.limit.name == name and is_too_long(lot.route, place, earlier, now)
+      lost_running.has(name) == any earlier in clocks[..done] {
+        earlier.limit.name == name and loses_running_clock(lot.route, place, earlier, now)
       }
     }
 
     arrival = now.micros() + time_to_reach(lot.route, place, clock.limit)
     if overrun_at(arrival, clock.limit, clock.started) > clock.limit.max_waiver.micros() {
-      running.add(clock.limit.name)
+      lost_running.add(clock.limit.name)
     }
   }
 
   lot.route.limits.filter_map(limit => {
-    is_lost = running.has(limit.name) or will_be_too_long(lot.route, place, limit)
+    is_lost = lost_running.has(limit.name) or would_lose_unstarted_clock(lot.route, place, limit)
     if is_lost { copy limit.name } else { none }
   })
 }
 
-// Whether a rework step that's still to do would start a clock that goes too far over to waive.
+// Whether a rework step that's still to do would start a clock for the limit, and then lose it.
 // Each loop's own steps fit their limits, but another loop's can come between.
-fn will_be_too_long(route: Route, place: Place, limit: Limit) -> Bool {
-  claim result == starts_too_long(route, place, limit)
+fn would_lose_unstarted_clock(route: Route, place: Place, limit: Limit) -> Bool {
+  claim result == detour_starts_lost_clock(route, place, limit)
 
   if not place.detour.has(limit.from) { return false }
 
@@ -246,7 +249,7 @@ pub fn miss_at_best(lot: Lot, wait: Wait, now: Moment) -> Miss? {
 
   if wait.stopped is not none { return none }
   arrival = ready_at(lot, now) + (try lot.route.time_until(lot.place, wait.limit.to))
-  if arrival <= max(now.micros(), deadline_of(wait)) { return none }
+  if arrival <= max(now.micros(), exact_deadline(wait)) { return none }
 
   overrun = overrun_at(arrival, wait.limit, wait.started)
   Miss {

@@ -54,9 +54,15 @@ const last_micros = 1 << 59
 
 // The limits are just those that would go further over than may be waived, on a clock that's
 // counted or on one that a rework step has yet to start.
-spec fn are_too_long(limits: [Text], lot: Lot, place: Place, repairs: [Text], now: Moment) -> Bool {
+spec fn names_all_lost_clocks(
+  limits: [Text],
+  lot: Lot,
+  place: Place,
+  repairs: [Text],
+  now: Moment,
+) -> Bool {
   every name: Text {
-    spec is_running = any wafer in lot.wafers {
+    spec has_lost_running_clock = any wafer in lot.wafers {
       any wait in wafer.waits {
         is_counted(wait, repairs)
           and wait.limit.name == name
@@ -65,18 +71,19 @@ spec fn are_too_long(limits: [Text], lot: Lot, place: Place, repairs: [Text], no
     }
 
     limits.has(name)
-      == (is_running or any limit in lot.route.limits {
-        limit.name == name and starts_too_long(lot.route, place, limit)
+      == (has_lost_running_clock or any limit in lot.route.limits {
+        limit.name == name and detour_starts_lost_clock(lot.route, place, limit)
       })
   }
 }
 
-spec fn starts_too_long(route: Route, place: Place, limit: Limit) -> Bool {
-  any index in 0..place.detour.size { starts_too_long_at(route, place, index, limit) }
+// Some rework step that's still to do starts a clock for the limit that can only be lost.
+spec fn detour_starts_lost_clock(route: Route, place: Place, limit: Limit) -> Bool {
+  any index in 0..place.detour.size { step_starts_lost_clock(route, place, index, limit) }
 }
 
 // This rework step is the limit's first, and the steps from there to its second take too long.
-spec fn starts_too_long_at(route: Route, place: Place, index: Int, limit: Limit) -> Bool {
+spec fn step_starts_lost_clock(route: Route, place: Place, index: Int, limit: Limit) -> Bool {
   after = after_steps(place, index + 1)
   place.detour.get(index) == limit.from
     and route.steps_ahead(after).has(limit.to)
@@ -104,7 +111,7 @@ spec fn stands_for(clocks: [LimitClock], lot: Lot, repairs: [Text]) -> Bool {
       if is_counted(wait, repairs) {
         any clock in clocks {
           clock.limit == wait.limit
-            and clock.deadline <= deadline_of(wait)
+            and clock.deadline <= exact_deadline(wait)
             and clock.started <= wait.started
         }
       }
@@ -122,7 +129,7 @@ spec fn stands_for(clocks: [LimitClock], lot: Lot, repairs: [Text]) -> Bool {
 spec fn are_from(lot: Lot, limit: Text, times: (Micros, Moment)) -> Bool {
   has_deadline = any wafer in lot.wafers {
     any wait in wafer.waits {
-      wait.stopped is none and wait.limit.name == limit and deadline_of(wait) == times.0
+      wait.stopped is none and wait.limit.name == limit and exact_deadline(wait) == times.0
     }
   }
 
@@ -138,13 +145,14 @@ spec fn covers(earliest: Map<Text, (Micros, Moment)>, waits: [Wait]) -> Bool {
   every wait in waits {
     if wait.stopped is none {
       earliest.get(wait.limit.name) is some(times)
-        and times.0 <= deadline_of(wait)
+        and times.0 <= exact_deadline(wait)
         and times.1 <= wait.started
     }
   }
 }
 
-spec fn is_too_long(route: Route, place: Place, clock: LimitClock, now: Moment) -> Bool {
+// Setting off now and never waiting, the lot takes this clock further over than may be waived.
+spec fn loses_running_clock(route: Route, place: Place, clock: LimitClock, now: Moment) -> Bool {
   waited = now.micros() + route.time_before(place, clock.limit.to) - clock.started.micros()
   waited > clock.limit.max_wait.micros() + clock.limit.max_waiver.micros()
 }
