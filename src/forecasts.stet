@@ -100,44 +100,40 @@ fn limit_clocks(lot: Lot) -> List<LimitClock> {
 
   claim stands_for(result, lot, [])
 
-  earliest = earliest_times(lot)
+  by_name = clocks_by_limit(lot)
   var clocks = List<LimitClock>()
   for done, limit in lot.route.limits {
-    invariant every clock in clocks {
-      lot.route.limits.has(clock.limit)
-        and earliest.get(clock.limit.name) == (clock.deadline, clock.started)
-    }
-
+    invariant every clock in clocks { by_name.get(clock.limit.name) == clock }
     invariant every earlier in lot.route.limits[..done] {
-      if earliest.has(earlier.name) {
-        any clock in clocks { clock.limit == earlier }
-      }
+      if by_name.get(earlier.name) is some(clock) { clocks.has(clock) }
     }
 
-    (deadline, started) = earliest.get(limit.name) else continue
-    clocks.push(LimitClock { limit, deadline, started })
+    if by_name.get(limit.name) is some(clock) { clocks.push(clock) }
   }
 
   clocks
 }
 
-// The earliest deadline and start of each limit's running clocks, by its name.
-fn earliest_times(lot: Lot) -> Map<Text, (Micros, Moment)> {
-  claim every wafer in lot.wafers { covers(result, wafer.waits) }
-  claim every limit, times in result { are_from(lot, limit, times) }
+fn clocks_by_limit(lot: Lot) -> Map<Text, LimitClock> {
+  from lot
 
-  var earliest = Map<Text, (Micros, Moment)>()
+  claim every wafer in lot.wafers { covers(result, wafer.waits) }
+  claim every name, clock in result { clock.limit.name == name and is_from(lot, clock) }
+
+  var clocks = Map<Text, LimitClock>()
   for wafer in lot.wafers {
     for done, wait in wafer.waits {
-      invariant covers(earliest, wafer.waits[..done])
+      invariant covers(clocks, wafer.waits[..done])
 
       if wait.stopped is not none { continue }
-      edit times = earliest.get_or_insert(wait.limit.name, (exact_deadline(wait), wait.started))
-      times = (min(times.0, exact_deadline(wait)), min(times.1, wait.started))
+      own = LimitClock { limit: wait.limit, deadline: exact_deadline(wait), started: wait.started }
+      edit clock = clocks.get_or_insert(wait.limit.name, own)
+      clock.deadline = min(clock.deadline, own.deadline)
+      clock.started = min(clock.started, own.started)
     }
   }
 
-  earliest
+  clocks
 }
 
 // A running clock's deadline. `Wait.deadline` gives a Moment, which stops 18,000 years from 1970,

@@ -118,35 +118,36 @@ spec fn stands_for(clocks: [LimitClock], lot: Lot, repairs: [Text]) -> Bool {
     }
   }
 
-  has_every_limit and every clock in clocks {
-    lot.route.limits.has(clock.limit)
-      and not repairs.has(clock.limit.name)
-      and are_from(lot, clock.limit.name, (clock.deadline, clock.started))
-  }
+  has_every_limit
+    and every clock in clocks { not repairs.has(clock.limit.name) and is_from(lot, clock) }
 }
 
-// The deadline and the start are each that of one of the lot's running clocks for the limit.
-spec fn are_from(lot: Lot, limit: Text, times: (Micros, Moment)) -> Bool {
+// The limit is one of the route's, and the deadline and the start are each that of one of the lot's
+// running clocks for it.
+spec fn is_from(lot: Lot, clock: LimitClock) -> Bool {
+  spec name = clock.limit.name
   has_deadline = any wafer in lot.wafers {
     any wait in wafer.waits {
-      wait.stopped is none and wait.limit.name == limit and exact_deadline(wait) == times.0
+      wait.stopped is none and wait.limit.name == name and exact_deadline(wait) == clock.deadline
     }
   }
 
-  has_deadline and any wafer in lot.wafers {
+  has_start = any wafer in lot.wafers {
     any wait in wafer.waits {
-      wait.stopped is none and wait.limit.name == limit and wait.started == times.1
+      wait.stopped is none and wait.limit.name == name and wait.started == clock.started
     }
   }
+
+  lot.route.limits.has(clock.limit) and has_deadline and has_start
 }
 
 // Each running clock's limit has a deadline and a start that are no later than its own.
-spec fn covers(earliest: Map<Text, (Micros, Moment)>, waits: [Wait]) -> Bool {
+spec fn covers(clocks: Map<Text, LimitClock>, waits: [Wait]) -> Bool {
   every wait in waits {
     if wait.stopped is none {
-      earliest.get(wait.limit.name) is some(times)
-        and times.0 <= exact_deadline(wait)
-        and times.1 <= wait.started
+      clocks.get(wait.limit.name) is some(clock)
+        and clock.deadline <= exact_deadline(wait)
+        and clock.started <= wait.started
     }
   }
 }
