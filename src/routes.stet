@@ -1,5 +1,7 @@
 // What the yield engineers supply: a route's steps, step times, waiting limits and rework loops.
 
+part route_checks
+
 pub type Span = Duration where it >= 0s
 
 // Step times are added up in microseconds, since a sum of Durations stops at 36,000 years, and the
@@ -103,12 +105,12 @@ spec fn are_positions(positions: Map<Text, Size>, steps: [Text]) -> Bool {
 spec fn are_repairers(repairers: Map<Text, Set<Text>>, loops: [ReworkLoop]) -> Bool {
   opaque
   every limit: Text, name: Text {
-    lists(repairers, limit, name)
+    has_repairer(repairers, limit, name)
       == any rework in loops { rework.name == name and rework.repairs.has(limit) }
   }
 }
 
-spec fn lists(repairers: Map<Text, Set<Text>>, limit: Text, name: Text) -> Bool {
+spec fn has_repairer(repairers: Map<Text, Set<Text>>, limit: Text, name: Text) -> Bool {
   repairers.get(limit) is some(names) and names.has(name)
 }
 
@@ -121,33 +123,6 @@ spec fn are_running_totals(totals: [Micros], steps: [Text], step_times: Map<Text
 // How many microseconds the steps take, one after another.
 pub spec fn total_time(steps: [Text], step_times: Map<Text, Span>) -> Int {
   steps.sum(step => if step_times.get(step) is some(time) { time.micros() } else { 0 })
-}
-
-pub type RouteError =
-  | no_steps
-  | repeated_name(Text)
-  | unknown_step(Text)
-  | unknown_limit(Text)
-  | unwaivable_name(limit: Text)
-  | endless_limit(Text)
-  | too_slow(limit: Text)
-  | forward_loop(Text)
-  | false_repair(rework: Text, limit: Text)
-
-pub RouteError is Shown {
-  fn text(self) -> Text {
-    match self {
-      :no_steps => "it has no steps"
-      :repeated_name(name) => "the name {name} is used twice"
-      :unknown_step(step) => "it has no step {step}"
-      :unknown_limit(limit) => "it has no limit {limit}"
-      :unwaivable_name(limit) => "limit {limit} begins with #, so a history couldn't waive it"
-      :endless_limit(limit) => "limit {limit} can start with its second step no longer ahead"
-      :too_slow(limit) => "the steps inside limit {limit} take longer than it allows"
-      :forward_loop(rework) => "loop {rework} closes before the step that it goes back to"
-      :false_repair(rework, limit) => "loop {rework} doesn't repeat the step that starts {limit}"
-    }
-  }
 }
 
 pub fn Route.new(
@@ -182,9 +157,14 @@ pub fn Route.new(
     paths.push(rework.steps + steps[first..])
   }
 
-  for limit in limits { check_limit(limit, paths) }
+  for limit in limits {
+    check_can_be_named(limit)
+    for step in [limit.from, limit.to] { check_is_known(step, paths) }
+    check_clock_stops(limit, paths)
+  }
+
   for rework in loops { check_repairs(rework, steps, limits) }
-  for step, _ in step_times { check_step(step, paths) }
+  for step, _ in step_times { check_is_known(step, paths) }
   loops_latest_first = loops.sorted_by(rework => loop_ranges[rework.name]).reversed()
   route = Route {
     name,
@@ -223,8 +203,8 @@ fn repairers_of(loops: [ReworkLoop]) -> Map<Text, Set<Text>> {
     spec before = repairers
     for added, limit in rework.repairs {
       invariant every other: Text, name: Text {
-        lists(repairers, other, name)
-          == (lists(before, other, name)
+        has_repairer(repairers, other, name)
+          == (has_repairer(before, other, name)
             or (name == rework.name and rework.repairs[..added].has(other)))
       }
 
@@ -246,63 +226,6 @@ fn running_totals(steps: [Text], step_times: Map<Text, Span>) -> List<Micros> {
 // A step without a time takes none.
 pub fn micros_for(step: Str, step_times: Map<Text, Span>) -> Int {
   (step_times.get(step) else 0s).micros()
-}
-
-fn check_distinct(names: [Text]) {
-  claim succeeds == are_distinct(names)
-
-  var seen = Set<Text>()
-  for name in names {
-    if not seen.add(name) { fail RouteError.repeated_name(name) }
-  }
-}
-
-// Each path is a series of steps that a lot may follow to the end of the route. A clock that
-// started with its second step behind it would never stop, and so would spoil a good wafer.
-fn check_limit(limit: Limit, paths: [List<Text>]) {
-  if limit.name.starts_with("#") { fail RouteError.unwaivable_name(limit.name) }
-  for step in [limit.from, limit.to] { check_step(step, paths) }
-  for path in paths {
-    start = path.find_last_where(step => step == limit.from) else continue
-    if not path[start + 1..].has(limit.to) { fail RouteError.endless_limit(limit.name) }
-  }
-}
-
-// A lot that never waits has to meet the limit, wherever it finishes the limit's first step.
-fn Route.check_can_be_met(self, limit: Limit) {
-  var starts = List<Place>()
-  if @steps.find(limit.from) is some(first) { starts.push(Place { position: first + 1 }) }
-  for rework in @loops {
-    (position, _) = @loop_ranges[rework.name]
-    for index, step in rework.steps {
-      if step != limit.from { continue }
-      starts.push(Place { detour: copy rework.steps[index + 1..], position })
-    }
-  }
-
-  for place in starts {
-    if @time_until(place, limit.to) is some(time) and time > limit.max_wait.micros() {
-      fail RouteError.too_slow(limit.name)
-    }
-  }
-}
-
-fn check_step(step: Str, paths: [List<Text>]) {
-  if not paths.any(path => path.has(step)) { fail RouteError.unknown_step(step) }
-}
-
-// A loop can only make a wait good by repeating the step that started it.
-fn check_repairs(rework: ReworkLoop, steps: [Text], limits: [Limit]) {
-  proved require are_distinct(steps) and are_distinct(limits.map(limit => limit.name))
-  claim if succeeds { repeats_what_it_repairs(rework, steps, limits) }
-
-  (first, last) = loop_range(steps, rework)
-  for name in rework.repairs {
-    limit = limits.first_where(limit => limit.name == name) else fail RouteError.unknown_limit(name)
-    if not rework.steps.has(limit.from) and not steps[first..last].has(limit.from) {
-      fail RouteError.false_repair(rework.name, name)
-    }
-  }
 }
 
 // The first and last positions from which a lot can take the loop.
