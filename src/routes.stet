@@ -1,6 +1,6 @@
 // What the yield engineers supply: a route's steps, step times, waiting limits and rework loops.
 
-part route_checks
+part route_checks, route_layout
 
 pub type Span = Duration where it >= 0s
 
@@ -35,30 +35,23 @@ pub type Route {
   pub readonly limits: List<Limit>,
   pub readonly loops: List<ReworkLoop>,
   pub readonly step_times: Map<Text, Span>,  // the shortest time of each step that takes any
+
+  // The rest is worked out from those, so that a replay or a report doesn't have to search them.
+  layout: Layout,
+  times_before: List<Micros>,       // for each position, how long the steps before it take
+  repairers: Map<Text, Set<Text>>,  // the loops that repair each limit, in order
   internal readonly loops_latest_first: List<ReworkLoop>,
-  repairers: Map<Text, Set<Text>>,       // the loops that repair each limit, in order
-  loop_ranges: Map<Text, (Size, Size)>,  // each loop's `loop_range`, by name
-  limit_steps: List<(Size?, Size?)>,     // where each limit's two steps are among the route's own
-  step_positions: Map<Text, Size>,
-  times_before: List<Micros>,  // for each position, how long the steps before it take
 }
   // A name stands for one step, one limit or one loop.
   claim are_distinct(@steps)
   claim are_distinct(@limits.map(limit => limit.name))
   claim are_distinct(@loops.map(rework => rework.name))
 
-  // The saved ranges are those that the loops' steps give.
-  claim every rework in @loops {
-    @loop_ranges.get(rework.name) is some(range) and is_range_of(rework, range, @steps)
-  }
+  // The layout is that of its steps, and has every loop.
+  claim @layout.is_of(@steps, @limits, @loops)
+  claim every rework in @loops { @layout.loop_stretches.has(rework.name) }
 
-  // So are the saved positions of the limits' steps.
-  claim @limit_steps.size == @limits.size and every i, limit in @limits {
-    @limit_steps[i] == (@steps.find(limit.from), @steps.find(limit.to))
-  }
-
-  // And so are those of all its steps, and the times before each.
-  claim are_positions(@step_positions, @steps)
+  // The saved times are those that its steps take.
   claim are_running_totals(@times_before, @steps, @step_times)
 
   // A loop repeats the first step of each limit that it repairs.
@@ -72,7 +65,7 @@ pub type Route {
   claim every rework in @loops_latest_first { @loops.has(rework) }
   claim every i, rework in @loops_latest_first {
     every j in 0..i {
-      @loop_ranges[@loops_latest_first[j].name] >= @loop_ranges[rework.name]
+      @layout.loop_stretches[@loops_latest_first[j].name] >= @layout.loop_stretches[rework.name]
     }
   }
 
@@ -82,12 +75,6 @@ spec fn are_distinct(names: [Text]) -> Bool {
   }
 }
 
-spec fn is_range_of(rework: ReworkLoop, range: (Size, Size), steps: [Text]) -> Bool {
-  (first, last) = range
-  steps.find(rework.back_to) == first
-    and if rework.until is some(step) { steps.find(step) == last } else { last == steps.size }
-}
-
 spec fn repeats_what_it_repairs(rework: ReworkLoop, steps: [Text], limits: [Limit]) -> Bool {
   every limit in limits {
     if rework.repairs.has(limit.name) and not rework.steps.has(limit.from) {
@@ -95,11 +82,6 @@ spec fn repeats_what_it_repairs(rework: ReworkLoop, steps: [Text], limits: [Limi
         and first <= from
     }
   }
-}
-
-spec fn are_positions(positions: Map<Text, Size>, steps: [Text]) -> Bool {
-  opaque
-  every step: Text { positions.get(step) == steps.find(step) }
 }
 
 spec fn are_repairers(repairers: Map<Text, Set<Text>>, loops: [ReworkLoop]) -> Bool {
@@ -141,56 +123,26 @@ pub fn Route.new(
       and result.step_times == step_times
   }
 
-  if steps.is_empty() { fail RouteError.no_steps }
-  check_distinct(steps)
-  check_distinct(limits.map(limit => limit.name))
-  check_distinct(loops.map(rework => rework.name))
+  check_names(steps, limits, loops)
+  layout = Layout(steps, limits, loops)
+  check_rules(steps, limits, loops, step_times, layout)
 
-  var paths: List<List<Text>> = [copy steps], loop_ranges = Map<Text, (Size, Size)>()
-  for done, rework in loops {
-    invariant every earlier in loops[..done] {
-      loop_ranges.get(earlier.name) is some(range) and is_range_of(earlier, range, steps)
-    }
-
-    (first, last) = loop_range(steps, rework)
-    loop_ranges[rework.name] = (first, last)
-    paths.push(rework.steps + steps[first..])
-  }
-
-  for limit in limits {
-    check_can_be_named(limit)
-    for step in [limit.from, limit.to] { check_is_known(step, paths) }
-    check_clock_stops(limit, paths)
-  }
-
-  for rework in loops { check_repairs(rework, steps, limits) }
-  for step, _ in step_times { check_is_known(step, paths) }
-  loops_latest_first = loops.sorted_by(rework => loop_ranges[rework.name]).reversed()
+  loops_latest_first = loops.sorted_by(rework => layout.loop_stretches[rework.name]).reversed()
   route = Route {
     name,
     steps: copy steps,
     limits: copy limits,
     loops: copy loops,
     step_times,
-    loops_latest_first,
-    repairers: repairers_of(loops),
-    loop_ranges,
-    limit_steps: limits.map(limit => (steps.find(limit.from), steps.find(limit.to))),
-    step_positions: positions_of(steps),
+    layout,
     times_before: running_totals(steps, step_times),
+    repairers: repairers_of(loops),
+    loops_latest_first,
   }
 
+  // This check walks the route as a lot would, so it has to come last.
   for limit in limits { route.check_can_be_met(limit) }
   route
-}
-
-fn positions_of(steps: [Text]) -> Map<Text, Size> {
-  proved require are_distinct(steps)
-  claim are_positions(result, steps)
-
-  var positions = Map<Text, Size>()
-  for position, step in steps { positions[step] = position }
-  positions
 }
 
 fn repairers_of(loops: [ReworkLoop]) -> Map<Text, Set<Text>> {
@@ -228,18 +180,6 @@ pub fn micros_for(step: Str, step_times: Map<Text, Span>) -> Int {
   (step_times.get(step) else 0s).micros()
 }
 
-// The first and last positions from which a lot can take the loop.
-fn loop_range(steps: [Text], rework: ReworkLoop) -> (Size, Size) {
-  first = position_of(steps, rework.back_to)
-  last = if rework.until is some(step) { position_of(steps, step) } else { steps.size }
-  if last < first { fail RouteError.forward_loop(rework.name) }
-  (first, last)
-}
-
-fn position_of(steps: [Text], step: Str) -> Size {
-  steps.find_where(other => other == step) else fail RouteError.unknown_step(step)
-}
-
 // Where a lot is on its route.
 pub data Place {
   in_step: Text? = none,    // the step that it has begun and not finished
@@ -267,7 +207,7 @@ internal fn Route.time_until(self, place: Place, step: Str) -> Micros? {
     detour_time += micros_for(other, @step_times)
   }
 
-  position = try @step_positions.get(step)
+  position = try @layout.positions.get(step)
   if position < place.position { return none }
   detour_time + @times_before[position] - @times_before[place.position]
 }
@@ -308,8 +248,8 @@ internal fn Route.return_position(self, position: Size, rework: ReworkLoop) -> S
     result == if @is_open(position, rework) { @steps.find(rework.back_to) } else { none }
   }
 
-  (first, last) = try @loop_ranges.get(rework.name)
-  if first <= position <= last { first } else { none }
+  open = try @layout.loop_stretches.get(rework.name)
+  if open.has(position) { open.first } else { none }
 }
 
 // A lot at this position has got as far as waiting for `back_to`, and hasn't begun `until`.
@@ -324,7 +264,7 @@ internal fn Route.is_timed_at(self, position: Size, index: Size) -> Bool {
   require index < @limits.size
   claim result == @is_inside(position, @limits[index])
 
-  @limit_steps[index] is (some(first), some(second)) and first < position <= second
+  @layout.limit_stretches[index] is some(timed) and timed.has(position)
 }
 
 // Among the route's own steps, the limit's first is behind this position and its second is not.
