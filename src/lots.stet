@@ -213,6 +213,8 @@ internal fn Lot.make_move(edit self, move: Move, now: Moment) {
 
 fn Lot.begin_step(edit self, step: Text, take place: Place, now: Moment) {
   proved require @offers(:begin(step)) and @leads_to(:begin(step), place)
+  claim @place == place and @step_began == now
+  claim (old self).moves_every_wafer(:begin(step), self, now)
 
   // Any limit that the lot is still inside doesn't end here, so its clock runs on.
   prove every limit in @route.limits {
@@ -228,6 +230,8 @@ fn Lot.begin_step(edit self, step: Text, take place: Place, now: Moment) {
 
 fn Lot.finish_step(edit self, step: Text, take place: Place, now: Moment) {
   proved require @offers(:finish(step)) and @leads_to(:finish(step), place)
+  claim @place == place and @step_began is none
+  claim (old self).moves_every_wafer(:finish(step), self, now)
 
   is_last_rework_step = place.detour.is_empty() and @has_wafer_off_route()
   for edit wafer in @wafers { wafer.finish_step() }
@@ -243,14 +247,17 @@ fn Lot.finish_step(edit self, step: Text, take place: Place, now: Moment) {
 
 fn Lot.rework(edit self, name: Text, take place: Place, now: Moment) {
   proved require @offers(:rework(name)) and @leads_to(:rework(name), place)
+  claim succeeds and @place == place and @step_began is none
+  claim (old self).moves_every_wafer(:rework(name), self, now)
 
+  spec before = self
   rework = copy @loop_named(name)
   for edit wafer in @wafers { wafer.rework(rework, now) }
   if place.detour.is_empty() {
     rejoin_route(edit @wafers, @route, place.position, finished: none, now)
   }
 
-  proof rework_undoes_no_repair(old self, name, place, @wafers, now)
+  proof rework_undoes_no_repair(before, name, place, @wafers, now)
   @place = place
 }
 
@@ -280,16 +287,30 @@ fn rejoin_route(
   now: Moment,
 ) {
   proved require every wafer in wafers { wafer.has_no_stops() }
-  spec limits =
-    route.limits.filter(limit => finished == limit.from or route.is_inside(position, limit))
-  claim wafers.size == old wafers.size
-    and every i, wafer in old wafers { has_rejoined(wafer, wafers[i], limits, now) }
+  claim have_rejoined(old wafers, wafers, to_time(route.limits, route, position, finished), now)
 
   for edit wafer in wafers { wafer.rejoin_route() }
   for index, limit in route.limits {
+    invariant have_rejoined(
+      old wafers,
+      wafers,
+      to_time(route.limits[..index], route, position, finished),
+      now,
+    )
+
     if finished != limit.from and not route.is_timed_at(position, index) { continue }
     for edit wafer in wafers { wafer.start_clock(limit, now) }
   }
+}
+
+spec fn have_rejoined(before: [Wafer], after: [Wafer], limits: [Limit], now: Moment) -> Bool {
+  after.size == before.size
+    and every i, wafer in before { has_rejoined(wafer, after[i], limits, now) }
+}
+
+// Which of these limits a lot has to be timed for when it rejoins its route.
+spec fn to_time(limits: [Limit], route: Route, position: Size, finished: Str?) -> [Limit] {
+  limits.filter(limit => finished == limit.from or route.is_inside(position, limit))
 }
 
 // A lot rejoins its route with the move that leaves it no rework steps to finish.
