@@ -1,35 +1,101 @@
 # Wafer Lots on the Clock
-A library that replays factory lots through steps with overlapping waiting limits, and a small
-command that drives it. It keeps each wafer's clocks, overruns and reworks through splits, merges and
-holds. For each lot it says what it may do next, how long it has left, and whether it needs a waiver,
-rework or scrapping. Given the steps' times, it also says when each lot must start. NOTES.md has the
-decisions that were made where SPEC.md is silent.
+In a chip factory, wafers go through a route of steps in groups called lots. Between some of those steps, a
+wafer spoils if it waits too long. It then needs an engineer, who may waive a short overrun, send the wafer
+back for rework, or scrap it.
+
+This program is for the yield engineers who set those waiting limits and make those decisions. You give it
+your routes, and a history of what has happened to each lot. It follows every wafer's clocks, overruns and
+reworks through splits, merges and holds. For each lot it then says what it may do next, how long it has
+left, and whether it needs a waiver, rework or scrapping. If you give it the steps' times, it also says when
+each lot must start.
+
+It's a library, with a small command that drives it. NOTES.md has the rules that must always hold, and the
+finer ones that aren't given here.
+
+## An example
+Run `stet build` in this folder, which writes the program to tmp/main. It reads two files. The first has
+the routes, each with its steps, its waiting limits and its rework loops:
+
+```console
+$ cat examples/routes.txt
+route litho
+  steps clean coat expose develop inspect etch
+
+  # The first limit overlaps the other two.
+  limit surface from clean to etch within 12h waivable 2h
+  limit resist from coat to expose within 2h waivable 30m
+  limit image from expose to develop within 1h
+
+  loop recoat via strip back-to coat until etch repairs resist,image allowed 1
+```
+
+The second is the history, with one event on each line:
+
+```console
+$ cat examples/history.txt
+2027-01-08T06:00:00Z A start litho W1 W2 W3 W4
+2027-01-08T06:00:00Z A begin clean
+2027-01-08T06:30:00Z A finish clean
+2027-01-08T07:00:00Z A begin coat
+2027-01-08T07:30:00Z A finish coat
+
+# The scanner is down. An engineer waives two wafers, which go ahead in their own lot.
+2027-01-08T09:40:00Z A waive resist#1 30m W1 W2
+2027-01-08T09:45:00Z A split A.1 W1 W2
+2027-01-08T09:50:00Z A.1 begin expose
+2027-01-08T10:20:00Z A.1 finish expose
+2027-01-08T10:30:00Z A.1 begin develop
+2027-01-08T11:00:00Z A.1 finish develop
+
+# The others use up their one rework, and then wait too long again.
+2027-01-08T11:00:00Z A rework recoat
+2027-01-08T11:10:00Z A begin strip
+2027-01-08T11:30:00Z A finish strip
+2027-01-08T11:30:00Z A begin coat
+2027-01-08T12:00:00Z A finish coat
+2027-01-08T14:10:00Z A hold scanner-down
+```
+
+Give the program both files, and it prints a report:
+
+```console
+$ tmp/main examples/routes.txt examples/history.txt
+As of 2027-01-08T14:10:00Z
+
+Lot A on litho, waiting for expose
+  needs     a waiver
+  deadline  2027-01-08T14:00:00Z (10m ago)
+  may       not move
+  held for  scanner-down
+  W3 W4: needs a waiver; 1 x recoat; 1h40m over in all
+    surface: begin etch by 2027-01-08T18:30:00Z (4h20m left)
+    resist#1: 1h30m over; repaired
+    resist#2: 10m over and counting; waive up to 30m
+
+Lot A.1 on litho, waiting for inspect
+  needs     nothing
+  deadline  2027-01-08T18:30:00Z (4h20m left)
+  may       begin inspect, or rework recoat
+  W1 W2: good; 20m over in all
+    surface: begin etch by 2027-01-08T18:30:00Z (4h20m left)
+    resist#1: 20m over; waived up to 30m
+```
+
+Lot A comes first because it needs an engineer. Its wafers have overrun the limit `resist` twice. A rework
+repaired the first overrun, and the second, `resist#2`, can still be waived. Lot A.1 may go on, and has to
+begin `etch` by 18:30 to meet the limit `surface`.
 
 ## The command
-`stet build` writes the program to tmp/main. Then:
+    tmp/main ROUTES HISTORY [--at TIME]
 
-    tmp/main examples/routes.txt examples/history.txt
-    tmp/main examples/routes.txt examples/history.txt --at 2027-01-08T15:00:00Z
-
-The report is as of the last event, or of `--at`, which may be earlier or later. A history of `-` is
-read from standard input. The first command prints examples/report.txt, which begins:
-
-    As of 2027-01-08T14:10:00Z
-
-    Lot A on litho, waiting for expose
-      needs     a waiver
-      deadline  2027-01-08T14:00:00Z (10m ago)
-      may       not move
-      held for  scanner-down
-      W3 W4: needs a waiver; 1 x recoat; 1h40m over in all
-        surface: begin etch by 2027-01-08T18:30:00Z (4h20m left)
-        resist#1: 1h30m over; repaired
-        resist#2: 10m over and counting; waive up to 30m
+The report is as of the last event, or of the time after `--at`, which may be earlier or later. A history of
+`-` is read from standard input.
 
 Only the `may` line says what the lot may do now. A remedy beside an overrun may have to wait for a
 release, a split or another loop, and taking it too early can lose the wafer.
 
-A move that was made against the rules is a **breach**. The report gives each one line, with every
+An event is refused if it's out of order, can't have happened or is an invalid waiver. A move that was made
+against the rules is replayed, and is called a **breach**. The report gives each breach one line, with every
 reason, in this order: `the lot was on hold`; for a step, `W1 W2 needed an engineer`; and for a rework,
 `W1 had no reworks left`, `W2 already needed scrapping` and `it left W3 beyond saving`. Each wafer is
 named once, under the first that fits it, and wafers keep their order in the lot.
@@ -38,10 +104,8 @@ The command exits with 0 if no lot needs a waiver, rework or scrapping, 1 if one
 refused, and 3 if the output was lost.
 
 ### Routes
-    route litho
-      steps clean coat expose develop inspect etch
-      limit resist from coat to expose within 2h waivable 30m
-      loop recoat via strip back-to coat until etch repairs resist allowed 1
+A route begins with a `route` line. Its `steps` lines list its steps in order, and each `limit` or `loop`
+line adds a limit or a loop, as in the example.
 
 - A **limit** runs from the end of one step to the beginning of a later one. `waivable` is the longest
   overrun that an engineer may waive. Without it, none may be.
@@ -57,29 +121,40 @@ refused, and 3 if the output was lost.
 **Repeating a limit's first step doesn't reset its running clock,** unless the loop `repairs` that
 limit. So a wafer that was just cleaned again can be marked for scrap by the clock from its first clean.
 
+**Waits between `via` steps need limits of their own.** A limit whose clock has stopped doesn't start again
+until the lot repeats its first step or rejoins the route. So with `via strip,rinse`, a lot can wait between
+those two with no deadline, unless you add a limit from `strip` to `rinse`.
+
 **Loops need `via` steps of different names to have their own limits from them.** A limit starts
 whichever loop the lot is on, so `strip` to `coat1` is refused if another loop goes through `strip` to a
 later step. Call them `strip1` and `strip2`.
 
 ### Step times
-A route may have `takes` lines, anywhere in it, with pairs of a step and its shortest time:
-
-      takes clean 30m coat 30m expose 1h develop 30m inspect 1h strip 2h
-
-A `via` step may have one, and a step without one takes no time. An unknown step, a step given twice
+A route may have `takes` lines, anywhere in it, with pairs of a step and its shortest time.
+A `via` step may have a time, and a step without one takes none. An unknown step, a step given twice
 and a missing or bad length are refused. So is a route where the steps between a limit's two steps take
 longer than its `within`, along the route itself, or along one loop's `via` steps and on from its `back-to`.
 
-Step times only advise, and a route with no `takes` gets none of what they add to the report:
+Step times only advise, and a route with no `takes` gets none of what they add to the report. These commands
+add times to the example's route, and ask about a lot that has been left waiting since it was cleaned:
 
-    Lot A on litho, waiting for coat
-      needs     nothing
-      deadline  2027-01-08T18:30:00Z (50m left)
-      start by  2027-01-08T15:30:00Z (2h10m ago) for surface
-      may       begin coat, or rework recoat
-      if rework recoat: start by 2027-01-08T13:30:00Z (4h10m ago) for surface; too long to waive: surface
-      W1: good
-        surface: begin etch by 2027-01-08T18:30:00Z (50m left); at best 2h10m over, too long to waive
+```console
+$ cp examples/routes.txt tmp/timed.txt
+$ echo 'takes clean 30m coat 30m expose 1h develop 30m inspect 1h strip 2h' >> tmp/timed.txt
+$ head -n 3 examples/history.txt | tmp/main tmp/timed.txt - --at 2027-01-08T17:40:00Z
+As of 2027-01-08T17:40:00Z
+
+Lot A on litho, waiting for coat
+  needs     nothing
+  deadline  2027-01-08T18:30:00Z (50m left)
+  start by  2027-01-08T15:30:00Z (2h10m ago) for surface
+  may       begin coat, or rework recoat
+  if rework recoat: start by 2027-01-08T13:30:00Z (4h10m ago) for surface; too long to waive: surface
+  W1 W2 W3 W4: good
+    surface: begin etch by 2027-01-08T18:30:00Z (50m left); at best 2h10m over, too long to waive
+```
+
+The lot has 50 minutes left, but three hours of steps to do before `etch`, so it's already too late.
 
 - **At best,** a lot ends the step that it's in at its beginning plus its time, or now if that's later,
   and then runs its rework steps and its route without waiting. Holds and needs are ignored. A split
@@ -138,8 +213,9 @@ can finish it, but a cancel is refused until they're `split` apart, since they b
 **The time in a cancelled step counts as waiting.** The clocks that the step stopped run on from their
 first start, so a lot that went in on time can come out late.
 
-**A history that's cut off in mid-line can be misread.** A last line with no line ending is taken to be
-complete, so in a file that's still being written, `scrap W12` may be read as `scrap W1`.
+**A file that's cut off in mid-line can be misread.** In both files, a last line with no line ending is taken
+to be complete. So in a history that's still being written, `scrap W12` may be read as `scrap W1`. In a routes
+file, `within 2h30m` may be read as `within 2h`, which can mark a good wafer for scrap.
 
 ## The library
 It uses no files and no clock. In your own project, run `stet add DIR fab/wafer_lots`, where DIR is
@@ -165,14 +241,16 @@ before it's made, look in the status's `moves`, or ask `objections_to`, which li
 not. A breach has the same list in its `objections`. A cancel is the action `:cancel(step)`, and isn't a
 `Move`.
 
+**`objections_to` answers for whatever time it's given,** even one before the last event, so it can pass a
+lot that's late by now. `Fab.status` refuses such a time.
+
 Step times are an optional last argument of `Route`, as a map from each step to its time. A status's
 `forecast` has the lot's `start_by`, its `step_end` and its `reworks`, and `miss_at_best` gives a clock's
 overrun at best. On a route with no step times, `start_by` is the deadline and `reworks` is empty.
 
 ## What's proved
-These hold for every route and every event that's given to the library. They don't rule out a crash or
-running out of memory. Reading the two files, and the command with its exit code, are only tested. So are
-the words of the report, and the order of what it lists.
+The compiler proves these for every route and every event that's given to the library. They don't rule out a
+crash or running out of memory.
 
 **Events**
 - A route is kept just as it was supplied, and can't be replaced by another of the same name.
@@ -225,64 +303,71 @@ the words of the report, and the order of what it lists.
 
 **Breaches**
 - Beginning a step is recorded as a breach just when the lot wasn't fit to continue.
-- A rework on hold, or one too many, is recorded as a breach. That any other rework is a breach just when
-  a wafer needs scrapping after it is only tested.
+- A rework on hold, or one too many, is recorded as a breach.
 - Each breach has its own time, lot and move, and none is forgotten. It says that the lot was on hold just
   when it was. It names every wafer that was at fault and no other: for a step, those that needed an
-  engineer, and for a rework, those that need scrapping after it. Which reason a wafer comes under is only
-  tested.
+  engineer, and for a rework, those that need scrapping after it.
 
 **Step times,** for times within 18,000 years of 1970
 - A lot that begins its next step by its start-by time, and then runs each step in its time without
   waiting, meets the deadline of every clock now running on its wafers. If it begins any later, it misses
   the limit that's named. This needs each running clock's second step to be still ahead, which is checked
-  on every call, and not proved. Which limit is named in a tie is only tested.
+  on every call, and not proved.
 - A lot has a start-by time just when a clock is running. With no step times, it's the deadline.
 - The start-by time that's given for a rework is exact in the same way, for the running clocks that the
   loop doesn't repair. The limits that it calls too long to waive are just those that would be, on one of
-  those clocks or on one that a rework step has yet to start. Which reworks get such a forecast, and that
-  no other clock could be lost, are only tested.
+  those clocks or on one that a rework step has yet to start.
 - A step's beginning is the time of its `begin`. A split gives it to both lots, a merge takes the later,
   and nothing else changes it until the step is finished or cancelled.
 - A running clock has an overrun "at best" (`miss_at_best`) just when its second step is ahead, and can't
   be reached until after both now and the deadline. That's the whole overrun, and it's called too long to
   waive just when it is.
-- Step times change no lot's deadline or needs, or whether it's fit to continue. That they don't change
-  which reworks it may take, or a history's breaches and refusals, is only tested.
+- Step times change no lot's deadline or needs, or whether it's fit to continue.
 
 **The report**
-- Every lot has its own part of the report, made from that lot's need, deadline, moves and forecast. That
-  each of those is then printed, and printed correctly, is only tested.
+- Every lot has its own part of the report, made from that lot's need, deadline, moves and forecast.
 - That part names each of the lot's wafers, with a line for every one of its running clocks and overruns.
-  The line names the limit. The lengths and deadlines that are printed in it are only tested.
+  The line names the limit.
 - `Report.needs_engineer` is true just when some lot needs a waiver, rework or scrapping.
 
 ## What's only tested
 Random routes and histories, with and without cancels, are replayed beside a plain model, which calls
 nothing in the library. After every event, the two have to agree on what's accepted, where each wafer
 is, its holds, reworks, total overrun and need, each lot's deadline, start-by time, step's end and
-moves, and the breaches. The report is compared too, from time to time. That checks much of the above a
-second way, as well as the first four of these:
+moves, and the breaches. The report is compared too, from time to time. That checks much of what's proved a
+second way. The rules below are tested in that way or as they say, and aren't proved.
 
-- That a rework is offered whenever it may be, and isn't if it would leave a wafer beyond saving, and
-  that a wafer which needs rework is really saved by the reworks that are offered.
-- How overruns are numbered and added up.
-- The order of the report's lots, and the holds and each wafer's need and remedies in it, and the
-  order and words of each wafer's clocks and overruns.
-- Each breach's line in the report.
-- That step times only advise. Random histories are replayed both with and without them.
-- That any other event, given twice in a row, has the effect of one. Random histories are replayed with
+**Reworks, overruns and breaches**
+- A rework is offered whenever it may be, and isn't if it would leave a wafer beyond saving. A wafer that
+  needs rework is really saved by the reworks that are offered.
+- Overruns are numbered and added up correctly.
+- A rework that's neither on hold nor one too many is a breach just when a wafer needs scrapping after it.
+- A breach gives each wafer under the right reason.
+- An event that isn't a move, given twice in a row, has the effect of one. Random histories are replayed with
   every event doubled.
-- That a history with no cancel gets the answer that it did before there were cancels, apart from the
-  exceptions in NOTES.md. The earlier examples still have theirs.
-- The report's list of scrapped wafers, which has examples.
-- Which routes are refused. For clocks that would never stop, small routes are compared with a walk
+
+**Step times**
+- The route's first limit is named when start-by times tie.
+- The right reworks get a forecast, and a rework could lose no clock but those that its forecast names.
+- Step times don't change which reworks a lot may take, or a history's breaches and refusals. Random histories
+  are replayed both with and without them.
+
+**The report**
+- Each lot's need, deadline, moves, forecast and holds are printed, and printed correctly. So are each wafer's
+  need and remedies, the lengths and deadlines of its clocks and overruns, and each breach's line.
+- Lots, clocks and overruns are listed in the right order.
+- Scrapped wafers are listed. That's tested by examples.
+
+**Routes, files and the command**
+- The right routes are refused. For clocks that would never stop, small routes are compared with a walk
   through their moves, and so are those whose steps take too long for a limit. The rest have examples.
-- Reading the two files, and the command, with `--at` and its exit codes. Every character beyond ASCII is
-  tried, as an odd space or as part of a name.
-- Adding the library to another project, and the example above.
-- Size. test/large.sh replays 480,000 events for 10,000 wafers. That took under a second, even with every
-  step cancelled once, or 11 s and 900 MB when every wafer overran all 200 limits. test/loops.sh leaves 400
-  lots late with up to 100 loops open to each, which took about a second. test/repairs.sh has both at once,
-  with each loop repairing every limit that it repeats, which took 12 s, mostly in replaying the events.
-  A lot whose wafers all differ takes longer, in step with its part of the report.
+- The two files are read correctly, and the command follows `--at` and gives the right exit code. Those have
+  examples. Every character beyond ASCII is tried, as an odd space or as part of a name.
+- The library can be added to another project, and this page's examples run as they're shown.
+
+**Size**
+- test/large.sh replays 480,000 events for 10,000 wafers. That took under a second, even with every step
+  cancelled once, or 11 s and 900 MB when every wafer overran all 200 limits.
+- test/loops.sh leaves 400 lots late with up to 100 loops open to each, which took about a second.
+- test/repairs.sh has both at once, with each loop repairing every limit that it repeats. That took 12 s, mostly
+  in replaying the events. A lot whose wafers all differ takes longer, in step with its part of the report.
